@@ -1,0 +1,34 @@
+# Notes
+
+## Open questions
+The brief leaves these open. Each says what the app does until the owner decides otherwise.
+
+- **How strong is a victory?** It's measured by its margin, so 6–1 is stronger than 8–5. With ties and omissions, going by the winner's votes can give a different order.
+- **Should a poll with very few ballots publish its totals?** It does, since everyone has to see the victories. But the totals of one ballot are that ballot, and a unanimous total says how every voter chose. So the app never shows who voted, and warns a chair who closes a poll with fewer than three ballots.
+- **Who is a member?** Anyone whom a chair has invited or let in, even after a poll has opened. A ballot still counts if its voter is later disabled, so a chair can't strike one out that way.
+
+## Rules that must always hold
+
+### Who may see and do what
+- A visitor can sign in, ask to join, and read how the count works.
+- Someone who has joined sees no poll, and can't vote, until a chair lets them in.
+- A member sees every poll that has opened, its tiebreak, how many ballots it has, their own ballot, and the result once it has closed.
+- A chair is a member who can also write drafts, open and close polls, and manage people. Nobody else sees a draft or another person's email address.
+
+### Ballots
+- Nobody is shown another person's ballot, or whether they voted. That goes for chairs too.
+- No totals are shown before a poll has closed.
+- Only you can cast, replace or withdraw your ballot, and only your latest one counts.
+- No ballot is cast, replaced or withdrawn once its poll has closed, or its closing time has come.
+- Options that you tie count equally. Those that you leave out tie for last.
+
+### Polls
+- Once voting opens, the question, the options and the tiebreak never change, and the poll is never deleted.
+- A poll that has closed is never reopened, and its result never changes.
+- A result is the count of exactly the ballots that its poll had at closing.
+
+### The count
+- An option that beats every other head to head always wins.
+- Victories are taken from strongest to weakest, and equal ones in the order that the tiebreak gives.
+- A victory is skipped only if it would form a loop with those that are already locked in.
+- The final order has every option once, and agrees with every victory that's locked in.
