@@ -1,0 +1,39 @@
+// What a poll asks. A form shows the message that follows each `where`.
+import unicode
+
+pub const max_options = 30
+
+pub type Question = Text
+  where not unicode.trim(it).is_empty() and it.char_count() <= 140,
+    "Ask a question of up to 140 characters."
+
+pub type Details = Text where it.char_count() <= 2_000, "Keep the details to 2,000 characters."
+
+pub type OptionName = Text
+  where not unicode.trim(it).is_empty() and it.char_count() <= 60,
+    "Name the option in up to 60 characters."
+
+pub type OptionNote = Text where it.char_count() <= 140, "Keep the note to 140 characters."
+
+// `id` only tells a draft's rows apart while they're edited. Ballots and results know an option by
+// its position on the paper.
+pub data Option { key id: Int, name: OptionName, note: OptionNote = "" }
+
+pub type Options = List<Option>
+  where 2 <= it.size <= max_options and are_distinct(it),
+    "Give 2 to 30 options, each with a different name."
+
+fn are_distinct(options: [Option]) -> Bool {
+  Set.of(options.map(option => unicode.name_key(option.name))).size == options.size
+    and Set.of(options.map(option => option.id)).size == options.size
+}
+
+// How the tiebreak is chosen when voting opens.
+pub type TiebreakMethod = by_lot | as_listed
+
+pub data Paper {
+  question: Question,
+  details: Details = "",
+  options: Options,
+  tiebreak_method: TiebreakMethod = :by_lot,
+}
