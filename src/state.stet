@@ -27,16 +27,15 @@ pub const store_options: saved_state.Options = saved_state.Options {
   members: members.Options {
     token_transport: :cookie,
     names: :confirmed_emails,
-    // So that an admin who leaves can be removed by another. Any admin can then demote or disable
-    // the rest, so say that in your README.
-    top_role: Role.admin.rank(),
+    // Any chair can demote or disable the others, so that one who leaves can be removed.
+    top_role: Role.chair.rank(),
   },
 }
 
 pub State is saved_state.Stored {
   keeps_members = true
   keeps_jobs = true
-  staff_role = Role.staff.rank()  // The lowest rank for an export that takes `Staff`.
+  staff_role = Role.chair.rank()  // The lowest rank for an export that takes `Staff`.
 
   // This runs after every change, whichever mutation, job or sign-up made it. If a rule is broken,
   // nothing is saved.
@@ -45,11 +44,11 @@ pub State is saved_state.Stored {
 
     only_own_name = names.all_changes(before.names, (member_id, _, _) => member_id == tx.user_id)
     tx.guard_rule(
-      "only staff can set someone else's name",
-      only_own_name or tx.role >= Role.staff.rank(),
+      "only a chair can set someone else's name",
+      only_own_name or tx.role >= Role.chair.rank(),
     )
 
-    only_chairs_draft = drafts.all_changes(before.drafts, (_, _, _) => tx.role >= Role.staff.rank())
+    only_chairs_draft = drafts.all_changes(before.drafts, (_, _, _) => tx.role >= Role.chair.rank())
     kept_drafts = tx.keeps_rule("only a chair can write a draft", only_chairs_draft)
     proved require kept_drafts
   }

@@ -11,14 +11,14 @@ fn is_allowed(user_id: Str, role: Int = 0, make_edit: fn(edit State)) -> Bool {
   tx.broken_rule is none  // It's an Error, whose text() is the rule's message, or else its name.
 }
 
-test "only staff can set someone else's name" {
+test "only a chair can set someone else's name" {
   expect is_allowed("ann", current => current.names.put("ann", "Ann"))
   expect not is_allowed("bo", current => current.names.put("ann", "Ann"))
-  expect is_allowed("bo", Role.staff.rank(), current => current.names.put("ann", "Ann"))
+  expect is_allowed("bo", Role.chair.rank(), current => current.names.put("ann", "Ann"))
 }
 
 test "only a chair can write a draft" {
   outing = DraftPoll { paper: paper_of("Where to?", ["Lake", "Zoo"]), saved_at: Moment.epoch() }
-  expect is_allowed("ann", Role.staff.rank(), current => current.drafts.put("1", outing))
+  expect is_allowed("ann", Role.chair.rank(), current => current.drafts.put("1", outing))
   expect not is_allowed("bo", current => current.drafts.put("1", outing))
 }
