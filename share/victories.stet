@@ -1,0 +1,100 @@
+// Compares every pair of options, and lines up the victories from strongest to weakest.
+import ./ranking { Ranking, support }
+
+// Every option once, with the most favored first.
+pub type Tiebreak = List<Size> where every option in 0..it.size { it.has(option) }
+
+// A draw counts as a victory by a margin of 0, for whichever option the tiebreak favors.
+pub data Victory { winner: Size, loser: Size, votes_for: Size, votes_against: Size }
+
+pub fn Victory.margin(self) -> Int { @votes_for - @votes_against }
+pub fn Victory.is_draw(self) -> Bool { @votes_for == @votes_against }
+
+pub fn Victory.is_between(self, one: Size, other: Size) -> Bool {
+  (@winner == one and @loser == other) or (@winner == other and @loser == one)
+}
+
+pub fn strongest_first(rankings: [Ranking], tiebreak: Tiebreak) -> List<Victory> {
+  claim every victory in result { is_earned(victory, rankings, tiebreak) }
+  claim covers_every_pair(result, tiebreak.size)
+  claim every i in 1..result.size { may_precede(result[i - 1], result[i], tiebreak) }
+
+  var victories = compare_every_pair(rankings, tiebreak)
+  victories.sort_by(victory => {
+    (-victory.margin(), position(tiebreak, victory.winner), -position(tiebreak, victory.loser))
+  })
+
+  victories
+}
+
+fn compare_every_pair(rankings: [Ranking], tiebreak: Tiebreak) -> List<Victory> {
+  claim every victory in result { is_earned(victory, rankings, tiebreak) }
+  claim covers_every_pair(result, tiebreak.size)
+
+  var victories = List<Victory>()
+  for option in 0..tiebreak.size {
+    invariant covers_every_pair(victories, option)
+
+    for rival in 0..option {
+      invariant covers_every_pair(victories, option)
+      invariant every done in 0..rival {
+        any victory in victories { victory.is_between(option, done) }
+      }
+
+      victories.push(head_to_head(rankings, tiebreak, option, rival))
+    }
+  }
+
+  victories
+}
+
+fn head_to_head(rankings: [Ranking], tiebreak: Tiebreak, option: Size, rival: Size) -> Victory {
+  require rival < option < tiebreak.size
+  claim result.is_between(option, rival) and is_earned(result, rankings, tiebreak)
+
+  (votes, rival_votes) = (support(rankings, option, rival), support(rankings, rival, option))
+  is_favored = position(tiebreak, option) < position(tiebreak, rival)
+  if votes > rival_votes or (votes == rival_votes and is_favored) {
+    Victory { winner: option, loser: rival, votes_for: votes, votes_against: rival_votes }
+  } else {
+    Victory { winner: rival, loser: option, votes_for: rival_votes, votes_against: votes }
+  }
+}
+
+fn position(tiebreak: Tiebreak, option: Size) -> Int {
+  tiebreak.find(option) else panic("a tiebreak has every option")
+}
+
+// ## What the claims mean
+
+spec fn favors(tiebreak: [Size], option: Size, rival: Size) -> Bool {
+  tiebreak.find(option) is some(first) and tiebreak.find(rival) is some(second) and first < second
+}
+
+// Its votes are the ballots', and its winner has more of them, or as many and the tiebreak's favor.
+pub spec fn is_earned(victory: Victory, rankings: [Ranking], tiebreak: [Size]) -> Bool {
+  Victory { winner, loser, votes_for, votes_against } = victory
+  winner < tiebreak.size
+    and loser < tiebreak.size
+    and votes_for == support(rankings, winner, loser)
+    and votes_against == support(rankings, loser, winner)
+    and (votes_for > votes_against
+      or (votes_for == votes_against and favors(tiebreak, winner, loser)))
+}
+
+pub spec fn covers_every_pair(victories: [Victory], option_count: Size) -> Bool {
+  every option in 0..option_count {
+    every rival in 0..option {
+      any victory in victories { victory.is_between(option, rival) }
+    }
+  }
+}
+
+// The wider margin goes first. Of two equal victories, it's the one whose winner the tiebreak
+// favors, or if they have the same winner, the one over the less favored loser.
+pub spec fn may_precede(first: Victory, second: Victory, tiebreak: [Size]) -> Bool {
+  lead = (first.votes_for - first.votes_against) - (second.votes_for - second.votes_against)
+  if lead != 0 { return lead > 0 }
+  if first.winner != second.winner { return favors(tiebreak, first.winner, second.winner) }
+  not favors(tiebreak, first.loser, second.loser)
+}
