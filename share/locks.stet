@@ -83,6 +83,13 @@ pub fn Locks.order(self) -> List<Size> {
   }
 
   claim @is_in_order(result, @option_count)
+  claim every victory in @locked {
+    victory.winner == victory.loser or comes_before(result, victory.winner, victory.loser)
+  }
+
+  // An option comes first unless it has lost to another, and last unless it has won.
+  claim every option in 0..@option_count { result.first() == option or @has_lost(option) }
+  claim every option in 0..@option_count { result.last() == option or @has_won(option) }
 
   var order = List<Size>()
   for option in 0..@option_count {
@@ -90,6 +97,14 @@ pub fn Locks.order(self) -> List<Size> {
 
     first_behind = order.find_where(rival => @chains[option][rival] is not none)
     order.insert(first_behind else order.size, option)
+  }
+
+  prove every i in 1..order.size { @has_lost(order[i]) } by {
+    ends_of_chain(self, order[0], order[i])
+  }
+
+  prove every i in 0..order.size - 1 { @has_won(order[i]) } by {
+    ends_of_chain(self, order[i], order[order.size - 1])
   }
 
   order
@@ -106,4 +121,26 @@ pub spec fn Locks.is_in_order(self, order: [Size], count: Size) -> Bool {
         order[i] != order[j] and @chains[order[i]][order[j]] is not none
       }
     }
+}
+
+pub spec fn comes_before(order: [Size], option: Size, rival: Size) -> Bool {
+  every i, one in order {
+    every j, other in order {
+      if one == option and other == rival { i < j }
+    }
+  }
+}
+
+pub spec fn Locks.has_won(self, option: Size) -> Bool {
+  any victory in @locked { victory.winner == option }
+}
+
+pub spec fn Locks.has_lost(self, option: Size) -> Bool {
+  any victory in @locked { victory.loser == option }
+}
+
+proof fn ends_of_chain(locks: Locks, from: Size, to: Size) {
+  require from < locks.option_count and to < locks.option_count and from != to
+  require locks.chains[from][to] is not none
+  claim locks.has_won(from) and locks.has_lost(to)
 }

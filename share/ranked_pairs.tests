@@ -1,0 +1,97 @@
+import random
+import ./ranking { Place, rankings_of }
+import ./victories { describe, letter }
+
+fn order_of(outcome: Outcome) -> Text { outcome.order.map(letter).join(" ") }
+
+fn skipped(outcome: Outcome) -> List<Text> {
+  outcome.steps.filter(step => not step.is_locked).map(step => {
+    "{describe(step.victory)} for {step.settled_by.map(describe).join(", ")}"
+  })
+}
+
+// This is the textbook choice of Tennessee's capital, where A is Memphis and B is Nashville.
+test "the option with the most first places comes last if most people dislike it" {
+  rankings = rankings_of(4, [(42, "A B C D"), (26, "B C D A"), (15, "C D B A"), (17, "D C B A")])
+  outcome = count(rankings, [0, 1, 2, 3])
+  expect order_of(outcome) == "B C D A" and skipped(outcome).is_empty()
+}
+
+test "the weakest victory in a loop is skipped" {
+  outcome = count(rankings_of(3, [(4, "A B C"), (3, "B C A"), (2, "C A B")]), [2, 1, 0])
+  expect order_of(outcome) == "A B C" and skipped(outcome) == ["CA 5-4 for AB 6-3, BC 7-2"]
+}
+
+test "the tiebreak decides a loop of equal victories" {
+  rankings = rankings_of(3, [(1, "A B C"), (1, "B C A"), (1, "C A B")])
+  expect order_of(count(rankings, [0, 1, 2])) == "A B C"
+  expect order_of(count(rankings, [1, 2, 0])) == "B C A"
+  expect order_of(count(rankings, [0, 2, 1])) == "C A B"
+}
+
+test "with no ballots, the order is the tiebreak" {
+  expect order_of(count([], [2, 0, 3, 1])) == "C A D B"
+}
+
+test "a draw never overrules a victory" {
+  // C beats A, and both draw with B. The tiebreak would put A above B, and B above C.
+  outcome = count(rankings_of(3, [(1, "C A B"), (1, "B C A")]), [0, 1, 2])
+  expect order_of(outcome) == "C A B" and skipped(outcome) == ["BC 1-1 for CA 2-0, AB 1-1"]
+}
+
+// ## Generated polls
+
+type OptionCount = Int where 2 <= it <= 5
+type VoterCount = Int where 0 <= it <= 9
+
+// So few voters make plenty of loops, draws and equal victories.
+fn random_poll(seed: u32, option_count: Size, voters: Size) -> (List<Ranking>, Tiebreak) {
+  var rng = random.new(seed), tiebreak: List<Size> = List.filled_by(option_count, option => option)
+  rng.shuffle(edit tiebreak)
+  rankings = List.filled_by(voters, _ => {
+    List.filled_by(option_count, _ => Place.of(rng.below(option_count + 1)))
+  })
+
+  (rankings, tiebreak)
+}
+
+fn every_order(option_count: Size) -> List<List<Size>> {
+  if option_count == 0 { return [[]] }
+  newest: Size = option_count - 1
+  every_order(newest).flat_map(shorter => {
+    List.filled_by(option_count, at => shorter[..at] + [newest] + shorter[at..])
+  })
+}
+
+// Ranked pairs has a second definition, with no locks or loops in it. Of any two orders, the better
+// is the one that agrees with the strongest victory on which they differ.
+test "the order is the best of all possible orders" (
+  seed: u32,
+  options: OptionCount,
+  voters: VoterCount,
+) {
+  (rankings, tiebreak) = random_poll(seed, options, voters)
+  strongest_first = victories.strongest_first(rankings, tiebreak)
+  orders = every_order(options)
+  best = orders.max_by(order => {
+    strongest_first.map(
+      it => order.first_where(option => option == it.winner or option == it.loser) == it.winner
+    )
+  })
+
+  expect best == count(rankings, tiebreak).order
+}
+
+test "the order in which ballots came makes no difference" (
+  seed: u32,
+  options: OptionCount,
+  voters: VoterCount,
+) {
+  (rankings, tiebreak) = random_poll(seed, options, voters)
+  expect count(rankings, tiebreak) == count(rankings.reversed(), tiebreak)
+}
+
+test "the largest paper has one step for each pair" {
+  (rankings, tiebreak) = random_poll(1, 30, 2_000)
+  expect count(rankings, tiebreak).steps.size == 435
+}
