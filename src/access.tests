@@ -1,7 +1,10 @@
 import server/access_test { Customer }
 import server/scenarios { anonymous }
 import server/two_worlds
+import ../share/paper { paper_of }
 import ./account { joined, signed_in }
+import ./chairing { open_poll }
+import ./drafts { add_draft, outing }
 import ./main { play }
 import ./people { invited }
 
@@ -12,6 +15,7 @@ test "each route keeps users apart" with scenarios {
   access_test.run(play, set_up_users, [
     :shared("/_calls/account/join"),
     :shared("/_calls/reset/*"),
+    :shared("/_calls/polls/*"),
   ])
 }
 
@@ -35,10 +39,12 @@ fn set_up_users(name: Str) -> Customer {
   (chair, newcomer, signed_out) = (signed_in("chair"), joined("new-{name}"), joined("old-{name}"))
   expect signed_out.post("/_calls/sign_out", "").status() == 204
   ((member, _), (leaver, leaver_id)) = (invited(name), invited("left-{name}", :chair))
+  _ = add_draft(chair, paper_of("A draft about {name}", ["Yes", "No"]))
+  _ = open_poll(chair, outing())
   Customer {
     people: [member],
     staff: [copy chair],
-    staff_only: ["/_calls/people/*", "/_calls/drafts/*"],
+    staff_only: ["/_calls/people/*", "/_calls/drafts/*", "/_calls/chairing/*"],
     refused: [(signed_out, "/_calls/account/me"), (newcomer, only_for_members)],
     leavers: [(leaver, chair.new_call(Server.people.set_disabled(leaver_id, true)))],
   }

@@ -4,6 +4,7 @@ import server/members
 import server/saved_state
 import server/store
 import ../share/paper { Paper }
+import ../share/victories { Tiebreak }
 import ./roles { Role }
 
 // A form shows the message that follows each `where`.
@@ -12,10 +13,15 @@ pub type UserName = Text
 
 pub data DraftPoll { paper: Paper, saved_at: Moment }
 
+// A poll that has opened. With no `closes_at`, it stays open until a chair closes it.
+pub data Poll { paper: Paper, tiebreak: Tiebreak, opened_at: Moment, closes_at: Moment? }
+  where tiebreak.size == paper.options.size
+
 pub type State {
   // By user id. Show these to others, and not email addresses.
   pub names: store.Table<Text, UserName> = store.Table(),
   pub drafts: store.Table<Text, DraftPoll> = store.Table(),  // by id
+  pub polls: store.Table<Text, Poll> = store.Table(),        // by id
 }
 
 pub State is store.Tables
@@ -40,16 +46,28 @@ pub State is saved_state.Stored {
   // This runs after every change, whichever mutation, job or sign-up made it. If a rule is broken,
   // nothing is saved.
   fn rules(before: State, after: State, edit tx: saved_state.Tx) {
-    State { names, drafts } = after
+    State { names, drafts, polls } = after
+    is_chair = tx.role >= Role.chair.rank()
 
     only_own_name = names.all_changes(before.names, (member_id, _, _) => member_id == tx.user_id)
-    tx.guard_rule(
-      "only a chair can set someone else's name",
-      only_own_name or tx.role >= Role.chair.rank(),
-    )
+    tx.guard_rule("only a chair can set someone else's name", only_own_name or is_chair)
 
-    only_chairs_draft = drafts.all_changes(before.drafts, (_, _, _) => tx.role >= Role.chair.rank())
+    only_chairs_draft = drafts.all_changes(before.drafts, (_, _, _) => is_chair)
     kept_drafts = tx.keeps_rule("only a chair can write a draft", only_chairs_draft)
     proved require kept_drafts
+
+    only_chairs_open = polls.all_changes(before.polls, (_, _, _) => is_chair)
+    kept_opening =
+      tx.keeps_rule("only a chair can open a poll or set its closing time", only_chairs_open)
+    proved require kept_opening
+
+    terms_are_fixed = polls.all_changes(before.polls, (_, old_poll, new_poll) => {
+      opened = old_poll else return true
+      new_poll is some(poll) and poll.paper == opened.paper and poll.tiebreak == opened.tiebreak
+    })
+
+    kept_terms =
+      tx.keeps_rule("a poll's paper and tiebreak are fixed when it opens", terms_are_fixed)
+    proved require kept_terms
   }
 }

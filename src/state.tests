@@ -1,24 +1,51 @@
 // These tests break each rule in `State.rules` on purpose. The mutations never do, so nothing else
 // would notice if a rule were weakened or removed.
-import ../share/paper { paper_of }
+import ./drafts { outing }
 
-// Returns whether the rules let `user_id` make this edit.
-fn is_allowed(user_id: Str, role: Int = 0, make_edit: fn(edit State)) -> Bool {
-  before = State {}
-  var after = copy before, tx = saved_state.fake_tx(user_id, Moment.epoch(), role)
+const opened_at = Moment.epoch()
+const deadline = opened_at + 1h
+
+fn sample_poll() -> Poll {
+  Poll { paper: outing(), tiebreak: [0, 1, 2, 3], opened_at, closes_at: deadline }
+}
+
+fn sample_state() -> State {
+  var sample = State {}
+  sample.polls.insert("open", sample_poll())
+  sample
+}
+
+// Returns whether the rules let Ann make this edit, if she has that role.
+fn is_allowed(role: Role, now: Moment = opened_at, make_edit: fn(edit State)) -> Bool {
+  before = sample_state()
+  var after = copy before, tx = saved_state.fake_tx("ann", now, role.rank())
   make_edit(edit after)
   saved_state.run_rules(before, after, edit tx)
-  tx.broken_rule is none  // It's an Error, whose text() is the rule's message, or else its name.
+  tx.broken_rule is none
 }
 
 test "only a chair can set someone else's name" {
-  expect is_allowed("ann", current => current.names.put("ann", "Ann"))
-  expect not is_allowed("bo", current => current.names.put("ann", "Ann"))
-  expect is_allowed("bo", Role.chair.rank(), current => current.names.put("ann", "Ann"))
+  expect is_allowed(:waiting, db => db.names.put("ann", "Ann"))
+  expect not is_allowed(:member, db => db.names.put("bo", "Bo"))
+  expect is_allowed(:chair, db => db.names.put("bo", "Bo"))
 }
 
 test "only a chair can write a draft" {
-  outing = DraftPoll { paper: paper_of("Where to?", ["Lake", "Zoo"]), saved_at: Moment.epoch() }
-  expect is_allowed("ann", Role.chair.rank(), current => current.drafts.put("1", outing))
-  expect not is_allowed("bo", current => current.drafts.put("1", outing))
+  draft = DraftPoll { paper: outing(), saved_at: opened_at }
+  expect is_allowed(:chair, db => db.drafts.put("new", draft))
+  expect not is_allowed(:member, db => db.drafts.put("new", draft))
+}
+
+test "only a chair can open a poll or set its closing time" {
+  (id, poll) = (each("new", "open"), Poll { ..sample_poll(), closes_at: none })
+  expect is_allowed(:chair, db => db.polls.put(id, poll))
+  expect not is_allowed(:member, db => db.polls.put(id, poll))
+}
+
+test "a poll's paper and tiebreak are fixed when it opens" {
+  reworded = Poll { ..sample_poll(), paper: Paper { ..outing(), question: "Where not?" } }
+  redrawn = Poll { ..sample_poll(), tiebreak: [1, 0, 2, 3] }
+  expect not is_allowed(:chair, db => db.polls.put("open", reworded))
+  expect not is_allowed(:chair, db => db.polls.put("open", redrawn))
+  expect not is_allowed(:chair, db => db.polls.remove("open"))
 }

@@ -1,0 +1,50 @@
+// What a chair does to run a poll.
+import calls { Seen }
+import server/backend { After, Staff, Tx }
+import ../share/paper { Paper }
+import ../share/victories { Tiebreak }
+import ./access
+import ./drafts { ShownDraft }
+import ./state { Poll, State }
+
+// Turns a draft into a poll, which keeps its id. A transaction can't draw lots, so that's done
+// first.
+export mutation open(_: Staff, seen: Seen<ShownDraft>, closes_at: Moment?) -> After<Opening, ()> {
+  After(Opening { seen, closes_at, tiebreak: choose_tiebreak(seen.value.paper) })
+}
+
+data Opening { seen: Seen<ShownDraft>, closes_at: Moment?, tiebreak: Tiebreak }
+
+Opening is backend.Change {
+  fn save(self, staff: Staff, edit db: State, edit tx: Tx) {
+    id = @seen.value.id
+    draft = access.draft(db, staff, id)
+    @seen.check_unchanged(ShownDraft { id, paper: draft.paper })
+    check_is_ahead(@closes_at, tx.now)
+    db.drafts.remove(id)
+    db.polls.insert(id, Poll {
+      paper: draft.paper,
+      tiebreak: @tiebreak,
+      opened_at: tx.now,
+      closes_at: @closes_at,
+    })
+  }
+}
+
+fn choose_tiebreak(asking: Paper) -> Tiebreak {
+  var order = List<Size>()
+  for option in 0..asking.options.size {
+    match asking.tiebreak_method {
+      :as_listed => order.push(option)
+      :by_lot => order.insert(Random.below(option + 1), option)
+    }
+  }
+
+  order
+}
+
+fn check_is_ahead(closes_at: Moment?, now: Moment) {
+  if closes_at is some(deadline) and deadline <= now {
+    fail calls.invalid("That closing time has already passed. Choose a later one.")
+  }
+}

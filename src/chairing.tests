@@ -1,0 +1,61 @@
+import server/scenarios { TestClient, anonymous }
+import ./account { joined, signed_in }
+import ./drafts { add_draft, outing }
+import ./main { play }
+import ./people { invited }
+import ./polls
+
+with scenarios
+
+// Returns the poll's id.
+pub fn open_poll(chair: TestClient, asking: Paper, closes_at: Moment? = none) -> Text {
+  draft = add_draft(chair, asking)
+  chair.send(Server.chairing.open(Seen.of(draft), closes_at))
+  draft.id
+}
+
+test "members see a poll once a chair has opened it, and others never do" {
+  play(() => {
+    (chair, (ann, _)) = (signed_in("chair"), invited("ann"))
+    draft = add_draft(chair, outing())
+    (opening, reading) = (Server.chairing.open(Seen.of(draft), none), Server.polls.one(draft.id))
+    expect ann.send(reading) fails e and e.kind is :not_found
+    expect ann.send(opening) fails e and e.kind is :forbidden
+
+    chair.send(opening)
+    expect ann.send(reading).paper == outing() and ann.send(reading).tiebreak == [0, 1, 2, 3]
+    expect joined("mal").send(reading) fails e and e.kind is :forbidden
+    expect anonymous().send(reading) fails e and e.kind is :signed_out
+  })
+}
+
+test "a poll that has opened can't be edited, deleted or opened again for a new lot" {
+  play(() => {
+    chair = signed_in("chair")
+    draft = ShownDraft { id: open_poll(chair, outing()), paper: outing() }
+    change = calls.Edit.of(outing(), Paper { ..outing(), tiebreak_method: :by_lot })
+    expect chair.send(Server.drafts.update(draft.id, change)) fails e and e.kind is :not_found
+    expect chair.send(Server.drafts.delete(Seen.of(draft))) fails e and e.kind is :not_found
+    expect chair.send(Server.chairing.open(Seen.of(draft), none)) fails e and e.kind is :not_found
+  })
+}
+
+test "a draft isn't opened if it has changed since it was seen, or its closing time has passed" {
+  play(() => {
+    chair = signed_in("chair")
+    draft = add_draft(chair, outing())
+    stale = ShownDraft { ..draft, paper: Paper { ..outing(), question: "Where else?" } }
+    expect chair.send(Server.chairing.open(Seen.of(stale), none)) fails e
+      and e.code == "changed_elsewhere"
+    expect chair.send(Server.chairing.open(Seen.of(draft), Clock.now() - 1s)) fails e
+      and e.message == "That closing time has already passed. Choose a later one."
+    expect chair.send(Server.drafts.list()) == [draft]
+  })
+}
+
+test "a lot gives each order about as often as the others" {
+  var times_drawn = Map<List<Size>, Int>()
+  by_lot = Paper { ..outing(), tiebreak_method: :by_lot }
+  for _ in 0..24_000 { times_drawn.get_or_insert(choose_tiebreak(by_lot), 0) += 1 }
+  expect times_drawn.size == 24 and times_drawn.all((_, times) => 800 < times < 1_200)
+}
