@@ -1,9 +1,10 @@
 // Who may see and do what. Queries and mutations get their rows from these functions, and don't
 // test the user themselves.
 import calls
-import server/backend { Staff, User }
+import server/backend { Staff, Tx, User }
+import server/private_rows
 import ./roles { Role }
-import ./state { DraftPoll, Poll, State }
+import ./state { Ballot, DraftPoll, Poll, State }
 
 // ## Drafts
 // The chairs share these, and only a chair's call has a `Staff`.
@@ -17,13 +18,41 @@ pub fn draft(db: State, _: Staff, id: Str) -> DraftPoll {
 // ## Polls
 // Every member may read every poll that has opened.
 
-fn check_is_member(user: User) {
-  if user.role < Role.member.rank() {
+fn check_is_member(rank: Int) {
+  if rank < Role.member.rank() {
     fail calls.forbidden("You'll see the club's polls once a chair has let you in.")
   }
 }
 
-pub fn poll(db: State, user: User, id: Str) -> Poll {
-  check_is_member(user)
+fn find_poll(db: State, id: Str) -> Poll {
   db.polls.get(id) else fail calls.not_found("There's no poll at this address.")
+}
+
+pub fn poll(db: State, user: User, id: Str) -> Poll {
+  check_is_member(user.role)
+  find_poll(db, id)
+}
+
+// Returns the poll for a change that can only be made while it's open.
+pub fn poll_while_open(db: State, tx: Tx, id: Str) -> Poll {
+  // The rules would all hold if every ballot were refused, so this says exactly who gets through.
+  claim succeeds == (tx.role >= Role.member.rank() and db.is_open(id, tx.now))
+
+  check_is_member(tx.role)
+  found = find_poll(db, id)
+  if not db.is_open(id, tx.now) {
+    fail calls.invalid("Voting has closed, so that wasn't saved.")
+  }
+
+  found
+}
+
+// ## Ballots
+
+pub fn own_ballot(db: State, user: User, poll_id: Str) -> Ballot? {
+  claim if succeeds and result is not none { db.ballots.row((poll_id, user.id))?.owner == user.id }
+
+  check_is_member(user.role)
+  stored = try db.ballots.get((poll_id, user.id))
+  stored.read(private_rows.read_as(user.id))
 }

@@ -7,6 +7,7 @@ import ./chairing { open_poll }
 import ./drafts { add_draft, outing }
 import ./main { play }
 import ./people { invited }
+import ./voting { vote }
 
 // This fails if someone can use what's only for chairs, or see or change what's another's. It finds
 // each export by itself.
@@ -16,6 +17,7 @@ test "each route keeps users apart" with scenarios {
     :shared("/_calls/account/join"),
     :shared("/_calls/reset/*"),
     :shared("/_calls/polls/*"),
+    :shared_input("/_calls/voting/*", "poll_id"),
   ])
 }
 
@@ -40,7 +42,7 @@ fn set_up_users(name: Str) -> Customer {
   expect signed_out.post("/_calls/sign_out", "").status() == 204
   ((member, _), (leaver, leaver_id)) = (invited(name), invited("left-{name}", :chair))
   _ = add_draft(chair, paper_of("A draft about {name}", ["Yes", "No"]))
-  _ = open_poll(chair, outing())
+  vote(member, open_poll(chair, outing(), Clock.now() + 240h), "B A")
   Customer {
     people: [member],
     staff: [copy chair],

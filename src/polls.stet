@@ -10,6 +10,7 @@ pub data ShownPoll {
   tiebreak: List<Size>,
   opened_at: Moment,
   closes_at: Moment?,
+  ballot_count: Int,
 }
 
 export query one(user: User, db: State, id: Text) -> ShownPoll {
@@ -20,5 +21,6 @@ export query one(user: User, db: State, id: Text) -> ShownPoll {
     tiebreak: poll.tiebreak,
     opened_at: poll.opened_at,
     closes_at: poll.closes_at,
+    ballot_count: db.ballots.count_under(id),
   }
 }

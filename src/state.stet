@@ -1,9 +1,11 @@
 // What the server saves, and the rules that it follows. Rows are held in memory, and each change is
 // synced to a log on disk before the reply is sent.
 import server/members
+import server/private_rows { Private }
 import server/saved_state
 import server/store
 import ../share/paper { Paper }
+import ../share/ranking { Ranking }
 import ../share/victories { Tiebreak }
 import ./roles { Role }
 
@@ -17,14 +19,29 @@ pub data DraftPoll { paper: Paper, saved_at: Moment }
 pub data Poll { paper: Paper, tiebreak: Tiebreak, opened_at: Moment, closes_at: Moment? }
   where tiebreak.size == paper.options.size
 
+pub data Ballot { ranking: Ranking, cast_at: Moment }
+
 pub type State {
   // By user id. Show these to others, and not email addresses.
   pub names: store.Table<Text, UserName> = store.Table(),
   pub drafts: store.Table<Text, DraftPoll> = store.Table(),  // by id
   pub polls: store.Table<Text, Poll> = store.Table(),        // by id
+
+  // By poll and member, so that a member's new ballot can only take the place of their old one.
+  pub ballots: store.Table<(Text, Text), Private<Ballot>> = store.Table(),
 }
 
 pub State is store.Tables
+
+pub fn State.is_open(self, poll_id: Str, now: Moment) -> Bool {
+  // The rules and the mutations both call this, so only this claim would notice a mistake in it.
+  claim result
+    == (@polls.row(poll_id) is some(saved) and not (saved.closes_at is some(end) and end <= now))
+
+  poll = @polls.get(poll_id) else return false
+  deadline = poll.closes_at else return true
+  now < deadline
+}
 
 pub const database = saved_state.Database<State>.new()
 
@@ -46,7 +63,7 @@ pub State is saved_state.Stored {
   // This runs after every change, whichever mutation, job or sign-up made it. If a rule is broken,
   // nothing is saved.
   fn rules(before: State, after: State, edit tx: saved_state.Tx) {
-    State { names, drafts, polls } = after
+    State { names, drafts, polls, ballots } = after
     is_chair = tx.role >= Role.chair.rank()
 
     only_own_name = names.all_changes(before.names, (member_id, _, _) => member_id == tx.user_id)
@@ -69,5 +86,19 @@ pub State is saved_state.Stored {
     kept_terms =
       tx.keeps_rule("a poll's paper and tiebreak are fixed when it opens", terms_are_fixed)
     proved require kept_terms
+
+    only_own_ballot = ballots.all_changes(before.ballots, (key, _, ballot) => {
+      tx.role >= Role.member.rank()
+        and key.1 == tx.user_id
+        and (ballot is none or ballot?.owner == key.1)
+    })
+
+    kept_own_ballot =
+      tx.keeps_rule("only a member has a ballot, and only they can change it", only_own_ballot)
+    proved require kept_own_ballot
+
+    is_in_time = ballots.all_changes(before.ballots, (key, _, _) => before.is_open(key.0, tx.now))
+    kept_in_time = tx.keeps_rule("a ballot only changes while its poll is open", is_in_time)
+    proved require kept_in_time
   }
 }

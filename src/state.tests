@@ -1,5 +1,6 @@
 // These tests break each rule in `State.rules` on purpose. The mutations never do, so nothing else
 // would notice if a rule were weakened or removed.
+import ../share/ranking { ranking_of }
 import ./drafts { outing }
 
 const opened_at = Moment.epoch()
@@ -9,9 +10,17 @@ fn sample_poll() -> Poll {
   Poll { paper: outing(), tiebreak: [0, 1, 2, 3], opened_at, closes_at: deadline }
 }
 
+fn ballot_of(owner: Str, text: Str) -> Private<Ballot> {
+  Private(owner, Ballot { ranking: ranking_of(4, text), cast_at: opened_at })
+}
+
 fn sample_state() -> State {
   var sample = State {}
   sample.polls.insert("open", sample_poll())
+  for voter in ["ann", "bo"] {
+    sample.ballots.insert(("open", voter), ballot_of(voter, "A"))
+  }
+
   sample
 }
 
@@ -48,4 +57,21 @@ test "a poll's paper and tiebreak are fixed when it opens" {
   expect not is_allowed(:chair, db => db.polls.put("open", reworded))
   expect not is_allowed(:chair, db => db.polls.put("open", redrawn))
   expect not is_allowed(:chair, db => db.polls.remove("open"))
+}
+
+test "only a member has a ballot, and only they can change it" {
+  expect is_allowed(:member, db => db.ballots.put(("open", "ann"), ballot_of("ann", "B")))
+  expect not is_allowed(:waiting, db => db.ballots.put(("open", "ann"), ballot_of("ann", "B")))
+  expect not is_allowed(:chair, db => db.ballots.put(("open", "ann"), ballot_of("bo", "B")))
+  expect not is_allowed(:chair, db => db.ballots.put(("open", "bo"), ballot_of("bo", "B")))
+  expect not is_allowed(:chair, db => db.ballots.put(("open", "spare"), ballot_of("ann", "B")))
+  expect not is_allowed(:chair, db => db.ballots.remove(("open", "bo")))
+}
+
+test "a ballot only changes while its poll is open" {
+  changed = ballot_of("ann", "B")
+  expect is_allowed(:member, deadline - 1ms, db => db.ballots.put(("open", "ann"), changed))
+  expect not is_allowed(:member, deadline, db => db.ballots.put(("open", "ann"), changed))
+  expect not is_allowed(:member, deadline, db => db.ballots.remove(("open", "ann")))
+  expect not is_allowed(:member, db => db.ballots.put(("missing", "ann"), changed))
 }
