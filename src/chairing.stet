@@ -4,6 +4,7 @@ import server/backend { After, Staff, Tx }
 import ../share/paper { Paper }
 import ../share/victories { Tiebreak }
 import ./access
+import ./closing
 import ./drafts { ShownDraft }
 import ./state { Poll, State }
 
@@ -41,6 +42,27 @@ fn choose_tiebreak(asking: Paper) -> Tiebreak {
   }
 
   order
+}
+
+export mutation set_closing_time(
+  _: Staff,
+  edit db: State,
+  edit tx: Tx,
+  id: Text,
+  seen: Seen<Moment?>,
+  closes_at: Moment?,
+) {
+  poll = access.poll_while_open(db, tx, id)
+  seen.check_unchanged(poll.closes_at)
+  check_is_ahead(closes_at, tx.now)
+  db.polls.put(id, Poll { ..poll, closes_at })
+}
+
+// If the clock or another chair has just closed the poll, there's nothing left to do.
+export mutation close(_: Staff, edit db: State, edit tx: Tx, id: Text) {
+  if db.results.has(id) { return }
+  _ = access.poll_while_open(db, tx, id)
+  closing.close(edit db, id, tx.now)
 }
 
 fn check_is_ahead(closes_at: Moment?, now: Moment) {

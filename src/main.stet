@@ -13,12 +13,14 @@ import server/http
 import server/private_rows
 import server/saved_state
 import ./access
+import ./closing
 import ./people
 import ./routes
 import ./state { database }
 
-// A ballot is only looked into to show it to its voter.
-claim never uses private_rows.read_as except [access.own_ballot]
+// A ballot is only looked into to show it to its voter, to count it at closing, and to check
+// that count. The last two return nothing, so no query can show what they read.
+claim never uses private_rows.read_as except [access.own_ballot, closing.close, state.State.rules]
 
 fn main() {
   system.private_file_modes()  // so that this machine's other users can't read what it saves

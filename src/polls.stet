@@ -1,9 +1,13 @@
 // What members read about the polls.
 import server/backend { User }
 import ../share/paper { Paper }
+import ../share/ranked_pairs { Outcome }
 import ./access
 import ./state { State }
 
+pub data ShownResult { closed_at: Moment, outcome: Outcome }
+
+// There's no `result` until it has closed.
 pub data ShownPoll {
   key id: Text,
   paper: Paper,
@@ -11,6 +15,7 @@ pub data ShownPoll {
   opened_at: Moment,
   closes_at: Moment?,
   ballot_count: Int,
+  result: ShownResult?,
 }
 
 export query one(user: User, db: State, id: Text) -> ShownPoll {
@@ -22,5 +27,7 @@ export query one(user: User, db: State, id: Text) -> ShownPoll {
     opened_at: poll.opened_at,
     closes_at: poll.closes_at,
     ballot_count: db.ballots.count_under(id),
+    result: db.results.get(id)
+      .map(it => ShownResult { closed_at: it.closed_at, outcome: it.outcome }),
   }
 }

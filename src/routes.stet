@@ -4,6 +4,7 @@ import server/http
 import ./account
 import ./account_mail
 import ./chairing
+import ./closing
 import ./drafts
 import ./people
 import ./polls
@@ -30,6 +31,7 @@ pub fn add(edit router: backend.Router) {
   backend.add_sign_out(edit router, database)
   router.background(() => account_mail.send_codes(database))
   router.background(() => account_mail.send_links(database))
+  router.background(() => closing.close_polls_when_due())
 }
 
 // Says who sent each request.

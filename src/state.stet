@@ -5,8 +5,10 @@ import server/private_rows { Private }
 import server/saved_state
 import server/store
 import ../share/paper { Paper }
+import ../share/ranked_pairs { Outcome }
 import ../share/ranking { Ranking }
 import ../share/victories { Tiebreak }
+import ./closing
 import ./roles { Role }
 
 // A form shows the message that follows each `where`.
@@ -15,20 +17,31 @@ pub type UserName = Text
 
 pub data DraftPoll { paper: Paper, saved_at: Moment }
 
-// A poll that has opened. With no `closes_at`, it stays open until a chair closes it.
+// A poll that has opened. It has a `closes_at` only while it's waiting to close by itself.
 pub data Poll { paper: Paper, tiebreak: Tiebreak, opened_at: Moment, closes_at: Moment? }
   where tiebreak.size == paper.options.size
 
+pub data PollIndexes { closes: store.Due }
+
+pub PollIndexes is store.Indexes<Text, Poll> {
+  fn add_keys(edit self, _id: Text, poll: Poll) { @closes.add(poll.closes_at) }
+}
+
 pub data Ballot { ranking: Ranking, cast_at: Moment }
+
+// By poll and member, so that a member's new ballot can only take the place of their old one.
+pub type BallotTable = store.Table<(Text, Text), Private<Ballot>>
+
+// This is saved, and not worked out again, so that no later release can change who won.
+pub data PollResult { closed_at: Moment, outcome: Outcome }
 
 pub type State {
   // By user id. Show these to others, and not email addresses.
   pub names: store.Table<Text, UserName> = store.Table(),
-  pub drafts: store.Table<Text, DraftPoll> = store.Table(),  // by id
-  pub polls: store.Table<Text, Poll> = store.Table(),        // by id
-
-  // By poll and member, so that a member's new ballot can only take the place of their old one.
-  pub ballots: store.Table<(Text, Text), Private<Ballot>> = store.Table(),
+  pub drafts: store.Table<Text, DraftPoll> = store.Table(),                         // by id
+  pub polls: store.Table<Text, Poll, store.InMemory, PollIndexes> = store.Table(),  // by id
+  pub ballots: BallotTable = store.Table(),
+  pub results: store.Table<Text, PollResult> = store.Table(),  // by poll id
 }
 
 pub State is store.Tables
@@ -36,9 +49,12 @@ pub State is store.Tables
 pub fn State.is_open(self, poll_id: Str, now: Moment) -> Bool {
   // The rules and the mutations both call this, so only this claim would notice a mistake in it.
   claim result
-    == (@polls.row(poll_id) is some(saved) and not (saved.closes_at is some(end) and end <= now))
+    == (@polls.row(poll_id) is some(saved)
+      and @results.row(poll_id) is none
+      and not (saved.closes_at is some(end) and end <= now))
 
   poll = @polls.get(poll_id) else return false
+  if @results.has(poll_id) { return false }
   deadline = poll.closes_at else return true
   now < deadline
 }
@@ -63,7 +79,7 @@ pub State is saved_state.Stored {
   // This runs after every change, whichever mutation, job or sign-up made it. If a rule is broken,
   // nothing is saved.
   fn rules(before: State, after: State, edit tx: saved_state.Tx) {
-    State { names, drafts, polls, ballots } = after
+    State { names, drafts, polls, ballots, results } = after
     is_chair = tx.role >= Role.chair.rank()
 
     only_own_name = names.all_changes(before.names, (member_id, _, _) => member_id == tx.user_id)
@@ -73,7 +89,10 @@ pub State is saved_state.Stored {
     kept_drafts = tx.keeps_rule("only a chair can write a draft", only_chairs_draft)
     proved require kept_drafts
 
-    only_chairs_open = polls.all_changes(before.polls, (_, _, _) => is_chair)
+    only_chairs_open = polls.all_changes(before.polls, (id, old_poll, _) => {
+      is_chair or (old_poll is not none and results.has(id))  // Closing a poll clears its time.
+    })
+
     kept_opening =
       tx.keeps_rule("only a chair can open a poll or set its closing time", only_chairs_open)
     proved require kept_opening
@@ -100,5 +119,27 @@ pub State is saved_state.Stored {
     is_in_time = ballots.all_changes(before.ballots, (key, _, _) => before.is_open(key.0, tx.now))
     kept_in_time = tx.keeps_rule("a ballot only changes while its poll is open", is_in_time)
     proved require kept_in_time
+
+    only_chairs_close =
+      results.all_changes(before.results, (id, _, _) => is_chair or not before.is_open(id, tx.now))
+    kept_closing = tx.keeps_rule("only a chair can close a poll early", only_chairs_close)
+    proved require kept_closing
+
+    stays_closed = results.all_old_rows(before.results, _ => false)
+      and polls.all_changes(before.polls, (id, old_poll, _) => {
+        old_poll is none or before.is_open(id, tx.now) or results.has(id)
+      })
+
+    kept_closed = tx.keeps_rule("a closed poll stays closed, and keeps its result", stays_closed)
+    proved require kept_closed
+
+    is_counted = results.all_changes(before.results, (id, _, new_result) => {
+      polls.get(id) is some(poll)
+        and new_result?.outcome
+          == ranked_pairs.count(closing.rankings_in(ballots, id), poll.tiebreak)
+    })
+
+    kept_count = tx.keeps_rule("a result is the count of its poll's ballots", is_counted)
+    proved require kept_count
   }
 }

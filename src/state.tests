@@ -21,6 +21,8 @@ fn sample_state() -> State {
     sample.ballots.insert(("open", voter), ballot_of(voter, "A"))
   }
 
+  sample.polls.insert("closed", sample_poll())
+  closing.close(edit sample, "closed", opened_at)
   sample
 }
 
@@ -73,5 +75,28 @@ test "a ballot only changes while its poll is open" {
   expect is_allowed(:member, deadline - 1ms, db => db.ballots.put(("open", "ann"), changed))
   expect not is_allowed(:member, deadline, db => db.ballots.put(("open", "ann"), changed))
   expect not is_allowed(:member, deadline, db => db.ballots.remove(("open", "ann")))
-  expect not is_allowed(:member, db => db.ballots.put(("missing", "ann"), changed))
+  expect not is_allowed(:member, db => db.ballots.put((each("closed", "missing"), "ann"), changed))
+}
+
+test "only a chair can close a poll early" {
+  expect is_allowed(:chair, db => closing.close(edit db, "open", opened_at))
+  expect not is_allowed(:member, db => closing.close(edit db, "open", opened_at))
+  expect is_allowed(:waiting, deadline, db => closing.close(edit db, "open", deadline))
+}
+
+test "a closed poll stays closed, and keeps its result" {
+  extended = Poll { ..sample_poll(), closes_at: deadline + 1h }
+  expect not is_allowed(:chair, deadline, db => db.polls.put("open", extended))
+  expect not is_allowed(:chair, db => db.results.remove("closed"))
+  expect not is_allowed(:chair, db => {
+    _ = db.results.update("closed", it => { it.closed_at = deadline })
+  })
+}
+
+test "a result is the count of its poll's ballots" {
+  one_short = ranked_pairs.count([ranking_of(4, "A")], sample_poll().tiebreak)
+  expect not is_allowed(:chair, db => db.results.put("open", PollResult {
+    closed_at: opened_at,
+    outcome: one_short,
+  }))
 }

@@ -1,0 +1,33 @@
+// Closing a poll, which is when its ballots are counted.
+import server/jobs
+import server/private_rows
+import server/saved_state { Tx }
+import ../share/ranked_pairs
+import ../share/ranking { Ranking }
+import ./state { BallotTable, PollResult, State, database }
+
+pub fn close(edit db: State, id: Str, closed_at: Moment) {
+  var poll = db.polls.get(id) else panic("only a poll that exists is closed")
+  outcome = ranked_pairs.count(rankings_in(db.ballots, id), poll.tiebreak)
+  db.results.insert(id, PollResult { closed_at, outcome })
+  poll.closes_at = none
+  db.polls.put(id, poll)
+}
+
+// A claim in main.stet lets only `close` and `State.rules` call this.
+pub fn rankings_in(ballots: BallotTable, id: Str) -> List<Ranking> {
+  ballots.all().under(id).values().map(stored => {
+    stored.read(private_rows.read_as(stored.owner))?.ranking else panic("it's read as its owner")
+  })
+}
+
+// This may run late, as after a restart. Ballots are refused from the closing time on regardless.
+pub fn close_polls_when_due() {
+  jobs.when_due(database, db => db.polls.times(it => it.closes), close_on_time)
+}
+
+fn close_on_time(edit db: State, edit tx: Tx, id: Str) {
+  if db.polls.get(id)?.closes_at is some(deadline) and deadline <= tx.now {
+    close(edit db, id, deadline)
+  }
+}

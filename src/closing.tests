@@ -1,0 +1,112 @@
+import calls { Seen }
+import tasks
+import server/scenarios { TestClient, kill, start, wait }
+import ./account { signed_in }
+import ./chairing { open_poll }
+import ./drafts { outing }
+import ./main { play }
+import ./people { invited }
+import ./polls
+import ./voting { casting, take_back, vote }
+
+with scenarios
+
+const too_late = "Voting has closed, so that wasn't saved."
+
+fn order_for(member: TestClient, id: Str) -> List<Size> {
+  member.send(Server.polls.one(id)).result?.outcome.order else []
+}
+
+test "only a chair can close a poll, and the result counts each member's latest ballot" {
+  play(() => {
+    (chair, (ann, _), (bo, _)) = (signed_in("chair"), invited("ann"), invited("bo"))
+    id = open_poll(chair, outing())
+    vote(bo, open_poll(chair, outing()), "A")
+    for ballot in ["A", "A B", "D C B"] { vote(ann, id, ballot) }
+    vote(bo, id, "A")
+    take_back(bo, id)
+    expect ann.send(Server.chairing.close(id)) fails e and e.kind is :forbidden
+    expect order_for(chair, id).is_empty()
+
+    chair.send(Server.chairing.close(id))
+    expect order_for(bo, id) == [3, 2, 1, 0]
+  })
+}
+
+test "nothing changes a poll that has closed, even after a restart" {
+  play(() => {
+    chair = signed_in("chair")
+    id = open_poll(chair, outing(), Clock.now() + 10m)
+    vote(chair, id, "B")
+    chair.send(Server.chairing.close(id))
+    closed = chair.send(Server.polls.one(id))
+    kill()
+    start([])
+    reopening = Server.chairing.set_closing_time(id, Seen.of(none), Clock.now() + 1h)
+    expect vote(chair, id, "C") fails e and e.message == too_late
+    expect take_back(chair, id) fails e and e.message == too_late
+    expect chair.send(reopening) fails e and e.message == too_late
+    chair.send(Server.chairing.close(id))
+    wait(11m)
+    expect chair.send(Server.polls.one(id)) == closed
+  })
+}
+
+test "a poll closes at its closing time, even if the server is down then" {
+  play(() => {
+    (chair, deadline) = (signed_in("chair"), Clock.now() + 10m)
+    id = open_poll(chair, outing(), deadline)
+    vote(chair, id, "C")
+    is_down = each(false, true)
+    if is_down { kill() }
+    wait(15m)
+    if is_down { start([]) }
+    wait(1s)
+    expect order_for(chair, id) == [2, 0, 1, 3]
+    expect chair.send(Server.polls.one(id)).result?.closed_at == deadline
+  })
+}
+
+test "a chair can move the closing time, but not into the past or over another's change" {
+  play(() => {
+    (chair, (ann, _), first) = (signed_in("chair"), invited("ann"), Clock.now() + 10m)
+    id = open_poll(chair, outing(), first)
+    postponing = Server.chairing.set_closing_time(id, Seen.of(first), first + each(1h, 2_000_000h))
+    expect chair.send(Server.chairing.set_closing_time(id, Seen.of(first), first - 1h)) fails e
+      and e.message.contains("already passed")
+    expect ann.send(postponing) fails e and e.kind is :forbidden
+    chair.send(postponing)
+    expect chair.send(Server.chairing.set_closing_time(id, Seen.of(first), none)) fails e
+      and e.code == "changed_elsewhere"
+    wait(15m)
+    vote(ann, id, "A")
+  })
+}
+
+test "a ballot still counts if its voter is disabled" {
+  play(() => {
+    (chair, (ann, ann_id)) = (signed_in("chair"), invited("ann"))
+    id = open_poll(chair, outing())
+    vote(ann, id, "D")
+    chair.send(Server.people.set_disabled(ann_id, true))
+    chair.send(Server.chairing.close(id))
+    expect order_for(chair, id) == [3, 0, 1, 2]
+  })
+}
+
+test "a ballot that races the closing is either counted or refused" {
+  play(() => {
+    chair = signed_in("chair")
+    id = open_poll(chair, outing())
+    (voters, ballot) = (["ann", "bo", "cy"].map(name => invited(name).0), casting(chair, id, "D"))
+    simulate(only: [], () => {
+      replies = tasks.map_index(4, i => {
+        if i < 3 { voters[i].post_call(ballot) } else { chair.post_call(Server.chairing.close(id)) }
+      })
+
+      accepted = replies[..3].count(reply => reply.status() == 200)
+      expect replies.count(reply => reply.contains("Voting has closed")) == 3 - accepted
+      expect chair.send(Server.polls.one(id)).result?.outcome.steps[0].victory.votes_for == accepted
+    })
+  })
+}
