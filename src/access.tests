@@ -1,5 +1,6 @@
+import calls { Edit, Seen }
 import server/access_test { Customer }
-import server/scenarios { anonymous }
+import server/scenarios { TestClient, anonymous }
 import server/two_worlds
 import ../share/paper { paper_of }
 import ./account { joined, signed_in }
@@ -7,7 +8,7 @@ import ./chairing { open_poll }
 import ./drafts { add_draft, outing }
 import ./main { play }
 import ./people { invited }
-import ./voting { vote }
+import ./voting { casting, take_back, vote }
 
 // This fails if someone can use what's only for chairs, or see or change what's another's. It finds
 // each export by itself.
@@ -21,8 +22,10 @@ test "each route keeps users apart" with scenarios {
   ])
 }
 
-// This plays a scene twice, changing only a secret, and fails if any route then sends an outsider
-// something different.
+// ## Secrets
+// Each of these plays a scene twice, changing only a secret, and fails if any route then sends an
+// outsider something different.
+
 test "only a chair can tell what a member's email address is" with scenarios {
   set_time_limit(5m)
   two_worlds.run(play, worlds => {
@@ -33,7 +36,82 @@ test "only a chair can tell what a member's email address is" with scenarios {
       () => chair.post_call(Server.people.invite("Ann", "ann@example.com", :member)),
       () => chair.post_call(Server.people.invite("Ann", "amy@example.com", :member)),
     )
+    try_each_write(chair, bo)
   })
+}
+
+test "nobody can tell what another member's ballot says while the poll is open" with scenarios {
+  set_time_limit(5m)
+  two_worlds.run(
+    play,
+    worlds => {
+      (chair, (ann, _), (bo, _)) = (signed_in("chair"), invited("ann"), invited("bo"))
+      id = open_poll(chair, outing())
+      _ = worlds.secretly_either(
+        owner: ann,
+        outsiders: [copy chair, copy bo, anonymous()],
+        () => ann.post_call(casting(ann, id, "A B C D")),
+        () => ann.post_call(casting(ann, id, "D")),
+      )
+      vote(bo, id, "A")
+      try_each_write(chair, chair)
+    },
+    except: ["POST /_calls/chairing/close"],
+  )  // Closing is meant to publish the totals.
+}
+
+test "nobody can tell who voted, or whose ballot was whose, even after the count" with scenarios {
+  set_time_limit(5m)
+  two_worlds.run(play, worlds => {
+    (chair, (ann, _), (bo, _), (cy, _)) =
+      (signed_in("chair"), invited("ann"), invited("bo"), invited("cy"))
+    (id, still_open) = (open_poll(chair, outing()), open_poll(chair, outing()))
+    _ = worlds.secretly_either(
+      owner: ann,
+      outsiders: [copy chair, invited("di").0],
+      () => {
+        vote(ann, id, "A B")
+        vote(bo, id, "D C")
+        ann.post_call(casting(ann, still_open, "A"))
+      },
+      () => {
+        vote(ann, id, "D C")
+        vote(cy, id, "A B")
+        bo.post_call(casting(bo, still_open, "A"))
+      },
+    )
+    chair.send(Server.chairing.close(id))
+    try_each_write(chair, chair)
+  })
+}
+
+test "a member can't tell what a draft says" with scenarios {
+  set_time_limit(5m)
+  two_worlds.run(play, worlds => {
+    (chair, (bo, _)) = (signed_in("chair"), invited("bo"))
+    _ = worlds.secretly_either(
+      owner: chair,
+      outsiders: [copy bo, anonymous()],
+      () => chair.post_call(Server.drafts.add(outing())),
+      () => chair.post_call(Server.drafts.add(paper_of("Raise the dues?", ["Yes", "No"]))),
+    )
+    try_each_write(chair, bo)
+  })
+}
+
+// ## Helpers
+
+// These take what a page has seen, which two_worlds can't make up.
+fn try_each_write(chair: TestClient, outsider: TestClient) {
+  (draft, spare) = (add_draft(chair, outing()), add_draft(chair, outing()))
+  id = open_poll(chair, outing())
+  _ = outsider.post_call(Server.drafts.add(outing()))
+  _ = outsider.post_call(Server.drafts.update(draft.id, Edit.of(outing(), outing())))
+  _ = outsider.post_call(Server.drafts.delete(Seen.of(spare)))
+  _ = outsider.post_call(Server.chairing.open(Seen.of(draft), none))
+  _ = outsider.post_call(Server.chairing.set_closing_time(id, Seen.of(none), none))
+  vote(outsider, id, "A")
+  take_back(outsider, id)
 }
 
 // This is called for each of two members, on one server.
