@@ -1,6 +1,6 @@
-import test_tabs { open_tab }
-import server/scenarios { TestClient, anonymous, checkpoint }
-import ./account { joined, mailed_code, signed_in }
+import test_tabs { css, open_tab }
+import server/scenarios { TestClient, anonymous, checkpoint, wait }
+import ./account { join_by_form, joined, mailed_code, signed_in }
 import ./main { play }
 import ./people
 import ./reset
@@ -30,9 +30,12 @@ test "a chair invites another, demotes them, and disables them" with scenarios, 
 
     ann = signed_in("ann")
     expect ann.send(Server.people.list()).size == 2
-    office.click("Make ann@example.com member")
+    wait(1s)
+    office.click("Manage ann@example.com")
+    office.click("Make an ordinary member")
     expect ann.send(Server.people.list()) fails e and e.kind is :forbidden
-    office.click("Disable ann@example.com")
+    office.click("Manage ann@example.com")
+    office.click("Disable")
     expect ann.send(Server.people.list()) fails e and e.kind is :signed_out
   })
 }
@@ -46,6 +49,20 @@ test "someone who joins waits, and only a chair can let them in" with scenarios 
     expect ann.send(Server.account.me()).role == :waiting
     chair.send(letting_in)
     expect ann.send(Server.account.me()).role == :member
+  })
+}
+
+test "a newcomer's screen changes as soon as a chair lets them in" with scenarios, test_tabs {
+  play(() => {
+    newcomer = open_tab("/")
+    join_by_form(newcomer, "ann")
+    expect newcomer.is_visible("You're nearly in")
+    signed_in("chair").open_tab("/people").click("Let in ann@example.com")
+    wait(3s)
+    expect newcomer.texts(css("h1")) == ["Polls"] and not newcomer.is_visible("People")
+    newcomer.click("Account")
+    newcomer.click("Sign out")
+    expect newcomer.is_visible("Sign in")
   })
 }
 

@@ -1,25 +1,39 @@
-// The page. Each screen is a view with an address. To add one, write it in a file of its own and
-// import that file here.
+// The page. Each screen is a view with an address, in one of the files that's imported here.
 import calls { CallError }
 import site
-import ./layout { Layout }
+import ./layout { Frame, Layout }
 import ./account_screen
 import ./home_screen
 import ./people_screen
 import ./reset_screens
 import ./sign_in { SignInForm }
 
-// The page's settings, which an ordinary app leaves as they are.
 const config = site.Config {}
 
 // This takes a screen's place if there's no such address, or if a query that the screen awaits is
 // refused.
 view ErrorPage(error: CallError) at else in Layout {
-  // If a session has just ended, the layout is already offering a sign-in.
-  if error.kind is :signed_out and not Server.session_ended {
+  <Frame me={none}>
+    // If a session has just ended, the layout is already offering a sign-in.
+    if error.kind is :signed_out and not Server.session_ended {
+      <Welcome/>
+    } else {
+      <div class="empty">
+        <h1>{error.message}</h1>
+        <a class="button" href="/">"Go to the polls"</a>
+      </div>
+    }
+  </Frame>
+}
+
+view Welcome() {
+  <div class="welcome">
+    <div class="stack">
+      <p class="slogan">"Choose what the club really prefers."</p>
+      <p class="lead">
+        "With many options, a show of hands can pick one that most people dislike. Here you rank them in private, every pair is compared, and everyone sees why the winner came out ahead."
+      </p>
+    </div>
     <SignInForm/>
-  } else {
-    <h1>{error.message}</h1>
-    <a href="/">"Go to the polls"</a>
-  }
+  </div>
 }

@@ -1,13 +1,18 @@
 // The first screen.
+import icons { Icon }
 import ../../src/account
-import ./layout { Layout }
+import ./layout { Shell }
 
-view HomeScreen() at "/" in Layout {
+view HomeScreen() at "/" in Shell {
   live me = await Server.account.me()
 
-  <header>
+  if @me.role is :waiting {
+    <div class="empty">
+      <Icon name={icons.hourglass}/>
+      <h1>"You're nearly in"</h1>
+      <p>"The club's polls will appear here as soon as a chair lets you in."</p>
+    </div>
+  } else {
     <h1>"Polls"</h1>
-    <a href="/account">{@me.name}</a>
-    <button on.click={Server.sign_out("/")}>"Sign out"</button>
-  </header>
+  }
 }

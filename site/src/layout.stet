@@ -1,4 +1,11 @@
 // What the screens share.
+import avatar { Avatar }
+import icons { Icon }
+import router
+import widgets/dialog
+import widgets/menus
+import widgets/toasts
+import ../../src/account { Me }
 import ./sign_in { SignInAgain }
 
 // Goes around every screen.
@@ -6,13 +13,59 @@ pub view Layout(children: view()) {
   <title>"Head to Head Polls"</title>
   if Server.session_ended { <SignInAgain/> }
 
-  // Put any header in here too. An invisible screen keeps its typing and its scroll position.
-  <div class.signed-out={Server.session_ended}>
-    <main class="flow narrow">children()</main>
-  </div>
+  // An invisible screen keeps its typing and its scroll position.
+  <div class.signed-out={Server.session_ended}>children()</div>
+  <dialog.ConfirmDialog/>
+  <toasts.ToastList/>
 
   // The last title wins, and the screen's may be private.
   if Server.session_ended { <title>"Sign in again"</title> }
+}
+
+// Goes around the screens that need an account.
+pub view Shell(children: view()) in Layout {
+  live me = await Server.account.me()
+
+  task live { await Server.follow_changes() }
+
+  <Frame me={@me}>children()</Frame>
+}
+
+// Goes around the screens for choosing a password.
+pub view VisitorShell(children: view()) in Layout {
+  <Frame me={none}><div class="stack sign-in">children()</div></Frame>
+}
+
+pub view Frame(me: Me?, children: view()) {
+  live section: Text = router.segments().first() else "polls"
+
+  <div class="shell">
+    <header>
+      <a class="brand" href="/"><Icon name={icons.scale}/>"Head to Head"</a>
+      <nav>
+        <a href="/" aria-current={if @section is "polls" | "drafts" { "page" }}>
+          <Icon name={icons.vote}/>"Polls"
+        </a>
+        if me?.role == :chair {
+          <a href="/people" aria-current={if @section == "people" { "page" }}>
+            <Icon name={icons.users}/>"People"
+          </a>
+        }
+      </nav>
+      if me is some(user) { <div class="row"><AccountMenu name={user.name}/></div> }
+    </header>
+    <main class="flow">children()</main>
+  </div>
+}
+
+view AccountMenu(name: Str) {
+  <menus.Menu class="ghost" aria-label="Account">
+    view label() {
+      <Avatar name={name}/><span class="wide-only own-name">{name}</span>
+    }
+    <menus.MenuLink href="/account">"Your account"</menus.MenuLink>
+    <menus.MenuItem on.click={Server.sign_out("/")}>"Sign out"</menus.MenuItem>
+  </menus.Menu>
 }
 
 // An input and its label. If what's typed is refused, Stet puts the reason after the label, inside

@@ -1,73 +1,106 @@
 // The chairs' list of accounts. For anyone else the query is refused, and they get the error page.
+import avatar { Avatar }
+import icons { Icon }
+import locale
+import widgets/menus
+import widgets/toasts
 import ../../src/people { Person }
-import ../../src/roles { Role }
-import ./layout { Field, Layout }
+import ./layout { Field, Shell }
 
-view PeopleScreen() at "/people" in Layout {
+view PeopleScreen() at "/people" in Shell {
   live everyone = await Server.people.list()
+  live waiting = @everyone.filter(is_waiting)
 
   <title>"People"</title>
-  <nav><a href="/account">"Back"</a></nav>
   <h1>"People"</h1>
-  <ul class="list">
-    for person in @everyone { <PersonRow person={person}/> }
-  </ul>
-  <h2>"Invite someone"</h2>
+  <div class="with-aside">
+    <div class="stack">
+      if not @waiting.is_empty() {
+        <PeopleList heading="Waiting to be let in" listed={@waiting}/>
+      }
+      <PeopleList heading="The club" listed={@everyone.filter(person => not is_waiting(person))}/>
+    </div>
+    <InvitationForm/>
+  </div>
+}
+
+fn is_waiting(person: Person) -> Bool { person.role is :waiting and not person.is_disabled }
+
+fn by_name(take listed: List<Person>) -> List<Person> {
+  locale.sort_by(edit listed, person => person.name)
+  listed
+}
+
+view PeopleList(heading: Str, listed: List<Person>) {
+  <section class="card stack">
+    <h2>{heading}</h2>
+    <ul class="list" tabindex="-1">
+      for person in by_name(listed) { <PersonRow person={person}/> }
+    </ul>
+  </section>
+}
+
+view PersonRow(person: Person) {
+  <li tabindex="-1">
+    <Avatar name={person.name}/>
+    <div>{person.name}<small>{person.email}</small></div>
+    if person.role is :chair { <span class="badge primary">"Chair"</span> }
+    if person.is_invited { <span class="badge">"Invited"</span> }
+    if person.is_disabled { <span class="badge danger">"Disabled"</span> }
+    if is_waiting(person) {
+      <button aria-label="Let in {person.email}" on.click={await Server.people.let_in(person.id)}>
+        "Let in"
+      </button>
+    }
+    if person.is_me { <span class="badge">"You"</span> } else { <PersonMenu person={person}/> }
+  </li>
+}
+
+view PersonMenu(person: Person) {
+  <menus.Menu class="ghost icon" aria-label="Manage {person.email}">
+    view label() { <Icon name={icons.ellipsis}/> }
+    match person.role {
+      :member => <menus.MenuItem on.click={await Server.people.set_role(person.id, :chair)}>
+        "Make a chair"
+      </menus.MenuItem>
+      :chair => <menus.MenuItem on.click={await Server.people.set_role(person.id, :member)}>
+        "Make an ordinary member"
+      </menus.MenuItem>
+      :waiting => {}
+    }
+    <menus.MenuItem on.click={await Server.people.set_disabled(person.id, not person.is_disabled)}>
+      if person.is_disabled { "Enable" } else { "Disable" }
+    </menus.MenuItem>
+    if person.is_invited {
+      <menus.MenuItem on.click={await Server.people.withdraw(person.id)}>
+        "Withdraw invitation"
+      </menus.MenuItem>
+    }
+  </menus.Menu>
+}
+
+view InvitationForm() {
   <form
     class="card"
     on.submit={
       await Server.people.invite(form)
       form.reset()
+      toasts.show("The invitation is on its way.", kind: :success)
     }
   >
+    <h2>"Invite someone"</h2>
     <Field label="Their name" name="name" required autocomplete="off"/>
     <Field label="Their email" name="email" type="email" required autocomplete="off"/>
     <label>
       "Their role"
       <select name="role">
-        for role in Role.all.filter(it => it is not :waiting) key role {
-          <option value={role}>{role.name}</option>
-        }
+        <option value="member">"Member"</option>
+        <option value="chair">"Chair"</option>
       </select>
     </label>
-    <p class="muted">"A chair can demote or disable any other chair, including you."</p>
+    <small class="muted">
+      "A chair runs polls, and can demote or disable any other chair, including you."
+    </small>
     <button class="primary">"Invite"</button>
   </form>
-}
-
-view PersonRow(person: Person) {
-  <li tabindex="-1">
-    <div>
-      "{person.name} ({person.email})"
-      <small>
-        {person.role.name}
-        if person.is_invited { ", invited" }
-      </small>
-    </div>
-    if not person.is_me {
-      for role in Role.all.filter(it => it is not :waiting and it != person.role) key role {
-        <button
-          aria-label="Make {person.email} {role.name}"
-          on.click={await Server.people.set_role(person.id, role)}
-        >
-          "Make {role.name}"
-        </button>
-      }
-      verb = if person.is_disabled { "Enable" } else { "Disable" }
-      <button
-        aria-label="{verb} {person.email}"
-        on.click={await Server.people.set_disabled(person.id, not person.is_disabled)}
-      >
-        {verb}
-      </button>
-      if person.is_invited {
-        <button
-          aria-label="Delete {person.email}"
-          on.click={await Server.people.withdraw(person.id)}
-        >
-          "Delete"
-        </button>
-      }
-    }
-  </li>
 }
