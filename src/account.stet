@@ -16,6 +16,8 @@ export query me(user: User, db: State) -> Me {
   Me { name: name_of(db, user.id), role: roles.with_rank(user.role) }
 }
 
+export query me_if_signed_in(user: User?, db: State) -> Me? by anyone { me(try user, db) }
+
 export mutation rename(edit db: State, edit tx: Tx, name: Edit<UserName>) -> UserName {
   new_name = name.over(name_of(db, tx.user_id))
   db.names.put(tx.user_id, new_name)

@@ -1,9 +1,9 @@
 // A user's own account.
 import editing { Draft }
 import ../../src/account
-import ./layout { Field, Shell }
+import ./layout { Field, Layout }
 
-view AccountScreen() at "/account" in Shell {
+view AccountScreen() at "/account" in Layout {
   live me = await Server.account.me()
 
   <title>"Your account"</title>

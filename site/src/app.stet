@@ -1,8 +1,10 @@
 // The page. Each screen is a view with an address, in one of the files that's imported here.
 import calls { CallError }
 import site
-import ./layout { Frame, Layout }
+import ./layout { Layout }
 import ./account_screen
+import ./draft_editor
+import ./draft_screen
 import ./home_screen
 import ./people_screen
 import ./reset_screens
@@ -13,17 +15,15 @@ const config = site.Config {}
 // This takes a screen's place if there's no such address, or if a query that the screen awaits is
 // refused.
 view ErrorPage(error: CallError) at else in Layout {
-  <Frame me={none}>
-    // If a session has just ended, the layout is already offering a sign-in.
-    if error.kind is :signed_out and not Server.session_ended {
-      <Welcome/>
-    } else {
-      <div class="empty">
-        <h1>{error.message}</h1>
-        <a class="button" href="/">"Go to the polls"</a>
-      </div>
-    }
-  </Frame>
+  // If a session has just ended, the layout is already offering a sign-in.
+  if error.kind is :signed_out and not Server.session_ended {
+    <Welcome/>
+  } else {
+    <div class="empty">
+      <h1>{error.message}</h1>
+      <a class="button" href="/">"Go to the polls"</a>
+    </div>
+  }
 }
 
 view Welcome() {

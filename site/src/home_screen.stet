@@ -1,9 +1,9 @@
 // The first screen.
 import icons { Icon }
 import ../../src/account
-import ./layout { Shell }
+import ./layout { Layout }
 
-view HomeScreen() at "/" in Shell {
+view HomeScreen() at "/" in Layout {
   live me = await Server.account.me()
 
   if @me.role is :waiting {

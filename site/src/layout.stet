@@ -10,11 +10,19 @@ import ./sign_in { SignInAgain }
 
 // Goes around every screen.
 pub view Layout(children: view()) {
+  live me = await Server.account.me_if_signed_in()
+
+  task live {
+    run while @me is not none
+
+    await Server.follow_changes()
+  }
+
   <title>"Head to Head Polls"</title>
   if Server.session_ended { <SignInAgain/> }
 
   // An invisible screen keeps its typing and its scroll position.
-  <div class.signed-out={Server.session_ended}>children()</div>
+  <div class.signed-out={Server.session_ended}><Frame me={@me}>children()</Frame></div>
   <dialog.ConfirmDialog/>
   <toasts.ToastList/>
 
@@ -22,21 +30,7 @@ pub view Layout(children: view()) {
   if Server.session_ended { <title>"Sign in again"</title> }
 }
 
-// Goes around the screens that need an account.
-pub view Shell(children: view()) in Layout {
-  live me = await Server.account.me()
-
-  task live { await Server.follow_changes() }
-
-  <Frame me={@me}>children()</Frame>
-}
-
-// Goes around the screens for choosing a password.
-pub view VisitorShell(children: view()) in Layout {
-  <Frame me={none}><div class="stack sign-in">children()</div></Frame>
-}
-
-pub view Frame(me: Me?, children: view()) {
+view Frame(me: Me?, children: view()) {
   live section: Text = router.segments().first() else "polls"
 
   <div class="shell">

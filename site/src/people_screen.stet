@@ -5,9 +5,9 @@ import locale
 import widgets/menus
 import widgets/toasts
 import ../../src/people { Person }
-import ./layout { Field, Shell }
+import ./layout { Field, Layout }
 
-view PeopleScreen() at "/people" in Shell {
+view PeopleScreen() at "/people" in Layout {
   live everyone = await Server.people.list()
   live waiting = @everyone.filter(is_waiting)
 

@@ -1,9 +1,11 @@
 // A form that asks for a link by email, and the form that a reset link or an invitation opens.
 import router
 import ../../src/reset
-import ./layout { Field, VisitorShell }
+import ./layout { Field, Layout }
 
-view ForgotPassword() at "/forgot-password" in VisitorShell {
+view Narrow(children: view()) in Layout { <div class="stack sign-in">children()</div> }
+
+view ForgotPassword() at "/forgot-password" in Narrow {
   var is_sent = false
 
   <title>"Forgot your password?"</title>
@@ -28,7 +30,7 @@ view ForgotPassword() at "/forgot-password" in VisitorShell {
 }
 
 // The mailed link is /reset#CODE. Opening a second one in the same tab changes only the code.
-view ChoosePassword() at "/reset" in VisitorShell {
+view ChoosePassword() at "/reset" in Narrow {
   var is_set = false
 
   <title>"Choose a password"</title>

@@ -1,0 +1,8 @@
+.paper-form { width: 100%; max-width: 48rem; margin-inline: auto }
+.option-fields { display: grid; gap: .4rem; grid-template-columns: 1fr 1fr auto auto; align-items: start }
+.option-fields input { width: 100% }
+
+@media (max-width: 40rem) {
+  .option-fields { grid-template-columns: 1fr auto auto }
+  .note { grid-row: 2 }
+}

@@ -1,0 +1,126 @@
+// Where a chair writes a poll.
+import editing { Draft }
+import icons { Icon }
+import router
+import ../../share/paper { Option, Paper, TiebreakMethod, max_options }
+import ../../src/drafts
+import ./layout { Field, Layout }
+
+view NewDraft() at "/new" in Layout {
+  // Only a chair gets an answer, so anyone else is turned away before they've typed anything.
+  live _drafts = await Server.drafts.list()
+  var draft = Draft<Paper>.blank().preset((edit blank) => {
+    for id in 0..2 { blank.options.add().id.set(id) }
+  })
+
+  <title>"New poll"</title>
+  <form
+    class="paper-form"
+    edits={edit @draft}
+    key={1}
+    on.submit={
+      id = await Server.drafts.add(form)
+      router.push("/drafts/{id}")
+    }
+  >
+    <h1>"New poll"</h1>
+    <PaperFields draft={edit @draft} on.cancel={router.push("/")}/>
+  </form>
+}
+
+view EditDraft(id: Text) at "/drafts/{id}/edit" in Layout {
+  live saved = await Server.drafts.one(id)
+  var draft = Draft.of(@saved.paper)
+
+  <title>"Edit a draft"</title>
+  <form
+    class="paper-form"
+    edits={edit @draft}
+    key={id}
+    on.submit={
+      await Server.drafts.update(id, form)
+      router.push("/drafts/{id}")
+    }
+  >
+    <h1>"Edit a draft"</h1>
+    <PaperFields draft={edit @draft} on.cancel={router.push("/drafts/{id}")}/>
+  </form>
+}
+
+view PaperFields(edit draft: Draft<Paper>, on.cancel) {
+  <div class="card stack">
+    <Field label="Question" value={edit @draft.question} placeholder="Where shall we go in June?"/>
+    <div><label>"Details (optional)" <textarea value={edit @draft.details}></textarea></label></div>
+  </div>
+  <OptionFields draft={edit @draft}/>
+  <div class="card stack">
+    <label>
+      "Tiebreak"
+      <select value={edit @draft.tiebreak_method}>
+        <option value={TiebreakMethod.by_lot}>"Draw lots when voting opens"</option>
+        <option value={TiebreakMethod.as_listed}>"Favor the options in the order above"</option>
+      </select>
+    </label>
+    <small class="muted">
+      "It settles draws and equal victories. Everyone can see it before they vote."
+    </small>
+  </div>
+  <footer>
+    <button class="primary">"Save and preview"</button>
+    <button type="button" class="ghost" on.click={on.cancel()}>"Cancel"</button>
+  </footer>
+}
+
+view OptionFields(edit draft: Draft<Paper>) {
+  fn add_option() {
+    @draft.options.add().id.set(Random.below(1 << 50))
+    Window.focus("option-{@draft.options.size}")
+  }
+
+  <div class="card stack" tabindex="-1">
+    <h2>"Options"</h2>
+    for i, option in @draft.options {
+      number = i + 1
+      <div class="option-fields">
+        <div>
+          <input
+            id="option-{number}"
+            aria-label="Option {number}"
+            placeholder="Option {number}"
+            value={edit @draft.options[i].name}
+          />
+        </div>
+        <div class="note">
+          <input
+            aria-label="Note on option {number}"
+            placeholder="Note (optional)"
+            value={edit @draft.options[i].note}
+          />
+        </div>
+        <button
+          type="button"
+          class="ghost icon"
+          aria-label="Move option {number} up"
+          disabled={i == 0}
+          on.click={@draft.options.swap(i - 1, i)}
+        >
+          <Icon name={icons.arrow_up}/>
+        </button>
+        <button
+          type="button"
+          class="ghost icon"
+          aria-label="Remove option {number}"
+          disabled={@draft.options.size <= 2}
+          on.click={_ = @draft.options.remove(i)}
+        >
+          <Icon name={icons.x}/>
+        </button>
+      </div>
+    }
+    <div>
+      <button type="button" disabled={@draft.options.size >= max_options} on.click={add_option()}>
+        <Icon name={icons.plus}/>"Add an option"
+      </button>
+    </div>
+  </div>
+}

@@ -1,0 +1,54 @@
+// A draft, for a last look before voting opens.
+import calls
+import router
+import widgets/dialog
+import ../../src/drafts { ShownDraft }
+import ./layout { Layout }
+import ./paper_views { OptionLabel, PaperHeading }
+
+view DraftScreen(id: Text) at "/drafts/{id}" in Layout {
+  live draft = await Server.drafts.one(id)
+
+  <PaperHeading asking={@draft.paper}>
+    <span class="badge warning">"Draft"</span>
+    <span>"Only chairs can see this"</span>
+  </PaperHeading>
+  <div class="with-aside">
+    <section class="card stack">
+      <h2>"Options"</h2>
+      <ul class="list">
+        for option in @draft.paper.options { <li><OptionLabel option={option}/></li> }
+      </ul>
+    </section>
+    <NextSteps draft={@draft}/>
+  </div>
+}
+
+view NextSteps(draft: ShownDraft) {
+  live decision = calls.deciding_on(draft)
+
+  <aside class="card stack">
+    <h2>"Ready?"</h2>
+    <p>
+      match draft.paper.tiebreak_method {
+        :by_lot => "The tiebreak will be drawn by lot as voting opens."
+        :as_listed => "The tiebreak will favor the options in this order."
+      }
+    </p>
+    <p>"Read it over first. Once voting opens, the poll can't be edited or deleted."</p>
+    <div class="row">
+      <a class="button" href="/drafts/{draft.id}/edit">"Edit"</a>
+      <button
+        class="ghost"
+        on.click={
+          if await dialog.confirm("Delete this draft?", accept: "Delete it", is_destructive: true) {
+            await Server.drafts.delete(@decision.seen)
+            router.replace("/")
+          }
+        }
+      >
+        "Delete"
+      </button>
+    </div>
+  </aside>
+}
