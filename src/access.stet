@@ -4,7 +4,7 @@ import calls
 import server/backend { Staff, Tx, User }
 import server/private_rows
 import ./roles { Role }
-import ./state { Ballot, DraftPoll, Poll, State }
+import ./state { Ballot, DraftPoll, Poll, State, database }
 
 // ## Drafts
 // The chairs share these, and only a chair's call has a `Staff`.
@@ -45,6 +45,14 @@ pub fn poll_while_open(db: State, tx: Tx, id: Str) -> Poll {
   }
 
   found
+}
+
+// How many people could vote today.
+pub fn member_count(user: User) -> Int {
+  check_is_member(user.role)
+  database.members()
+    .list().items
+    .count(it => it.role >= Role.member.rank() and not it.disabled and not it.invited)
 }
 
 // ## Ballots

@@ -31,3 +31,5 @@ export query one(user: User, db: State, id: Text) -> ShownPoll {
       .map(it => ShownResult { closed_at: it.closed_at, outcome: it.outcome }),
   }
 }
+
+export query member_count(user: User) -> Int { access.member_count(user) }

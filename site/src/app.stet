@@ -7,6 +7,7 @@ import ./draft_editor
 import ./draft_screen
 import ./home_screen
 import ./people_screen
+import ./poll_screen
 import ./reset_screens
 import ./sign_in { SignInForm }
 

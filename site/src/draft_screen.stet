@@ -2,7 +2,9 @@
 import calls
 import router
 import widgets/dialog
+import ../../src/chairing
 import ../../src/drafts { ShownDraft }
+import ./closing_time_dialog { ClosingTimeDialog }
 import ./layout { Layout }
 import ./paper_views { OptionLabel, PaperHeading }
 
@@ -26,6 +28,7 @@ view DraftScreen(id: Text) at "/drafts/{id}" in Layout {
 
 view NextSteps(draft: ShownDraft) {
   live decision = calls.deciding_on(draft)
+  var is_opening = false
 
   <aside class="card stack">
     <h2>"Ready?"</h2>
@@ -37,6 +40,7 @@ view NextSteps(draft: ShownDraft) {
     </p>
     <p>"Read it over first. Once voting opens, the poll can't be edited or deleted."</p>
     <div class="row">
+      <button class="primary" on.click={@is_opening = true}>"Open voting"</button>
       <a class="button" href="/drafts/{draft.id}/edit">"Edit"</a>
       <button
         class="ghost"
@@ -51,4 +55,16 @@ view NextSteps(draft: ShownDraft) {
       </button>
     </div>
   </aside>
+  if @is_opening {
+    <ClosingTimeDialog
+      heading="How long is voting open?"
+      accept="Open the poll"
+      current={none}
+      on.choose={
+        await Server.chairing.open(@decision.seen, value)
+        router.replace("/polls/{draft.id}")
+      }
+      on.close={@is_opening = false}
+    />
+  }
 }

@@ -1,0 +1,56 @@
+// Asks when a poll should close by itself, in the chair's own time zone.
+import calls
+import locale
+import time { Date, TimeOfDay }
+import widgets/dialog
+import ./layout { Field }
+
+pub view ClosingTimeDialog(
+  heading: Str,
+  accept: Str,
+  current: Moment?,
+  on.choose: Moment?,
+  on.close,
+) {
+  live on_the_clock = current.map(at => at + (locale.utc_offset(at) else 0s))
+
+  fn choose(day: Date?, hour: TimeOfDay?) { await on.choose(closing_time(day, hour)) }
+
+  <dialog.Dialog aria-label={heading} on.close={on.close()}>
+    // allow(unchecked-edit): the caller sends a Seen of the time that this replaces.
+    <form data-never-store="" on.submit={await choose(form)}>
+      <h2>{heading}</h2>
+      <p>"Choose when the poll closes by itself, or leave the day blank to close it by hand."</p>
+      <div class="row">
+        <Field
+          label="Closing day"
+          name="day"
+          type="date"
+          value={@on_the_clock.map(at => "{time.date(at)}") else ""}
+        />
+        <Field
+          label="Closing time"
+          name="hour"
+          type="time"
+          value={@on_the_clock.map(hours_and_minutes) else "20:00"}
+        />
+      </div>
+      <footer>
+        <button type="button" class="ghost" on.click={on.close()}>"Cancel"</button>
+        <button class="primary">{accept}</button>
+      </footer>
+    </form>
+  </dialog.Dialog>
+}
+
+fn closing_time(day: Date?, hour: TimeOfDay?) -> Moment? {
+  chosen_day = try day
+  chosen_hour = hour else fail calls.invalid("Choose a time of day too.", field: "hour")
+  locale.moment_at(chosen_day, chosen_hour)
+    else fail calls.invalid("Your browser doesn't know which time zone you're in.")
+}
+
+fn hours_and_minutes(at: Moment) -> Text {
+  clock = time.time_of_day(at)
+  "{clock.hour.zero_pad(2)}:{clock.minute.zero_pad(2)}"
+}

@@ -1,0 +1,78 @@
+// The cards beside a poll.
+import calls
+import widgets/dialog
+import ../../src/chairing
+import ../../src/polls { ShownPoll }
+import ./closing_time_dialog { ClosingTimeDialog }
+
+pub view TurnoutCard(ballot_count: Int, member_count: Int) {
+  <section class="card stack turnout">
+    <h2>"{ballot_count.with_noun("ballot", "ballots")} so far"</h2>
+    <progress aria-label="Turnout" value={ballot_count} max={member_count}></progress>
+    <small class="muted">
+      "The club has {member_count.with_noun("member", "members")}. Nobody sees who has voted, and there are no totals until the poll closes."
+    </small>
+  </section>
+}
+
+pub view TiebreakCard(poll: ShownPoll) {
+  <section class="card stack tiebreak">
+    <h2>"Tiebreak"</h2>
+    <small class="muted">
+      match poll.paper.tiebreak_method {
+        :by_lot => "Drawn by lot"
+        :as_listed => "Set by the chair"
+      }
+      " before voting opened. It only settles draws and equal victories, in favor of the higher option."
+    </small>
+    <ol>
+      for option in poll.tiebreak { <li>{poll.paper.options[option].name}</li> }
+    </ol>
+  </section>
+}
+
+pub view ChairCard(poll: ShownPoll) {
+  live decision = calls.deciding_on(poll.closes_at)
+  var is_choosing_time = false
+
+  <section class="card stack">
+    <h2>"For the chair"</h2>
+    <div class="row">
+      <button on.click={@is_choosing_time = true}>"Set closing time"</button>
+      <button
+        on.click={
+          warning = closing_warning(poll.ballot_count)
+          if await dialog.confirm(
+            "Close this poll for good?",
+            detail: warning,
+            accept: "Close and count",
+          ) {
+            await Server.chairing.close(poll.id)
+          }
+        }
+      >
+        "Close now"
+      </button>
+    </div>
+  </section>
+  if @is_choosing_time {
+    <ClosingTimeDialog
+      heading="When should it close?"
+      accept="Save"
+      current={poll.closes_at}
+      on.choose={
+        await Server.chairing.set_closing_time(poll.id, @decision.seen, value)
+        @is_choosing_time = false
+      }
+      on.close={@is_choosing_time = false}
+    />
+  }
+}
+
+fn closing_warning(ballot_count: Int) -> Text {
+  match ballot_count {
+    0 => "Nobody has voted yet, so there would be no winner."
+    1 | 2 => "With only {ballot_count.with_noun("ballot", "ballots")}, the totals could give away how someone voted."
+    else => "{ballot_count} ballots are in. No more will be accepted, and every member will see the result."
+  }
+}

@@ -1,0 +1,41 @@
+// One poll.
+import locale
+import widgets/relative_time { RelativeTime }
+import ../../src/account
+import ../../src/polls { ShownPoll }
+import ./layout { Layout }
+import ./paper_views { PaperHeading }
+import ./poll_cards { ChairCard, TiebreakCard, TurnoutCard }
+
+view PollScreen(id: Text) at "/polls/{id}" in Layout {
+  live poll = await Server.polls.one(id)
+  live member_count = await Server.polls.member_count()
+  live me = await Server.account.me()
+
+  <PaperHeading asking={@poll.paper}><Standing poll={@poll}/></PaperHeading>
+  if @poll.result is none {
+    <div class="with-aside">
+      <aside class="stack">
+        <TurnoutCard ballot_count={@poll.ballot_count} member_count={@member_count}/>
+        if @me.role is :chair { <ChairCard poll={@poll}/> }
+        <TiebreakCard poll={@poll}/>
+      </aside>
+    </div>
+  }
+}
+
+view Standing(poll: ShownPoll) {
+  if poll.result is some(result) {
+    <span class="badge">"Closed"</span>
+    <span>
+      "{locale.date_time(result.closed_at)} · {poll.ballot_count.with_noun("ballot", "ballots")}"
+    </span>
+  } else {
+    <span class="badge success">"Open"</span>
+    if poll.closes_at is some(deadline) {
+      <span>"Closes " <RelativeTime at={deadline}/> " · {locale.date_time(deadline)}"</span>
+    } else {
+      <span>"Until a chair closes it"</span>
+    }
+  }
+}

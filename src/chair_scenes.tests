@@ -1,0 +1,88 @@
+// A chair opens and closes a poll through the page.
+import calls { Seen }
+import test_tabs { css, open_blank_tab }
+import time
+import server/scenarios { wait }
+import ../share/paper { paper_of }
+import ./account { joined, sign_in_by_form, signed_in }
+import ./chairing { open_poll }
+import ./drafts { add_draft, outing }
+import ./main { play }
+import ./people { invited }
+import ./polls
+import ./voting { vote }
+
+with scenarios
+
+test "a chair opens a poll until a time in their own zone, and then moves that" with test_tabs {
+  play(() => {
+    chair = signed_in("chair")
+    id = add_draft(chair, outing()).id
+    tab = open_blank_tab()
+    tab.set_time_zone("America/New_York")
+    tab.visit("/drafts/{id}")
+    sign_in_by_form(tab, "chair", "a-password")
+    tab.click("Open voting")
+    tab.type("Closing day", "2027-02-27")
+    tab.click("Open the poll")
+    expect tab.is_visible("That closing time has already passed. Choose a later one.")
+    tab.type("Closing day", "2027-03-04")
+    tab.type("Closing time", "21:30")
+    tab.click("Open the poll")
+    expect tab.address() == "/polls/{id}"
+    expect tab.has_text(css(".standing"), "Closes in 3 days · Mar 4, 2027, 9:30")
+    expect chair.send(Server.polls.one(id)).closes_at == time.parse("2027-03-05T02:30:00Z")
+
+    tab.click("Set closing time")
+    expect tab.value("Closing day") == "2027-03-04" and tab.value("Closing time") == "21:30"
+    tab.type("Closing day", "")
+    tab.click("Save")
+    expect tab.is_visible("Until a chair closes it")
+  })
+}
+
+test "a chair is told if another moves the closing time while they're choosing one" with test_tabs {
+  play(() => {
+    (chair, (ann, _), later) = (signed_in("chair"), invited("ann", :chair), Clock.now() + 48h)
+    id = open_poll(chair, outing())
+    tab = chair.open_tab("/polls/{id}")
+    tab.click("Set closing time")
+    ann.send(Server.chairing.set_closing_time(id, Seen.of(none), later))
+    wait(2s)
+    tab.click("Save")
+    expect tab.has_text(css("dialog"), "has changed since")
+    expect chair.send(Server.polls.one(id)).closes_at == later
+  })
+}
+
+test "a member sees the turnout and the tiebreak, but not the chair's buttons" with test_tabs {
+  play(() => {
+    (chair, (ann, _), (_, leaver_id)) = (signed_in("chair"), invited("ann"), invited("left"))
+    _ = (invited("bo"), joined("newcomer"))
+    chair.send(Server.people.set_disabled(leaver_id, true))
+    chair.send(Server.people.invite("Cy", "cy@example.com", :member))
+    names: [Str] = ["Abbey", "Beach", "Caves", "Docks"]
+    id = open_poll(chair, paper_of("Where to?", names))
+    tab = ann.open_tab("/polls/{id}")
+    vote(chair, id, "A")
+    wait(1s)
+    expect tab.is_visible("1 ballot so far") and tab.has_text(css(".turnout"), "has 3 members")
+    expect not tab.is_visible("Close now") and not tab.is_visible("Set closing time")
+
+    drawn = ann.send(Server.polls.one(id)).tiebreak
+    expect tab.texts(css(".tiebreak li")) == drawn.map(option => Text(names[option]))
+  })
+}
+
+test "a chair is warned before closing a poll whose totals would expose a voter" with test_tabs {
+  play(() => {
+    chair = signed_in("chair")
+    id = open_poll(chair, outing())
+    for voter in [copy chair, invited("ann").0] { vote(voter, id, "A") }
+    tab = chair.open_tab("/polls/{id}")
+    tab.click("Close now")
+    expect tab.is_visible("With only 2 ballots, the totals could give away how someone voted.")
+    tab.click("Close and count")
+    expect tab.is_visible("Closed") and tab.has_text(css(".standing"), "2 ballots")
+  })
+}
