@@ -14,6 +14,7 @@
 h1, h2, h3, p, li { overflow-wrap: anywhere }
 h1 { font-size: clamp(1.5rem, 4vw, 2rem) }
 h2 { font-size: 1.2rem }
+.card.stack { gap: .8rem }
 .list > li { align-items: center; gap: .6rem }
 .lead { font-size: 1.1rem; color: var(--muted-foreground); max-width: 46rem }
 
@@ -23,6 +24,19 @@ h2 { font-size: 1.2rem }
 @media (min-width: 56rem) {
   .with-aside { grid-template-columns: minmax(0, 1fr) 20rem }
   .welcome { grid-template-columns: 1fr 24rem; gap: 4rem; align-items: center; min-height: 70dvh }
+}
+
+.place {
+  display: grid;
+  place-items: center;
+  flex: none;
+  width: 1.75rem;
+  height: 1.75rem;
+  border-radius: 50%;
+  background: var(--ahead);
+  color: var(--card);
+  font-size: .875rem;
+  font-weight: 700;
 }
 
 .own-name { max-width: 12rem; overflow: hidden; text-overflow: ellipsis }

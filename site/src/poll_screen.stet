@@ -3,18 +3,22 @@ import locale
 import widgets/relative_time { RelativeTime }
 import ../../src/account
 import ../../src/polls { ShownPoll }
+import ../../src/voting
+import ./ballot_card { BallotCard }
 import ./layout { Layout }
 import ./paper_views { PaperHeading }
 import ./poll_cards { ChairCard, TiebreakCard, TurnoutCard }
 
 view PollScreen(id: Text) at "/polls/{id}" in Layout {
   live poll = await Server.polls.one(id)
+  live ballot = await Server.voting.mine(id)
   live member_count = await Server.polls.member_count()
   live me = await Server.account.me()
 
   <PaperHeading asking={@poll.paper}><Standing poll={@poll}/></PaperHeading>
   if @poll.result is none {
     <div class="with-aside">
+      <BallotCard poll={@poll} saved={@ballot}/>
       <aside class="stack">
         <TurnoutCard ballot_count={@poll.ballot_count} member_count={@member_count}/>
         if @me.role is :chair { <ChairCard poll={@poll}/> }

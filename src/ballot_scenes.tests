@@ -1,0 +1,123 @@
+// A member votes through the page.
+import test_tabs { BrowserTab, css }
+import server/scenarios { TestClient, wait }
+import ./account { signed_in }
+import ./chairing { open_poll }
+import ./drafts { outing }
+import ./main { play }
+import ./people { invited }
+import ./voting { has_ballot, vote }
+
+with scenarios
+
+// Returns Ann, an open poll's id, and her tab on it.
+fn at_the_poll() -> (TestClient, Text, BrowserTab) {
+  ((ann, _), id) = (invited("ann"), open_poll(signed_in("chair"), outing()))
+  tab = ann.open_tab("/polls/{id}")
+  (ann, id, tab)
+}
+
+fn ranked(tab: BrowserTab) -> Text { tab.texts(css(".ranked .place, .ranked strong")).join(" ") }
+
+test "a member ranks with a tie and an omission, and that's what's saved" with test_tabs {
+  play(() => {
+    (ann, id, tab) = at_the_poll()
+    expect tab.is_visible("You haven't voted") and tab.is_disabled("Cast my ballot")
+    for name in ["Docks", "Abbey", "Beach", "Caves"] { tab.click("Rank {name}") }
+    tab.click("Tie Caves with the one above")
+    tab.click("Leave out Abbey")
+    expect ranked(tab) == "1 Docks 2 Beach 2 Caves"
+      and tab.is_visible("This ranking isn't cast yet")
+    tab.click("Cast my ballot")
+    expect has_ballot(ann, id, "D B=C") and tab.is_visible("1 ballot so far")
+
+    tab.reload()
+    expect ranked(tab) == "1 Docks 2 Beach 2 Caves"
+      and tab.texts(css(".unranked strong")) == ["Abbey"]
+  })
+}
+
+test "a member reorders their ballot by the keys, replaces it and withdraws it" with test_tabs {
+  play(() => {
+    (ann, id, tab) = at_the_poll()
+    for step in ["Rank Abbey", "Rank Beach", "Cast my ballot"] { tab.click(step) }
+    tab.focus("Move Beach")
+    for key in ["space", "up", "space"] { tab.press(key) }
+    tab.click("Replace my ballot")
+    expect has_ballot(ann, id, "B A") and tab.is_visible("1 ballot so far")
+
+    tab.click("Withdraw")
+    tab.click("Withdraw it")
+    expect tab.is_visible("You haven't voted") and tab.is_visible("0 ballots so far")
+  })
+}
+
+test "a member drags an option into an empty ranking, and back out" with test_tabs {
+  play(() => {
+    (_, _, tab) = at_the_poll()
+    tab.drag("Move Caves", css(".ranked ul"))
+    expect ranked(tab) == "1 Caves"
+    wait(1s)
+    tab.drag("Move Caves", css(".unranked ul"))
+    expect ranked(tab) == ""
+  })
+}
+
+test "a ballot is cast once, whatever the network does" with test_tabs {
+  play(() => {
+    (ann, id, tab) = at_the_poll()
+    tab.click("Rank Caves")
+    tab.set_network(each(:lost_request(1), :lost_reply(1), :repeat(5s)))
+    tab.click("Cast my ballot")
+    wait(45s)
+    expect has_ballot(ann, id, "C") and tab.has_text(css(".ballot .status"), "Cast ")
+    expect not tab.has_text(css("body"), "somewhere else")
+  })
+}
+
+test "what's ranked while a ballot is on its way is kept, and shown as not cast" with test_tabs {
+  play(() => {
+    (ann, id, tab) = at_the_poll()
+    tab.set_network(:late_request(3s))
+    for step in ["Rank Caves", "Cast my ballot", "Rank Abbey"] { tab.click(step) }
+    wait(10s)
+    expect has_ballot(ann, id, "C") and ranked(tab) == "1 Caves 2 Abbey"
+    expect tab.is_visible("This ranking isn't cast yet")
+  })
+}
+
+test "a member is told before they replace a ballot from another device" with test_tabs {
+  play(() => {
+    (ann, id, tab) = at_the_poll()
+    tab.click("Rank Caves")
+    vote(ann, id, "A")
+    wait(2s)
+    tab.click("Replace my ballot")
+    expect has_ballot(ann, id, "A") and tab.has_text(css("body"), "has changed since")
+    tab.click("Replace my ballot")
+    expect has_ballot(ann, id, "C")
+  })
+}
+
+test "a member whose ballot arrives after the closing is told" with test_tabs {
+  play(() => {
+    (ann, id, tab) = at_the_poll()
+    tab.click("Rank Caves")
+    tab.set_network(:late_request(2s))
+    tab.click("Cast my ballot")
+    signed_in("chair").send(Server.chairing.close(id))
+    wait(5s)
+    expect tab.is_visible("Voting has closed, so that wasn't saved.")
+    expect ann.send(Server.voting.mine(id)) is none
+  })
+}
+
+test "a member is asked before leaving a ranking that isn't cast" with test_tabs {
+  play(() => {
+    (_, id, tab) = at_the_poll()
+    for step in ["Rank Caves", "Polls", "Stay"] { tab.click(step) }
+    expect tab.address() == "/polls/{id}" and ranked(tab) == "1 Caves"
+    for step in ["Undo changes", "Polls"] { tab.click(step) }
+    expect tab.address() == "/"
+  })
+}
