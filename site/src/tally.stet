@@ -1,0 +1,87 @@
+// Puts a count into words.
+import ../../share/ranked_pairs { Outcome, Step }
+import ../../share/victories { Victory }
+
+// `names` are the options', in the order of the paper.
+pub data Tally { names: List<Text>, ballot_count: Int, outcome: Outcome }
+
+// One pair's contest, from one option's side.
+pub data Matchup { key rival: Size, votes: Size, rival_votes: Size, is_ahead: Bool, step: Step }
+
+pub fn Tally.winner(self) -> Size { @outcome.order[0] }
+
+pub fn Tally.matchup(self, option: Size, rival: Size) -> Matchup {
+  step = @outcome.steps.first_where(it => it.victory.is_between(option, rival))
+    else panic("every pair has a step")
+  Victory { winner, votes_for, votes_against, .. } = step.victory
+  if winner == option {
+    Matchup { rival, votes: votes_for, rival_votes: votes_against, is_ahead: step.is_locked, step }
+  } else {
+    Matchup {
+      rival,
+      votes: votes_against,
+      rival_votes: votes_for,
+      is_ahead: not step.is_locked,
+      step,
+    }
+  }
+}
+
+// The rivals come in the order that they finished.
+pub fn Tally.matchups(self, option: Size) -> List<Matchup> {
+  @outcome.order.filter(rival => rival != option).map(rival => @matchup(option, rival))
+}
+
+pub type Verdict = won | drew | lost
+
+pub fn Matchup.verdict(self) -> Verdict {
+  if @votes > @rival_votes { :won } else if @votes == @rival_votes { :drew } else { :lost }
+}
+
+// Such as "won 3, lost 1".
+pub fn Tally.record(self, option: Size) -> Text {
+  verdicts = @matchups(option).map(it => it.verdict())
+  Verdict.all
+    .filter(verdict => verdicts.has(verdict))
+    .map(verdict => "{verdict.name} {verdicts.count(it => it == verdict)}")
+    .join(", ")
+}
+
+// How the winner won, in a sentence or two.
+pub fn Tally.summary(self) -> Text {
+  verdicts = @matchups(@winner()).map(it => it.verdict())
+  match (verdicts.count(it => it == :lost), verdicts.count(it => it == :drew)) {
+    (0, 0) => "It beat every other option head to head."
+    (0, draws) =>
+      "No option beat it head to head, though it drew with {draws.with_noun("rival", "rivals")}."
+    (1, _) => "No option beat all the others. Its one defeat was the weakest link in a loop, so that was skipped."
+    (defeats, _) => "No option beat all the others. Each of its {defeats} defeats was the weakest link in a loop, so they were skipped."
+  }
+}
+
+// Why a step went as it did. If it has a chain, that's meant to follow.
+pub fn Tally.reason(self, step: Step) -> Text {
+  Step { victory, is_locked, settled_by } = step
+  (winner, loser) = (@names[victory.winner], @names[victory.loser])
+  if victory.is_draw() {
+    draw: Text = "{winner} and {loser} drew {score(victory)}"
+    if settled_by.is_empty() { return "{draw}, and the tiebreak favors {winner}." }
+    return "{draw}, but {if is_locked { winner } else { loser }} was already ahead:"
+  }
+
+  if is_locked { return "{@describe(victory)}." }
+  skipped: Text = "{@describe(victory)}, but that was skipped, since it would form a loop with"
+  if settled_by.all(link => link.margin() > victory.margin()) {
+    return "{skipped} stronger victories:"
+  }
+
+  "{skipped} victories that are at least as strong. The tiebreak put the equal ones first:"
+}
+
+pub fn Tally.describe(self, victory: Victory) -> Text {
+  (winner, loser) = (@names[victory.winner], @names[victory.loser])
+  if victory.is_draw() { return "{winner} drew with {loser}, and has the tiebreak" }
+  "{winner} beat {loser} {score(victory)}"
+}
+
+pub fn score(victory: Victory) -> Text { "{victory.votes_for}–{victory.votes_against}" }
