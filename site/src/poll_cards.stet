@@ -1,8 +1,10 @@
 // The cards beside a poll.
 import calls
 import widgets/dialog
+import ../../share/ranking { Place, Ranking }
 import ../../src/chairing
 import ../../src/polls { ShownPoll }
+import ../../src/voting { OwnBallot }
 import ./closing_time_dialog { ClosingTimeDialog }
 
 pub view TurnoutCard(ballot_count: Int, member_count: Int) {
@@ -29,6 +31,38 @@ pub view TiebreakCard(poll: ShownPoll) {
       for option in poll.tiebreak { <li>{poll.paper.options[option].name}</li> }
     </ol>
   </section>
+}
+
+// The ballot starts folded, since a result is often shown to a whole room.
+pub view CountedBallotCard(names: List<Text>, ballot: OwnBallot?) {
+  <section class="card stack own-ballot">
+    <h2>"Your ballot"</h2>
+    if ballot is some(own) {
+      <small class="muted">"It was counted, and only you can see it."</small>
+      <details>
+        <summary>"Show my ballot"</summary>
+        <ol>
+          for place in 1..=names.size if own.ranking.has(Place(place)) {
+            <li>{names_at(names, own.ranking, place).join(" = ")}</li>
+          }
+        </ol>
+        if own.ranking.has(none) {
+          <p class="muted">"Left out: {names_at(names, own.ranking, none).join(", ")}"</p>
+        }
+      </details>
+    } else {
+      <small class="muted">"You didn't vote in this poll."</small>
+    }
+  </section>
+}
+
+fn names_at(names: [Text], places: Ranking, place: Place?) -> List<Text> {
+  var found = List<Text>()
+  for option, name in names {
+    if places[option] == place { found.push(name) }
+  }
+
+  found
 }
 
 pub view ChairCard(poll: ShownPoll) {

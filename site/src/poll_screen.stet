@@ -1,13 +1,16 @@
 // One poll.
 import locale
 import widgets/relative_time { RelativeTime }
+import ../../share/ranked_pairs { Outcome }
 import ../../src/account
 import ../../src/polls { ShownPoll }
-import ../../src/voting
+import ../../src/voting { OwnBallot }
 import ./ballot_card { BallotCard }
 import ./layout { Layout }
 import ./paper_views { PaperHeading }
-import ./poll_cards { ChairCard, TiebreakCard, TurnoutCard }
+import ./poll_cards { ChairCard, CountedBallotCard, TiebreakCard, TurnoutCard }
+import ./result_view { ResultView }
+import ./tally { Tally }
 
 view PollScreen(id: Text) at "/polls/{id}" in Layout {
   live poll = await Server.polls.one(id)
@@ -16,7 +19,9 @@ view PollScreen(id: Text) at "/polls/{id}" in Layout {
   live me = await Server.account.me()
 
   <PaperHeading asking={@poll.paper}><Standing poll={@poll}/></PaperHeading>
-  if @poll.result is none {
+  if @poll.result is some(result) {
+    <ClosedPoll poll={@poll} outcome={result.outcome} ballot={@ballot}/>
+  } else {
     <div class="with-aside">
       <BallotCard poll={@poll} saved={@ballot}/>
       <aside class="stack">
@@ -25,6 +30,19 @@ view PollScreen(id: Text) at "/polls/{id}" in Layout {
         <TiebreakCard poll={@poll}/>
       </aside>
     </div>
+  }
+}
+
+view ClosedPoll(poll: ShownPoll, outcome: Outcome, ballot: OwnBallot?) {
+  live names: List<Text> = poll.paper.options.map(option => option.name)
+
+  if poll.ballot_count == 0 {
+    <p class="empty">"Nobody voted, so there's no winner."</p>
+  } else {
+    <ResultView counted={Tally { names: @names, ballot_count: poll.ballot_count, outcome }}>
+      <CountedBallotCard names={@names} ballot={ballot}/>
+      <TiebreakCard poll={poll}/>
+    </ResultView>
   }
 }
 

@@ -1,0 +1,76 @@
+// Members read a result on the page. Each figure here was worked out by hand from the ballots.
+import test_tabs { BrowserTab, css }
+import server/scenarios { wait }
+import ./account { signed_in }
+import ./chairing { open_poll }
+import ./drafts { outing }
+import ./main { play }
+import ./people { invited }
+import ./voting { vote }
+
+with scenarios
+
+// Caves, Abbey and Beach beat each other in a loop, and each beats Docks. Returns the tab of the
+// last voter, who ranked Docks, and then Abbey tied with Caves.
+fn after_a_loop() -> BrowserTab {
+  chair = signed_in("chair")
+  id = open_poll(chair, outing())
+  camps: [(Int, Str)] = [(4, "C A B"), (4, "A B C"), (3, "B C A"), (1, "D A=C")]
+  for camp, (voters, ballot) in camps {
+    for voter in 0..voters { vote(invited("voter-{camp}-{voter}").0, id, ballot) }
+  }
+
+  chair.send(Server.chairing.close(id))
+  signed_in("voter-3-0").open_tab("/polls/{id}")
+}
+
+test "the result shows the order, and why the winner is ahead of each rival" with test_tabs {
+  play(() => {
+    tab = after_a_loop()
+    expect tab.texts(css(".winner h2")) == ["Caves"]
+      and tab.has_text(css(".standing"), "12 ballots")
+    expect tab.texts(css(".final-order .place, .final-order strong")).join(" ")
+      == "1 Caves 2 Abbey 3 Beach 4 Docks"
+    expect tab.texts(css(".final-order small"))
+      == ["won 2, lost 1", "won 2, lost 1", "won 2, lost 1", "lost 3"]
+    expect tab.texts(css(".matchups h3")) == ["Ahead of Abbey", "Ahead of Beach", "Ahead of Docks"]
+    expect tab.texts(css(".matchups .badge")) == ["Won", "Lost", "Won"]
+    expect tab.texts(css(".tug b")) == ["7", "4", "5", "7", "11", "1"]
+    expect tab.texts(css(".undecided")) == ["1 had no preference"]
+    expect tab.texts(css(".chain li")) == ["Caves beat Abbey 7–4", "Abbey beat Beach 9–3"]
+    for part, share in [7, 1, 4] {
+      bar = css(".matchups > li:first-child .rope span:nth-child({part + 1})")
+      expect (tab.attribute(bar, "style") else "").contains("flex-grow: {share}")
+    }
+  })
+}
+
+test "any other option's place is explained too" with test_tabs {
+  play(() => {
+    tab = after_a_loop()
+    tab.click("Explain Beach")
+    expect tab.texts(css(".matchups h3")) == ["Behind Caves", "Behind Abbey", "Ahead of Docks"]
+    expect tab.texts(css(".tug b")) == ["7", "5", "3", "9", "11", "1"]
+  })
+}
+
+test "a member can look at the ballot that was counted for them, and nobody else's" with test_tabs {
+  play(() => {
+    tab = after_a_loop()
+    tab.click("Show my ballot")
+    expect tab.texts(css(".own-ballot li")) == ["Docks", "Abbey = Caves"]
+      and tab.is_visible("Left out: Beach")
+    expect signed_in("chair").open_tab(tab.address()).is_visible("You didn't vote in this poll.")
+  })
+}
+
+test "at the closing time the ballot goes, and with no votes there's no winner" with test_tabs {
+  play(() => {
+    chair = signed_in("chair")
+    tab = chair.open_tab("/polls/{open_poll(chair, outing(), Clock.now() + 1m)}")
+    expect tab.is_visible("Cast my ballot")
+    wait(62s)
+    expect tab.is_visible("Nobody voted, so there's no winner.")
+    expect not tab.is_visible("Cast my ballot") and tab.count(css(".winner")) == 0
+  })
+}
