@@ -54,6 +54,39 @@ test "any other option's place is explained too" with test_tabs {
   })
 }
 
+test "the steps run from the widest margin down, and the skipped one shows its loop"
+    with test_tabs {
+  play(() => {
+    tab = after_a_loop()
+    tab.click("Step by step")
+    expect tab.texts(css("tbody td")).chunks(4).map(row => row.join(" | ")) == [
+      "1. Abbey over Docks | 11–1 | 10 | Locked in",
+      "2. Beach over Docks | 11–1 | 10 | Locked in",
+      "3. Caves over Docks | 11–1 | 10 | Locked in",
+      "4. Abbey over Beach | 9–3 | 6 | Locked in",
+      "5. Caves over Abbey | 7–4 | 3 | Locked in",
+      "6. Beach over Caves | 7–5 | 2 | Skipped",
+    ]
+    tab.click("Next step")
+    expect tab.is_visible("Beach beat Docks 11–1.") and tab.count(css(".earlier")) == 1
+    expect place_pointed_at(tab, ".locking") == 4
+
+    tab.click("6. Beach over Caves")
+    expect tab.is_visible("Step 6 of 6") and tab.is_disabled("Next step")
+    expect tab.count(css(".earlier")) == 5 and tab.count(css(".in_loop")) == 2
+    expect place_pointed_at(tab, ".skipping") == 1
+  })
+}
+
+// The number in the circle that's nearest to an arrow's head.
+fn place_pointed_at(tab: BrowserTab, arrow: Str) -> Int? {
+  (head, circles) =
+    (tab.bounding_box(css("{arrow} polygon")), tab.bounding_boxes(css(".node circle")))
+  distances = circles.map(it => ((it.x - head.x).abs() + (it.y - head.y).abs()).to_int() else 0)
+  nearest = try distances.find(try distances.min())
+  tab.texts(css(".node .number"))[nearest].to_int()
+}
+
 test "a member can look at the ballot that was counted for them, and nobody else's" with test_tabs {
   play(() => {
     tab = after_a_loop()

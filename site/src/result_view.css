@@ -22,7 +22,7 @@
 .winner p { margin: .25rem 0 0 }
 
 .final-order { margin: 0 -.5rem; padding: 0; list-style: none }
-.final-order button { display: flex; align-items: center; gap: .75rem; width: 100%; padding: .5rem; border-radius: var(--radius) }
+.final-order button { display: flex; align-items: center; justify-content: start; gap: .75rem; width: 100%; padding: .5rem; border-radius: var(--radius) }
 .final-order button:hover { background: var(--muted) }
 .final-order button[aria-pressed=true] { background: color-mix(in srgb, var(--ahead) 12%, var(--card)) }
 .final-order small { display: block }

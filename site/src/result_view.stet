@@ -1,11 +1,19 @@
 // A count's winner, its order, and the victories behind them.
 import icons { Icon }
+import widgets/tabs
 import ./matchups { Matchups }
+import ./replay { Replay }
 import ./tally { Tally }
+
+table Evidence | label: Str {
+  matchups     | "Head to head"
+  replay       | "Step by step"
+}
 
 // `children` is drawn under the order.
 pub view ResultView(counted: Tally, children: view()) {
   var picked: Size? = none
+  var evidence = Evidence.matchups
   live in_focus = @picked else counted.winner()
 
   <div class="result">
@@ -17,8 +25,31 @@ pub view ResultView(counted: Tally, children: view()) {
         <p>{counted.summary()}</p>
       </div>
     </div>
-    <FinalOrder counted={counted} in_focus={@in_focus} on.pick={@picked = value}/>
-    <section class="card stack evidence"><Matchups counted={counted} option={@in_focus}/></section>
+    <FinalOrder
+      counted={counted}
+      in_focus={@in_focus}
+      on.pick={
+        @picked = value
+        @evidence = :matchups
+      }
+    />
+    <section class="card stack evidence">
+      <tabs.Tabs
+        id="evidence"
+        aria-label="The victories"
+        items={Evidence.all}
+        selected={@evidence}
+        on.select={@evidence = value}
+      >
+        view label(choice) { {choice.label} }
+      </tabs.Tabs>
+      <tabs.Panel id="evidence" class="stack">
+        match @evidence {
+          :matchups => <Matchups counted={counted} option={@in_focus}/>
+          :replay => <Replay counted={counted}/>
+        }
+      </tabs.Panel>
+    </section>
     <div class="stack">children()</div>
   </div>
 }
