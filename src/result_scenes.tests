@@ -87,6 +87,20 @@ fn place_pointed_at(tab: BrowserTab, arrow: Str) -> Int? {
   tab.texts(css(".node .number"))[nearest].to_int()
 }
 
+test "the grid has every pair's votes, in the final order" with test_tabs {
+  play(() => {
+    tab = after_a_loop()
+    tab.click("Every pair")
+    expect tab.texts(css(".row-name, .votes")).chunks(4).map(row => row.join(" ")) == [
+      "1. Caves 7–4 5–7 11–1",
+      "2. Abbey 4–7 9–3 11–1",
+      "3. Beach 7–5 3–9 11–1",
+      "4. Docks 1–11 1–11 1–11",
+    ]
+    expect tab.texts(css("del")) == ["5–7", "7–5"]
+  })
+}
+
 test "a member can look at the ballot that was counted for them, and nobody else's" with test_tabs {
   play(() => {
     tab = after_a_loop()

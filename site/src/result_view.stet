@@ -2,12 +2,14 @@
 import icons { Icon }
 import widgets/tabs
 import ./matchups { Matchups }
+import ./pair_grid { PairGrid }
 import ./replay { Replay }
 import ./tally { Tally }
 
 table Evidence | label: Str {
   matchups     | "Head to head"
   replay       | "Step by step"
+  grid         | "Every pair"
 }
 
 // `children` is drawn under the order.
@@ -47,6 +49,7 @@ pub view ResultView(counted: Tally, children: view()) {
         match @evidence {
           :matchups => <Matchups counted={counted} option={@in_focus}/>
           :replay => <Replay counted={counted}/>
+          :grid => <PairGrid counted={counted}/>
         }
       </tabs.Panel>
     </section>
