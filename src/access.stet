@@ -28,6 +28,11 @@ fn find_poll(db: State, id: Str) -> Poll {
   db.polls.get(id) else fail calls.not_found("There's no poll at this address.")
 }
 
+pub fn polls(db: State, user: User) -> List<(Text, Poll)> {
+  check_is_member(user.role)
+  db.polls.all().to_list()
+}
+
 pub fn poll(db: State, user: User, id: Str) -> Poll {
   check_is_member(user.role)
   find_poll(db, id)

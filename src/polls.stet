@@ -3,7 +3,7 @@ import server/backend { User }
 import ../share/paper { Paper }
 import ../share/ranked_pairs { Outcome }
 import ./access
-import ./state { State }
+import ./state { Poll, State }
 
 pub data ShownResult { closed_at: Moment, outcome: Outcome }
 
@@ -33,3 +33,58 @@ export query one(user: User, db: State, id: Text) -> ShownPoll {
 }
 
 export query member_count(user: User) -> Int { access.member_count(user) }
+
+// ## The list
+
+pub data OpenEntry {
+  key id: Text,
+  question: Text,
+  option_count: Int,
+  ballot_count: Int,
+  closes_at: Moment?,
+  has_my_ballot: Bool,
+}
+
+// There's no `winner` if nobody voted.
+pub data ClosedEntry {
+  key id: Text,
+  question: Text,
+  ballot_count: Int,
+  closed_at: Moment,
+  winner: Text?,
+}
+
+pub data Overview { open: List<OpenEntry> = [], closed: List<ClosedEntry> = [] }
+
+// The polls that close soonest come first, and so do the newest results.
+export query overview(user: User, db: State) -> Overview {
+  var listed = Overview {}
+  for (id, poll) in access.polls(db, user) {
+    match closed_entry(db, id, poll) {
+      some(entry) => listed.closed.push(entry)
+      none => listed.open.push(open_entry(db, user, id, poll))
+    }
+  }
+
+  listed.open.sort_by(entry => (entry.closes_at is none, entry.closes_at else Moment.epoch()))
+  listed.closed.sort_with((a, b) => a.closed_at > b.closed_at)
+  listed
+}
+
+fn open_entry(db: State, user: User, id: Str, poll: Poll) -> OpenEntry {
+  OpenEntry {
+    id,
+    question: poll.paper.question,
+    option_count: poll.paper.options.size,
+    ballot_count: db.ballots.count_under(id),
+    closes_at: poll.closes_at,
+    has_my_ballot: access.own_ballot(db, user, id) is not none,
+  }
+}
+
+fn closed_entry(db: State, id: Str, poll: Poll) -> ClosedEntry? {
+  (closed_at, first) = try db.results.read(id, it => (it.closed_at, it.outcome.order[0]))
+  ballot_count = db.ballots.count_under(id)
+  winner: Text? = if ballot_count > 0 { poll.paper.options[first].name } else { none }
+  ClosedEntry { id, question: poll.paper.question, ballot_count, closed_at, winner }
+}

@@ -1,0 +1,51 @@
+// The list of polls, as each kind of person sees it.
+import test_tabs { css }
+import server/scenarios { wait }
+import ../share/paper { Paper }
+import ./account { joined, signed_in }
+import ./chairing { open_poll }
+import ./drafts { add_draft, outing }
+import ./main { play }
+import ./people { invited }
+import ./voting { vote }
+
+with scenarios
+
+fn asking(question: Str) -> Paper { Paper { ..outing(), question } }
+
+test "the polls that close soonest come first, and then the newest results" with test_tabs {
+  play(() => {
+    (chair, (ann, _)) = (signed_in("chair"), invited("ann"))
+    vote(ann, open_poll(chair, asking("Soon?"), Clock.now() + 50h), "A")
+    vote(chair, open_poll(chair, asking("Whenever?")), "A")
+    _ = open_poll(chair, asking("Later?"), Clock.now() + 100h)
+    (decided, ignored) =
+      (open_poll(chair, asking("Decided?")), open_poll(chair, asking("Ignored?")))
+    for voter in [copy ann, copy chair] { vote(voter, decided, "C") }
+    for id in [ignored, decided] {
+      chair.send(Server.chairing.close(id))
+      wait(1s)
+    }
+
+    expect ann.open_tab("/").texts(css(".tile > *")).chunks(3).map(tile => tile.join(" | ")) == [
+      "Soon? | 4 options · 1 ballot · closes in 2 days | You've voted",
+      "Later? | 4 options · 0 ballots · closes in 4 days | Vote now",
+      "Whenever? | 4 options · 1 ballot | Vote now",
+      "Decided? | Mar 1, 2027 · 2 ballots | Caves",
+      "Ignored? | Mar 1, 2027 · 0 ballots | No winner",
+    ]
+  })
+}
+
+test "only a chair is shown drafts, newcomers and the button for a new poll" with test_tabs {
+  play(() => {
+    (chair, (ann, _), _) = (signed_in("chair"), invited("ann"), joined("newcomer"))
+    _ = add_draft(chair, outing())
+    (office, tab) = (chair.open_tab("/"), ann.open_tab("/"))
+    for text in ["Where to?", "1 person is waiting to be let in", "New poll"] {
+      expect office.is_visible(text) and not tab.is_visible(text)
+    }
+
+    expect tab.is_visible("There's nothing to vote on right now.")
+  })
+}
