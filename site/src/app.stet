@@ -6,6 +6,7 @@ import ./account_screen
 import ./draft_editor
 import ./draft_screen
 import ./home_screen
+import ./method_screen
 import ./people_screen
 import ./poll_screen
 import ./reset_screens
@@ -34,6 +35,7 @@ view Welcome() {
       <p class="lead">
         "With many options, a show of hands can pick one that most people dislike. Here you rank them in private, every pair is compared, and everyone sees why the winner came out ahead."
       </p>
+      <p><a href="/how-it-works">"See how the count works"</a></p>
     </div>
     <SignInForm/>
   </div>

@@ -37,7 +37,7 @@ view Frame(me: Me?, children: view()) {
     <header>
       <a class="brand" href="/"><Icon name={icons.scale}/>"Head to Head"</a>
       <nav>
-        <a href="/" aria-current={if @section is "polls" | "drafts" { "page" }}>
+        <a href="/" aria-current={if @section is "polls" | "drafts" | "new" { "page" }}>
           <Icon name={icons.vote}/>"Polls"
         </a>
         if me?.role == :chair {
@@ -45,6 +45,9 @@ view Frame(me: Me?, children: view()) {
             <Icon name={icons.users}/>"People"
           </a>
         }
+        <a href="/how-it-works" aria-current={if @section == "how-it-works" { "page" }}>
+          <Icon name={icons.lightbulb}/>"How it works"
+        </a>
       </nav>
       if me is some(user) { <div class="row"><AccountMenu name={user.name}/></div> }
     </header>
