@@ -14,7 +14,7 @@ test "a visitor sees a split vote put right, and changes who wins a loop" with t
     expect tab.texts(css(".tug b")) == ["7", "3", "6", "4"]
 
     tab.click("A loop")
-    expect tab.texts(css(".chain li")) == ["Pasta beat Oysters 6–3", "Oysters beat Pizza 7–2"]
+    expect tab.texts(css(".chain li")) == ["Pasta beat Oysters (6–3)", "Oysters beat Pizza (7–2)"]
     tab.type("Oysters, then Pizza", "5")
     expect tab.texts(css(".final-order strong")) == ["Oysters", "Pizza", "Pasta"]
   })

@@ -37,7 +37,7 @@ test "the result shows the order, and why the winner is ahead of each rival" wit
     expect tab.texts(css(".matchups .badge")) == ["Won", "Lost", "Won"]
     expect tab.texts(css(".tug b")) == ["7", "4", "5", "7", "11", "1"]
     expect tab.texts(css(".undecided")) == ["1 had no preference"]
-    expect tab.texts(css(".chain li")) == ["Caves beat Abbey 7–4", "Abbey beat Beach 9–3"]
+    expect tab.texts(css(".chain li")) == ["Caves beat Abbey (7–4)", "Abbey beat Beach (9–3)"]
     for part, share in [7, 1, 4] {
       bar = css(".matchups > li:first-child .rope span:nth-child({part + 1})")
       expect (tab.attribute(bar, "style") else "").contains("flex-grow: {share}")
@@ -68,7 +68,7 @@ test "the steps run from the widest margin down, and the skipped one shows its l
       "6. Beach over Caves | 7–5 | 2 | Skipped",
     ]
     tab.click("Next step")
-    expect tab.is_visible("Beach beat Docks 11–1.") and tab.count(css(".earlier")) == 1
+    expect tab.is_visible("Beach beat Docks (11–1).") and tab.count(css(".earlier")) == 1
     expect place_pointed_at(tab, ".locking") == 4
 
     tab.click("6. Beach over Caves")

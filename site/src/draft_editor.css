@@ -1,4 +1,5 @@
 .paper-form { width: 100%; max-width: 48rem; margin-inline: auto }
+label + small { margin-top: 0 }
 .option-fields { display: grid; gap: .4rem; grid-template-columns: 1fr 1fr auto auto; align-items: start }
 .option-fields input { width: 100% }
 

@@ -1,6 +1,6 @@
 .groups { display: grid; gap: 2rem }
 section { display: grid; gap: 1rem; grid-template-columns: repeat(auto-fill, minmax(min(20rem, 100%), 1fr)); margin: 0; padding: 0; border: 0 }
-h2, .empty { grid-column: 1 / -1; max-width: none }
+h2, .empty, .alert { grid-column: 1 / -1; max-width: none }
 h2, h3, p { margin: 0 }
 
 .tile { display: grid; gap: .35rem; grid-template-rows: auto 1fr auto; margin: 0; color: inherit; text-decoration: none }

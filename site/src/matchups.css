@@ -1,4 +1,5 @@
 h2, h3, p { margin: 0 }
+h2 { outline: none }
 .matchups { margin: 0; padding: 0; list-style: none }
 .matchups > li { display: grid; gap: .35rem; margin: 0; padding-block: .9rem }
 .matchups > li + li { border-top: 1px solid var(--border) }

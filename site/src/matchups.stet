@@ -3,7 +3,7 @@ import ../../share/ranked_pairs { Step }
 import ./tally { Matchup, Tally }
 
 pub view Matchups(counted: Tally, option: Size) {
-  <h2>
+  <h2 id="matchups" tabindex="-1">
     if option == counted.winner() {
       "Why {counted.names[option]} came out ahead"
     } else {

@@ -14,7 +14,7 @@ pub view PairGrid(counted: Tally) {
     name: "{i + 1}. {counted.names[@order[i]]}",
   })
 
-  live columns = columns_for(@order)
+  live columns = columns_for(@order, counted.ballot_count)
   live table = data_table.table(@rows, row => "{row.option}", @columns, is_paged: false)
 
   <p class="muted">
@@ -38,12 +38,15 @@ pub view PairGrid(counted: Tally) {
 }
 
 // A rival's column has that option's position on the paper as its field.
-fn columns_for(order: [Size]) -> List<Column> {
+fn columns_for(order: [Size], ballot_count: Int) -> List<Column> {
+  width: data_table.Width = if ballot_count < 100 { 80 } else { 110 }
   var columns: List<Column> = [
-    data_table.column("name", "Option", sortable: false, cell_class: "wrap"),
+    data_table.column("name", "Option", sortable: false, width: 170, cell_class: "wrap"),
   ]
   for i, rival in order {
-    columns.push(data_table.column("{rival}", "vs {i + 1}", numeric: true, has_data: false))
+    columns.push(
+      data_table.column("{rival}", "vs {i + 1}", width: width, numeric: true, has_data: false)
+    )
   }
 
   columns

@@ -70,7 +70,7 @@ view StepTable(counted: Tally, edit number: Int) {
   live columns = [
     data_table.column("pair", "Victory", sortable: false, cell_class: "wrap"),
     data_table.column("votes", "Votes", sortable: false, numeric: true),
-    data_table.column("margin", "Margin", sortable: false),
+    data_table.column("margin", "Margin", sortable: false, cell_class: "wide-only"),
     data_table.column("is_locked", "Result", sortable: false),
   ]
   live table = data_table.table(step_rows(counted), row => "{row.number}", @columns)

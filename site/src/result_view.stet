@@ -18,6 +18,11 @@ pub view ResultView(counted: Tally, children: view()) {
   var evidence = Evidence.matchups
   live in_focus = @picked else counted.winner()
 
+  fn explain(option: Size) {
+    (@picked, @evidence) = (option, :matchups)
+    Window.focus("matchups")  // On a phone, that's below the order and out of sight.
+  }
+
   <div class="result">
     <div class="winner">
       <Icon name={icons.trophy}/>
@@ -27,14 +32,7 @@ pub view ResultView(counted: Tally, children: view()) {
         <p>{counted.summary()}</p>
       </div>
     </div>
-    <FinalOrder
-      counted={counted}
-      in_focus={@in_focus}
-      on.pick={
-        @picked = value
-        @evidence = :matchups
-      }
-    />
+    <FinalOrder counted={counted} in_focus={@in_focus} on.pick={explain(value)}/>
     <section class="card stack evidence">
       <tabs.Tabs
         id="evidence"

@@ -81,7 +81,7 @@ pub fn Tally.reason(self, step: Step) -> Text {
 pub fn Tally.describe(self, victory: Victory) -> Text {
   (winner, loser) = (@names[victory.winner], @names[victory.loser])
   if victory.is_draw() { return "{winner} drew with {loser}, and has the tiebreak" }
-  "{winner} beat {loser} {score(victory)}"
+  "{winner} beat {loser} ({score(victory)})"
 }
 
 pub fn score(victory: Victory) -> Text { "{victory.votes_for}–{victory.votes_against}" }

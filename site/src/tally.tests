@@ -17,7 +17,7 @@ fn winners_reasons(counted: Tally) -> List<Text> {
 test "a winner that beat every rival" {
   counted = tally_of([(2, "C B"), (1, "A C")])
   expect counted.summary() == "It beat every other option head to head."
-  expect winners_reasons(counted) == ["C beat B 3–0.", "C beat A 2–1."]
+  expect winners_reasons(counted) == ["C beat B (3–0).", "C beat A (2–1)."]
   expect [0, 1, 2].map(option => counted.record(option)) == ["lost 2", "won 1, lost 1", "won 2"]
 }
 
@@ -25,7 +25,7 @@ test "a winner whose defeat was skipped" {
   counted = tally_of([(4, "A B C"), (3, "B C A"), (2, "C A B")])
   expect counted.summary().contains("Its one defeat")
   expect winners_reasons(counted)[1]
-    == "C beat A 5–4, but that was skipped, since it would form a loop with stronger victories:"
+    == "C beat A (5–4), but that was skipped, since it would form a loop with stronger victories:"
   expect counted.matchup(0, 2).is_ahead and not counted.matchup(2, 0).is_ahead
 }
 

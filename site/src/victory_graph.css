@@ -1,4 +1,6 @@
 .graph { width: 100%; max-width: 340px; margin-inline: auto; overflow: visible }
+.crowded { max-width: 480px }
+.crowded .earlier { opacity: .4 }
 text { dominant-baseline: central; font-size: 13px }
 circle { fill: var(--ahead) }
 .first circle { fill: var(--gold) }

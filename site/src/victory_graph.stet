@@ -8,17 +8,19 @@ type Arrow = earlier | in_loop | locking | skipping
 
 data Point { x: F64, y: F64 }
 
-const ring_radius = 130.0
+const node_radius = 16.0
 const max_named_options = 8
 
 pub view VictoryGraph(counted: Tally, step_index: Size) {
   order = counted.outcome.order
   step = counted.outcome.steps[step_index]
   has_names = order.size <= max_named_options
+  half = ring_radius(order.size) + 42.0
 
   <svg
     class="graph"
-    viewBox="-170 -175 340 350"
+    class.crowded={not has_names}
+    viewBox="{-half} {-half} {2.0 * half} {2.0 * half}"
     role="img"
     aria-label="The victories locked in so far"
   >
@@ -38,7 +40,7 @@ pub view VictoryGraph(counted: Tally, step_index: Size) {
     for i, option in order key option {
       center = center_of(order, option)
       <g class="node" class.first={i == 0} transform="translate({center.x} {center.y})">
-        <circle r={node_radius(order.size)}/>
+        <circle r={node_radius}/>
         <text class="number">"{i + 1}"</text>
         if has_names { <NodeName name={counted.names[option]} center={center}/> }
       </g>
@@ -50,12 +52,12 @@ pub view VictoryGraph(counted: Tally, step_index: Size) {
 fn center_of(order: [Size], option: Size) -> Point {
   place = order.find(option) else panic("the order has every option")
   angle = 2.0 * math.pi * F64(place) / F64(order.size)
-  Point { x: ring_radius * angle.sin(), y: -ring_radius * angle.cos() }
+  radius = ring_radius(order.size)
+  Point { x: radius * angle.sin(), y: -radius * angle.cos() }
 }
 
-fn node_radius(option_count: Size) -> F64 {
-  if option_count <= 16 { 16.0 } else { 12.0 }
-}
+// The ring grows, so that there's always room for an arrow between two neighbors.
+fn ring_radius(option_count: Size) -> F64 { max(130.0, 9.5 * F64(option_count)) }
 
 // This draws an arrow that points along the x axis, and then turns it toward the loser.
 view ArrowShape(order: List<Size>, victory: Victory, kind: Arrow) {
@@ -63,7 +65,7 @@ view ArrowShape(order: List<Size>, victory: Victory, kind: Arrow) {
   (dx, dy) = (to.x - from.x, to.y - from.y)
   length = (dx * dx + dy * dy).sqrt()
   (cos, sin) = (dx / length, dy / length)
-  tip = length - node_radius(order.size) - 1.0
+  tip = length - node_radius - 1.0
 
   <g class="arrow {kind.name}" transform="matrix({cos} {sin} {-sin} {cos} {from.x} {from.y})">
     <line x2={tip - 10.0}/>
