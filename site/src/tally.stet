@@ -52,11 +52,17 @@ pub fn Tally.summary(self) -> Text {
   verdicts = @matchups(@winner()).map(it => it.verdict())
   match (verdicts.count(it => it == :lost), verdicts.count(it => it == :drew)) {
     (0, 0) => "It beat every other option head to head."
+    (0, draws) if @matchups(@winner()).any(it => is_settled_by_tiebreak(it.step)) => "No option beat it head to head. It drew with {draws.with_noun("rival", "rivals")}, and came first on the tiebreak."
     (0, draws) =>
       "No option beat it head to head, though it drew with {draws.with_noun("rival", "rivals")}."
     (1, _) => "No option beat all the others. Its one defeat was the weakest link in a loop, so that was skipped."
     (defeats, _) => "No option beat all the others. Each of its {defeats} defeats was the weakest link in a loop, so they were skipped."
   }
+}
+
+fn is_settled_by_tiebreak(step: Step) -> Bool {
+  step.victory.is_draw()
+    and (step.settled_by.is_empty() or step.settled_by.any(link => link.is_draw()))
 }
 
 // Why a step went as it did. If it has a chain, that's meant to follow.

@@ -36,13 +36,15 @@ test "equal victories aren't called stronger, even beside one that is" {
 
 test "a draw that the tiebreak settled" {
   counted = tally_of([(1, "B C"), (1, "C B")])
-  expect counted.summary() == "No option beat it head to head, though it drew with 1 rival."
+  expect counted.summary()
+    == "No option beat it head to head. It drew with 1 rival, and came first on the tiebreak."
   expect winners_reasons(counted)[0] == "B and C drew 1–1, and the tiebreak favors B."
 }
 
 test "a draw that victories had already settled isn't put down to the tiebreak" {
   favored = tally_of([(2, "A B C"), (1, "B C A"), (1, "C A B")])
   expect winners_reasons(favored)[1] == "A and C drew 2–2, but A was already ahead:"
+  expect favored.summary() == "No option beat it head to head, though it drew with 1 rival."
   unfavored = tally_of([(2, "C B A"), (1, "B A C"), (1, "A C B")])
   expect winners_reasons(unfavored)[1] == "A and C drew 2–2, but C was already ahead:"
 }
