@@ -24,7 +24,8 @@ test "a chair writes a draft, reorders it and deletes it" with test_tabs {
     expect tab.is_visible("The tiebreak will be drawn by lot as voting opens.")
 
     tab.click("Edit")
-    tab.click("Move option 3 up")
+    tab.focus("Move option 3")
+    for key in ["space", "up", "space"] { tab.press(key) }
     tab.click("Remove option 1")
     tab.type("Tiebreak", "as_listed")
     tab.click("Save and preview")

@@ -2,6 +2,7 @@
 import editing { Draft }
 import icons { Icon }
 import router
+import extra/sortable { Sortable }
 import ../../share/paper { Option, Paper, TiebreakMethod, max_options }
 import ../../src/drafts
 import ./layout { Field, Layout }
@@ -72,6 +73,8 @@ view PaperFields(edit draft: Draft<Paper>, on.cancel) {
 }
 
 view OptionFields(edit draft: Draft<Paper>) {
+  live ids = @draft.options.map(option => option.id.value() else 0)
+
   fn add_option() {
     @draft.options.add().id.set(Random.below(1 << 50))
     Window.focus("option-{@draft.options.size}")
@@ -79,48 +82,60 @@ view OptionFields(edit draft: Draft<Paper>) {
 
   <div class="card stack" tabindex="-1">
     <h2>"Options"</h2>
-    for i, option in @draft.options {
-      number = i + 1
-      <div class="option-fields">
-        <div>
-          <input
-            id="option-{number}"
-            aria-label="Option {number}"
-            placeholder="Option {number}"
-            value={edit @draft.options[i].name}
-          />
-        </div>
-        <div class="note">
-          <input
-            aria-label="Note on option {number}"
-            placeholder="Note (optional)"
-            value={edit @draft.options[i].note}
-          />
-        </div>
-        <button
-          type="button"
-          class="ghost icon"
-          aria-label="Move option {number} up"
-          disabled={i == 0}
-          on.click={@draft.options.swap(i - 1, i)}
-        >
-          <Icon name={icons.arrow_up}/>
-        </button>
-        <button
-          type="button"
-          class="ghost icon"
-          aria-label="Remove option {number}"
-          disabled={@draft.options.size <= 2}
-          on.click={_ = @draft.options.remove(i)}
-        >
-          <Icon name={icons.x}/>
-        </button>
-      </div>
-    }
+    <Sortable
+      items={@ids}
+      id={id => id}
+      name={id => "option {(@ids.find(id) else 0) + 1}"}
+      label="Options"
+      by_handle_only={true}
+      on.move={
+        moved = @draft.options.remove(value.from.index)
+        @draft.options.insert(value.to.index, moved)
+      }
+    >
+      view row(id) {
+        i = @ids.find(id) else return
+        <OptionRow
+          number={i + 1}
+          option={edit @draft.options[i]}
+          can_remove={@ids.size > 2}
+          on.remove={_ = @draft.options.remove(i)}
+        />
+      }
+    </Sortable>
     <div>
       <button type="button" disabled={@draft.options.size >= max_options} on.click={add_option()}>
         <Icon name={icons.plus}/>"Add an option"
       </button>
     </div>
+  </div>
+}
+
+view OptionRow(number: Int, edit option: Draft<Option>, can_remove: Bool, on.remove) {
+  <div class="option-fields">
+    <div>
+      <input
+        id="option-{number}"
+        aria-label="Option {number}"
+        placeholder="Option {number}"
+        value={edit @option.name}
+      />
+    </div>
+    <div class="note">
+      <input
+        aria-label="Note on option {number}"
+        placeholder="Note (optional)"
+        value={edit @option.note}
+      />
+    </div>
+    <button
+      type="button"
+      class="ghost icon"
+      aria-label="Remove option {number}"
+      disabled={not can_remove}
+      on.click={on.remove()}
+    >
+      <Icon name={icons.x}/>
+    </button>
   </div>
 }
