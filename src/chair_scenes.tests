@@ -86,3 +86,15 @@ test "a chair is warned before closing a poll whose totals would expose a voter"
     expect tab.is_visible("Closed") and tab.has_text(css(".standing"), "2 ballots")
   })
 }
+
+test "a chair copies a closed poll, to ask it again" with test_tabs {
+  play(() => {
+    chair = signed_in("chair")
+    id = open_poll(chair, outing())
+    chair.send(Server.chairing.close(id))
+    expect not invited("ann").0.open_tab("/polls/{id}").is_visible("Copy to a new draft")
+    tab = chair.open_tab("/polls/{id}")
+    tab.click("Copy to a new draft")
+    expect tab.value("Question") == "Where to?" and tab.value("Option 4") == "Docks"
+  })
+}

@@ -1,8 +1,10 @@
 // The cards beside a poll.
 import calls
+import router
 import widgets/dialog
 import ../../share/ranking { Place, Ranking }
 import ../../src/chairing
+import ../../src/drafts
 import ../../src/polls { ShownPoll }
 import ../../src/voting { OwnBallot }
 import ./closing_time_dialog { ClosingTimeDialog }
@@ -109,4 +111,15 @@ fn closing_warning(ballot_count: Int) -> Text {
     1 | 2 => "With only {ballot_count.with_noun("ballot", "ballots")}, the totals could give away how someone voted."
     else => "{ballot_count} ballots are in. No more will be accepted, and every member will see the result."
   }
+}
+
+pub view AskAgainButton(poll: ShownPoll) {
+  <button
+    on.click={
+      id = await Server.drafts.add(poll.paper)
+      router.push("/drafts/{id}/edit")
+    }
+  >
+    "Copy to a new draft"
+  </button>
 }

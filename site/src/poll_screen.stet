@@ -8,7 +8,7 @@ import ../../src/voting { OwnBallot }
 import ./ballot_card { BallotCard }
 import ./layout { Layout }
 import ./paper_views { PaperHeading }
-import ./poll_cards { ChairCard, CountedBallotCard, TiebreakCard, TurnoutCard }
+import ./poll_cards { AskAgainButton, ChairCard, CountedBallotCard, TiebreakCard, TurnoutCard }
 import ./result_view { ResultView }
 import ./tally { Tally }
 
@@ -20,7 +20,9 @@ view PollScreen(id: Text) at "/polls/{id}" in Layout {
 
   <PaperHeading asking={@poll.paper}><Standing poll={@poll}/></PaperHeading>
   if @poll.result is some(result) {
-    <ClosedPoll poll={@poll} outcome={result.outcome} ballot={@ballot}/>
+    <ClosedPoll poll={@poll} outcome={result.outcome} ballot={@ballot}>
+      if @me.role is :chair { <AskAgainButton poll={@poll}/> }
+    </ClosedPoll>
   } else {
     <div class="with-aside">
       <BallotCard poll={@poll} saved={@ballot}/>
@@ -33,15 +35,16 @@ view PollScreen(id: Text) at "/polls/{id}" in Layout {
   }
 }
 
-view ClosedPoll(poll: ShownPoll, outcome: Outcome, ballot: OwnBallot?) {
+view ClosedPoll(poll: ShownPoll, outcome: Outcome, ballot: OwnBallot?, children: view()) {
   live names: List<Text> = poll.paper.options.map(option => option.name)
 
   if poll.ballot_count == 0 {
-    <p class="empty">"Nobody voted, so there's no winner."</p>
+    <div class="card empty"><p>"Nobody voted, so there's no winner."</p> children()</div>
   } else {
     <ResultView counted={Tally { names: @names, ballot_count: poll.ballot_count, outcome }}>
       <CountedBallotCard names={@names} ballot={ballot}/>
       <TiebreakCard poll={poll}/>
+      children()
     </ResultView>
   }
 }
