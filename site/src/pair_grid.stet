@@ -26,6 +26,7 @@ pub view PairGrid(counted: Tally) {
     cards={false}
     class="pin-first"
     style.max-height="75vh"
+    style.max-width="{data_table.total_width(@columns)}px"
   >
     view cell(row, field) {
       match field.to_int() {

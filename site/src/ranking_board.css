@@ -5,7 +5,7 @@
 .tray :global(li) { background: var(--card); border: 1px solid var(--border); border-radius: var(--radius) }
 
 /* The hint lies over an empty list, which still has to take a drop. */
-.hint { position: absolute; inset: 0 1rem; display: grid; place-items: center; text-align: center; color: var(--muted-foreground); pointer-events: none }
+.hint { position: absolute; margin: 0; max-width: none; inset: 0 1rem; display: grid; place-items: center; text-align: center; color: var(--muted-foreground); pointer-events: none }
 
 .choice { display: flex; flex: 1; align-items: center; gap: .6rem; min-width: 0; min-height: 2.4rem }
 .choice button { flex: none }
