@@ -1,4 +1,5 @@
 // Members read a result on the page. Each figure here was worked out by hand from the ballots.
+import calls { Seen }
 import test_tabs { BrowserTab, css }
 import server/scenarios { wait }
 import ./account { signed_in }
@@ -108,6 +109,18 @@ test "a member can look at the ballot that was counted for them, and nobody else
     expect tab.texts(css(".own-ballot li")) == ["Docks", "Abbey = Caves"]
       and tab.is_visible("Left out: Beach")
     expect signed_in("chair").open_tab(tab.address()).is_visible("You didn't vote in this poll.")
+  })
+}
+
+test "a ballot that was sent with gaps between its places is shown whole" with test_tabs {
+  play(() => {
+    chair = signed_in("chair")
+    id = open_poll(chair, outing())
+    chair.send(Server.voting.cast(id, Seen.of(none), [30, 7, none, 2]))
+    chair.send(Server.chairing.close(id))
+    tab = chair.open_tab("/polls/{id}")
+    tab.click("Show my ballot")
+    expect tab.texts(css(".own-ballot li")) == ["Docks", "Beach", "Abbey"]
   })
 }
 

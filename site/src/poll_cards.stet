@@ -2,6 +2,7 @@
 import calls
 import router
 import widgets/dialog
+import ../../share/paper { max_options }
 import ../../share/ranking { Place, Ranking }
 import ../../src/chairing
 import ../../src/drafts
@@ -44,7 +45,7 @@ pub view CountedBallotCard(names: List<Text>, ballot: OwnBallot?) {
       <details>
         <summary>"Show my ballot"</summary>
         <ol>
-          for place in 1..=names.size if own.ranking.has(Place(place)) {
+          for place in 1..=max_options if own.ranking.has(place) {
             <li>{names_at(names, own.ranking, place).join(" = ")}</li>
           }
         </ol>
