@@ -1,10 +1,10 @@
 // Closing a poll, which is when its ballots are counted.
 import server/jobs
-import server/private_rows
+import server/private_rows { Private }
 import server/saved_state { Tx }
 import ../share/ranked_pairs
 import ../share/ranking { Ranking }
-import ./state { BallotTable, PollResult, State, database }
+import ./state { Ballot, BallotTable, PollResult, State, database }
 
 pub fn close(edit db: State, id: Str, closed_at: Moment) {
   var poll = db.polls.get(id) else panic("only a poll that exists is closed")
@@ -16,9 +16,17 @@ pub fn close(edit db: State, id: Str, closed_at: Moment) {
 
 // A claim in main.stet lets only `close` and `State.rules` call this.
 pub fn rankings_in(ballots: BallotTable, id: Str) -> List<Ranking> {
-  ballots.all().under(id).values().map(stored => {
-    stored.read(private_rows.read_as(stored.owner))?.ranking else panic("it's read as its owner")
-  })
+  // The count and the rule that checks it both rely on this, so it has claims of its own.
+  claim result.size == ballots.count_in(:under(id))
+  claim every voter: Text {
+    if ballots.row((id, voter)) is some(stored) { result.has(unseal(stored)) }
+  }
+
+  ballots.all().under(id).values().map(unseal)
+}
+
+fn unseal(stored: Private<Ballot>) -> Ranking {
+  stored.read(private_rows.read_as(stored.owner))?.ranking else panic("it's read as its owner")
 }
 
 // This may run late, as after a restart. Ballots are refused from the closing time on regardless.
