@@ -1,7 +1,7 @@
 // A member votes through the page.
 import test_tabs { BrowserTab, css }
 import server/scenarios { TestClient, wait }
-import ./account { signed_in }
+import ./account { sign_in_by_form, signed_in }
 import ./chairing { open_poll }
 import ./drafts { outing }
 import ./main { play }
@@ -119,5 +119,18 @@ test "a member is asked before leaving a ranking that isn't cast" with test_tabs
     expect tab.address() == "/polls/{id}" and ranked(tab) == "1 Caves"
     for step in ["Undo changes", "Polls"] { tab.click(step) }
     expect tab.address() == "/"
+  })
+}
+
+test "a member whose session ends signs in again, and still has their ranking" with test_tabs {
+  play(() => {
+    (ann, id, tab) = at_the_poll()
+    tab.click("Rank Caves")
+    expect ann.post("/_calls/sign_out", "").status() == 204
+    wait(1m)
+    expect tab.is_visible("Your session has ended.") and not tab.is_visible("Caves")
+    sign_in_by_form(tab, "ann", "a-password")
+    tab.click("Cast my ballot")
+    expect has_ballot(signed_in("ann"), id, "C")
   })
 }
