@@ -12,7 +12,6 @@ pub data ShownPoll {
   key id: Text,
   paper: Paper,
   tiebreak: List<Size>,
-  opened_at: Moment,
   closes_at: Moment?,
   ballot_count: Int,
   result: ShownResult?,
@@ -24,7 +23,6 @@ export query one(user: User, db: State, id: Text) -> ShownPoll {
     id,
     paper: poll.paper,
     tiebreak: poll.tiebreak,
-    opened_at: poll.opened_at,
     closes_at: poll.closes_at,
     ballot_count: db.ballots.count_under(id),
     result: db.results.get(id)
