@@ -5,7 +5,7 @@ The brief leaves these open. Each says what the app does until the owner decides
 
 - **How strong is a victory?** It's measured by its margin, so 6–1 is stronger than 8–5. With ties and omissions, going by the winner's votes can give a different order.
 - **Should a poll with very few ballots publish its totals?** It does, since everyone has to see the victories. But the totals of one ballot are that ballot, and a unanimous total says how every voter chose. So the app never shows who voted, and warns a chair who closes a poll with fewer than three ballots.
-- **Who is a member?** Anyone whom a chair has invited or let in, even after a poll has opened. A ballot still counts if its voter is later disabled, so a chair can't strike one out that way.
+- **Who is a member?** Anyone whom a chair has invited or let in, even after a poll has opened. A ballot still counts if its voter is later disabled, so a chair can't strike one out that way. The app can't tell if one person has two accounts, so it trusts the chairs to see to that.
 
 ## Rules that must always hold
 
@@ -32,3 +32,14 @@ The brief leaves these open. Each says what the app does until the owner decides
 - Victories are taken from strongest to weakest, and equal ones in the order that the tiebreak gives.
 - A victory is skipped only if it would form a loop with those that are already locked in.
 - The final order has every option once, and agrees with every victory that's locked in.
+
+## Other rules that a user would notice
+- A poll has 2 to 30 options, with different names. A question takes up to 140 characters, its details 2,000, an option's name 60 and its note 140.
+- The tiebreak is an order of the options. The chair chooses whether it's drawn by lot as voting opens, or is the order in which they're listed.
+- Of two equal victories, the one whose winner is higher in the tiebreak goes first. If they have the same winner, the one over the lower loser does.
+- A draw counts as a victory by a margin of 0 for the option that's higher in the tiebreak. So it never overrules a real victory, and no two options share a final place.
+- A ballot has to rank at least one option. To abstain after voting, withdraw it.
+- A ballot from a page that hasn't seen the member's current one is refused once, so that a late request can't undo a newer ballot.
+- A closing time is optional, and has to be in the future. A chair can move it, remove it or close early, but only while the poll is open.
+- A poll that closes with no ballots shows no winner.
+- The app sends no mail about polls, so the chair shares a poll's address.

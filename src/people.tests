@@ -66,6 +66,17 @@ test "a newcomer's screen changes as soon as a chair lets them in" with scenario
   })
 }
 
+test "a newcomer who is turned away is no longer waiting" with scenarios, test_tabs {
+  play(() => {
+    (chair, _) = (signed_in("chair"), joined("mal"))
+    office = chair.open_tab("/people")
+    office.click("Manage mal@example.com")
+    office.click("Disable")
+    expect office.is_visible("Disabled") and not office.is_visible("Waiting to be let in")
+    expect chair.send(Server.people.waiting_count()) == 0
+  })
+}
+
 test "letting someone in from a screen that's out of date doesn't demote them" with scenarios {
   play(() => {
     (ann, ann_id) = invited("ann", :chair)

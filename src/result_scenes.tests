@@ -79,6 +79,22 @@ test "the steps run from the widest margin down, and the skipped one shows its l
   })
 }
 
+test "a victory that was skipped isn't drawn at later steps" with test_tabs {
+  play(() => {
+    chair = signed_in("chair")
+    id = open_poll(chair, outing())
+
+    // Docks draws with the rest, so their loop takes the first three steps.
+    ballots: [Str] = ["A B C", "B C A", "C A B", "D A B", "D B C", "D C A"]
+    for i, ballot in ballots { vote(invited("voter-{i}").0, id, ballot) }
+    chair.send(Server.chairing.close(id))
+    tab = chair.open_tab("/polls/{id}")
+    tab.click("Step by step")
+    tab.type("Step", "4")
+    expect tab.count(css(".earlier")) == 2
+  })
+}
+
 // The number in the circle that's nearest to an arrow's head.
 fn place_pointed_at(tab: BrowserTab, arrow: Str) -> Int? {
   (head, circles) =
