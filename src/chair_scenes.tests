@@ -67,7 +67,8 @@ test "a member sees the turnout and the tiebreak, but not the chair's buttons" w
     vote(chair, id, "A")
     wait(1s)
     expect tab.is_visible("1 ballot so far") and tab.has_text(css(".turnout"), "has 3 members")
-    expect tab.attribute("Turnout", "value") == "1" and tab.attribute("Turnout", "max") == "3"
+    expect tab.attribute(css("progress"), "value") == "1"
+      and tab.attribute(css("progress"), "max") == "3"
     expect not tab.is_visible("Close now") and not tab.is_visible("Set closing time")
 
     drawn = ann.send(Server.polls.one(id)).tiebreak
