@@ -1,8 +1,8 @@
 // The count. It takes the victories from strongest to weakest, and locks in each one unless it
 // would form a loop.
 import ./locks { Chain, Locks, comes_before, leads }
-import ./ranking { Ranking, support }
-import ./victories { Tiebreak, Victory, covers_every_pair, is_earned, may_precede }
+import ./ranking { Ranking, votes_over }
+import ./victories { Tiebreak, Victory, covers_every_pair, is_earned, may_precede, repeats_no_pair }
 
 // What became of one victory. If earlier ones had already settled its pair, `settled_by` is their
 // chain. That runs against a victory that's skipped, and the same way as one that's locked in.
@@ -31,8 +31,9 @@ pub fn count(rankings: [Ranking], tiebreak: Tiebreak) -> Outcome {
   claim result.order.size == option_count
   claim every option in 0..option_count { result.order.has(option) }
 
-  // The steps are the ballots' victories, from strongest to weakest.
+  // The steps are the ballots' victories, one for each pair, from strongest to weakest.
   claim covers_every_pair(result.steps.map(step => step.victory), option_count)
+  claim repeats_no_pair(result.steps.map(step => step.victory))
   claim every step in result.steps { is_earned(step.victory, rankings, tiebreak) }
   claim every i in 1..result.steps.size {
     may_precede(result.steps[i - 1].victory, result.steps[i].victory, tiebreak)
@@ -93,7 +94,7 @@ fn take_step(edit locked_in: Locks, victory: Victory) -> Step {
 // ## What the claims mean
 
 spec fn beats(rankings: [Ranking], option: Size, rival: Size) -> Bool {
-  support(rankings, option, rival) > support(rankings, rival, option)
+  votes_over(rankings, option, rival) > votes_over(rankings, rival, option)
 }
 
 spec fn locks_in(steps: [Step], victory: Victory) -> Bool {

@@ -20,7 +20,14 @@ spec fn counted_place(ranking: [Place?], option: Size) -> Int {
   if option < ranking.size and ranking[option] is some(place) { place } else { max_options + 1 }
 }
 
-// How many ballots put `option` above `rival`.
+// How many ballots put `option` above `rival`. The count's claims use this, and not `support`, so
+// that a slip in the code can't change them too.
+pub spec fn votes_over(rankings: [Ranking], option: Size, rival: Size) -> Int {
+  rankings.count(ranking => counted_place(ranking, option) < counted_place(ranking, rival))
+}
+
 pub fn support(rankings: [Ranking], option: Size, rival: Size) -> Size {
+  claim result == votes_over(rankings, option, rival)
+
   rankings.count(ranking => prefers(ranking, option, rival))
 }

@@ -19,3 +19,8 @@ test "a tie supports neither option, and omissions tie for last" {
   beaten = options.map(option => options.filter(rival => support(rankings, option, rival) == 1))
   expect beaten == [[2, 4], [0, 2, 3, 4], [], [2, 4], []]
 }
+
+test "identical ballots each count, and the lowest place is still above an omission" {
+  rankings: List<Ranking> = [[30, none], [30, none], [2, 1]]
+  expect support(rankings, 0, 1) == 2 and support(rankings, 1, 0) == 1
+}

@@ -1,5 +1,5 @@
 // Compares every pair of options, and lines up the victories from strongest to weakest.
-import ./ranking { Ranking, support }
+import ./ranking { Ranking, support, votes_over }
 
 // Every option once, with the most favored first.
 pub type Tiebreak = List<Size> where every option in 0..it.size { it.has(option) }
@@ -11,12 +11,15 @@ pub fn Victory.margin(self) -> Int { @votes_for - @votes_against }
 pub fn Victory.is_draw(self) -> Bool { @votes_for == @votes_against }
 
 pub fn Victory.is_between(self, one: Size, other: Size) -> Bool {
+  // The claims about pairs call this, so only this one would notice a mistake in it.
+  claim result == ((@winner, @loser) == (one, other) or (@loser, @winner) == (one, other))
+
   (@winner == one and @loser == other) or (@winner == other and @loser == one)
 }
 
 pub fn strongest_first(rankings: [Ranking], tiebreak: Tiebreak) -> List<Victory> {
   claim every victory in result { is_earned(victory, rankings, tiebreak) }
-  claim covers_every_pair(result, tiebreak.size)
+  claim covers_every_pair(result, tiebreak.size) and repeats_no_pair(result)
   claim every i in 1..result.size { may_precede(result[i - 1], result[i], tiebreak) }
 
   var victories = compare_every_pair(rankings, tiebreak)
@@ -29,14 +32,19 @@ pub fn strongest_first(rankings: [Ranking], tiebreak: Tiebreak) -> List<Victory>
 
 fn compare_every_pair(rankings: [Ranking], tiebreak: Tiebreak) -> List<Victory> {
   claim every victory in result { is_earned(victory, rankings, tiebreak) }
-  claim covers_every_pair(result, tiebreak.size)
+  claim covers_every_pair(result, tiebreak.size) and repeats_no_pair(result)
 
   var victories = List<Victory>()
   for option in 0..tiebreak.size {
-    invariant covers_every_pair(victories, option)
+    invariant covers_every_pair(victories, option) and repeats_no_pair(victories)
+    invariant every victory in victories { victory.winner < option and victory.loser < option }
 
     for rival in 0..option {
-      invariant covers_every_pair(victories, option)
+      invariant covers_every_pair(victories, option) and repeats_no_pair(victories)
+      invariant every victory in victories {
+        (max(victory.winner, victory.loser), min(victory.winner, victory.loser)) < (option, rival)
+      }
+
       invariant every done in 0..rival {
         any victory in victories { victory.is_between(option, done) }
       }
@@ -76,8 +84,8 @@ pub spec fn is_earned(victory: Victory, rankings: [Ranking], tiebreak: [Size]) -
   Victory { winner, loser, votes_for, votes_against } = victory
   winner < tiebreak.size
     and loser < tiebreak.size
-    and votes_for == support(rankings, winner, loser)
-    and votes_against == support(rankings, loser, winner)
+    and votes_for == votes_over(rankings, winner, loser)
+    and votes_against == votes_over(rankings, loser, winner)
     and (votes_for > votes_against
       or (votes_for == votes_against and favors(tiebreak, winner, loser)))
 }
@@ -87,6 +95,12 @@ pub spec fn covers_every_pair(victories: [Victory], option_count: Size) -> Bool 
     every rival in 0..option {
       any victory in victories { victory.is_between(option, rival) }
     }
+  }
+}
+
+pub spec fn repeats_no_pair(victories: [Victory]) -> Bool {
+  every j, later in victories {
+    every i in 0..j { not victories[i].is_between(later.winner, later.loser) }
   }
 }
 
