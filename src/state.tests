@@ -1,6 +1,7 @@
 // These tests break each rule in `State.rules` on purpose. The mutations never do, so nothing else
 // would notice if a rule were weakened or removed.
 import ../share/ranking { ranking_of }
+import ../share/victories { describe }
 import ./drafts { outing }
 
 const opened_at = Moment.epoch()
@@ -99,4 +100,14 @@ test "a result is the count of its poll's ballots" {
     closed_at: opened_at,
     outcome: one_short,
   }))
+}
+
+test "each ballot is counted once, even if it's like another, and only in its own poll" {
+  var db = sample_state()  // Ann and Bo have both ranked A.
+  db.ballots.insert(("open", "cy"), ballot_of("cy", "B"))
+  for neighbor in ["ope", "open2"] { db.ballots.insert((neighbor, "di"), ballot_of("di", "B")) }
+  closing.close(edit db, "open", opened_at)
+  steps = db.results.get("open")?.outcome.steps else []
+  expect steps.map(step => describe(step.victory))
+    == ["AD 2-0", "AC 2-0", "AB 2-1", "BD 1-0", "BC 1-0", "CD 0-0"]
 }
