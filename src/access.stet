@@ -2,7 +2,6 @@
 // test the user themselves.
 import calls
 import server/backend { Staff, Tx, User }
-import server/private_rows
 import ./roles { Role }
 import ./state { Ballot, DraftPoll, Poll, State, database }
 
@@ -63,9 +62,6 @@ pub fn member_count(user: User) -> Int {
 // ## Ballots
 
 pub fn own_ballot(db: State, user: User, poll_id: Str) -> Ballot? {
-  claim if succeeds and result is not none { db.ballots.row((poll_id, user.id))?.owner == user.id }
-
   check_is_member(user.role)
-  stored = try db.ballots.get((poll_id, user.id))
-  stored.read(private_rows.read_as(user.id))
+  db.own_ballot(user, poll_id)
 }

@@ -12,15 +12,18 @@ import server/earlier_pages
 import server/http
 import server/private_rows
 import server/saved_state
-import ./access
+import ./chairing
 import ./closing
 import ./people
 import ./routes
 import ./state { database }
 
 // A ballot is only looked into to show it to its voter, to count it at closing, and to check
-// that count. The last two return nothing, so no query can show what they read.
-claim never uses private_rows.read_as except [access.own_ballot, closing.close, state.State.rules]
+// that count.
+claim never uses private_rows.read_as except [state.State.own_ballot, closing.close, state.State.rules]
+
+// Otherwise a query could close a poll in its own copy of the State, and show the totals early.
+claim never uses closing.close except [chairing.close, closing.close_polls_when_due]
 
 fn main() {
   system.private_file_modes()  // so that this machine's other users can't read what it saves

@@ -24,7 +24,7 @@ export query one(user: User, db: State, id: Text) -> ShownPoll {
     paper: poll.paper,
     tiebreak: poll.tiebreak,
     closes_at: poll.closes_at,
-    ballot_count: db.ballots.count_under(id),
+    ballot_count: db.ballot_count(id),
     result: db.results.get(id)
       .map(it => ShownResult { closed_at: it.closed_at, outcome: it.outcome }),
   }
@@ -74,7 +74,7 @@ fn open_entry(db: State, user: User, id: Str, poll: Poll) -> OpenEntry {
     id,
     question: poll.paper.question,
     option_count: poll.paper.options.size,
-    ballot_count: db.ballots.count_under(id),
+    ballot_count: db.ballot_count(id),
     closes_at: poll.closes_at,
     has_my_ballot: access.own_ballot(db, user, id) is not none,
   }
@@ -82,7 +82,7 @@ fn open_entry(db: State, user: User, id: Str, poll: Poll) -> OpenEntry {
 
 fn closed_entry(db: State, id: Str, poll: Poll) -> ClosedEntry? {
   (closed_at, first) = try db.results.read(id, it => (it.closed_at, it.outcome.order[0]))
-  ballot_count = db.ballots.count_under(id)
+  ballot_count = db.ballot_count(id)
   winner: Text? = if ballot_count > 0 { poll.paper.options[first].name } else { none }
   ClosedEntry { id, question: poll.paper.question, ballot_count, closed_at, winner }
 }

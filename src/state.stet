@@ -1,5 +1,8 @@
 // What the server saves, and the rules that it follows. Rows are held in memory, and each change is
 // synced to a log on disk before the reply is sent.
+part ballot_box
+
+import server/backend { Tx, User }
 import server/members
 import server/private_rows { Private }
 import server/saved_state
@@ -8,7 +11,6 @@ import ../share/paper { Paper }
 import ../share/ranked_pairs { Outcome }
 import ../share/ranking { Ranking }
 import ../share/victories { Tiebreak }
-import ./closing
 import ./roles { Role }
 
 // A form shows the message that follows each `where`.
@@ -30,7 +32,7 @@ pub PollIndexes is store.Indexes<Text, Poll> {
 pub data Ballot { ranking: Ranking, cast_at: Moment }
 
 // By poll and member, so that a member's new ballot can only take the place of their old one.
-pub type BallotTable = store.Table<(Text, Text), Private<Ballot>>
+type BallotTable = store.Table<(Text, Text), Private<Ballot>>
 
 // This is saved, and not worked out again, so that no later release can change who won.
 pub data PollResult { closed_at: Moment, outcome: Outcome }
@@ -38,9 +40,9 @@ pub data PollResult { closed_at: Moment, outcome: Outcome }
 pub type State {
   // By user id. Show these to others, and not email addresses.
   pub names: store.Table<Text, UserName> = store.Table(),
-  pub drafts: store.Table<Text, DraftPoll> = store.Table(),                         // by id
+  pub drafts: store.Table<Text, DraftPoll> = store.Table(),  // by id
   pub polls: store.Table<Text, Poll, store.InMemory, PollIndexes> = store.Table(),  // by id
-  pub ballots: BallotTable = store.Table(),
+  ballots: BallotTable = store.Table(),  // Other modules use ballot_box.stet.
   pub results: store.Table<Text, PollResult> = store.Table(),  // by poll id
 }
 
@@ -78,7 +80,7 @@ pub State is saved_state.Stored {
 
   // This runs after every change, whichever mutation, job or sign-up made it. If a rule is broken,
   // nothing is saved.
-  fn rules(before: State, after: State, edit tx: saved_state.Tx) {
+  fn rules(before: State, after: State, edit tx: Tx) {
     State { names, drafts, polls, ballots, results } = after
     is_chair = tx.role >= Role.chair.rank()
 
@@ -135,8 +137,7 @@ pub State is saved_state.Stored {
 
     is_counted = results.all_changes(before.results, (id, _, new_result) => {
       polls.get(id) is some(poll)
-        and new_result?.outcome
-          == ranked_pairs.count(closing.rankings_in(ballots, id), poll.tiebreak)
+        and new_result?.outcome == ranked_pairs.count(after.rankings_in(id), poll.tiebreak)
     })
 
     kept_count = tx.keeps_rule("a result is the count of its poll's ballots", is_counted)

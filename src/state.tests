@@ -2,6 +2,7 @@
 // would notice if a rule were weakened or removed.
 import ../share/ranking { ranking_of }
 import ../share/victories { describe }
+import ./closing
 import ./drafts { outing }
 
 const opened_at = Moment.epoch()

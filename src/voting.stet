@@ -1,10 +1,9 @@
 // A member's own ballot.
 import calls { Seen }
 import server/backend { Tx, User }
-import server/private_rows { Private }
 import ../share/ranking { Ranking }
 import ./access
-import ./state { Ballot, State }
+import ./state { State }
 
 pub data OwnBallot { ranking: Ranking, cast_at: Moment }
 
@@ -29,10 +28,7 @@ export mutation cast(
 
   if places.all(place => place is none) { fail calls.invalid("Rank at least one option.") }
   replacing.check_unchanged(mine(user, db, poll_id), changed_elsewhere)
-  db.ballots.put((poll_id, tx.user_id), Private(tx.user_id, Ballot {
-    ranking: places,
-    cast_at: tx.now,
-  }))
+  db.save_own_ballot(tx, poll_id, places)
 }
 
 export mutation withdraw(
@@ -44,7 +40,7 @@ export mutation withdraw(
 ) {
   _ = access.poll_while_open(db, tx, poll_id)
   seen.check_unchanged(mine(user, db, poll_id), changed_elsewhere)
-  db.ballots.remove((poll_id, tx.user_id))
+  db.remove_own_ballot(tx, poll_id)
 }
 
 const changed_elsewhere =

@@ -1,0 +1,44 @@
+// The only ways to the saved ballots. A ballot's key names its voter, so the table is private to
+// this module, and nothing here returns a key or lets its caller choose a voter.
+part of state
+
+pub fn State.ballot_count(self, poll_id: Str) -> Int { @ballots.count_under(poll_id) }
+
+pub fn State.own_ballot(self, user: User, poll_id: Str) -> Ballot? {
+  claim if result is not none { @ballots.row((poll_id, user.id))?.owner == user.id }
+
+  stored = try @ballots.get((poll_id, user.id))
+  stored.read(private_rows.read_as(user.id))
+}
+
+pub fn State.save_own_ballot(edit self, tx: Tx, poll_id: Str, ranking: Ranking) {
+  @ballots.put((poll_id, tx.user_id), Private(tx.user_id, Ballot { ranking, cast_at: tx.now }))
+}
+
+pub fn State.remove_own_ballot(edit self, tx: Tx, poll_id: Str) {
+  @ballots.remove((poll_id, tx.user_id))
+}
+
+// A claim in main.stet lets only `closing.close` and `State.rules` call this.
+pub fn State.rankings_in(self, poll_id: Str) -> List<Ranking> {
+  // The count and the rule that checks it both rely on this, so it has claims of its own. The
+  // first says that it's the poll's saved ballots, one for one.
+  spec saved = @ballots.entries().filter(row => row.0.0 == poll_id)
+  claim result == saved.map(row => unseal(row.1))
+  claim result.size == @ballots.count_in(:under(poll_id))
+  claim every voter: Text {
+    if @ballots.row((poll_id, voter)) is some(stored) { result.has(unseal(stored)) }
+  }
+
+  rows = @ballots.all().under(poll_id).to_list()
+  proof same_members_sorted(rows, saved, (a, b) => a.0 < b.0)
+  rows.map(row => unseal(row.1))
+}
+
+fn unseal(stored: Private<Ballot>) -> Ranking {
+  claim every ballot: Ballot {
+    if stored == Private(stored.owner, ballot) { result == ballot.ranking }
+  }
+
+  stored.read(private_rows.read_as(stored.owner))?.ranking else panic("it's read as its owner")
+}
