@@ -6,6 +6,9 @@ pub fn State.ballot_count(self, poll_id: Str) -> Int { @ballots.count_under(poll
 
 pub fn State.own_ballot(self, user: User, poll_id: Str) -> Ballot? {
   claim if result is not none { @ballots.row((poll_id, user.id))?.owner == user.id }
+  claim if @ballots.row((poll_id, user.id))?.owner == user.id {
+    result == @saved_ballot(poll_id, user.id)
+  }
 
   stored = try @ballots.get((poll_id, user.id))
   stored.read(private_rows.read_as(user.id))
@@ -41,4 +44,16 @@ fn unseal(stored: Private<Ballot>) -> Ranking {
   }
 
   stored.read(private_rows.read_as(stored.owner))?.ranking else panic("it's read as its owner")
+}
+
+// ## What the claims mean
+// Code can't call these, so they may name any voter.
+
+pub spec fn State.saved_ballot(self, poll_id: Str, voter: Str) -> Ballot? {
+  stored = try @ballots.row((poll_id, voter))
+  stored.read(private_rows.read_as(stored.owner))
+}
+
+pub spec fn State.keeps_other_ballots(self, before: State, poll_id: Str, voter: Str) -> Bool {
+  @ballots.differs_only_at(before.ballots, (poll_id, voter))
 }

@@ -20,7 +20,11 @@ import ./state { database }
 
 // A ballot is only looked into to show it to its voter, to count it at closing, and to check
 // that count.
-claim never uses private_rows.read_as except [state.State.own_ballot, closing.close, state.State.rules]
+claim never uses private_rows.read_as except [
+  state.State.own_ballot,
+  closing.close,
+  state.State.rules,
+]
 
 // Otherwise a query could close a poll in its own copy of the State, and show the totals early.
 claim never uses closing.close except [chairing.close, closing.close_polls_when_due]

@@ -3,11 +3,16 @@ import calls { Seen }
 import server/backend { Tx, User }
 import ../share/ranking { Ranking }
 import ./access
-import ./state { State }
+import ./roles { Role }
+import ./state { Ballot, State }
 
 pub data OwnBallot { ranking: Ranking, cast_at: Moment }
 
 export query mine(user: User, db: State, poll_id: Text) -> OwnBallot? {
+  claim if succeeds and result is some(shown) {
+    db.saved_ballot(poll_id, user.id) == Ballot { ranking: shown.ranking, cast_at: shown.cast_at }
+  }
+
   ballot = try access.own_ballot(db, user, poll_id)
   OwnBallot { ranking: ballot.ranking, cast_at: ballot.cast_at }
 }
@@ -21,6 +26,12 @@ export mutation cast(
   replacing: Seen<OwnBallot?>,
   places: Ranking,
 ) {
+  claim succeeds
+    == (may_change(old db, user, old tx, poll_id, replacing)
+      and is_filled_in(old db, poll_id, places))
+  claim if succeeds { db.saved_ballot(poll_id, tx.user_id)?.ranking == places }
+  claim db.keeps_other_ballots(old db, poll_id, tx.user_id)
+
   poll = access.poll_while_open(db, tx, poll_id)
   if places.size != poll.paper.options.size {
     fail calls.invalid("That ballot doesn't have this poll's options.")
@@ -38,6 +49,10 @@ export mutation withdraw(
   poll_id: Text,
   seen: Seen<OwnBallot?>,
 ) {
+  claim succeeds == may_change(old db, user, old tx, poll_id, seen)
+  claim if succeeds { db.saved_ballot(poll_id, tx.user_id) is none }
+  claim db.keeps_other_ballots(old db, poll_id, tx.user_id)
+
   _ = access.poll_while_open(db, tx, poll_id)
   seen.check_unchanged(mine(user, db, poll_id), changed_elsewhere)
   db.remove_own_ballot(tx, poll_id)
@@ -45,3 +60,19 @@ export mutation withdraw(
 
 const changed_elsewhere =
   "You've changed your ballot somewhere else since this page showed it. Check it, and try again."
+
+// ## What the claims mean
+
+// The caller is a member, the poll is open, and their page has seen the ballot that they have now.
+spec fn may_change(db: State, user: User, tx: Tx, poll_id: Text, seen: Seen<OwnBallot?>) -> Bool {
+  tx.role >= Role.member.rank()
+    and user.role >= Role.member.rank()
+    and db.is_open(poll_id, tx.now)
+    and seen.value == db.own_ballot(user, poll_id)
+      .map(it => OwnBallot { ranking: it.ranking, cast_at: it.cast_at })
+}
+
+spec fn is_filled_in(db: State, poll_id: Text, places: Ranking) -> Bool {
+  db.polls.row(poll_id)?.paper.options.size == places.size
+    and any place in places { place is not none }
+}
