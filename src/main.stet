@@ -19,11 +19,12 @@ import ./routes
 import ./state { database }
 
 // A ballot is only looked into to show it to its voter, to count it at closing, and to check
-// that count.
+// what's saved.
 claim never uses private_rows.read_as except [
   state.State.own_ballot,
   closing.close,
   state.State.rules,
+  state.State.invariants,
 ]
 
 // Otherwise a query could close a poll in its own copy of the State, and show the totals early.

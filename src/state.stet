@@ -143,4 +143,17 @@ pub State is saved_state.Stored {
     kept_count = tx.keeps_rule("a result is the count of its poll's ballots", is_counted)
     proved require kept_count
   }
+
+  // This runs after every change too, and at a start, on the rows that another release saved.
+  fn invariants(before: State, after: State, edit checks: saved_state.Checks) {
+    is_filled_in = after.ballots.all_changes(before.ballots, (key, _, ballot) => {
+      ranking = unseal(ballot else return true)
+      after.polls.read(key.0, poll => poll.paper.options.size) == ranking.size
+        and ranking.any(place => place is not none)
+    })
+
+    kept_filled_in =
+      checks.keeps_rule("a ballot fits its poll's paper, and isn't blank", is_filled_in)
+    proved require kept_filled_in
+  }
 }

@@ -80,6 +80,13 @@ test "a ballot only changes while its poll is open" {
   expect not is_allowed(:member, db => db.ballots.put((each("closed", "missing"), "ann"), changed))
 }
 
+test "a ballot fits its poll's paper, and isn't blank" {
+  (size, text) = (each(3, 4, 5), each("", "C"))
+  ballot = Private("ann", Ballot { ranking: ranking_of(size, text), cast_at: opened_at })
+  expect is_allowed(:member, db => db.ballots.put(("open", "ann"), ballot))
+    == (size == 4 and text == "C")
+}
+
 test "only a chair can close a poll early" {
   expect is_allowed(:chair, db => closing.close(edit db, "open", opened_at))
   expect not is_allowed(:member, db => closing.close(edit db, "open", opened_at))
