@@ -57,3 +57,11 @@ pub spec fn State.saved_ballot(self, poll_id: Str, voter: Str) -> Ballot? {
 pub spec fn State.keeps_other_ballots(self, before: State, poll_id: Str, voter: Str) -> Bool {
   @ballots.differs_only_at(before.ballots, (poll_id, voter))
 }
+
+// The two agree on all that `viewer` may know. That leaves who else voted, and how.
+pub spec fn State.differs_only_in_secrets(self, other: State, viewer: Str) -> Bool {
+  identical(self, State { ..other, ballots: @ballots }) and every poll_id: Text {
+    @ballots.count_in(:under(poll_id)) == other.ballots.count_in(:under(poll_id))
+      and identical(@ballots.row((poll_id, viewer)), other.ballots.row((poll_id, viewer)))
+  }
+}

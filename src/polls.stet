@@ -54,13 +54,27 @@ pub data ClosedEntry {
 
 pub data Overview { open: List<OpenEntry> = [], closed: List<ClosedEntry> = [] }
 
-// The polls that close soonest come first, and so do the newest results.
+type Entry = open(OpenEntry) | closed(ClosedEntry)
+
+// The ballots are read in a `map` that can't fail, which the proof in privacy.stet can follow.
 export query overview(user: User, db: State) -> Overview {
+  arrange(access.polls(db, user).map(((id, poll)) => entry_for(db, user, id, poll)))
+}
+
+fn entry_for(db: State, user: User, id: Str, poll: Poll) -> Entry {
+  match closed_entry(db, id, poll) {
+    some(closed) => :closed(closed)
+    none => :open(open_entry(db, user, id, poll))
+  }
+}
+
+// The polls that close soonest come first, and so do the newest results.
+fn arrange(take entries: List<Entry>) -> Overview {
   var listed = Overview {}
-  for (id, poll) in access.polls(db, user) {
-    match closed_entry(db, id, poll) {
-      some(entry) => listed.closed.push(entry)
-      none => listed.open.push(open_entry(db, user, id, poll))
+  for entry in take entries {
+    match take entry {
+      :closed(closed) => listed.closed.push(closed)
+      :open(open) => listed.open.push(open)
     }
   }
 
@@ -76,7 +90,7 @@ fn open_entry(db: State, user: User, id: Str, poll: Poll) -> OpenEntry {
     option_count: poll.paper.options.size,
     ballot_count: db.ballot_count(id),
     closes_at: poll.closes_at,
-    has_my_ballot: access.own_ballot(db, user, id) is not none,
+    has_my_ballot: db.own_ballot(user, id) is not none,
   }
 }
 

@@ -1,0 +1,83 @@
+// Proves that no reply gives away another person's ballot, or whether they voted. Each proof makes
+// one call in two States that differ only in those secrets. Nothing calls this code, so add to it
+// when you add an export that reaches ballot_box.stet.
+import calls { Seen }
+import server/backend { Staff, Tx, User }
+import ../share/ranking { Ranking }
+import ./account
+import ./drafts
+import ./polls
+import ./state { State }
+import ./voting { OwnBallot }
+
+// A refusal could give a secret away too, so those are compared as well.
+type Reply<T, E> = answered(T) | refused(E)
+
+fn reply<T, E>(call: fn() -> T fails E) -> Reply<T, E> {
+  :answered(call() catch refusal { return :refused(refusal) })
+}
+
+fn replies_agree<T, E>(one: State, other: State, ask: fn(State) -> T fails E) -> ProofOnly<Bool> {
+  (first, second) = (reply(() => ask(one)), reply(() => ask(other)))
+  proof_only(identical(first, second))
+}
+
+// Every query that's given the State, but for the overview, whose proof is too long to share.
+pub type Query = poll(Text) | own_ballot(Text) | draft(Text) | draft_list | me | me_if_signed_in
+
+pub fn queries_keep_secrets(
+  one: State,
+  other: State,
+  user: User,
+  staff: Staff,
+  asked: Query,
+) -> ProofOnly<Bool> fails nothing {
+  proved require one.differs_only_in_secrets(other, user.id)
+  claim result
+
+  match asked {
+    :poll(id) => replies_agree(one, other, db => polls.one(user, db, id))
+    :own_ballot(id) => replies_agree(one, other, db => voting.mine(user, db, id))
+    :draft(id) => replies_agree(one, other, db => drafts.one(staff, db, id))
+    :draft_list => replies_agree(one, other, db => drafts.list(staff, db))
+    :me => replies_agree(one, other, db => account.me(user, db))
+    :me_if_signed_in => replies_agree(one, other, db => account.me_if_signed_in(user, db))
+  }
+}
+
+pub fn overview_keeps_secrets(one: State, other: State, user: User) -> ProofOnly<Bool>
+    fails nothing {
+  proved require one.differs_only_in_secrets(other, user.id)
+  claim result
+
+  replies_agree(one, other, db => polls.overview(user, db))
+}
+
+pub type BallotChange = cast(Ranking) | withdraw
+
+// The States still differ only in secrets afterward, so a series of calls reveals nothing either.
+pub fn voting_keeps_secrets(
+  edit one: State,
+  edit other: State,
+  user: User,
+  edit tx: Tx,
+  id: Text,
+  seen: Seen<OwnBallot?>,
+  change: BallotChange,
+) -> ProofOnly<Bool> fails nothing {
+  proved require one.differs_only_in_secrets(other, user.id) and tx.user_id == user.id
+  claim result
+
+  (first, second) = match change {
+    :cast(places) => (
+      reply(() => voting.cast(user, edit one, edit tx, id, seen, places)),
+      reply(() => voting.cast(user, edit other, edit tx, id, seen, places)),
+    )
+    :withdraw => (
+      reply(() => voting.withdraw(user, edit one, edit tx, id, seen)),
+      reply(() => voting.withdraw(user, edit other, edit tx, id, seen)),
+    )
+  }
+
+  proof_only(identical(first, second) and one.differs_only_in_secrets(other, user.id))
+}
