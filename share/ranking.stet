@@ -31,3 +31,11 @@ pub fn support(rankings: [Ranking], option: Size, rival: Size) -> Size {
 
   rankings.count(ranking => prefers(ranking, option, rival))
 }
+
+pub spec fn have_same_totals(one: [Ranking], other: [Ranking]) -> Bool {
+  every option: Size {
+    every rival: Size {
+      votes_over(one, option, rival) == votes_over(other, option, rival)
+    }
+  }
+}

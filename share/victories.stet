@@ -1,5 +1,7 @@
 // Compares every pair of options, and lines up the victories from strongest to weakest.
-import ./ranking { Ranking, support, votes_over }
+part proofs/victories
+
+import ./ranking { Ranking, have_same_totals, support, votes_over }
 
 // Every option once, with the most favored first.
 pub type Tiebreak = List<Size> where every option in 0..it.size { it.has(option) }
@@ -84,6 +86,7 @@ pub spec fn is_earned(victory: Victory, rankings: [Ranking], tiebreak: [Size]) -
   Victory { winner, loser, votes_for, votes_against } = victory
   winner < tiebreak.size
     and loser < tiebreak.size
+    and tiebreak.has(loser)
     and votes_for == votes_over(rankings, winner, loser)
     and votes_against == votes_over(rankings, loser, winner)
     and (votes_for > votes_against

@@ -3,8 +3,10 @@
 // when you add an export that reaches ballot_box.stet.
 import calls { Seen }
 import server/backend { Staff, Tx, User }
-import ../share/ranking { Ranking }
+import ../share/ranking { Ranking, have_same_totals }
+import ../share/victories
 import ./account
+import ./chairing
 import ./drafts
 import ./polls
 import ./state { State }
@@ -80,4 +82,27 @@ pub fn voting_keeps_secrets(
   }
 
   proof_only(identical(first, second) and one.differs_only_in_secrets(other, user.id))
+}
+
+// Closing is meant to publish each pair's totals. It reveals nothing else, such as which rankings
+// made them, or the order of their voters.
+pub fn closing_reveals_only_totals(
+  edit one: State,
+  edit other: State,
+  viewer: Text,
+  staff: Staff,
+  edit tx: Tx,
+  id: Text,
+) -> ProofOnly<Bool> fails nothing {
+  proved require one.differs_only_in_secrets(other, viewer)
+  proved require have_same_totals(one.rankings_in(id), other.rankings_in(id))
+  claim result
+
+  if one.polls.get(id) is some(poll) {
+    proof victories.only_totals_matter(one.rankings_in(id), other.rankings_in(id), poll.tiebreak)
+  }
+
+  first = reply(() => chairing.close(staff, edit one, edit tx, id))
+  second = reply(() => chairing.close(staff, edit other, edit tx, id))
+  proof_only(identical(first, second) and one.differs_only_in_secrets(other, viewer))
 }

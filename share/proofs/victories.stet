@@ -1,0 +1,84 @@
+// The claims on `strongest_first` leave only one list that it can return.
+part of victories
+
+// All that `strongest_first` claims of its result.
+pub spec fn are_lined_up(victories: [Victory], rankings: [Ranking], tiebreak: [Size]) -> Bool {
+  (every victory in victories { is_earned(victory, rankings, tiebreak) })
+    and covers_every_pair(victories, tiebreak.size)
+    and repeats_no_pair(victories)
+    and every i in 1..victories.size { may_precede(victories[i - 1], victories[i], tiebreak) }
+}
+
+pub proof fn only_totals_matter(one: [Ranking], other: [Ranking], tiebreak: Tiebreak) {
+  require have_same_totals(one, other)
+  claim if strongest_first(one, tiebreak) returns first
+      and strongest_first(other, tiebreak) returns second {
+    identical(first, second)
+  }
+
+  if strongest_first(one, tiebreak) returns first
+      and strongest_first(other, tiebreak) returns second {
+    only_one_way_to_line_up(first, second, one, tiebreak)
+  }
+}
+
+proof fn only_one_way_to_line_up(
+  one: [Victory],
+  other: [Victory],
+  rankings: [Ranking],
+  tiebreak: Tiebreak,
+) {
+  require are_lined_up(one, rankings, tiebreak) and are_lined_up(other, rankings, tiebreak)
+  claim identical(one, other)
+
+  turns_rise(one, rankings, tiebreak)
+  turns_rise(other, rankings, tiebreak)
+  prove every victory in one { other.has(victory) } by {
+    has_each_earned(other, victory, rankings, tiebreak)
+  }
+
+  prove every victory in other { one.has(victory) } by {
+    has_each_earned(one, victory, rankings, tiebreak)
+  }
+
+  same_members_sorted(one, other, (a, b) => turn(a, tiebreak) < turn(b, tiebreak))
+}
+
+spec fn turn(victory: Victory, tiebreak: [Size]) -> (Int, Int, Int) {
+  (
+    victory.votes_against - victory.votes_for,
+    tiebreak.find(victory.winner) else 0,
+    -(tiebreak.find(victory.loser) else 0),
+  )
+}
+
+proof fn turns_rise(victories: [Victory], rankings: [Ranking], tiebreak: Tiebreak) {
+  require are_lined_up(victories, rankings, tiebreak)
+  claim victories.strictly_sorted((a, b) => turn(a, tiebreak) < turn(b, tiebreak))
+
+  prove every i in 1..victories.size {
+    turn(victories[i - 1], tiebreak) < turn(victories[i], tiebreak)
+  } by {
+    no_two_share_a_turn(victories[i - 1], victories[i], tiebreak)
+  }
+}
+
+proof fn no_two_share_a_turn(first: Victory, second: Victory, tiebreak: Tiebreak) {
+  require tiebreak.has(first.loser) and tiebreak.has(second.loser)
+  require may_precede(first, second, tiebreak) and not first.is_between(second.winner, second.loser)
+  claim turn(first, tiebreak) < turn(second, tiebreak)
+}
+
+pub proof fn has_each_earned(
+  victories: [Victory],
+  victory: Victory,
+  rankings: [Ranking],
+  tiebreak: [Size],
+) {
+  require are_lined_up(victories, rankings, tiebreak) and is_earned(victory, rankings, tiebreak)
+  claim victories.has(victory)
+
+  (option, rival) = (max(victory.winner, victory.loser), min(victory.winner, victory.loser))
+  prove rival < option < tiebreak.size
+  prove any listed in victories { listed.is_between(option, rival) }
+}
