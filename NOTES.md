@@ -32,12 +32,14 @@ The brief leaves these open. Each says what the app does until the owner decides
 - Victories are taken from strongest to weakest, and equal ones in the order that the tiebreak gives.
 - A victory is skipped only if it would form a loop with those that are already locked in.
 - The final order has every option once, and agrees with every victory that's locked in.
+- Every explanation is true of its count. If another tiebreak would give a different winner, the words beside the winner name the tiebreak.
 
 ## Other rules that a user would notice
 - A poll has 2 to 30 options, with different names. A question takes up to 140 characters, its details 2,000, an option's name 60 and its note 140.
 - The tiebreak is an order of the options. The chair chooses whether it's drawn by lot as voting opens, or is the order in which they're listed.
 - Of two equal victories, the one whose winner is higher in the tiebreak goes first. If they have the same winner, the one over the lower loser does.
 - A draw counts as a victory by a margin of 0 for the option that's higher in the tiebreak. So it never overrules a real victory, and no two options share a final place.
+- If the tiebreak settled none of the winner's own pairs, but broke a loop that they might depend on, the result says that it "may have changed who won". The app doesn't try every tiebreak to find out.
 - A ballot has to rank at least one option. To abstain after voting, withdraw it.
 - A ballot from a page that hasn't seen the member's current one is refused once, so that a late request can't undo a newer ballot.
 - A closing time is optional, and has to be in the future. A chair can move it, remove it or close early, but only while the poll is open.

@@ -45,7 +45,7 @@ type OptionCount = Int where 2 <= it <= 5
 type VoterCount = Int where 0 <= it <= 9
 
 // So few voters make plenty of loops, draws and equal victories.
-fn random_poll(seed: u32, option_count: Size, voters: Size) -> (List<Ranking>, Tiebreak) {
+pub fn random_poll(seed: u32, option_count: Size, voters: Size) -> (List<Ranking>, Tiebreak) {
   var rng = random.new(seed), tiebreak: List<Size> = List.filled_by(option_count, option => option)
   rng.shuffle(edit tiebreak)
   rankings = List.filled_by(voters, _ => {
@@ -55,7 +55,7 @@ fn random_poll(seed: u32, option_count: Size, voters: Size) -> (List<Ranking>, T
   (rankings, tiebreak)
 }
 
-fn every_order(option_count: Size) -> List<List<Size>> {
+pub fn every_order(option_count: Size) -> List<List<Size>> {
   if option_count == 0 { return [[]] }
   newest: Size = option_count - 1
   every_order(newest).flat_map(shorter => {

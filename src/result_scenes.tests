@@ -46,6 +46,20 @@ test "the result shows the order, and why the winner is ahead of each rival" wit
   })
 }
 
+test "the page says when the tiebreak picked the winner from a loop" with test_tabs {
+  play(() => {
+    chair = signed_in("chair")
+    id = open_poll(chair, outing())
+    ballots: [Str] = ["A B C", "B C A", "C A B"]
+    for i, ballot in ballots { vote(invited("voter-{i}").0, id, ballot) }
+    chair.send(Server.chairing.close(id))
+    expect chair.open_tab("/polls/{id}").texts(css(".winner h2, .winner p")) == [
+      "Abbey",
+      "No option beat all the others. Its one defeat tied for the weakest link in a loop, and the tiebreak chose to skip it.",
+    ]
+  })
+}
+
 test "any other option's place is explained too" with test_tabs {
   play(() => {
     tab = after_a_loop()

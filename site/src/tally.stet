@@ -1,6 +1,7 @@
 // Puts a count into words.
 import ../../share/ranked_pairs { Outcome, Step }
 import ../../share/victories { Victory }
+import ./tiebreak_effect { is_settled_by_tiebreak, is_sure_winner }
 
 // `names` are the options', in the order of the paper.
 pub data Tally { names: List<Text>, ballot_count: Int, outcome: Outcome }
@@ -47,22 +48,39 @@ pub fn Tally.record(self, option: Size) -> Text {
     .join(", ")
 }
 
-// How the winner won, in a sentence or two.
+// How the winner won, in a few sentences.
 pub fn Tally.summary(self) -> Text {
-  verdicts = @matchups(@winner()).map(it => it.verdict())
-  match (verdicts.count(it => it == :lost), verdicts.count(it => it == :drew)) {
-    (0, 0) => "It beat every other option head to head."
-    (0, draws) if @matchups(@winner()).any(it => is_settled_by_tiebreak(it.step)) => "No option beat it head to head. It drew with {draws.with_noun("rival", "rivals")}, and came first on the tiebreak."
-    (0, draws) =>
-      "No option beat it head to head, though it drew with {draws.with_noun("rival", "rivals")}."
-    (1, _) => "No option beat all the others. Its one defeat was the weakest link in a loop, so that was skipped."
-    (defeats, _) => "No option beat all the others. Each of its {defeats} defeats was the weakest link in a loop, so they were skipped."
+  matchups = @matchups(@winner())
+  defeats = matchups.filter(it => it.verdict() is :lost)
+  draws = matchups.filter(it => it.verdict() is :drew)
+  if defeats.is_empty() and draws.is_empty() { return "It beat every other option head to head." }
+
+  rivals = draws.size.with_noun("rival", "rivals")
+  has_tied_defeat = defeats.any(it => is_settled_by_tiebreak(it.step))
+  has_tied_draw = draws.any(it => is_settled_by_tiebreak(it.step))
+  story: Text = match (defeats.size, has_tied_draw) {
+    (0, true) =>
+      "No option beat it head to head. It drew with {rivals}, and came first on the tiebreak."
+    (0, false) => "No option beat it head to head, though it drew with {rivals}."
+    (count, true) => "{tell_defeats(count, has_tied_defeat)} It also drew with {rivals}, and came first on the tiebreak."
+    (count, false) => tell_defeats(count, has_tied_defeat)
   }
+
+  if has_tied_defeat or has_tied_draw or is_sure_winner(@winner(), @outcome.steps) { return story }
+  "{story} Earlier in the count, the tiebreak chose which victory in a loop to skip, and that may have changed who won."
 }
 
-fn is_settled_by_tiebreak(step: Step) -> Bool {
-  step.victory.is_draw()
-    and (step.settled_by.is_empty() or step.settled_by.any(link => link.is_draw()))
+fn tell_defeats(count: Int, is_any_tied: Bool) -> Text {
+  fate: Text = match (count, is_any_tied) {
+    (1, false) => "Its one defeat was the weakest link in a loop, so that was skipped."
+    (1, true) =>
+      "Its one defeat tied for the weakest link in a loop, and the tiebreak chose to skip it."
+    (_, false) =>
+      "Each of its {count} defeats was the weakest link in a loop, so they were skipped."
+    (_, true) => "Each of its {count} defeats was skipped to break a loop. Where the weakest links were equal, the tiebreak chose."
+  }
+
+  "No option beat all the others. {fate}"
 }
 
 // Why a step went as it did. If it has a chain, that's meant to follow.

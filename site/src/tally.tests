@@ -1,13 +1,20 @@
-import ../../share/ranked_pairs
-import ../../share/ranking { rankings_of }
+import ../../share/ranked_pairs { every_order, random_poll }
+import ../../share/ranking { Ranking, ranking_of, rankings_of }
+import ../../share/victories { Tiebreak, letter }
 
-fn tally_of(camps: [(Int, Str)]) -> Tally {
-  rankings = rankings_of(3, camps)
+fn count_by(rankings: [Ranking], tiebreak: Tiebreak) -> Tally {
   Tally {
-    names: ["A", "B", "C"],
+    names: List.filled_by(tiebreak.size, option => letter(option)),
     ballot_count: rankings.size,
-    outcome: ranked_pairs.count(rankings, [0, 1, 2]),
+    outcome: ranked_pairs.count(rankings, tiebreak),
   }
+}
+
+fn tally_of(camps: [(Int, Str)]) -> Tally { count_by(rankings_of(3, camps), [0, 1, 2]) }
+
+// Those who would win under one tiebreak or another.
+fn possible_winners(rankings: [Ranking], option_count: Size) -> Set<Size> {
+  Set.of(every_order(option_count).map(tiebreak => count_by(rankings, tiebreak).winner()))
 }
 
 fn winners_reasons(counted: Tally) -> List<Text> {
@@ -47,4 +54,53 @@ test "a draw that victories had already settled isn't put down to the tiebreak" 
   expect favored.summary() == "No option beat it head to head, though it drew with 1 rival."
   unfavored = tally_of([(2, "C B A"), (1, "B A C"), (1, "A C B")])
   expect winners_reasons(unfavored)[1] == "A and C drew 2–2, but C was already ahead:"
+}
+
+// Each ballot is cast once, and the tiebreak is written as in "BCDA".
+fn summary_of(ballots: [Str], tiebreak: Str) -> Text {
+  rankings = ballots.map(ballot => ranking_of(tiebreak.size, ballot))
+  count_by(rankings, tiebreak.bytes.map(name => Size(name - 'A'))).summary()
+}
+
+test "a winner that the tiebreak picked from a loop of equal victories" {
+  expect summary_of(["A B C", "B C A", "C A B"], each("ABC", "BCA", "ACB"))
+    == "No option beat all the others. Its one defeat tied for the weakest link in a loop, and the tiebreak chose to skip it."
+}
+
+test "a winner with several defeats, or a defeat and a draw" {
+  expect summary_of(["A=B=C", "B C D", "D A B=C", "C B D", "A B=C", "D A B", "A=D B"], "DCBA")
+    .ends_with("Each of its 2 defeats was the weakest link in a loop, so they were skipped.")
+  expect summary_of(["D C", "B A D", "C A B"], "DCAB").ends_with(
+    "Each of its 2 defeats was skipped to break a loop. Where the weakest links were equal, the tiebreak chose."
+  )
+  expect summary_of(["B=D C", "A B C=D", "C A=D"], "CBAD")
+    .ends_with("chose to skip it. It also drew with 1 rival, and came first on the tiebreak.")
+}
+
+test "a winner whose draw was settled by a victory that the tiebreak had let stand" {
+  ballots: [Str] = ["D A B C", "B C", "A=C D"]
+  expect possible_winners(ballots.map(ballot => ranking_of(4, ballot)), 4).size > 1
+  expect summary_of(ballots, "BCDA").ends_with(
+    "Earlier in the count, the tiebreak chose which victory in a loop to skip, and that may have changed who won."
+  )
+}
+
+// ## Generated polls
+
+// The rarer wordings come up about once in a thousand polls, so this always tries several thousand.
+fn for_many_polls(check: fn(List<Ranking>, Tiebreak)) {
+  for seed in 0..4_000 {
+    (rankings, tiebreak) = random_poll(u32(seed), 2 + seed % 4, 1 + seed % 9)
+    check(rankings, tiebreak)
+  }
+}
+
+test "the summary names the tiebreak whenever another would give a different winner" {
+  set_time_limit(120s)
+  for_many_polls((rankings, tiebreak) => {
+    summary = count_by(rankings, tiebreak).summary()
+    if not summary.contains("may have changed who won") {
+      expect summary.contains("tiebreak") == (possible_winners(rankings, tiebreak.size).size > 1)
+    }
+  })
 }

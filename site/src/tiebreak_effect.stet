@@ -1,0 +1,30 @@
+// Works out whether the tiebreak could have changed how a step of the count went.
+import ../../share/ranked_pairs { Step }
+
+// It's a draw that nothing had settled, or it gave way to a chain with a link that's no stronger.
+pub fn is_settled_by_tiebreak(step: Step) -> Bool {
+  Step { victory, is_locked, settled_by } = step
+  if is_locked and not victory.is_draw() { return false }
+  settled_by.is_empty() or settled_by.any(link => link.margin() <= victory.margin())
+}
+
+// The widest margin at which the tiebreak settled a step, or else 0, which is a draw's. One such
+// choice can change what becomes of any victory that's no wider.
+pub fn margin_in_doubt(steps: [Step]) -> Int {
+  steps.first_where(is_settled_by_tiebreak)?.victory.margin() else 0
+}
+
+// Each of the winner's defeats and draws was overruled by victories that no tiebreak would skip.
+// If not, it may still win under every tiebreak, but there are too many of those to try.
+pub fn is_sure_winner(winner: Size, steps: [Step]) -> Bool {
+  in_doubt = margin_in_doubt(steps)
+  steps.all(step => not is_setback(step, winner) or rests_on_margins_over(step, in_doubt))
+}
+
+fn is_setback(step: Step, option: Size) -> Bool {
+  step.victory.loser == option or (step.victory.winner == option and step.victory.is_draw())
+}
+
+fn rests_on_margins_over(step: Step, margin: Int) -> Bool {
+  not step.settled_by.is_empty() and step.settled_by.all(link => link.margin() > margin)
+}
