@@ -104,3 +104,96 @@ test "the summary names the tiebreak whenever another would give a different win
     }
   })
 }
+
+// This and `widest_margins` share no code with the count.
+fn plain_votes(rankings: [Ranking], option: Size, rival: Size) -> Int {
+  rankings.count(places => (places[option] else 99) < (places[rival] else 99))
+}
+
+// For each two options, the weakest margin in the strongest chain that these steps lock in from the
+// first to the second, or -1 if there's no chain.
+fn widest_margins(steps: [Step], option_count: Size) -> List<List<Int>> {
+  var widest = List.filled(option_count, List.filled(option_count, -1))
+  for step in steps.filter(it => it.is_locked) {
+    Victory { winner, loser, votes_for, votes_against } = step.victory
+    widest[winner][loser] = votes_for - votes_against
+  }
+
+  for via in 0..option_count {
+    for from in 0..option_count {
+      for to in 0..option_count {
+        widest[from][to] = max(widest[from][to], min(widest[from][via], widest[via][to]))
+      }
+    }
+  }
+
+  widest
+}
+
+test "each option's votes, verdicts and record are those that the ballots give" {
+  set_time_limit(120s)
+  for_many_polls((rankings, tiebreak) => {
+    counted = count_by(rankings, tiebreak)
+    order = counted.outcome.order
+    for place, option in order {
+      var won = 0, drew = 0, lost = 0
+      matchups = counted.matchups(option)
+      expect matchups.map(it => it.rival) == order[..place] + order[place + 1..]
+      for i, matchup in matchups {
+        votes = plain_votes(rankings, option, matchup.rival)
+        rival_votes = plain_votes(rankings, matchup.rival, option)
+        expect matchup.votes == votes and matchup.rival_votes == rival_votes
+        expect matchup.is_ahead == (i >= place)
+        if votes > rival_votes {
+          won += 1
+        } else if votes == rival_votes {
+          drew += 1
+        } else {
+          lost += 1
+        }
+      }
+
+      parts: List<Text> = ["won {won}", "drew {drew}", "lost {lost}"]
+      expect counted.record(option) == parts.filter(it => not it.ends_with(" 0")).join(", ")
+      if place == 0 { expect_summary_to_count(counted.summary(), drew, lost) }
+    }
+  })
+}
+
+fn expect_summary_to_count(summary: Str, drew: Int, lost: Int) {
+  expect summary.starts_with("It beat every other") == (drew + lost == 0)
+  expect summary.starts_with("No option beat it") == (drew > 0 and lost == 0)
+  expect summary.contains("Its one defeat") == (lost == 1)
+  expect summary.contains("its {lost} defeats") == (lost > 1)
+  expect summary.contains("drew with") == summary.contains("drew with {drew} rival")
+}
+
+test "each step's reason is true of the ballots, and of the steps before it" {
+  set_time_limit(120s)
+  for_many_polls((rankings, tiebreak) => {
+    counted = count_by(rankings, tiebreak)
+    for i, step in counted.outcome.steps {
+      Victory { winner, loser, .. } = step.victory
+      (name, rival) = (letter(winner), letter(loser))
+      (votes, against) =
+        (plain_votes(rankings, winner, loser), plain_votes(rankings, loser, winner))
+      widest = widest_margins(counted.outcome.steps[..i], tiebreak.size)
+      (forward, back) = (widest[winner][loser], widest[loser][winner])
+      (described, reason) = (counted.describe(step.victory), counted.reason(step))
+      if votes == against {
+        expect tiebreak.first_where(it => it == winner or it == loser) == winner
+        expect described == "{name} drew with {rival}, and has the tiebreak"
+        expect reason.starts_with("{name} and {rival} drew {votes}–{against}")
+        expect reason.ends_with("but {name} was already ahead:") == (forward >= 0)
+        expect reason.ends_with("but {rival} was already ahead:") == (back >= 0)
+        expect reason.ends_with("the tiebreak favors {name}.") == (forward < 0 and back < 0)
+      } else {
+        expect described == "{name} beat {rival} ({votes}–{against})"
+          and reason.starts_with(described)
+        expect reason.contains("was skipped") == (back >= 0)
+        expect reason.ends_with("stronger victories:") == (back > votes - against)
+        expect reason.contains("tiebreak") == (back == votes - against)
+      }
+    }
+  })
+}
