@@ -1,5 +1,7 @@
 // The count. It takes the victories from strongest to weakest, and locks in each one unless it
 // would form a loop.
+part proofs/ranked_pairs
+
 import ./locks { Chain, Locks, comes_before, leads }
 import ./ranking { Ranking, votes_over }
 import ./victories { Tiebreak, Victory, covers_every_pair, is_earned, may_precede, repeats_no_pair }
@@ -47,9 +49,13 @@ pub fn count(rankings: [Ranking], tiebreak: Tiebreak) -> Outcome {
     }
   }
 
+  // What the page's explanations rest on.
+  claim every step in result.steps { is_borne_out(step, result.order) }
+
   (steps, locked_in) = lock_in_turn(victories.strongest_first(rankings, tiebreak), tiebreak.size)
   order = locked_in.order()
   prove every victory in locked_in.locked { is_earned(victory, rankings, tiebreak) }
+  proof steps_are_borne_out(steps, order, rankings, tiebreak)
   Outcome { order, steps }
 }
 
@@ -97,12 +103,12 @@ spec fn beats(rankings: [Ranking], option: Size, rival: Size) -> Bool {
   votes_over(rankings, option, rival) > votes_over(rankings, rival, option)
 }
 
-spec fn locks_in(steps: [Step], victory: Victory) -> Bool {
+pub spec fn locks_in(steps: [Step], victory: Victory) -> Bool {
   any step in steps { step.is_locked and step.victory == victory }
 }
 
 // The step's chain was locked in earlier, and leads the way that it should.
-spec fn is_explained(step: Step, earlier: [Step]) -> Bool {
+pub spec fn is_explained(step: Step, earlier: [Step]) -> Bool {
   Step { victory, is_locked, settled_by } = step
   (every link in settled_by { locks_in(earlier, link) })
     and if is_locked {
@@ -110,6 +116,19 @@ spec fn is_explained(step: Step, earlier: [Step]) -> Bool {
     } else {
       leads(settled_by, victory.loser, victory.winner)
     }
+}
+
+pub spec fn place_in(order: [Size], option: Size) -> Int { order.find(option) else order.size }
+
+pub spec fn agrees_with(order: [Size], victory: Victory) -> Bool {
+  place_in(order, victory.winner) < place_in(order, victory.loser)
+}
+
+// Its winner finishes ahead just if it was locked in, and it never gives way to a weaker victory.
+pub spec fn is_borne_out(step: Step, order: [Size]) -> Bool {
+  step.is_locked == agrees_with(order, step.victory) and every link in step.settled_by {
+    agrees_with(order, link) and link.margin() >= step.victory.margin()
+  }
 }
 
 // The steps tell just what has happened to the locks.
