@@ -32,6 +32,7 @@ pub fn count(rankings: [Ranking], tiebreak: Tiebreak) -> Outcome {
   // The order has every option once.
   claim result.order.size == option_count
   claim every option in 0..option_count { result.order.has(option) }
+  claim every option in result.order { option < option_count }
 
   // The steps are the ballots' victories, one for each pair, from strongest to weakest.
   claim covers_every_pair(result.steps.map(step => step.victory), option_count)

@@ -1,5 +1,12 @@
 // Works out whether the tiebreak could have changed how a step of the count went.
-import ../../share/ranked_pairs { Step }
+part proofs/tiebreak_effect
+
+import ../../share/locks { leads }
+import ../../share/ranked_pairs {
+  Outcome, Step, agrees_with, count, follow_chain, is_borne_out, is_explained, place_in,
+}
+import ../../share/ranking { Ranking, votes_over }
+import ../../share/victories { Tiebreak, Victory, is_earned }
 
 // It's a draw that nothing had settled, or it gave way to a chain with a link that's no stronger.
 pub fn is_settled_by_tiebreak(step: Step) -> Bool {
@@ -19,6 +26,23 @@ pub fn margin_in_doubt(steps: [Step]) -> Int {
 pub fn is_sure_winner(winner: Size, steps: [Step]) -> Bool {
   in_doubt = margin_in_doubt(steps)
   steps.all(step => not is_setback(step, winner) or rests_on_margins_over(step, in_doubt))
+}
+
+pub proof fn a_sure_winner_wins_under_any_tiebreak(
+  rankings: [Ranking],
+  used: Tiebreak,
+  other: Tiebreak,
+) {
+  require used.size == other.size > 0
+  claim if count(rankings, used) returns real and count(rankings, other) returns recount {
+    if is_sure_winner(real.order[0], real.steps) { recount.order[0] == real.order[0] }
+  }
+
+  if count(rankings, used) returns real and count(rankings, other) returns recount {
+    if is_sure_winner(real.order[0], real.steps) {
+      same_winner(Counts { rankings, used, other, real, recount })
+    }
+  }
 }
 
 fn is_setback(step: Step, option: Size) -> Bool {
