@@ -2,7 +2,11 @@
 // this module, and nothing here returns a key or lets its caller choose a voter.
 part of state
 
-pub fn State.ballot_count(self, poll_id: Str) -> Int { @ballots.count_under(poll_id) }
+pub fn State.ballot_count(self, poll_id: Str) -> Int {
+  claim result == @ballots.count_in(:under(poll_id))
+
+  @ballots.count_under(poll_id)
+}
 
 pub fn State.own_ballot(self, user: User, poll_id: Str) -> Ballot? {
   claim if result is not none { @ballots.row((poll_id, user.id))?.owner == user.id }

@@ -6,6 +6,7 @@ import ../share/victories { Tiebreak }
 import ./access
 import ./closing
 import ./drafts { ShownDraft }
+import ./roles { Role }
 import ./state { Poll, State }
 
 // Turns a draft into a poll, which keeps its id. A transaction can't draw lots, so that's done
@@ -60,6 +61,9 @@ export mutation set_closing_time(
 
 // If the clock or another chair has just closed the poll, there's nothing left to do.
 export mutation close(_: Staff, edit db: State, edit tx: Tx, id: Text) {
+  claim if tx.role >= Role.chair.rank() and (old db).is_open(id, tx.now) { succeeds }
+  claim if succeeds { db.results.row(id) is not none }
+
   if db.results.has(id) { return }
   _ = access.poll_while_open(db, tx, id)
   closing.close(edit db, id, tx.now)

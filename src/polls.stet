@@ -3,6 +3,7 @@ import server/backend { User }
 import ../share/paper { Paper }
 import ../share/ranked_pairs { Outcome }
 import ./access
+import ./roles { Role }
 import ./state { Poll, State }
 
 pub data ShownResult { closed_at: Moment, outcome: Outcome }
@@ -18,6 +19,16 @@ pub data ShownPoll {
 }
 
 export query one(user: User, db: State, id: Text) -> ShownPoll {
+  claim succeeds == (user.role >= Role.member.rank() and db.polls.row(id) is not none)
+
+  // The rules are about what's saved, so this says that the same is sent.
+  claim if succeeds {
+    db.polls.row(id)?.paper == result.paper
+      and db.polls.row(id)?.tiebreak == result.tiebreak
+      and db.results.row(id)?.outcome == result.result?.outcome
+      and db.ballot_count(id) == result.ballot_count
+  }
+
   poll = access.poll(db, user, id)
   ShownPoll {
     id,
@@ -58,6 +69,8 @@ type Entry = open(OpenEntry) | closed(ClosedEntry)
 
 // The ballots are read in a `map` that can't fail, which the proof in privacy.stet can follow.
 export query overview(user: User, db: State) -> Overview {
+  claim succeeds == (user.role >= Role.member.rank())
+
   arrange(access.polls(db, user).map(((id, poll)) => entry_for(db, user, id, poll)))
 }
 

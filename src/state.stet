@@ -85,7 +85,9 @@ pub State is saved_state.Stored {
     is_chair = tx.role >= Role.chair.rank()
 
     only_own_name = names.all_changes(before.names, (member_id, _, _) => member_id == tx.user_id)
-    tx.guard_rule("only a chair can set someone else's name", only_own_name or is_chair)
+    kept_names =
+      tx.keeps_rule("only a chair can set someone else's name", only_own_name or is_chair)
+    proved require kept_names
 
     only_chairs_draft = drafts.all_changes(before.drafts, (_, _, _) => is_chair)
     kept_drafts = tx.keeps_rule("only a chair can write a draft", only_chairs_draft)
