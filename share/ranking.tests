@@ -13,6 +13,11 @@ pub fn rankings_of(option_count: Size, camps: [(Int, Str)]) -> List<Ranking> {
   camps.flat_map(((voters, text)) => List.filled(voters, ranking_of(option_count, text)))
 }
 
+// The tests' own `support`, which shares no code with the count.
+pub fn plain_votes(rankings: [Ranking], option: Size, rival: Size) -> Int {
+  rankings.count(places => (places[option] else 99) < (places[rival] else 99))
+}
+
 test "a tie supports neither option, and omissions tie for last" {
   rankings = [ranking_of(5, "B A=D")]
   options = [0, 1, 2, 3, 4]

@@ -1,6 +1,8 @@
 import calls { Seen }
 import tasks
 import server/scenarios { TestClient, kill, start, wait }
+import ../share/ranking { Ranking, plain_votes, ranking_of }
+import ../share/victories { Victory }
 import ./account { signed_in }
 import ./chairing { open_poll }
 import ./drafts { outing }
@@ -108,5 +110,68 @@ test "a ballot that races the closing is either counted or refused" {
       expect replies.count(reply => reply.contains("Voting has closed")) == 3 - accepted
       expect chair.send(Server.polls.one(id)).result?.outcome.steps[0].victory.votes_for == accepted
     })
+  })
+}
+
+// ## Generated polls
+
+// With so few of each, a voter often replaces a ballot, and two often cast the same one.
+type Voter = ann | bo | cy
+
+table Choice | ballot: Str {
+  in_order   | "A B C D"
+  with_tie   | "C B=D"
+  just_one   | "D"
+}
+
+type Action = cast(Voter, Choice) | withdraw(Voter) | crash | close
+type Actions = List<Action> where it.size <= 12
+
+test "the result agrees with a plain list of each member's last ballot before closing" (
+  actions: Actions,
+) {
+  set_time_limit(5m)
+  play(() => {
+    chair = signed_in("chair")
+    (id, members) = (open_poll(chair, outing()), Voter.all.map(voter => invited(voter.name).0))
+    var latest: List<Ranking?> = [none, none, none], is_open = true
+    for action in actions + [Action.close] {
+      match action {
+        :cast(voter, choice) if is_open => {
+          vote(members[Int(voter)], id, choice.ballot)
+          latest[Int(voter)] = ranking_of(4, choice.ballot)
+        }
+        :withdraw(voter) if is_open => {
+          take_back(members[Int(voter)], id)
+          latest[Int(voter)] = none
+        }
+        :cast(voter, choice) => {
+          expect vote(members[Int(voter)], id, choice.ballot) fails e and e.message == too_late
+        }
+        :withdraw(voter) => {
+          expect take_back(members[Int(voter)], id) fails e and e.message == too_late
+        }
+        :crash => {
+          kill()
+          start([])
+        }
+        :close => {
+          chair.send(Server.chairing.close(id))
+          is_open = false
+        }
+      }
+
+      expect (chair.send(Server.polls.one(id)).result is none) == is_open
+    }
+
+    expect members.map(member => member.send(Server.voting.mine(id))?.ranking) == latest
+    (shown, ballots) = (chair.send(Server.polls.one(id)), latest.filter_map(ballot => ballot))
+    steps = shown.result?.outcome.steps else []
+    expect shown.ballot_count == ballots.size and steps.size == 6
+    for step in steps {
+      Victory { winner, loser, votes_for, votes_against } = step.victory
+      expect votes_for == plain_votes(ballots, winner, loser)
+      expect votes_against == plain_votes(ballots, loser, winner)
+    }
   })
 }

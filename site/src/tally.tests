@@ -1,5 +1,5 @@
 import ../../share/ranked_pairs { every_order, random_poll }
-import ../../share/ranking { Ranking, ranking_of, rankings_of }
+import ../../share/ranking { Ranking, plain_votes, ranking_of, rankings_of }
 import ../../share/victories { Tiebreak, letter }
 
 fn count_by(rankings: [Ranking], tiebreak: Tiebreak) -> Tally {
@@ -103,11 +103,6 @@ test "the summary names the tiebreak whenever another would give a different win
       expect summary.contains("tiebreak") == (possible_winners(rankings, tiebreak.size).size > 1)
     }
   })
-}
-
-// This and `widest_margins` share no code with the count.
-fn plain_votes(rankings: [Ranking], option: Size, rival: Size) -> Int {
-  rankings.count(places => (places[option] else 99) < (places[rival] else 99))
 }
 
 // For each two options, the weakest margin in the strongest chain that these steps lock in from the
