@@ -20,3 +20,11 @@ test "a question or a name can't be blank" {
   blank: Text = each("", "  ", "\u{3000}")
   expect Question.of(blank) is none and OptionName.of(blank) is none
 }
+
+test "each text may be as long as its limit, in characters, and no longer" {
+  over = each(0, 1)
+  expect (Question.of("é".repeat(140 + over)) is none) == (over > 0)
+  expect (Details.of("é".repeat(2_000 + over)) is none) == (over > 0)
+  expect (OptionName.of("é".repeat(60 + over)) is none) == (over > 0)
+  expect (OptionNote.of("é".repeat(140 + over)) is none) == (over > 0)
+}

@@ -85,6 +85,17 @@ test "a chair can move the closing time, but not into the past or over another's
   })
 }
 
+test "a poll whose closing time was removed stays open" {
+  play(() => {
+    (chair, deadline) = (signed_in("chair"), Clock.now() + 10m)
+    id = open_poll(chair, outing(), deadline)
+    chair.send(Server.chairing.set_closing_time(id, Seen.of(deadline), none))
+    wait(15m)
+    vote(chair, id, "A")
+    expect chair.send(Server.polls.one(id)).result is none
+  })
+}
+
 test "a ballot still counts if its voter is disabled" {
   play(() => {
     (chair, (ann, ann_id)) = (signed_in("chair"), invited("ann"))

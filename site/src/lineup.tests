@@ -27,6 +27,8 @@ test "moving one option never changes what the ballot says about two others" (mo
       :toggle_tie(option) => lineup.toggle_tie(option)
     }
 
+    expect_to_cast_what_is_shown(lineup)
+
     // It also reads back as it was cast.
     expect Lineup(lineup.places()).places() == lineup.places()
   }
@@ -35,4 +37,15 @@ test "moving one option never changes what the ballot says about two others" (mo
 fn agree_without(moved: Size, before: Ranking, after: Ranking) -> Bool {
   others = options_up_to(before.size).filter(option => option != moved)
   others.all(a => others.all(b => support([before], a, b) == support([after], a, b)))
+}
+
+fn expect_to_cast_what_is_shown(lineup: Lineup) {
+  (ballots, entries) = ([lineup.places()], lineup.entries)
+  expect (lineup.ranked() + lineup.unranked()).sorted() == options_up_to(lineup.option_count)
+  for i, entry in entries {
+    expect lineup.unranked().all(left_out => support(ballots, entry.option, left_out) == 1)
+    below = entries.get(i + 1) else continue
+    expect support(ballots, entry.option, below.option) == if below.is_tied { 0 } else { 1 }
+    expect support(ballots, below.option, entry.option) == 0
+  }
 }
