@@ -6,7 +6,7 @@ import ./chairing { open_poll }
 import ./drafts { outing }
 import ./main { play }
 import ./people { invited }
-import ./voting { has_ballot, vote }
+import ./voting { has_ballot, take_back, vote }
 
 with scenarios
 
@@ -95,6 +95,23 @@ test "a member is told before they replace a ballot from another device" with te
     tab.click("Replace my ballot")
     expect has_ballot(ann, id, "A") and tab.has_text(css("body"), "has changed since")
     tab.click("Replace my ballot")
+    expect has_ballot(ann, id, "C")
+  })
+}
+
+test "a ballot that was held up isn't counted once its member has withdrawn" with test_tabs {
+  play(() => {
+    (ann, id, phone) = at_the_poll()
+    phone.click("Rank Caves")
+    phone.set_network(:offline)
+    phone.click("Cast my ballot")
+    vote(ann, id, "A")
+    take_back(ann, id)
+    phone.set_network(:ok)
+    wait(30s)
+    expect phone.is_visible("0 ballots so far") and phone.has_text(css("body"), "somewhere else")
+
+    phone.click("Cast my ballot")
     expect has_ballot(ann, id, "C")
   })
 }
