@@ -1,3 +1,4 @@
+import calls { ExportCall }
 import server/scenarios { TestClient, anonymous }
 import ./account { joined, signed_in }
 import ./drafts { add_draft, outing }
@@ -12,6 +13,12 @@ pub fn open_poll(chair: TestClient, asking: Paper, closes_at: Moment? = none) ->
   draft = add_draft(chair, asking)
   chair.send(Server.chairing.open(Seen.of(draft), closes_at))
   draft.id
+}
+
+// The call that replaces the closing time that the poll has now.
+pub fn rescheduling(chair: TestClient, id: Str, closes_at: Moment?) -> ExportCall<()> {
+  shown = chair.send(Server.polls.one(id))
+  Server.chairing.set_closing_time(id, Seen.of(shown.closes_at), closes_at)
 }
 
 test "members see a poll once a chair has opened it, and others never do" {

@@ -1,10 +1,10 @@
-import calls { Seen }
+import calls { ExportCall, Seen }
 import tasks
 import server/scenarios { TestClient, kill, start, wait }
 import ../share/ranking { Ranking, plain_votes, ranking_of }
 import ../share/victories { Victory }
 import ./account { signed_in }
-import ./chairing { open_poll }
+import ./chairing { open_poll, rescheduling }
 import ./drafts { outing }
 import ./main { play }
 import ./people { invited }
@@ -82,6 +82,25 @@ test "a chair can move the closing time, but not into the past or over another's
       and e.code == "changed_elsewhere"
     wait(15m)
     vote(ann, id, "A")
+  })
+}
+
+type Days = Int where 1 <= it <= 2
+type Reschedulings = List<Days?> where it.size <= 5
+
+test "no closing time is accepted after a later one, whatever that was" (choices: Reschedulings) {
+  set_time_limit(5m)
+  play(() => {
+    (chair, today) = (signed_in("chair"), Clock.now())
+    id = open_poll(chair, outing())
+    var held_up = List<ExportCall<()>>()
+    for choice in choices {
+      held_up.push(rescheduling(chair, id, today + 1h))
+      chair.send(rescheduling(chair, id, choice.map(days => today + 24h * days)))
+      for call in held_up {
+        expect chair.send(call) fails e and e.code == "changed_elsewhere"
+      }
+    }
   })
 }
 

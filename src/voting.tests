@@ -18,9 +18,11 @@ pub fn casting(member: TestClient, id: Str, ballot: Str) -> ExportCall<()> {
 
 pub fn vote(member: TestClient, id: Str, ballot: Str) { member.send(casting(member, id, ballot)) }
 
-pub fn take_back(member: TestClient, id: Str) {
-  member.send(Server.voting.withdraw(id, Seen.of(member.send(Server.voting.mine(id)))))
+fn withdrawing(member: TestClient, id: Str) -> ExportCall<()> {
+  Server.voting.withdraw(id, Seen.of(member.send(Server.voting.mine(id))))
 }
+
+pub fn take_back(member: TestClient, id: Str) { member.send(withdrawing(member, id)) }
 
 pub fn has_ballot(member: TestClient, id: Str, ballot: Str) -> Bool {
   member.send(Server.voting.mine(id))?.ranking == ranking_of(4, ballot)
@@ -70,6 +72,33 @@ test "a ballot that arrives late doesn't undo a newer one" {
     vote(chair, id, "B")
     expect chair.send(delayed) fails e and e.message == changed_elsewhere
     expect has_ballot(chair, id, "B")
+  })
+}
+
+type Change = cast_a | cast_b | withdraw
+type Changes = List<Change> where it.size <= 5
+
+fn changing(member: TestClient, id: Str, change: Change) -> ExportCall<()> {
+  match change {
+    :cast_a => casting(member, id, "A")
+    :cast_b => casting(member, id, "B")
+    :withdraw => withdrawing(member, id)
+  }
+}
+
+test "no cast or withdrawal is accepted after a later one, whatever that left" (changes: Changes) {
+  set_time_limit(5m)
+  play(() => {
+    chair = signed_in("chair")
+    id = open_poll(chair, outing())
+    var held_up = List<ExportCall<()>>()
+    for change in changes {
+      held_up += Change.all.map(other => changing(chair, id, other))
+      chair.send(changing(chair, id, change))
+      for call in held_up {
+        expect chair.send(call) fails e and e.message == changed_elsewhere
+      }
+    }
   })
 }
 
