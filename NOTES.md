@@ -6,7 +6,6 @@ The brief leaves these open. Each says what the app does until the owner decides
 - **How strong is a victory?** It's measured by its margin, so 6–1 is stronger than 8–5. With ties and omissions, going by the winner's votes can give a different order.
 - **Should a poll with very few ballots publish its totals?** It does, since everyone has to see the victories. But the totals of one ballot are that ballot, and a unanimous total says how every voter chose. So the app never shows who voted, and warns a chair who closes a poll with fewer than three ballots.
 - **Who is a member?** Anyone whom a chair has invited or let in, even after a poll has opened. A ballot still counts if its voter is later disabled, so a chair can't strike one out that way. The app can't tell if one person has two accounts, so it trusts the chairs to see to that.
-- **Should a withdrawal leave a record?** It leaves none, so the member is as if they had never voted. If their very first cast is held up on the network while they cast again and then withdraw, it's accepted when it arrives. Refusing it would mean saving who has withdrawn.
 
 ## Rules that must always hold
 
@@ -42,7 +41,7 @@ The brief leaves these open. Each says what the app does until the owner decides
 - A draw counts as a victory by a margin of 0 for the option that's higher in the tiebreak. So it never overrules a real victory, and no two options share a final place.
 - If the tiebreak settled none of the winner's own pairs, but broke a loop that they might depend on, the result says that it "may have changed who won". The app doesn't try every tiebreak to find out.
 - A ballot has to rank at least one option. To abstain after voting, withdraw it.
-- A ballot from a page that hasn't seen the member's current one is refused once, so that a late request can't undo a newer ballot.
+- A cast or a withdrawal from a page that hasn't seen the member's latest one is refused once, so that a late request can't undo a newer one.
 - A closing time is optional, and has to be in the future. A chair can move it, remove it or close early, but only while the poll is open.
 - A poll that closes with no ballots shows no winner.
 - The app sends no mail about polls, so the chair shares a poll's address.

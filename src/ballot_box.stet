@@ -18,12 +18,25 @@ pub fn State.own_ballot(self, user: User, poll_id: Str) -> Ballot? {
   stored.read(private_rows.read_as(user.id))
 }
 
+pub fn State.own_revision(self, user: User, poll_id: Str) -> Int {
+  claim result == @saved_revision(poll_id, user.id)
+
+  @ballot_revisions.get((poll_id, user.id)) else 0
+}
+
 pub fn State.save_own_ballot(edit self, tx: Tx, poll_id: Str, ranking: Ranking) {
   @ballots.put((poll_id, tx.user_id), Private(tx.user_id, Ballot { ranking, cast_at: tx.now }))
+  @raise_own_revision(tx, poll_id)
 }
 
 pub fn State.remove_own_ballot(edit self, tx: Tx, poll_id: Str) {
   @ballots.remove((poll_id, tx.user_id))
+  @raise_own_revision(tx, poll_id)
+}
+
+fn State.raise_own_revision(edit self, tx: Tx, poll_id: Str) {
+  revision = @ballot_revisions.get((poll_id, tx.user_id)) else 0
+  @ballot_revisions.put((poll_id, tx.user_id), revision + 1)
 }
 
 // A claim in main.stet lets only `closing.close` and `State.rules` call this.
@@ -58,14 +71,20 @@ pub spec fn State.saved_ballot(self, poll_id: Str, voter: Str) -> Ballot? {
   stored.read(private_rows.read_as(stored.owner))
 }
 
+pub spec fn State.saved_revision(self, poll_id: Str, voter: Str) -> Int {
+  @ballot_revisions.row((poll_id, voter)) else 0
+}
+
 pub spec fn State.keeps_other_ballots(self, before: State, poll_id: Str, voter: Str) -> Bool {
   @ballots.differs_only_at(before.ballots, (poll_id, voter))
 }
 
 // The two agree on all that `viewer` may know. That leaves who else voted, and how.
 pub spec fn State.differs_only_in_secrets(self, other: State, viewer: Str) -> Bool {
-  identical(self, State { ..other, ballots: @ballots }) and every poll_id: Text {
-    @ballots.count_in(:under(poll_id)) == other.ballots.count_in(:under(poll_id))
-      and identical(@ballots.row((poll_id, viewer)), other.ballots.row((poll_id, viewer)))
-  }
+  identical(self, State { ..other, ballots: @ballots, ballot_revisions: @ballot_revisions })
+    and every poll_id: Text {
+      @ballots.count_in(:under(poll_id)) == other.ballots.count_in(:under(poll_id))
+        and identical(@ballots.row((poll_id, viewer)), other.ballots.row((poll_id, viewer)))
+        and @saved_revision(poll_id, viewer) == other.saved_revision(poll_id, viewer)
+    }
 }

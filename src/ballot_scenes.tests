@@ -125,7 +125,7 @@ test "a member whose ballot arrives after the closing is told" with test_tabs {
     signed_in("chair").send(Server.chairing.close(id))
     wait(5s)
     expect tab.is_visible("Voting has closed, so that wasn't saved.")
-    expect ann.send(Server.voting.mine(id)) is none
+    expect ann.send(Server.voting.mine(id)).ballot is none
   })
 }
 

@@ -194,7 +194,7 @@ test "the result agrees with a plain list of each member's last ballot before cl
       expect (chair.send(Server.polls.one(id)).result is none) == is_open
     }
 
-    expect members.map(member => member.send(Server.voting.mine(id))?.ranking) == latest
+    expect members.map(member => member.send(Server.voting.mine(id)).ballot?.ranking) == latest
     (shown, ballots) = (chair.send(Server.polls.one(id)), latest.filter_map(ballot => ballot))
     steps = shown.result?.outcome.steps else []
     expect shown.ballot_count == ballots.size and steps.size == 6

@@ -10,7 +10,7 @@ import ./chairing
 import ./drafts
 import ./polls
 import ./state { State }
-import ./voting { OwnBallot }
+import ./voting { OwnVote }
 
 // A refusal could give a secret away too, so those are compared as well.
 type Reply<T, E> = answered(T) | refused(E)
@@ -64,7 +64,7 @@ pub fn voting_keeps_secrets(
   user: User,
   edit tx: Tx,
   id: Text,
-  seen: Seen<OwnBallot?>,
+  seen: Seen<OwnVote>,
   change: BallotChange,
 ) -> ProofOnly<Bool> fails nothing {
   proved require one.differs_only_in_secrets(other, user.id) and tx.user_id == user.id

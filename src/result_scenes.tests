@@ -7,7 +7,7 @@ import ./chairing { open_poll }
 import ./drafts { outing }
 import ./main { play }
 import ./people { invited }
-import ./voting { vote }
+import ./voting { no_vote_yet, vote }
 
 with scenarios
 
@@ -146,7 +146,7 @@ test "a ballot that was sent with gaps between its places is shown whole" with t
   play(() => {
     chair = signed_in("chair")
     id = open_poll(chair, outing())
-    chair.send(Server.voting.cast(id, Seen.of(none), [30, 7, none, 2]))
+    chair.send(Server.voting.cast(id, Seen.of(no_vote_yet), [30, 7, none, 2]))
     chair.send(Server.chairing.close(id))
     tab = chair.open_tab("/polls/{id}")
     tab.click("Show my ballot")

@@ -44,6 +44,9 @@ pub type State {
   pub polls: store.Table<Text, Poll, store.InMemory, PollIndexes> = store.Table(),  // by id
   ballots: BallotTable = store.Table(),  // Other modules use ballot_box.stet.
   pub results: store.Table<Text, PollResult> = store.Table(),  // by poll id
+
+  // How often each ballot has been cast or withdrawn. These have the same keys, and are as private.
+  ballot_revisions: store.Table<(Text, Text), Int> = store.Table(),
 }
 
 pub State is store.Tables
@@ -81,7 +84,7 @@ pub State is saved_state.Stored {
   // This runs after every change, whichever mutation, job or sign-up made it. If a rule is broken,
   // nothing is saved.
   fn rules(before: State, after: State, edit tx: Tx) {
-    State { names, drafts, polls, ballots, results } = after
+    State { names, drafts, polls, ballots, results, ballot_revisions } = after
     is_chair = tx.role >= Role.chair.rank()
 
     only_own_name = names.all_changes(before.names, (member_id, _, _) => member_id == tx.user_id)
@@ -123,6 +126,18 @@ pub State is saved_state.Stored {
     is_in_time = ballots.all_changes(before.ballots, (key, _, _) => before.is_open(key.0, tx.now))
     kept_in_time = tx.keeps_rule("a ballot only changes while its poll is open", is_in_time)
     proved require kept_in_time
+
+    is_revised = ballots.all_changes(before.ballots, (key, _, _) => {
+      ballot_revisions.get(key) != before.ballot_revisions.get(key)
+    })
+
+    only_goes_up = ballot_revisions.all_changes(before.ballot_revisions, (_, earlier, later) => {
+      later is some(revision) and revision > (earlier else 0)
+    })
+
+    kept_revisions =
+      tx.keeps_rule("a ballot's revision goes up with each change", is_revised and only_goes_up)
+    proved require kept_revisions
 
     only_chairs_close =
       results.all_changes(before.results, (id, _, _) => is_chair or not before.is_open(id, tx.now))

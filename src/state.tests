@@ -21,6 +21,7 @@ fn sample_state() -> State {
   sample.polls.insert("open", sample_poll())
   for voter in ["ann", "bo"] {
     sample.ballots.insert(("open", voter), ballot_of(voter, "A"))
+    sample.ballot_revisions.insert(("open", voter), 2)
   }
 
   sample.polls.insert("closed", sample_poll())
@@ -35,6 +36,12 @@ fn is_allowed(role: Role, now: Moment = opened_at, make_edit: fn(edit State)) ->
   make_edit(edit after)
   saved_state.run_rules(before, after, edit tx)
   tx.broken_rule is none
+}
+
+// This raises the revision too, so that each test breaks only its own rule.
+fn set_ballot(edit db: State, key: (Text, Text), ballot: Private<Ballot>?) {
+  if ballot is some(cast) { db.ballots.put(key, cast) } else { db.ballots.remove(key) }
+  db.ballot_revisions.put(key, 3)
 }
 
 test "only a chair can set someone else's name" {
@@ -64,26 +71,36 @@ test "a poll's paper and tiebreak are fixed when it opens" {
 }
 
 test "only a member has a ballot, and only they can change it" {
-  expect is_allowed(:member, db => db.ballots.put(("open", "ann"), ballot_of("ann", "B")))
-  expect not is_allowed(:waiting, db => db.ballots.put(("open", "ann"), ballot_of("ann", "B")))
-  expect not is_allowed(:chair, db => db.ballots.put(("open", "ann"), ballot_of("bo", "B")))
-  expect not is_allowed(:chair, db => db.ballots.put(("open", "bo"), ballot_of("bo", "B")))
-  expect not is_allowed(:chair, db => db.ballots.put(("open", "spare"), ballot_of("ann", "B")))
-  expect not is_allowed(:chair, db => db.ballots.remove(("open", "bo")))
+  expect is_allowed(:member, db => set_ballot(edit db, ("open", "ann"), ballot_of("ann", "B")))
+  expect not is_allowed(:waiting, db => set_ballot(edit db, ("open", "ann"), ballot_of("ann", "B")))
+  expect not is_allowed(:chair, db => set_ballot(edit db, ("open", "ann"), ballot_of("bo", "B")))
+  expect not is_allowed(:chair, db => set_ballot(edit db, ("open", "bo"), ballot_of("bo", "B")))
+  expect not is_allowed(:chair, db => set_ballot(edit db, ("open", "spare"), ballot_of("ann", "B")))
+  expect not is_allowed(:chair, db => set_ballot(edit db, ("open", "bo"), none))
 }
 
 test "a ballot only changes while its poll is open" {
   changed = ballot_of("ann", "B")
-  expect is_allowed(:member, deadline - 1ms, db => db.ballots.put(("open", "ann"), changed))
-  expect not is_allowed(:member, deadline, db => db.ballots.put(("open", "ann"), changed))
-  expect not is_allowed(:member, deadline, db => db.ballots.remove(("open", "ann")))
-  expect not is_allowed(:member, db => db.ballots.put((each("closed", "missing"), "ann"), changed))
+  expect is_allowed(:member, deadline - 1ms, db => set_ballot(edit db, ("open", "ann"), changed))
+  expect not is_allowed(:member, deadline, db => set_ballot(edit db, ("open", "ann"), changed))
+  expect not is_allowed(:member, deadline, db => set_ballot(edit db, ("open", "ann"), none))
+  expect not is_allowed(
+    :member,
+    db => set_ballot(edit db, (each("closed", "missing"), "ann"), changed),
+  )
+}
+
+test "a ballot's revision goes up with each change" {
+  expect not is_allowed(:member, db => db.ballots.put(("open", "ann"), ballot_of("ann", "B")))
+  expect not is_allowed(:member, db => db.ballots.remove(("open", "ann")))
+  expect not is_allowed(:member, db => db.ballot_revisions.put(("open", "ann"), 1))
+  expect not is_allowed(:member, db => db.ballot_revisions.remove(("open", "ann")))
 }
 
 test "a ballot fits its poll's paper, and isn't blank" {
   (size, text) = (each(3, 4, 5), each("", "C"))
   ballot = Private("ann", Ballot { ranking: ranking_of(size, text), cast_at: opened_at })
-  expect is_allowed(:member, db => db.ballots.put(("open", "ann"), ballot))
+  expect is_allowed(:member, db => set_ballot(edit db, ("open", "ann"), ballot))
     == (size == 4 and text == "C")
 }
 

@@ -8,28 +8,38 @@ import ./state { Ballot, State }
 
 pub data OwnBallot { ranking: Ranking, cast_at: Moment }
 
-export query mine(user: User, db: State, poll_id: Text) -> OwnBallot? {
-  claim if succeeds and result is some(shown) {
+// Without `revision`, a withdrawal would look the same as never having voted.
+pub data OwnVote { ballot: OwnBallot?, revision: Int }
+
+export query mine(user: User, db: State, poll_id: Text) -> OwnVote {
+  claim if succeeds and result.ballot is some(shown) {
     db.saved_ballot(poll_id, user.id) == Ballot { ranking: shown.ranking, cast_at: shown.cast_at }
   }
 
-  ballot = try access.own_ballot(db, user, poll_id)
-  OwnBallot { ranking: ballot.ranking, cast_at: ballot.cast_at }
+  saved = access.own_ballot(db, user, poll_id)
+  OwnVote {
+    ballot: saved.map(it => OwnBallot { ranking: it.ranking, cast_at: it.cast_at }),
+    revision: db.own_revision(user, poll_id),
+  }
 }
 
-// Naming the ballot that it replaces keeps a request that arrives late from undoing a newer one.
+// Naming the vote that it replaces keeps a request that arrives late from undoing a newer one.
 export mutation cast(
   user: User,
   edit db: State,
   edit tx: Tx,
   poll_id: Text,
-  replacing: Seen<OwnBallot?>,
+  replacing: Seen<OwnVote>,
   places: Ranking,
 ) {
   claim succeeds
     == (may_change(old db, user, old tx, poll_id, replacing)
       and is_filled_in(old db, poll_id, places))
   claim if succeeds { db.saved_ballot(poll_id, tx.user_id)?.ranking == places }
+  claim if succeeds {
+    db.saved_revision(poll_id, tx.user_id) > (old db).saved_revision(poll_id, tx.user_id)
+  }
+
   claim db.keeps_other_ballots(old db, poll_id, tx.user_id)
 
   poll = access.poll_while_open(db, tx, poll_id)
@@ -47,10 +57,14 @@ export mutation withdraw(
   edit db: State,
   edit tx: Tx,
   poll_id: Text,
-  seen: Seen<OwnBallot?>,
+  seen: Seen<OwnVote>,
 ) {
   claim succeeds == may_change(old db, user, old tx, poll_id, seen)
   claim if succeeds { db.saved_ballot(poll_id, tx.user_id) is none }
+  claim if succeeds {
+    db.saved_revision(poll_id, tx.user_id) > (old db).saved_revision(poll_id, tx.user_id)
+  }
+
   claim db.keeps_other_ballots(old db, poll_id, tx.user_id)
 
   _ = access.poll_while_open(db, tx, poll_id)
@@ -63,12 +77,13 @@ const changed_elsewhere =
 
 // ## What the claims mean
 
-// The caller is a member, the poll is open, and their page has seen the ballot that they have now.
-spec fn may_change(db: State, user: User, tx: Tx, poll_id: Text, seen: Seen<OwnBallot?>) -> Bool {
+// The caller is a member, the poll is open, and their page has seen their latest change.
+spec fn may_change(db: State, user: User, tx: Tx, poll_id: Text, seen: Seen<OwnVote>) -> Bool {
   tx.role >= Role.member.rank()
     and user.role >= Role.member.rank()
     and db.is_open(poll_id, tx.now)
-    and seen.value == db.own_ballot(user, poll_id)
+    and seen.value.revision == db.saved_revision(poll_id, user.id)
+    and seen.value.ballot == db.own_ballot(user, poll_id)
       .map(it => OwnBallot { ranking: it.ranking, cast_at: it.cast_at })
 }
 

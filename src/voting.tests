@@ -11,6 +11,8 @@ import ./polls
 
 with scenarios
 
+pub const no_vote_yet = OwnVote { ballot: none, revision: 0 }
+
 // The call that replaces the ballot that the member has now, in a poll of four options.
 pub fn casting(member: TestClient, id: Str, ballot: Str) -> ExportCall<()> {
   Server.voting.cast(id, Seen.of(member.send(Server.voting.mine(id))), ranking_of(4, ballot))
@@ -25,7 +27,7 @@ fn withdrawing(member: TestClient, id: Str) -> ExportCall<()> {
 pub fn take_back(member: TestClient, id: Str) { member.send(withdrawing(member, id)) }
 
 pub fn has_ballot(member: TestClient, id: Str, ballot: Str) -> Bool {
-  member.send(Server.voting.mine(id))?.ranking == ranking_of(4, ballot)
+  member.send(Server.voting.mine(id)).ballot?.ranking == ranking_of(4, ballot)
 }
 
 test "a member's new ballot replaces their old one, and nobody else's" {
@@ -34,7 +36,7 @@ test "a member's new ballot replaces their old one, and nobody else's" {
     (id, other_id) = (open_poll(chair, outing()), open_poll(chair, outing()))
     vote(ann, other_id, "D")
     vote(ann, id, "A B")
-    expect chair.send(Server.voting.mine(id)) is none
+    expect chair.send(Server.voting.mine(id)).ballot is none
     vote(chair, id, "B")
     vote(ann, id, "C=D A")
     expect has_ballot(ann, id, "C=D A")
@@ -43,7 +45,7 @@ test "a member's new ballot replaces their old one, and nobody else's" {
     expect ann.send(Server.polls.one(id)).ballot_count == 2
 
     take_back(ann, id)
-    expect ann.send(Server.voting.mine(id)) is none
+    expect ann.send(Server.voting.mine(id)).ballot is none
     expect ann.send(Server.polls.one(id)).ballot_count == 1
   })
 }
@@ -54,7 +56,7 @@ test "a ballot is refused if it's blank, is for another paper or isn't a member'
     id = open_poll(chair, outing())
     expect vote(chair, id, "") fails e and e.message == "Rank at least one option."
     for size in [3, 5] {
-      expect chair.send(Server.voting.cast(id, Seen.of(none), ranking_of(size, "A"))) fails e
+      expect chair.send(Server.voting.cast(id, Seen.of(no_vote_yet), ranking_of(size, "A"))) fails e
         and e.message == "That ballot doesn't have this poll's options."
     }
 

@@ -5,17 +5,17 @@ import widgets/dialog
 import widgets/relative_time { RelativeTime }
 import widgets/toasts
 import ../../src/polls { ShownPoll }
-import ../../src/voting { OwnBallot }
+import ../../src/voting { OwnBallot, OwnVote }
 import ./lineup { Lineup }
 import ./ranking_board { RankingBoard }
 
 const leaving_question = "Leave without casting this ranking?"
 
-pub view BallotCard(poll: ShownPoll, saved: OwnBallot?) {
-  live decision = calls.deciding_on(saved)
+pub view BallotCard(poll: ShownPoll, vote: OwnVote) {
+  live decision = calls.deciding_on(vote)
   var rearranged: Lineup? = none
   live as_cast =
-    saved.map(ballot => Lineup(ballot.ranking)) else Lineup.blank(poll.paper.options.size)
+    vote.ballot.map(ballot => Lineup(ballot.ranking)) else Lineup.blank(poll.paper.options.size)
   live shown = @rearranged else @as_cast
   live is_changed = @shown.places() != @as_cast.places()
 
@@ -39,7 +39,7 @@ pub view BallotCard(poll: ShownPoll, saved: OwnBallot?) {
   <section class="card stack ballot" tabindex="-1">
     <div class="row">
       <h2>"Your ballot"</h2>
-      <div class="end"><BallotStatus saved={saved} is_changed={@is_changed}/></div>
+      <div class="end"><BallotStatus saved={vote.ballot} is_changed={@is_changed}/></div>
     </div>
     <RankingBoard options={poll.paper.options} shown={@shown} on.arrange={@rearranged = value}/>
     <div class="row">
@@ -48,12 +48,12 @@ pub view BallotCard(poll: ShownPoll, saved: OwnBallot?) {
         disabled={not @is_changed or @shown.entries.is_empty()}
         on.click={await cast()}
       >
-        if saved is none { "Cast my ballot" } else { "Replace my ballot" }
+        if vote.ballot is none { "Cast my ballot" } else { "Replace my ballot" }
       </button>
       if @is_changed {
         <button class="ghost" on.click={@rearranged = none}>"Undo changes"</button>
       }
-      if saved is not none {
+      if vote.ballot is not none {
         <button class="ghost end" on.click={await withdraw()}>"Withdraw"</button>
       }
     </div>

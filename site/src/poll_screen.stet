@@ -14,18 +14,18 @@ import ./tally { Tally }
 
 view PollScreen(id: Text) at "/polls/{id}" in Layout {
   live poll = await Server.polls.one(id)
-  live ballot = await Server.voting.mine(id)
+  live vote = await Server.voting.mine(id)
   live member_count = await Server.polls.member_count()
   live me = await Server.account.me()
 
   <PaperHeading asking={@poll.paper}><Standing poll={@poll}/></PaperHeading>
   if @poll.result is some(result) {
-    <ClosedPoll poll={@poll} outcome={result.outcome} ballot={@ballot}>
+    <ClosedPoll poll={@poll} outcome={result.outcome} ballot={@vote.ballot}>
       if @me.role is :chair { <AskAgainButton poll={@poll}/> }
     </ClosedPoll>
   } else {
     <div class="with-aside">
-      <BallotCard poll={@poll} saved={@ballot}/>
+      <BallotCard poll={@poll} vote={@vote}/>
       <aside class="stack">
         <TurnoutCard ballot_count={@poll.ballot_count} member_count={@member_count}/>
         if @me.role is :chair { <ChairCard poll={@poll}/> }
