@@ -109,7 +109,7 @@ fn try_each_write(chair: TestClient, outsider: TestClient) {
   _ = outsider.post_call(Server.drafts.update(draft.id, Edit.of(outing(), outing())))
   _ = outsider.post_call(Server.drafts.delete(Seen.of(spare)))
   _ = outsider.post_call(Server.chairing.open(Seen.of(draft), none))
-  _ = outsider.post_call(Server.chairing.set_closing_time(id, Seen.of(none), none))
+  _ = outsider.post_call(Server.chairing.set_closing_time(id, Seen.of(0), none))
   vote(outsider, id, "A")
   take_back(outsider, id)
 }

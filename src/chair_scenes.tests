@@ -1,11 +1,10 @@
 // A chair opens and closes a poll through the page.
-import calls { Seen }
 import test_tabs { css, open_blank_tab }
 import time
 import server/scenarios { wait }
 import ../share/paper { paper_of }
 import ./account { joined, sign_in_by_form, signed_in }
-import ./chairing { open_poll }
+import ./chairing { open_poll, rescheduling }
 import ./drafts { add_draft, outing }
 import ./main { play }
 import ./people { invited }
@@ -47,7 +46,7 @@ test "a chair is told if another moves the closing time while they're choosing o
     id = open_poll(chair, outing())
     tab = chair.open_tab("/polls/{id}")
     tab.click("Set closing time")
-    ann.send(Server.chairing.set_closing_time(id, Seen.of(none), later))
+    ann.send(rescheduling(ann, id, later))
     wait(2s)
     tab.click("Save")
     expect tab.has_text(css("dialog"), "has changed since")

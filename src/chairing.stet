@@ -45,18 +45,19 @@ fn choose_tiebreak(asking: Paper) -> Tiebreak {
   order
 }
 
+// A time can be changed and changed back, so only the revision shows that a request is out of date.
 export mutation set_closing_time(
   _: Staff,
   edit db: State,
   edit tx: Tx,
   id: Text,
-  seen: Seen<Moment?>,
+  revision: Seen<Int>,
   closes_at: Moment?,
 ) {
   poll = access.poll_while_open(db, tx, id)
-  seen.check_unchanged(poll.closes_at)
+  revision.check_unchanged(poll.revision)
   check_is_ahead(closes_at, tx.now)
-  db.polls.put(id, Poll { ..poll, closes_at })
+  db.polls.put(id, Poll { ..poll, closes_at, revision: poll.revision + 1 })
 }
 
 // If the clock or another chair has just closed the poll, there's nothing left to do.

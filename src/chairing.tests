@@ -18,7 +18,7 @@ pub fn open_poll(chair: TestClient, asking: Paper, closes_at: Moment? = none) ->
 // The call that replaces the closing time that the poll has now.
 pub fn rescheduling(chair: TestClient, id: Str, closes_at: Moment?) -> ExportCall<()> {
   shown = chair.send(Server.polls.one(id))
-  Server.chairing.set_closing_time(id, Seen.of(shown.closes_at), closes_at)
+  Server.chairing.set_closing_time(id, Seen.of(shown.revision), closes_at)
 }
 
 test "members see a poll once a chair has opened it, and others never do" {

@@ -1,4 +1,4 @@
-import calls { ExportCall, Seen }
+import calls { ExportCall }
 import tasks
 import server/scenarios { TestClient, kill, start, wait }
 import ../share/ranking { Ranking, plain_votes, ranking_of }
@@ -44,7 +44,7 @@ test "nothing changes a poll that has closed, even after a restart" {
     closed = chair.send(Server.polls.one(id))
     kill()
     start([])
-    reopening = Server.chairing.set_closing_time(id, Seen.of(none), Clock.now() + 1h)
+    reopening = rescheduling(chair, id, Clock.now() + 1h)
     expect vote(chair, id, "C") fails e and e.message == too_late
     expect take_back(chair, id) fails e and e.message == too_late
     expect chair.send(reopening) fails e and e.message == too_late
@@ -73,13 +73,13 @@ test "a chair can move the closing time, but not into the past or over another's
   play(() => {
     (chair, (ann, _), first) = (signed_in("chair"), invited("ann"), Clock.now() + 10m)
     id = open_poll(chair, outing(), first)
-    postponing = Server.chairing.set_closing_time(id, Seen.of(first), first + each(1h, 2_000_000h))
-    expect chair.send(Server.chairing.set_closing_time(id, Seen.of(first), first - 1h)) fails e
+    postponing = rescheduling(chair, id, first + each(1h, 2_000_000h))
+    expect chair.send(rescheduling(chair, id, first - 1h)) fails e
       and e.message.contains("already passed")
     expect ann.send(postponing) fails e and e.kind is :forbidden
+    removing = rescheduling(chair, id, none)
     chair.send(postponing)
-    expect chair.send(Server.chairing.set_closing_time(id, Seen.of(first), none)) fails e
-      and e.code == "changed_elsewhere"
+    expect chair.send(removing) fails e and e.code == "changed_elsewhere"
     wait(15m)
     vote(ann, id, "A")
   })
@@ -108,7 +108,7 @@ test "a poll whose closing time was removed stays open" {
   play(() => {
     (chair, deadline) = (signed_in("chair"), Clock.now() + 10m)
     id = open_poll(chair, outing(), deadline)
-    chair.send(Server.chairing.set_closing_time(id, Seen.of(deadline), none))
+    chair.send(rescheduling(chair, id, none))
     wait(15m)
     vote(chair, id, "A")
     expect chair.send(Server.polls.one(id)).result is none

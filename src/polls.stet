@@ -14,6 +14,7 @@ pub data ShownPoll {
   paper: Paper,
   tiebreak: List<Size>,
   closes_at: Moment?,
+  revision: Int,
   ballot_count: Int,
   result: ShownResult?,
 }
@@ -35,6 +36,7 @@ export query one(user: User, db: State, id: Text) -> ShownPoll {
     paper: poll.paper,
     tiebreak: poll.tiebreak,
     closes_at: poll.closes_at,
+    revision: poll.revision,
     ballot_count: db.ballot_count(id),
     result: db.results.get(id)
       .map(it => ShownResult { closed_at: it.closed_at, outcome: it.outcome }),

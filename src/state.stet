@@ -20,7 +20,13 @@ pub type UserName = Text
 pub data DraftPoll { paper: Paper, saved_at: Moment }
 
 // A poll that has opened. It has a `closes_at` only while it's waiting to close by itself.
-pub data Poll { paper: Paper, tiebreak: Tiebreak, opened_at: Moment, closes_at: Moment? }
+pub data Poll {
+  paper: Paper,
+  tiebreak: Tiebreak,
+  opened_at: Moment,
+  closes_at: Moment?,
+  revision: Int = 0,  // How often a chair has changed `closes_at`.
+}
   where tiebreak.size == paper.options.size
 
 pub data PollIndexes { closes: store.Due }

@@ -69,7 +69,7 @@ fn names_at(names: [Text], places: Ranking, place: Place?) -> List<Text> {
 }
 
 pub view ChairCard(poll: ShownPoll) {
-  live decision = calls.deciding_on(poll.closes_at)
+  live decision = calls.deciding_on(poll.revision)
   var is_choosing_time = false
 
   <section class="card stack">
