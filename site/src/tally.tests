@@ -77,6 +77,12 @@ test "a winner with several defeats, or a defeat and a draw" {
     .ends_with("chose to skip it. It also drew with 1 rival, and came first on the tiebreak.")
 }
 
+test "a winner that drew with a rival whom the tiebreak favors" {
+  // C beats A, and the tiebreak puts A above B, before the draw between B and C comes up.
+  expect summary_of(["C A B", "B C A"], "ABC")
+    == "No option beat it head to head. It drew with 1 rival. The tiebreak favors B over it, but settled other pairs in a way that put it first."
+}
+
 test "a winner whose draw was settled by a victory that the tiebreak had let stand" {
   ballots: [Str] = ["D A B C", "B C", "A=C D"]
   expect possible_winners(ballots.map(ballot => ranking_of(4, ballot)), 4).size > 1
