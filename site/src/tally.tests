@@ -111,6 +111,22 @@ test "the summary names the tiebreak whenever another would give a different win
   })
 }
 
+test "what the summary says of the winner's draws is true of the tiebreak that's shown" {
+  set_time_limit(120s)
+  for_many_polls((rankings, tiebreak) => {
+    counted = count_by(rankings, tiebreak)
+    (winner, summary) = (counted.winner(), counted.summary())
+    favored = tiebreak[..tiebreak.find(winner) else panic("a tiebreak has every option")].filter(
+      rival => plain_votes(rankings, winner, rival) == plain_votes(rankings, rival, winner)
+    )
+    if summary.contains("came first on the tiebreak") { expect favored.is_empty() }
+    if summary.contains("favors") {
+      expect not favored.is_empty()
+        and summary.contains("favors {favored.map(letter).join(" and ")} over it")
+    }
+  })
+}
+
 // For each two options, the weakest margin in the strongest chain that these steps lock in from the
 // first to the second, or -1 if there's no chain.
 fn widest_margins(steps: [Step], option_count: Size) -> List<List<Int>> {
