@@ -28,7 +28,7 @@ pub view TiebreakCard(poll: ShownPoll) {
         :by_lot => "Drawn by lot"
         :as_listed => "Set by the chair"
       }
-      " before voting opened. It only settles draws and equal victories, in favor of the higher option."
+      " before voting opened. Of two equal victories, the higher option's is taken first. A draw goes to the higher option, unless that's already behind."
     </small>
     <ol>
       for option in poll.tiebreak { <li>{poll.paper.options[option].name}</li> }

@@ -59,15 +59,23 @@ pub fn Tally.summary(self) -> Text {
   has_tied_defeat = defeats.any(it => is_settled_by_tiebreak(it.step))
   has_tied_draw = draws.any(it => is_settled_by_tiebreak(it.step))
   story: Text = match (defeats.size, has_tied_draw) {
-    (0, true) =>
-      "No option beat it head to head. It drew with {rivals}, and came first on the tiebreak."
+    (0, true) => "No option beat it head to head. It {@tell_tied_draws(rivals)}"
     (0, false) => "No option beat it head to head, though it drew with {rivals}."
-    (count, true) => "{tell_defeats(count, has_tied_defeat)} It also drew with {rivals}, and came first on the tiebreak."
+    (count, true) => "{tell_defeats(count, has_tied_defeat)} It also {@tell_tied_draws(rivals)}"
     (count, false) => tell_defeats(count, has_tied_defeat)
   }
 
   if has_tied_defeat or has_tied_draw or is_sure_winner(@winner(), @outcome.steps) { return story }
   "{story} Earlier in the count, the tiebreak chose which victory in a loop to skip, and that may have changed who won."
+}
+
+// A rival that's higher in the tiebreak may be behind already by the time that its draw comes up.
+fn Tally.tell_tied_draws(self, rivals: Str) -> Text {
+  favored = @outcome.steps
+    .filter(step => step.victory.is_draw() and step.victory.loser == @winner())
+    .map(step => @names[step.victory.winner])
+  if favored.is_empty() { return "drew with {rivals}, and came first on the tiebreak." }
+  "drew with {rivals}. The tiebreak favors {favored.join(" and ")} over it, but settled other pairs in a way that put it first."
 }
 
 fn tell_defeats(count: Int, is_any_tied: Bool) -> Text {
