@@ -88,6 +88,24 @@ test "a chair is warned before closing a poll whose totals would expose a voter"
   })
 }
 
+test "a chair who was told that nobody has voted doesn't publish a lone ballot" with test_tabs {
+  play(() => {
+    (chair, (ann, _)) = (signed_in("chair"), invited("ann"))
+    id = open_poll(chair, outing())
+    tab = chair.open_tab("/polls/{id}")
+    tab.click("Close now")
+    expect tab.is_visible("Nobody has voted yet, so there would be no winner.")
+    vote(ann, id, "D A")
+    wait(2s)
+    tab.click("Close and count")
+    expect chair.send(Server.polls.one(id)).result is none
+    expect tab.has_text(css("body"), "could give away how someone voted")
+
+    for step in ["Close now", "Close and count"] { tab.click(step) }
+    expect tab.is_visible("Closed")
+  })
+}
+
 test "a chair copies a closed poll, to ask it again" with test_tabs {
   play(() => {
     chair = signed_in("chair")
