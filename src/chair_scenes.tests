@@ -9,7 +9,7 @@ import ./drafts { add_draft, outing }
 import ./main { play }
 import ./people { invited }
 import ./polls
-import ./voting { vote }
+import ./voting { take_back, vote }
 
 with scenarios
 
@@ -103,6 +103,28 @@ test "a chair who was told that nobody has voted doesn't publish a lone ballot" 
 
     for step in ["Close now", "Close and count"] { tab.click(step) }
     expect tab.is_visible("Closed")
+  })
+}
+
+test "however the turnout changes, one or two ballots are only counted after a warning"
+    with test_tabs {
+  set_time_limit(5m)
+  (when_asked, when_confirmed) = (each(0..=3), each(0..=3))
+  play(() => {
+    (chair, voters) = (signed_in("chair"), ["ann", "bo", "cy"].map(name => invited(name).0))
+    id = open_poll(chair, outing())
+    for voter in voters[..when_asked] { vote(voter, id, "A") }
+    tab = chair.open_tab("/polls/{id}")
+    tab.click("Close now")
+    was_warned = tab.has_text(css("dialog"), "could give away")
+    for i, voter in voters {
+      if i < when_confirmed { vote(voter, id, "B") } else { take_back(voter, id) }
+    }
+
+    wait(2s)
+    tab.click("Close and count")
+    is_closed = chair.send(Server.polls.one(id)).result is not none
+    expect is_closed == (was_warned or when_confirmed is 0 | 3)
   })
 }
 
