@@ -80,7 +80,7 @@ test "nobody can tell who voted, or whose ballot was whose, even after the count
         bo.post_call(casting(bo, still_open, "A"))
       },
     )
-    chair.send(Server.chairing.close(id))
+    chair.send(Server.chairing.close(id, was_warned: true))
     try_each_write(chair, chair)
   })
 }

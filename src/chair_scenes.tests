@@ -132,7 +132,7 @@ test "a chair copies a closed poll, to ask it again" with test_tabs {
   play(() => {
     chair = signed_in("chair")
     id = open_poll(chair, outing())
-    chair.send(Server.chairing.close(id))
+    chair.send(Server.chairing.close(id, was_warned: true))
     expect not invited("ann").0.open_tab("/polls/{id}").is_visible("Copy to a new draft")
     tab = chair.open_tab("/polls/{id}")
     tab.click("Copy to a new draft")

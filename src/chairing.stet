@@ -2,6 +2,7 @@
 import calls { Seen }
 import server/backend { After, Staff, Tx }
 import ../share/paper { Paper }
+import ../share/turnout
 import ../share/victories { Tiebreak }
 import ./access
 import ./closing
@@ -61,12 +62,21 @@ export mutation set_closing_time(
 }
 
 // If the clock or another chair has just closed the poll, there's nothing left to do.
-export mutation close(_: Staff, edit db: State, edit tx: Tx, id: Text) {
-  claim if tx.role >= Role.chair.rank() and (old db).is_open(id, tx.now) { succeeds }
+export mutation close(_: Staff, edit db: State, edit tx: Tx, id: Text, was_warned: Bool) {
+  claim if tx.role >= Role.chair.rank() and (old db).is_open(id, tx.now) {
+    fails == (0 < (old db).ballot_count(id) < 3 and not was_warned)
+  }
+
   claim if succeeds { db.results.row(id) is not none }
 
   if db.results.has(id) { return }
   _ = access.poll_while_open(db, tx, id)
+  if turnout.is_revealing(db.ballot_count(id)) and not was_warned {
+    fail calls.invalid(
+      "The poll is still open. Its turnout has changed, and the totals could give away how someone voted."
+    )
+  }
+
   closing.close(edit db, id, tx.now)
 }
 

@@ -27,10 +27,10 @@ test "only a chair can close a poll, and the result counts each member's latest 
     for ballot in ["A", "A B", "D C B"] { vote(ann, id, ballot) }
     vote(bo, id, "A")
     take_back(bo, id)
-    expect ann.send(Server.chairing.close(id)) fails e and e.kind is :forbidden
+    expect ann.send(Server.chairing.close(id, was_warned: true)) fails e and e.kind is :forbidden
     expect order_for(chair, id).is_empty()
 
-    chair.send(Server.chairing.close(id))
+    chair.send(Server.chairing.close(id, was_warned: true))
     expect order_for(bo, id) == [3, 2, 1, 0]
   })
 }
@@ -40,7 +40,7 @@ test "nothing changes a poll that has closed, even after a restart" {
     chair = signed_in("chair")
     id = open_poll(chair, outing(), Clock.now() + 10m)
     vote(chair, id, "B")
-    chair.send(Server.chairing.close(id))
+    chair.send(Server.chairing.close(id, was_warned: true))
     closed = chair.send(Server.polls.one(id))
     kill()
     start([])
@@ -48,7 +48,7 @@ test "nothing changes a poll that has closed, even after a restart" {
     expect vote(chair, id, "C") fails e and e.message == too_late
     expect take_back(chair, id) fails e and e.message == too_late
     expect chair.send(reopening) fails e and e.message == too_late
-    chair.send(Server.chairing.close(id))
+    chair.send(Server.chairing.close(id, was_warned: true))
     wait(11m)
     expect chair.send(Server.polls.one(id)) == closed
   })
@@ -121,7 +121,7 @@ test "a ballot still counts if its voter is disabled" {
     id = open_poll(chair, outing())
     vote(ann, id, "D")
     chair.send(Server.people.set_disabled(ann_id, true))
-    chair.send(Server.chairing.close(id))
+    chair.send(Server.chairing.close(id, was_warned: true))
     expect order_for(chair, id) == [3, 0, 1, 2]
   })
 }
@@ -133,7 +133,11 @@ test "a ballot that races the closing is either counted or refused" {
     (voters, ballot) = (["ann", "bo", "cy"].map(name => invited(name).0), casting(chair, id, "D"))
     simulate(only: [], () => {
       replies = tasks.map_index(4, i => {
-        if i < 3 { voters[i].post_call(ballot) } else { chair.post_call(Server.chairing.close(id)) }
+        if i < 3 {
+          voters[i].post_call(ballot)
+        } else {
+          chair.post_call(Server.chairing.close(id, was_warned: true))
+        }
       })
 
       accepted = replies[..3].count(reply => reply.status() == 200)
@@ -186,7 +190,7 @@ test "the result agrees with a plain list of each member's last ballot before cl
           start([])
         }
         :close => {
-          chair.send(Server.chairing.close(id))
+          chair.send(Server.chairing.close(id, was_warned: true))
           is_open = false
         }
       }

@@ -23,7 +23,7 @@ test "the polls that close soonest come first, and then the newest results" with
       (open_poll(chair, asking("Decided?")), open_poll(chair, asking("Ignored?")))
     for voter in [copy ann, copy chair] { vote(voter, decided, "C") }
     for id in [ignored, decided] {
-      chair.send(Server.chairing.close(id))
+      chair.send(Server.chairing.close(id, was_warned: true))
       wait(1s)
     }
 

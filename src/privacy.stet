@@ -93,6 +93,7 @@ pub fn closing_reveals_only_totals(
   staff: Staff,
   edit tx: Tx,
   id: Text,
+  was_warned: Bool,
 ) -> ProofOnly<Bool> fails nothing {
   proved require one.differs_only_in_secrets(other, viewer)
   proved require have_same_totals(one.rankings_in(id), other.rankings_in(id))
@@ -102,7 +103,7 @@ pub fn closing_reveals_only_totals(
     proof victories.only_totals_matter(one.rankings_in(id), other.rankings_in(id), poll.tiebreak)
   }
 
-  first = reply(() => chairing.close(staff, edit one, edit tx, id))
-  second = reply(() => chairing.close(staff, edit other, edit tx, id))
+  first = reply(() => chairing.close(staff, edit one, edit tx, id, was_warned))
+  second = reply(() => chairing.close(staff, edit other, edit tx, id, was_warned))
   proof_only(identical(first, second) and one.differs_only_in_secrets(other, viewer))
 }

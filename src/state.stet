@@ -26,8 +26,7 @@ pub data Poll {
   opened_at: Moment,
   closes_at: Moment?,
   revision: Int = 0,  // How often a chair has changed `closes_at`.
-}
-  where tiebreak.size == paper.options.size
+} where tiebreak.size == paper.options.size
 
 pub data PollIndexes { closes: store.Due }
 

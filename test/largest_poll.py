@@ -60,7 +60,7 @@ with tempfile.TemporaryDirectory() as data:
         poll_id = call("drafts/add", paper=paper)
         call("chairing/open", seen={"id": poll_id, "paper": paper}, closes_at=None)
         call("voting/cast", poll_id=poll_id, replacing=None, places=list(range(OPTION_COUNT, 0, -1)))
-        call("chairing/close", id=poll_id)
+        call("chairing/close", id=poll_id, was_warned=True)
 
     with server(data):
         poll = call("polls/one", id=poll_id)

@@ -4,6 +4,7 @@ import router
 import widgets/dialog
 import ../../share/paper { max_options }
 import ../../share/ranking { Place, Ranking }
+import ../../share/turnout
 import ../../src/chairing
 import ../../src/drafts
 import ../../src/polls { ShownPoll }
@@ -79,12 +80,13 @@ pub view ChairCard(poll: ShownPoll) {
       <button
         on.click={
           warning = closing_warning(poll.ballot_count)
+          was_warned = turnout.is_revealing(poll.ballot_count)
           if await dialog.confirm(
             "Close this poll for good?",
             detail: warning,
             accept: "Close and count",
           ) {
-            await Server.chairing.close(poll.id)
+            await Server.chairing.close(poll.id, was_warned)
           }
         }
       >
@@ -109,7 +111,7 @@ pub view ChairCard(poll: ShownPoll) {
 fn closing_warning(ballot_count: Int) -> Text {
   match ballot_count {
     0 => "Nobody has voted yet, so there would be no winner."
-    1 | 2 => "With only {ballot_count.with_noun("ballot", "ballots")}, the totals could give away how someone voted."
+    _ if turnout.is_revealing(ballot_count) => "With only {ballot_count.with_noun("ballot", "ballots")}, the totals could give away how someone voted."
     else => "{ballot_count} ballots are in. No more will be accepted, and every member will see the result."
   }
 }
