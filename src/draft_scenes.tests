@@ -1,6 +1,7 @@
 // A chair writes a poll through the page.
 import test_tabs { css }
 import server/scenarios { wait }
+import ../share/paper { paper_of }
 import ./account { signed_in }
 import ./drafts { add_draft, outing }
 import ./main { play }
@@ -56,6 +57,39 @@ test "a mistake in a draft is explained, and a lost reply doesn't save it twice"
     tab.click("Save and preview")
     wait(45s)
     expect tab.is_visible("Draft") and chair.send(Server.drafts.list()).size == 1
+  })
+}
+
+test "a poll that's half written is still there after a reload, or a look elsewhere"
+    with test_tabs {
+  play(() => {
+    chair = signed_in("chair")
+    saved = add_draft(chair, paper_of("What next?", ["Emma", "Kim"]))
+    tab = chair.open_tab(each("/new", "/drafts/{saved.id}/edit"))
+    tab.type("Question", "What shall we read?")
+    tab.click("Add an option")
+    for i, name in ["Emma", "Dune", "Ulysses"] { tab.type("Option {i + 1}", name) }
+    if each(true, false) {
+      tab.reload()
+    } else {
+      tab.click("How it works")
+      tab.back()
+    }
+
+    wait(1s)
+    expect tab.value("Question") == "What shall we read?"
+    tab.click("Save and preview")
+    expect tab.texts(css(".option-label")) == ["Emma", "Dune", "Ulysses"]
+  })
+}
+
+test "the next new poll starts blank, once one has been saved or canceled" with test_tabs {
+  play(() => {
+    tab = signed_in("chair").open_tab("/new")
+    for field in ["Question", "Option 1", "Option 2"] { tab.type(field, field) }
+    for step in [each("Save and preview", "Cancel"), "Polls", "New poll"] { tab.click(step) }
+    wait(1s)
+    expect tab.value("Question") == "" and tab.value("Option 1") == ""
   })
 }
 
