@@ -1,4 +1,5 @@
 // Where a chair writes a poll.
+import drafts as unsaved
 import editing { Draft }
 import icons { Icon }
 import router
@@ -25,6 +26,7 @@ view NewDraft() at "/new" in Layout {
     }
   >
     <h1>"New poll"</h1>
+    <unsaved.Autosave name="poll"/>
     <PaperFields draft={edit @draft} on.cancel={router.push("/")}/>
   </form>
 }
@@ -44,6 +46,7 @@ view EditDraft(id: Text) at "/drafts/{id}/edit" in Layout {
     }
   >
     <h1>"Edit a draft"</h1>
+    <unsaved.Autosave name="poll"/>
     <PaperFields draft={edit @draft} on.cancel={router.push("/drafts/{id}")}/>
   </form>
 }
@@ -68,7 +71,10 @@ view PaperFields(edit draft: Draft<Paper>, on.cancel) {
   </div>
   <footer>
     <button class="primary">"Save and preview"</button>
-    <button type="button" class="ghost" on.click={on.cancel()}>"Cancel"</button>
+    <button type="button" class="ghost" on.click={
+      form.reset()
+      on.cancel()
+    }>"Cancel"</button>
   </footer>
 }
 

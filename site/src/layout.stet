@@ -1,5 +1,6 @@
 // What the screens share.
 import avatar { Avatar }
+import drafts
 import icons { Icon }
 import router
 import widgets/dialog
@@ -51,7 +52,7 @@ view Frame(me: Me?, children: view()) {
       </nav>
       if me is some(user) { <div class="row"><AccountMenu name={user.name}/></div> }
     </header>
-    <main class="flow">children()</main>
+    <main class="flow"><drafts.UnsavedDrafts/>children()</main>
   </div>
 }
 
