@@ -1,5 +1,6 @@
 import calls { ExportCall }
 import server/scenarios { TestClient, anonymous }
+import ../share/paper { paper_of }
 import ./account { joined, signed_in }
 import ./drafts { add_draft, outing }
 import ./main { play }
@@ -57,6 +58,15 @@ test "a draft isn't opened if it has changed since it was seen, or its closing t
     expect chair.send(Server.chairing.open(Seen.of(draft), Clock.now() - 1s)) fails e
       and e.message == "That closing time has already passed. Choose a later one."
     expect chair.send(Server.drafts.list()) == [draft]
+  })
+}
+
+const look_alike = "Two options have names that look the same. Edit the draft first."
+
+test "a poll doesn't open with two names that differ only by a second space" {
+  play(() => {
+    expect open_poll(signed_in("chair"), paper_of("Pudding?", ["Ice cream", "Ice  cream"])) fails e
+      and e.message == look_alike
   })
 }
 
