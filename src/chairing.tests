@@ -70,6 +70,30 @@ test "a poll doesn't open with two names that differ only by a second space" {
   })
 }
 
+test "a poll opens just if each option has a name that can be seen, and told from the others" {
+  // These are a soft hyphen, a zero-width space, a direction mark and a word joiner.
+  unseen: [Str] = ["\u{ad}", "\u{200b}", "\u{200e}", "\u{2060}"]
+  play(() => {
+    (chair, name) = (signed_in("chair"), "Ox tail")
+    for mark in unseen {
+      for at in 0..=name.size {
+        marked: Text = "{name[..at]}{mark}{name[at..]}"
+        twin = marked.replace(" ", [" ", "\u{a0}", " \t", "\n"][at % 4])
+        expect open_poll(chair, paper_of("Soup?", [name, "Leek", twin])) fails e
+          and e.message == look_alike
+      }
+
+      expect open_poll(chair, paper_of("Soup?", [name, mark])) fails e
+        and e.message == "An option has a name that can't be seen. Edit the draft first."
+    }
+
+    // The flags of Scotland and Wales differ only by characters that are invisible by themselves.
+    scotland = "\u{1f3f4}\u{e0067}\u{e0062}\u{e0073}\u{e0063}\u{e0074}\u{e007f}"
+    wales = "\u{1f3f4}\u{e0067}\u{e0062}\u{e0077}\u{e006c}\u{e0073}\u{e007f}"
+    expect open_poll(chair, paper_of("Soup?", [name, "Oxtail", scotland, wales])) succeeds
+  })
+}
+
 test "a lot gives each order about as often as the others" {
   var times_drawn = Map<List<Size>, Int>()
   by_lot = Paper { ..outing(), tiebreak_method: :by_lot }
