@@ -36,6 +36,7 @@ The brief leaves these open. Each says what the app does until the owner decides
 
 ## Other rules that a user would notice
 - A poll has 2 to 30 options, with different names. A question takes up to 140 characters, its details 2,000, an option's name 60 and its note 140.
+- A draft doesn't open if an option's name is invisible, or two differ only by extra spaces or stray invisible marks. Letters that look alike in different alphabets aren't compared.
 - What a chair types in a poll's editor is kept on their device until they save or cancel, even if they sign out.
 - The tiebreak is an order of the options. The chair chooses whether it's drawn by lot as voting opens, or is the order in which they're listed.
 - Of two equal victories, the one whose winner is higher in the tiebreak goes first. If they have the same winner, the one over the lower loser does.

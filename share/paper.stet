@@ -28,6 +28,17 @@ fn are_distinct(options: [Option]) -> Bool {
     and Set.of(options.map(option => option.id)).size == options.size
 }
 
+// What a reader can make out of its name. A page draws a run of spaces as one, and doesn't draw an
+// invisible mark unless that's part of a letter or an emoji.
+pub fn Option.visible_name(self) -> Text {
+  var drawn = ""
+  for grapheme in unicode.graphemes(@name) {
+    if not unicode.trim_where(grapheme, unicode.is_default_ignorable).is_empty() { drawn.add(grapheme) }
+  }
+
+  unicode.name_key(unicode.words(drawn).join(" "))
+}
+
 // How the tiebreak is chosen when voting opens.
 pub type TiebreakMethod = by_lot | as_listed
 

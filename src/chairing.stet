@@ -24,6 +24,7 @@ Opening is backend.Change {
     draft = access.draft(db, staff, id)
     @seen.check_unchanged(ShownDraft { id, paper: draft.paper })
     check_is_ahead(@closes_at, tx.now)
+    check_is_legible(draft.paper)
     db.drafts.remove(id)
     db.polls.insert(id, Poll {
       paper: draft.paper,
@@ -31,6 +32,18 @@ Opening is backend.Change {
       opened_at: tx.now,
       closes_at: @closes_at,
     })
+  }
+}
+
+// This isn't in the type of a paper, since one that's already saved could then no longer be read.
+fn check_is_legible(asking: Paper) {
+  names = Set.of(asking.options.map(option => option.visible_name()))
+  if names.has("") {
+    fail calls.invalid("An option has a name that can't be seen. Edit the draft first.")
+  }
+
+  if names.size < asking.options.size {
+    fail calls.invalid("Two options have names that look the same. Edit the draft first.")
   }
 }
 
