@@ -91,6 +91,13 @@ test "a winner whose draw was settled by a victory that the tiebreak had let sta
   )
 }
 
+const alef = "\u{5d0}"
+
+test "a name that's written from right to left is set apart from the score after it" {
+  counted = Tally { ..tally_of([(2, "A B"), (1, "B A")]), names: ["A", alef, "C"] }
+  expect winners_reasons(counted)[0] == "A beat \u{2068}{alef}\u{2069} (2–1)."
+}
+
 // ## Generated polls
 
 // The rarer wordings come up about once in a thousand polls, so this always tries several thousand.
