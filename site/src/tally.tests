@@ -134,6 +134,21 @@ test "what the summary says of the winner's draws is true of the tiebreak that's
   })
 }
 
+test "no explanation lets a name's direction reach the words or figures around it" {
+  set_time_limit(120s)
+  for_many_polls((rankings, tiebreak) => {
+    counted = Tally {
+      ..count_by(rankings, tiebreak),
+      names: List.filled(tiebreak.size, Text(alef)),
+    }
+
+    sentences = counted.outcome.steps.map(it => counted.reason(it) + counted.describe(it.victory))
+    for sentence in sentences + [counted.summary()] {
+      expect not sentence.replace("\u{2068}{alef}\u{2069}", "").contains(alef)
+    }
+  })
+}
+
 // For each two options, the weakest margin in the strongest chain that these steps lock in from the
 // first to the second, or -1 if there's no chain.
 fn widest_margins(steps: [Step], option_count: Size) -> List<List<Int>> {
