@@ -73,7 +73,7 @@ pub fn Tally.summary(self) -> Text {
 fn Tally.tell_tied_draws(self, rivals: Str) -> Text {
   favored = @outcome.steps
     .filter(step => step.victory.is_draw() and step.victory.loser == @winner())
-    .map(step => @names[step.victory.winner])
+    .map(step => @name_in_sentence(step.victory.winner))
   if favored.is_empty() { return "drew with {rivals}, and came first on the tiebreak." }
   "drew with {rivals}. The tiebreak favors {favored.join(" and ")} over it, but settled other pairs in a way that put it first."
 }
@@ -94,7 +94,7 @@ fn tell_defeats(count: Int, is_any_tied: Bool) -> Text {
 // Why a step went as it did. If it has a chain, that's meant to follow.
 pub fn Tally.reason(self, step: Step) -> Text {
   Step { victory, is_locked, settled_by } = step
-  (winner, loser) = (@names[victory.winner], @names[victory.loser])
+  (winner, loser) = (@name_in_sentence(victory.winner), @name_in_sentence(victory.loser))
   if victory.is_draw() {
     draw: Text = "{winner} and {loser} drew {score(victory)}"
     if settled_by.is_empty() { return "{draw}, and the tiebreak favors {winner}." }
@@ -111,9 +111,16 @@ pub fn Tally.reason(self, step: Step) -> Text {
 }
 
 pub fn Tally.describe(self, victory: Victory) -> Text {
-  (winner, loser) = (@names[victory.winner], @names[victory.loser])
+  (winner, loser) = (@name_in_sentence(victory.winner), @name_in_sentence(victory.loser))
   if victory.is_draw() { return "{winner} drew with {loser}, and has the tiebreak" }
   "{winner} beat {loser} ({score(victory)})"
+}
+
+// A browser would reverse a score that follows a Hebrew or Arabic name. These marks isolate the
+// name, as <bdi> does in markup.
+fn Tally.name_in_sentence(self, option: Size) -> Text {
+  name = @names[option]
+  if name.is_ascii() { name } else { "\u{2068}{name}\u{2069}" }
 }
 
 pub fn score(victory: Victory) -> Text { "{victory.votes_for}–{victory.votes_against}" }
