@@ -33,7 +33,9 @@ fn are_distinct(options: [Option]) -> Bool {
 pub fn Option.visible_name(self) -> Text {
   var drawn = ""
   for grapheme in unicode.graphemes(@name) {
-    if not unicode.trim_where(grapheme, unicode.is_default_ignorable).is_empty() { drawn.add(grapheme) }
+    if not unicode.trim_where(grapheme, unicode.is_default_ignorable).is_empty() {
+      drawn.add(grapheme)
+    }
   }
 
   unicode.name_key(unicode.words(drawn).join(" "))

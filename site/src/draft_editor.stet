@@ -71,10 +71,16 @@ view PaperFields(edit draft: Draft<Paper>, on.cancel) {
   </div>
   <footer>
     <button class="primary">"Save and preview"</button>
-    <button type="button" class="ghost" on.click={
-      form.reset()
-      on.cancel()
-    }>"Cancel"</button>
+    <button
+      type="button"
+      class="ghost"
+      on.click={
+        form.reset()
+        on.cancel()
+      }
+    >
+      "Cancel"
+    </button>
   </footer>
 }
 
