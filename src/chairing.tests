@@ -94,6 +94,14 @@ test "a poll opens just if each option has a name that can be seen, and told fro
   })
 }
 
+test "polls that are to have a lot drawn don't all open with the same tiebreak" {
+  play(() => {
+    (chair, by_lot) = (signed_in("chair"), Paper { ..outing(), tiebreak_method: :by_lot })
+    drawn = List.filled_by(12, _ => chair.send(Server.polls.one(open_poll(chair, by_lot))).tiebreak)
+    expect Set.of(drawn).size > 1
+  })
+}
+
 test "a lot gives each order about as often as the others" {
   var times_drawn = Map<List<Size>, Int>()
   by_lot = Paper { ..outing(), tiebreak_method: :by_lot }
