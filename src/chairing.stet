@@ -68,6 +68,8 @@ export mutation set_closing_time(
   revision: Seen<Int>,
   closes_at: Moment?,
 ) {
+  claim if succeeds { db.polls.row(id)?.closes_at == closes_at }
+
   poll = access.poll_while_open(db, tx, id)
   revision.check_unchanged(poll.revision)
   check_is_ahead(closes_at, tx.now)

@@ -26,6 +26,7 @@ export query one(user: User, db: State, id: Text) -> ShownPoll {
   claim if succeeds {
     db.polls.row(id)?.paper == result.paper
       and db.polls.row(id)?.tiebreak == result.tiebreak
+      and db.polls.row(id)?.closes_at == result.closes_at
       and db.results.row(id)?.outcome == result.result?.outcome
       and db.ballot_count(id) == result.ballot_count
   }

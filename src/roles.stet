@@ -11,6 +11,10 @@ pub table Role.rank(self) -> Int {
   :chair   => 5
 }
 
+// A new account has rank 0. The other claims and the code both call `rank`, so only this one would
+// notice if that made a stranger a member, or a member a chair.
+claim 0 == Role.waiting.rank() and 0 < Role.member.rank() < Role.chair.rank()
+
 pub fn with_rank(rank: Int) -> Role {
   Role.all.filter(role => role.rank() <= rank).max_by(role => role.rank()) else :waiting
 }
