@@ -4,7 +4,10 @@
 The brief leaves these open. Each says what the app does until the owner decides otherwise.
 
 - **How strong is a victory?** It's measured by its margin, so 6–1 is stronger than 8–5. With ties and omissions, going by the winner's votes can give a different order.
-- **Should a poll with very few ballots publish its totals?** It does, since everyone has to see the victories. But the totals of one ballot are that ballot, and a unanimous total says how every voter chose. So the app never shows who voted, and warns a chair who closes a poll with fewer than three ballots.
+- **Should the option that's higher in the tiebreak always win a dead heat?** It may not, since the tiebreak orders pairs and not finalists. Take the tiebreak A, B, C. If A beats C, C beats B and B beats A, all equally, B wins. If C beats A, and B draws with both, C wins. To have A and B win those, take the victory over the lower loser first. That could only apply to new polls.
+- **Should a poll with very few ballots publish its totals?** It does, since everyone has to see the victories. But the totals of one ballot are that ballot, and a unanimous total says how every voter chose. So the app never shows who voted, and warns a chair who closes a poll with one or two ballots. That doesn't keep every ballot private. Voters aren't warned, and nor is anyone if the poll closes by itself. A chair who watches the turnout can close just after one member votes, and subtract any ballots of their own. The alternative is to withhold the result below some turnout, and not to allow closing early.
+- **Should the server's log show who voted?** It has the time and the account's id for each cast and withdrawal, but not the poll or the ranking. Setting `audit_before_write: false` would drop those lines, along with the record of which chair opened or closed a poll.
+- **Should a late request to change a person be refused?** For a role or for disabling someone, the last request to arrive wins. So an Enable that was held up on the network can undo a newer Disable. Refusing it would take a saved revision for each account, as a ballot has.
 - **Who is a member?** Anyone whom a chair has invited or let in, even after a poll has opened. A ballot still counts if its voter is later disabled, so a chair can't strike one out that way. The app can't tell if one person has two accounts, so it trusts the chairs to see to that.
 
 ## Rules that must always hold
@@ -16,7 +19,7 @@ The brief leaves these open. Each says what the app does until the owner decides
 - A chair is a member who can also write drafts, open and close polls, and manage people. Nobody else sees a draft or another person's email address.
 
 ### Ballots
-- Nobody is shown another person's ballot, or whether they voted. That goes for chairs too.
+- Nobody is shown another person's ballot, or whether they voted or withdrew. That goes for chairs too. What the turnout and the totals can give away is an open question above.
 - No totals are shown before a poll has closed.
 - Only you can cast, replace or withdraw your ballot, and only your latest one counts.
 - No ballot is cast, replaced or withdrawn once its poll has closed, or its closing time has come.
