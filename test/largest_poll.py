@@ -59,7 +59,8 @@ with tempfile.TemporaryDirectory() as data:
         call("account/sign_in", **LOGIN)
         poll_id = call("drafts/add", paper=paper)
         call("chairing/open", seen={"id": poll_id, "paper": paper}, closes_at=None)
-        call("voting/cast", poll_id=poll_id, replacing=None, places=list(range(OPTION_COUNT, 0, -1)))
+        own_vote = call("voting/mine", poll_id=poll_id)
+        call("voting/cast", poll_id=poll_id, replacing=own_vote, places=list(range(OPTION_COUNT, 0, -1)))
         call("chairing/close", id=poll_id, was_warned=True)
 
     with server(data):
