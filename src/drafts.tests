@@ -14,6 +14,10 @@ pub fn outing() -> Paper {
   }
 }
 
+pub fn a_b_or_c() -> Paper {
+  Paper { ..paper_of("Which?", ["A", "B", "C"]), tiebreak_method: :as_listed }
+}
+
 pub fn add_draft(chair: TestClient, asking: Paper) -> ShownDraft {
   chair.send(Server.drafts.one(chair.send(Server.drafts.add(asking))))
 }

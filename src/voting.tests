@@ -13,9 +13,14 @@ with scenarios
 
 pub const no_vote_yet = OwnVote { ballot: none, revision: 0 }
 
-// The call that replaces the ballot that the member has now, in a poll of four options.
+fn places_in(member: TestClient, id: Str, ballot: Str) -> Ranking {
+  ranking_of(member.send(Server.polls.one(id)).paper.options.size, ballot)
+}
+
+// The call that replaces the ballot that the member has now.
 pub fn casting(member: TestClient, id: Str, ballot: Str) -> ExportCall<()> {
-  Server.voting.cast(id, Seen.of(member.send(Server.voting.mine(id))), ranking_of(4, ballot))
+  replacing = Seen.of(member.send(Server.voting.mine(id)))
+  Server.voting.cast(id, replacing, places_in(member, id, ballot))
 }
 
 pub fn vote(member: TestClient, id: Str, ballot: Str) { member.send(casting(member, id, ballot)) }
@@ -27,7 +32,7 @@ fn withdrawing(member: TestClient, id: Str) -> ExportCall<()> {
 pub fn take_back(member: TestClient, id: Str) { member.send(withdrawing(member, id)) }
 
 pub fn has_ballot(member: TestClient, id: Str, ballot: Str) -> Bool {
-  member.send(Server.voting.mine(id)).ballot?.ranking == ranking_of(4, ballot)
+  member.send(Server.voting.mine(id)).ballot?.ranking == places_in(member, id, ballot)
 }
 
 test "a member's new ballot replaces their old one, and nobody else's" {
