@@ -1,6 +1,6 @@
 import calls { Edit, Seen }
 import server/access_test { Customer }
-import server/scenarios { TestClient, anonymous }
+import server/scenarios { TestClient, anonymous, wait }
 import server/two_worlds
 import ../share/paper { paper_of }
 import ./account { joined, signed_in }
@@ -58,6 +58,30 @@ test "nobody can tell what another member's ballot says while the poll is open" 
     },
     except: ["POST /_calls/chairing/close"],
   )  // Closing is meant to publish the totals.
+}
+
+test "nobody can tell what another member's ballot says in an undecided poll" with scenarios {
+  set_time_limit(5m)
+  two_worlds.run(play, worlds => {
+    (chair, (ann, _), (bo, _)) = (signed_in("chair"), invited("ann"), invited("bo"))
+    (by_hand, by_clock) = (open_poll(chair, outing()), open_poll(chair, outing(), Clock.now() + 1m))
+    _ = worlds.secretly_either(
+      owner: ann,
+      outsiders: [copy chair, copy bo],
+      () => {
+        vote(ann, by_hand, "A B C D")
+        ann.post_call(casting(ann, by_clock, "C A B"))
+      },
+      () => {
+        vote(ann, by_hand, "D")
+        ann.post_call(casting(ann, by_clock, "B=D"))
+      },
+    )
+    vote(bo, by_clock, "A B C")
+    chair.send(Server.chairing.close(by_hand, was_warned: true))
+    wait(61s)
+    try_each_write(chair, chair)
+  })
 }
 
 test "nobody can tell who voted, or whose ballot was whose, even after the count" with scenarios {

@@ -7,6 +7,7 @@ import ../share/ranking { Ranking, have_same_totals }
 import ../share/victories
 import ./account
 import ./chairing
+import ./closing
 import ./drafts
 import ./polls
 import ./state { State }
@@ -84,8 +85,8 @@ pub fn voting_keeps_secrets(
   proof_only(identical(first, second) and one.differs_only_in_secrets(other, user.id))
 }
 
-// Closing is meant to publish each pair's totals. It reveals nothing else, such as which rankings
-// made them, or the order of their voters.
+// With three ballots or more, closing is meant to publish each pair's totals. It reveals nothing
+// else, such as which rankings made them, or the order of their voters.
 pub fn closing_reveals_only_totals(
   edit one: State,
   edit other: State,
@@ -96,7 +97,7 @@ pub fn closing_reveals_only_totals(
   was_warned: Bool,
 ) -> ProofOnly<Bool> fails nothing {
   proved require one.differs_only_in_secrets(other, viewer)
-  proved require have_same_totals(one.rankings_in(id), other.rankings_in(id))
+  proved require one.ballot_count(id) < 3 or have_same_totals(one.rankings_in(id), other.rankings_in(id))
   claim result
 
   if one.polls.get(id) is some(poll) {
@@ -106,4 +107,21 @@ pub fn closing_reveals_only_totals(
   first = reply(() => chairing.close(staff, edit one, edit tx, id, was_warned))
   second = reply(() => chairing.close(staff, edit other, edit tx, id, was_warned))
   proof_only(identical(first, second) and one.differs_only_in_secrets(other, viewer))
+}
+
+// Whether a chair or the clock closes a poll with fewer than three ballots, its rankings stay among
+// the secrets that the proofs above keep out of every reply.
+pub fn undecided_poll_keeps_secrets(
+  edit one: State,
+  edit other: State,
+  viewer: Text,
+  id: Text,
+  closed_at: Moment,
+) -> ProofOnly<Bool> fails nothing {
+  proved require one.differs_only_in_secrets(other, viewer) and one.ballot_count(id) < 3
+  claim result
+
+  closing.close(edit one, id, closed_at)
+  closing.close(edit other, id, closed_at)
+  proof_only(one.differs_only_in_secrets(other, viewer))
 }
