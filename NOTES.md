@@ -5,7 +5,6 @@ The brief leaves these open. Each says what the app does until the owner decides
 
 - **How strong is a victory?** It's measured by its margin, so 6–1 is stronger than 8–5. With ties and omissions, going by the winner's votes can give a different order.
 - **Should the option that's higher in the tiebreak always win a dead heat?** It may not, since the tiebreak orders pairs and not finalists. Take the tiebreak A, B, C. If A beats C, C beats B and B beats A, all equally, B wins. If C beats A, and B draws with both, C wins. To have A and B win those, take the victory over the lower loser first. That could only apply to new polls.
-- **Should a poll with very few ballots publish its totals?** It does, since everyone has to see the victories. But the totals of one ballot are that ballot, and a unanimous total says how every voter chose. So the app never shows who voted, and warns a chair who closes a poll with one or two ballots. That doesn't keep every ballot private. Voters aren't warned, and nor is anyone if the poll closes by itself. A chair who watches the turnout can close just after one member votes, and subtract any ballots of their own. The alternative is to withhold the result below some turnout, and not to allow closing early.
 - **Should the server's log show who voted?** It has the time and the account's id for each cast and withdrawal, but not the poll or the ranking. Setting `audit_before_write: false` would drop those lines, along with the record of which chair opened or closed a poll.
 - **Should a late request to change a person be refused?** For a role or for disabling someone, the last request to arrive wins. So an Enable that was held up on the network can undo a newer Disable. Refusing it would take a saved revision for each account, as a ballot has.
 - **Who is a member?** Anyone whom a chair has invited or let in, even after a poll has opened. A ballot still counts if its voter is later disabled, so a chair can't strike one out that way. The app can't tell if one person has two accounts, so it trusts the chairs to see to that.
@@ -19,8 +18,9 @@ The brief leaves these open. Each says what the app does until the owner decides
 - A chair is a member who can also write drafts, open and close polls, and manage people. Nobody else sees a draft or another person's email address.
 
 ### Ballots
-- Nobody is shown another person's ballot, or whether they voted or withdrew. That goes for chairs too. What the turnout and the totals can give away is an open question above.
+- Nobody is shown another person's ballot, or whether they voted or withdrew. That goes for chairs too. The turnout and the totals can still hint at it, as README.md says.
 - No totals are shown before a poll has closed.
+- Nothing that anyone is sent about an undecided poll depends on how another member ranked its options.
 - Only you can cast, replace or withdraw your ballot, and only your latest one counts.
 - No ballot is cast, replaced or withdrawn once its poll has closed, or its closing time has come.
 - Options that you tie count equally. Those that you leave out tie for last.
@@ -28,7 +28,8 @@ The brief leaves these open. Each says what the app does until the owner decides
 ### Polls
 - Once voting opens, the question, the options and the tiebreak never change, and the poll is never deleted.
 - A poll that has closed is never reopened, and its result never changes.
-- A result is the count of exactly the ballots that its poll had at closing.
+- A poll that closes with fewer than three ballots ends undecided, whether a chair or the clock closes it. It has no winner, order, totals or replay. A withdrawn ballot doesn't count toward three.
+- Any other result is the count of exactly the ballots that its poll had at closing.
 
 ### The count
 - An option that beats every other head to head always wins.
@@ -48,5 +49,7 @@ The brief leaves these open. Each says what the app does until the owner decides
 - A ballot has to rank at least one option. To abstain after voting, withdraw it.
 - A cast or a withdrawal from a page that hasn't seen the member's latest one is refused once, so that a late request can't undo a newer one.
 - A closing time is optional, and has to be in the future. A chair can move it, remove it or close early, but only while the poll is open.
-- A poll that closes with no ballots shows no winner.
+- A chair who closes a poll with fewer than three ballots, even none, is warned that it will end undecided. Closing is refused if they needed that warning and didn't get it. If a third ballot comes in after the warning, the poll is counted.
+- An undecided poll's page and its line in the list say so, and how many ballots it had. Its voters still see their own ballots, and a chair can copy it to a new draft.
+- A result that an earlier release published with fewer than three ballots stays as it was, and shows no winner if it had none. Its voters are told that the totals can give their ballot away.
 - The app sends no mail about polls, so the chair shares a poll's address.

@@ -1,2 +1,4 @@
-// Whether a poll has so few ballots that its totals are likely to give one away.
-pub fn is_revealing(ballot_count: Int) -> Bool { ballot_count is 1 | 2 }
+// A poll that closes with fewer ballots ends undecided, since its totals would give them away.
+pub const min_ballots = 3
+
+pub fn is_enough(ballot_count: Int) -> Bool { ballot_count >= min_ballots }

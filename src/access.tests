@@ -8,7 +8,7 @@ import ./chairing { open_poll }
 import ./drafts { add_draft, outing }
 import ./main { play }
 import ./people { invited }
-import ./voting { casting, take_back, vote }
+import ./voting { add_indifferent_voters, casting, take_back, vote }
 
 // This fails if someone can use what's only for chairs, or see or change what's another's. It finds
 // each export by itself.
@@ -53,7 +53,7 @@ test "nobody can tell what another member's ballot says while the poll is open" 
         () => ann.post_call(casting(ann, id, "A B C D")),
         () => ann.post_call(casting(ann, id, "D")),
       )
-      vote(bo, id, "A")
+      for voter in [copy bo, copy chair] { vote(voter, id, "A") }  // It now has enough to count.
       try_each_write(chair, chair)
     },
     except: ["POST /_calls/chairing/close"],
@@ -78,7 +78,7 @@ test "nobody can tell what another member's ballot says in an undecided poll" wi
       },
     )
     vote(bo, by_clock, "A B C")
-    chair.send(Server.chairing.close(by_hand, was_warned: true))
+    chair.send(Server.chairing.close(by_hand, may_end_undecided: true))
     wait(61s)
     try_each_write(chair, chair)
   })
@@ -90,6 +90,7 @@ test "nobody can tell who voted, or whose ballot was whose, even after the count
     (chair, (ann, _), (bo, _), (cy, _)) =
       (signed_in("chair"), invited("ann"), invited("bo"), invited("cy"))
     (id, still_open) = (open_poll(chair, outing()), open_poll(chair, outing()))
+    vote(chair, id, "B")
     _ = worlds.secretly_either(
       owner: ann,
       outsiders: [copy chair, invited("di").0],
@@ -104,7 +105,7 @@ test "nobody can tell who voted, or whose ballot was whose, even after the count
         bo.post_call(casting(bo, still_open, "A"))
       },
     )
-    chair.send(Server.chairing.close(id, was_warned: true))
+    chair.send(Server.chairing.close(id, may_end_undecided: false))
     try_each_write(chair, chair)
   })
 }

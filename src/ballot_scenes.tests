@@ -122,7 +122,7 @@ test "a member whose ballot arrives after the closing is told" with test_tabs {
     tab.click("Rank Caves")
     tab.set_network(:late_request(2s))
     tab.click("Cast my ballot")
-    signed_in("chair").send(Server.chairing.close(id, was_warned: true))
+    signed_in("chair").send(Server.chairing.close(id, may_end_undecided: true))
     wait(5s)
     expect tab.is_visible("Voting has closed, so that wasn't saved.")
     expect ann.send(Server.voting.mine(id)).ballot is none

@@ -5,7 +5,7 @@ import server/scenarios { wait }
 import ../share/paper { paper_of }
 import ./account { joined, sign_in_by_form, signed_in }
 import ./chairing { open_poll, rescheduling }
-import ./drafts { add_draft, outing }
+import ./drafts { a_b_or_c, add_draft, outing }
 import ./main { play }
 import ./people { invited }
 import ./polls
@@ -75,15 +75,17 @@ test "a member sees the turnout and the tiebreak, but not the chair's buttons" w
   })
 }
 
-test "a chair is warned before closing a poll whose totals would expose a voter" with test_tabs {
+test "a chair is warned before closing a poll that would end undecided" with test_tabs {
   play(() => {
     chair = signed_in("chair")
     id = open_poll(chair, outing())
     for voter in [copy chair, invited("ann").0] { vote(voter, id, "A") }
     tab = chair.open_tab("/polls/{id}")
     tab.click("Close now")
-    expect tab.is_visible("With only 2 ballots, the totals could give away how someone voted.")
-    tab.click("Close and count")
+    expect tab.is_visible(
+      "2 ballots are in. With fewer than 3, the poll will end undecided, with no winner or totals."
+    )
+    tab.click("Close anyway")
     expect tab.is_visible("Closed") and tab.has_text(css(".standing"), "2 ballots")
   })
 }
@@ -94,19 +96,33 @@ test "a chair who was told that nobody has voted doesn't publish a lone ballot" 
     id = open_poll(chair, outing())
     tab = chair.open_tab("/polls/{id}")
     tab.click("Close now")
-    expect tab.is_visible("Nobody has voted yet, so there would be no winner.")
+    expect tab.has_text(css("dialog"), "0 ballots are in.")
     vote(ann, id, "D A")
     wait(2s)
-    tab.click("Close and count")
-    expect chair.send(Server.polls.one(id)).result is none
-    expect tab.has_text(css("body"), "could give away how someone voted")
-
-    for step in ["Close now", "Close and count"] { tab.click(step) }
-    expect tab.is_visible("Closed")
+    tab.click("Close anyway")
+    expect tab.is_visible("Undecided") and chair.send(Server.polls.one(id)).result?.outcome is none
   })
 }
 
-test "however the turnout changes, one or two ballots are only counted after a warning"
+test "a chair has to ask again if a withdrawal would leave the poll undecided" with test_tabs {
+  play(() => {
+    (chair, voters) = (signed_in("chair"), ["ann", "bo", "cy"].map(name => invited(name).0))
+    id = open_poll(chair, a_b_or_c())
+    for i, ballot in ["A B C", "A B C", "B C A"] { vote(voters[i], id, ballot) }
+    tab = chair.open_tab("/polls/{id}")
+    tab.click("Close now")
+    take_back(voters[2], id)
+    wait(2s)
+    tab.click("Close and count")
+    expect chair.send(Server.polls.one(id)).result is none
+    expect tab.has_text(css("body"), "closing it now would leave it undecided")
+
+    for step in ["Close now", "Close anyway"] { tab.click(step) }
+    expect tab.is_visible("Undecided") and tab.has_text(css(".empty"), "closed with 2 ballots")
+  })
+}
+
+test "however the turnout changes, a chair only leaves a poll undecided after a warning"
     with test_tabs {
   set_time_limit(5m)
   (when_asked, when_confirmed) = (each(0..=3), each(0..=3))
@@ -116,15 +132,17 @@ test "however the turnout changes, one or two ballots are only counted after a w
     for voter in voters[..when_asked] { vote(voter, id, "A") }
     tab = chair.open_tab("/polls/{id}")
     tab.click("Close now")
-    was_warned = tab.has_text(css("dialog"), "could give away")
+    was_warned = tab.has_text(css("dialog"), "will end undecided")
     for i, voter in voters {
       if i < when_confirmed { vote(voter, id, "B") } else { take_back(voter, id) }
     }
 
     wait(2s)
-    tab.click("Close and count")
-    is_closed = chair.send(Server.polls.one(id)).result is not none
-    expect is_closed == (was_warned or when_confirmed is 0 | 3)
+    tab.click(if was_warned { "Close anyway" } else { "Close and count" })
+    closed = chair.send(Server.polls.one(id)).result
+    expect was_warned == (when_asked < 3)
+    expect (closed is not none) == (was_warned or when_confirmed == 3)
+    expect (closed?.outcome is not none) == (when_confirmed == 3)
   })
 }
 
@@ -132,7 +150,7 @@ test "a chair copies a closed poll, to ask it again" with test_tabs {
   play(() => {
     chair = signed_in("chair")
     id = open_poll(chair, outing())
-    chair.send(Server.chairing.close(id, was_warned: true))
+    chair.send(Server.chairing.close(id, may_end_undecided: true))
     expect not invited("ann").0.open_tab("/polls/{id}").is_visible("Copy to a new draft")
     tab = chair.open_tab("/polls/{id}")
     tab.click("Copy to a new draft")

@@ -76,19 +76,20 @@ export mutation set_closing_time(
   db.polls.put(id, Poll { ..poll, closes_at, revision: poll.revision + 1 })
 }
 
-// If the clock or another chair has just closed the poll, there's nothing left to do.
-export mutation close(_: Staff, edit db: State, edit tx: Tx, id: Text, was_warned: Bool) {
+// `may_end_undecided` says that the chair was warned of that. If the clock or another chair has
+// just closed the poll, there's nothing left to do.
+export mutation close(_: Staff, edit db: State, edit tx: Tx, id: Text, may_end_undecided: Bool) {
   claim if tx.role >= Role.chair.rank() and (old db).is_open(id, tx.now) {
-    fails == (0 < (old db).ballot_count(id) < 3 and not was_warned)
+    fails == ((old db).ballot_count(id) < 3 and not may_end_undecided)
   }
 
   claim if succeeds { db.results.row(id) is not none }
 
   if db.results.has(id) { return }
   _ = access.poll_while_open(db, tx, id)
-  if turnout.is_revealing(db.ballot_count(id)) and not was_warned {
+  if not turnout.is_enough(db.ballot_count(id)) and not may_end_undecided {
     fail calls.invalid(
-      "The poll is still open. Its turnout has changed, and the totals could give away how someone voted."
+      "The poll is still open. Its turnout has changed, and closing it now would leave it undecided."
     )
   }
 

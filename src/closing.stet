@@ -1,12 +1,18 @@
-// Closing a poll, which is when its ballots are counted.
+// Closing a poll, which is when its ballots are counted if there are enough.
 import server/jobs
 import server/saved_state { Tx }
 import ../share/ranked_pairs
+import ../share/turnout
 import ./state { PollResult, State, database }
 
 pub fn close(edit db: State, id: Str, closed_at: Moment) {
   var poll = db.polls.get(id) else panic("only a poll that exists is closed")
-  outcome = ranked_pairs.count(db.rankings_in(id), poll.tiebreak)
+  outcome = if turnout.is_enough(db.ballot_count(id)) {
+    some(ranked_pairs.count(db.rankings_in(id), poll.tiebreak))
+  } else {
+    none
+  }
+
   db.results.insert(id, PollResult { closed_at, outcome })
   poll.closes_at = none
   db.polls.put(id, poll)

@@ -9,14 +9,14 @@ import ./drafts { outing }
 import ./main { play }
 import ./people { invited }
 import ./polls
-import ./voting { casting, take_back, vote }
+import ./voting { add_indifferent_voters, casting, take_back, vote, withdrawing }
 
 with scenarios
 
 const too_late = "Voting has closed, so that wasn't saved."
 
 fn order_for(member: TestClient, id: Str) -> List<Size> {
-  member.send(Server.polls.one(id)).result?.outcome.order else []
+  member.send(Server.polls.one(id)).result?.outcome?.order else []
 }
 
 test "only a chair can close a poll, and the result counts each member's latest ballot" {
@@ -27,10 +27,12 @@ test "only a chair can close a poll, and the result counts each member's latest 
     for ballot in ["A", "A B", "D C B"] { vote(ann, id, ballot) }
     vote(bo, id, "A")
     take_back(bo, id)
-    expect ann.send(Server.chairing.close(id, was_warned: true)) fails e and e.kind is :forbidden
+    add_indifferent_voters(id, 2)
+    expect ann.send(Server.chairing.close(id, may_end_undecided: true)) fails e
+      and e.kind is :forbidden
     expect order_for(chair, id).is_empty()
 
-    chair.send(Server.chairing.close(id, was_warned: true))
+    chair.send(Server.chairing.close(id, may_end_undecided: true))
     expect order_for(bo, id) == [3, 2, 1, 0]
   })
 }
@@ -40,7 +42,8 @@ test "nothing changes a poll that has closed, even after a restart" {
     chair = signed_in("chair")
     id = open_poll(chair, outing(), Clock.now() + 10m)
     vote(chair, id, "B")
-    chair.send(Server.chairing.close(id, was_warned: true))
+    add_indifferent_voters(id, each(0, 2))
+    chair.send(Server.chairing.close(id, may_end_undecided: true))
     closed = chair.send(Server.polls.one(id))
     kill()
     start([])
@@ -48,7 +51,7 @@ test "nothing changes a poll that has closed, even after a restart" {
     expect vote(chair, id, "C") fails e and e.message == too_late
     expect take_back(chair, id) fails e and e.message == too_late
     expect chair.send(reopening) fails e and e.message == too_late
-    chair.send(Server.chairing.close(id, was_warned: true))
+    chair.send(Server.chairing.close(id, may_end_undecided: true))
     wait(11m)
     expect chair.send(Server.polls.one(id)) == closed
   })
@@ -59,6 +62,7 @@ test "a poll closes at its closing time, even if the server is down then" {
     (chair, deadline) = (signed_in("chair"), Clock.now() + 10m)
     id = open_poll(chair, outing(), deadline)
     vote(chair, id, "C")
+    add_indifferent_voters(id, 2)
     is_down = each(false, true)
     if is_down { kill() }
     wait(15m)
@@ -120,8 +124,9 @@ test "a ballot still counts if its voter is disabled" {
     (chair, (ann, ann_id)) = (signed_in("chair"), invited("ann"))
     id = open_poll(chair, outing())
     vote(ann, id, "D")
+    add_indifferent_voters(id, 2)
     chair.send(Server.people.set_disabled(ann_id, true))
-    chair.send(Server.chairing.close(id, was_warned: true))
+    chair.send(Server.chairing.close(id, may_end_undecided: true))
     expect order_for(chair, id) == [3, 0, 1, 2]
   })
 }
@@ -130,19 +135,40 @@ test "a ballot that races the closing is either counted or refused" {
   play(() => {
     chair = signed_in("chair")
     id = open_poll(chair, outing())
+    add_indifferent_voters(id, 3)
     (voters, ballot) = (["ann", "bo", "cy"].map(name => invited(name).0), casting(chair, id, "D"))
     simulate(only: [], () => {
       replies = tasks.map_index(4, i => {
         if i < 3 {
           voters[i].post_call(ballot)
         } else {
-          chair.post_call(Server.chairing.close(id, was_warned: true))
+          chair.post_call(Server.chairing.close(id, may_end_undecided: true))
         }
       })
 
       accepted = replies[..3].count(reply => reply.status() == 200)
       expect replies.count(reply => reply.contains("Voting has closed")) == 3 - accepted
-      expect chair.send(Server.polls.one(id)).result?.outcome.steps[0].victory.votes_for == accepted
+      expect chair.send(Server.polls.one(id)).result?.outcome?.steps[0].victory.votes_for
+        == accepted
+    })
+  })
+}
+
+test "a withdrawal that races the closing never leaves a poll undecided without a warning" {
+  play(() => {
+    (chair, (ann, _)) = (signed_in("chair"), invited("ann"))
+    id = open_poll(chair, outing())
+    add_indifferent_voters(id, 2)
+    vote(ann, id, "D")
+    racing = [
+      ann.new_call(withdrawing(ann, id)),
+      chair.new_call(Server.chairing.close(id, may_end_undecided: false)),
+    ]
+    simulate(only: [], () => {
+      accepted = tasks.map_index(2, i => racing[i].send().status() == 200)
+      expect accepted[0] != accepted[1]
+      expect (chair.send(Server.polls.one(id)).result is none) == accepted[0]
+      expect (order_for(chair, id) == [3, 0, 1, 2]) == accepted[1]
     })
   })
 }
@@ -160,14 +186,17 @@ table Choice | ballot: Str {
 
 type Action = cast(Voter, Choice) | withdraw(Voter) | crash | close
 type Actions = List<Action> where it.size <= 12
+type Bystanders = Int where 0 <= it <= 3
 
 test "the result agrees with a plain list of each member's last ballot before closing" (
   actions: Actions,
+  indifferent: Bystanders,
 ) {
   set_time_limit(5m)
   play(() => {
     chair = signed_in("chair")
     (id, members) = (open_poll(chair, outing()), Voter.all.map(voter => invited(voter.name).0))
+    add_indifferent_voters(id, indifferent)
     var latest: List<Ranking?> = [none, none, none], is_open = true
     for action in actions + [Action.close] {
       match action {
@@ -190,7 +219,7 @@ test "the result agrees with a plain list of each member's last ballot before cl
           start([])
         }
         :close => {
-          chair.send(Server.chairing.close(id, was_warned: true))
+          chair.send(Server.chairing.close(id, may_end_undecided: true))
           is_open = false
         }
       }
@@ -200,8 +229,14 @@ test "the result agrees with a plain list of each member's last ballot before cl
 
     expect members.map(member => member.send(Server.voting.mine(id)).ballot?.ranking) == latest
     (shown, ballots) = (chair.send(Server.polls.one(id)), latest.filter_map(ballot => ballot))
-    steps = shown.result?.outcome.steps else []
-    expect shown.ballot_count == ballots.size and steps.size == 6
+    steps = shown.result?.outcome?.steps else []
+    expect shown.ballot_count == ballots.size + indifferent
+    if shown.ballot_count < 3 {
+      expect shown.result?.outcome is none
+    } else {
+      expect steps.size == 6
+    }
+
     for step in steps {
       Victory { winner, loser, votes_for, votes_against } = step.victory
       expect votes_for == plain_votes(ballots, winner, loser)

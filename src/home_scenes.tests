@@ -21,9 +21,9 @@ test "the polls that close soonest come first, and then the newest results" with
     _ = open_poll(chair, asking("Later?"), Clock.now() + 100h)
     (decided, ignored) =
       (open_poll(chair, asking("Decided?")), open_poll(chair, asking("Ignored?")))
-    for voter in [copy ann, copy chair] { vote(voter, decided, "C") }
+    for voter in [copy ann, copy chair, invited("bo").0] { vote(voter, decided, "C") }
     for id in [ignored, decided] {
-      chair.send(Server.chairing.close(id, was_warned: true))
+      chair.send(Server.chairing.close(id, may_end_undecided: true))
       wait(1s)
     }
 
@@ -31,8 +31,8 @@ test "the polls that close soonest come first, and then the newest results" with
       "Soon? | 4 options · 1 ballot · closes in 2 days | You've voted",
       "Later? | 4 options · 0 ballots · closes in 4 days | Vote now",
       "Whenever? | 4 options · 1 ballot | Vote now",
-      "Decided? | Mar 1, 2027 · 2 ballots | Caves",
-      "Ignored? | Mar 1, 2027 · 0 ballots | No winner",
+      "Decided? | Mar 1, 2027 · 3 ballots | Caves",
+      "Ignored? | Mar 1, 2027 · 0 ballots | Undecided",
     ]
   })
 }

@@ -6,7 +6,8 @@ import ./access
 import ./roles { Role }
 import ./state { Poll, State }
 
-pub data ShownResult { closed_at: Moment, outcome: Outcome }
+// There's no `outcome` if the poll ended undecided.
+pub data ShownResult { closed_at: Moment, outcome: Outcome? }
 
 // There's no `result` until it has closed.
 pub data ShownPoll {
@@ -57,13 +58,15 @@ pub data OpenEntry {
   has_my_ballot: Bool,
 }
 
-// There's no `winner` if nobody voted.
+// `no_winner` is for a poll with no ballots that an earlier release counted.
+pub type Ending = won_by(Text) | undecided | no_winner
+
 pub data ClosedEntry {
   key id: Text,
   question: Text,
   ballot_count: Int,
   closed_at: Moment,
-  winner: Text?,
+  ending: Ending,
 }
 
 pub data Overview { open: List<OpenEntry> = [], closed: List<ClosedEntry> = [] }
@@ -111,8 +114,14 @@ fn open_entry(db: State, user: User, id: Str, poll: Poll) -> OpenEntry {
 }
 
 fn closed_entry(db: State, id: Str, poll: Poll) -> ClosedEntry? {
-  (closed_at, first) = try db.results.read(id, it => (it.closed_at, it.outcome.order[0]))
+  (closed_at, first) =
+    try db.results.read(id, it => (it.closed_at, it.outcome.map(outcome => outcome.order[0])))
   ballot_count = db.ballot_count(id)
-  winner: Text? = if ballot_count > 0 { poll.paper.options[first].name } else { none }
-  ClosedEntry { id, question: poll.paper.question, ballot_count, closed_at, winner }
+  ending: Ending = match first {
+    none => :undecided
+    some(_) if ballot_count == 0 => :no_winner
+    some(winner) => :won_by(poll.paper.options[winner].name)
+  }
+
+  ClosedEntry { id, question: poll.paper.question, ballot_count, closed_at, ending }
 }

@@ -94,18 +94,19 @@ pub fn closing_reveals_only_totals(
   staff: Staff,
   edit tx: Tx,
   id: Text,
-  was_warned: Bool,
+  may_end_undecided: Bool,
 ) -> ProofOnly<Bool> fails nothing {
   proved require one.differs_only_in_secrets(other, viewer)
-  proved require one.ballot_count(id) < 3 or have_same_totals(one.rankings_in(id), other.rankings_in(id))
+  proved require one.ballot_count(id) < 3
+    or have_same_totals(one.rankings_in(id), other.rankings_in(id))
   claim result
 
-  if one.polls.get(id) is some(poll) {
+  if one.polls.get(id) is some(poll) and one.ballot_count(id) >= 3 {
     proof victories.only_totals_matter(one.rankings_in(id), other.rankings_in(id), poll.tiebreak)
   }
 
-  first = reply(() => chairing.close(staff, edit one, edit tx, id, was_warned))
-  second = reply(() => chairing.close(staff, edit other, edit tx, id, was_warned))
+  first = reply(() => chairing.close(staff, edit one, edit tx, id, may_end_undecided))
+  second = reply(() => chairing.close(staff, edit other, edit tx, id, may_end_undecided))
   proof_only(identical(first, second) and one.differs_only_in_secrets(other, viewer))
 }
 

@@ -21,7 +21,7 @@ fn after_a_loop() -> BrowserTab {
     for voter in 0..voters { vote(invited("voter-{camp}-{voter}").0, id, ballot) }
   }
 
-  chair.send(Server.chairing.close(id, was_warned: true))
+  chair.send(Server.chairing.close(id, may_end_undecided: true))
   signed_in("voter-3-0").open_tab("/polls/{id}")
 }
 
@@ -52,7 +52,7 @@ test "the page says when the tiebreak picked the winner from a loop" with test_t
     id = open_poll(chair, outing())
     ballots: [Str] = ["A B C", "B C A", "C A B"]
     for i, ballot in ballots { vote(invited("voter-{i}").0, id, ballot) }
-    chair.send(Server.chairing.close(id, was_warned: true))
+    chair.send(Server.chairing.close(id, may_end_undecided: true))
     expect chair.open_tab("/polls/{id}").texts(css(".winner h2, .winner p")) == [
       "Abbey",
       "No option beat all the others. Its one defeat tied for the weakest link in a loop, and the tiebreak chose to skip it.",
@@ -101,7 +101,7 @@ test "a victory that was skipped isn't drawn at later steps" with test_tabs {
     // Docks draws with the rest, so their loop takes the first three steps.
     ballots: [Str] = ["A B C", "B C A", "C A B", "D A B", "D B C", "D C A"]
     for i, ballot in ballots { vote(invited("voter-{i}").0, id, ballot) }
-    chair.send(Server.chairing.close(id, was_warned: true))
+    chair.send(Server.chairing.close(id, may_end_undecided: true))
     tab = chair.open_tab("/polls/{id}")
     tab.click("Step by step")
     tab.type("Step", "4")
@@ -135,6 +135,7 @@ test "the grid has every pair's votes, in the final order" with test_tabs {
 test "a member can look at the ballot that was counted for them, and nobody else's" with test_tabs {
   play(() => {
     tab = after_a_loop()
+    expect tab.is_visible("It was counted, and only you can see it.")
     tab.click("Show my ballot")
     expect tab.texts(css(".own-ballot li")) == ["Docks", "Abbey = Caves"]
       and tab.is_visible("Left out: Beach")
@@ -147,20 +148,20 @@ test "a ballot that was sent with gaps between its places is shown whole" with t
     chair = signed_in("chair")
     id = open_poll(chair, outing())
     chair.send(Server.voting.cast(id, Seen.of(no_vote_yet), [30, 7, none, 2]))
-    chair.send(Server.chairing.close(id, was_warned: true))
+    chair.send(Server.chairing.close(id, may_end_undecided: true))
     tab = chair.open_tab("/polls/{id}")
     tab.click("Show my ballot")
     expect tab.texts(css(".own-ballot li")) == ["Docks", "Beach", "Abbey"]
   })
 }
 
-test "at the closing time the ballot goes, and with no votes there's no winner" with test_tabs {
+test "at the closing time the ballot goes, and with no votes it's undecided" with test_tabs {
   play(() => {
     chair = signed_in("chair")
     tab = chair.open_tab("/polls/{open_poll(chair, outing(), Clock.now() + 1m)}")
     expect tab.is_visible("Cast my ballot")
     wait(62s)
-    expect tab.is_visible("Nobody voted, so there's no winner.")
+    expect tab.is_visible("Undecided") and tab.has_text(css(".empty"), "closed with 0 ballots")
     expect not tab.is_visible("Cast my ballot") and tab.count(css(".winner")) == 0
   })
 }

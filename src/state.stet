@@ -39,8 +39,9 @@ pub data Ballot { ranking: Ranking, cast_at: Moment }
 // By poll and member, so that a member's new ballot can only take the place of their old one.
 type BallotTable = store.Table<(Text, Text), Private<Ballot>>
 
-// This is saved, and not worked out again, so that no later release can change who won.
-pub data PollResult { closed_at: Moment, outcome: Outcome }
+// This is saved, and not worked out again, so that no later release can change who won. There's
+// no `outcome` if the poll ended undecided. Earlier releases counted a poll whatever its turnout.
+pub data PollResult { closed_at: Moment, outcome: Outcome? }
 
 pub type State {
   // By user id. Show these to others, and not email addresses.
@@ -158,11 +159,13 @@ pub State is saved_state.Stored {
     proved require kept_closed
 
     is_counted = results.all_changes(before.results, (id, _, new_result) => {
-      polls.get(id) is some(poll)
-        and new_result?.outcome == ranked_pairs.count(after.rankings_in(id), poll.tiebreak)
+      poll = polls.get(id) else return false
+      if after.ballot_count(id) < 3 { return new_result?.outcome is none }
+      new_result?.outcome == ranked_pairs.count(after.rankings_in(id), poll.tiebreak)
     })
 
-    kept_count = tx.keeps_rule("a result is the count of its poll's ballots", is_counted)
+    kept_count =
+      tx.keeps_rule("a result is the count of three ballots or more, or else undecided", is_counted)
     proved require kept_count
   }
 

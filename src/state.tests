@@ -24,6 +24,11 @@ fn sample_state() -> State {
     sample.ballot_revisions.insert(("open", voter), 2)
   }
 
+  sample.polls.insert("popular", sample_poll())
+  for voter in ["ann", "bo", "cy"] {
+    sample.ballots.insert(("popular", voter), ballot_of(voter, "A"))
+  }
+
   sample.polls.insert("closed", sample_poll())
   closing.close(edit sample, "closed", opened_at)
   sample
@@ -119,12 +124,18 @@ test "a closed poll stays closed, and keeps its result" {
   })
 }
 
-test "a result is the count of its poll's ballots" {
-  one_short = ranked_pairs.count([ranking_of(4, "A")], sample_poll().tiebreak)
-  expect not is_allowed(:chair, db => db.results.put("open", PollResult {
-    closed_at: opened_at,
-    outcome: one_short,
-  }))
+fn may_publish(id: Str, outcome: Outcome?) -> Bool {
+  is_allowed(:chair, db => db.results.put(id, PollResult { closed_at: opened_at, outcome }))
+}
+
+fn count_of_votes_for_a(voters: Size) -> Outcome {
+  ranked_pairs.count(List.filled(voters, ranking_of(4, "A")), sample_poll().tiebreak)
+}
+
+test "a result is the count of three ballots or more, or else undecided" {
+  expect may_publish("open", none) and not may_publish("open", count_of_votes_for_a(2))
+  expect may_publish("popular", count_of_votes_for_a(3))
+  expect not may_publish("popular", none) and not may_publish("popular", count_of_votes_for_a(2))
 }
 
 test "each ballot is counted once, even if it's like another, and only in its own poll" {
@@ -132,7 +143,7 @@ test "each ballot is counted once, even if it's like another, and only in its ow
   db.ballots.insert(("open", "cy"), ballot_of("cy", "B"))
   for neighbor in ["ope", "open2"] { db.ballots.insert((neighbor, "di"), ballot_of("di", "B")) }
   closing.close(edit db, "open", opened_at)
-  steps = db.results.get("open")?.outcome.steps else []
+  steps = db.results.get("open")?.outcome?.steps else []
   expect steps.map(step => describe(step.victory))
     == ["AD 2-0", "AC 2-0", "AB 2-1", "BD 1-0", "BC 1-0", "CD 0-0"]
 }

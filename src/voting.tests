@@ -25,7 +25,12 @@ pub fn casting(member: TestClient, id: Str, ballot: Str) -> ExportCall<()> {
 
 pub fn vote(member: TestClient, id: Str, ballot: Str) { member.send(casting(member, id, ballot)) }
 
-fn withdrawing(member: TestClient, id: Str) -> ExportCall<()> {
+// These raise the turnout of a poll of four options, and change none of its totals.
+pub fn add_indifferent_voters(id: Str, count: Int) {
+  for i in 0..count { vote(invited("indifferent-{i}").0, id, "A=B=C=D") }
+}
+
+pub fn withdrawing(member: TestClient, id: Str) -> ExportCall<()> {
   Server.voting.withdraw(id, Seen.of(member.send(Server.voting.mine(id))))
 }
 

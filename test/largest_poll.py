@@ -3,6 +3,7 @@
 import contextlib
 import json
 import os
+import re
 import subprocess
 import tempfile
 import time
@@ -34,10 +35,19 @@ def wait_until_up():
     raise SystemExit("The server didn't start.")
 
 
+def mailed_code(log, email):
+    for _ in range(300):
+        with open(log.name) as lines:
+            if found := re.search(re.escape(email) + r".*?/reset#(\w+)", lines.read(), re.DOTALL):
+                return found[1]
+        time.sleep(0.1)
+    raise SystemExit(f"No link was mailed to {email}.")
+
+
 @contextlib.contextmanager
-def server(data):
-    settings = {"DATA": data, "ADMIN_EMAIL": LOGIN["email"], "ADMIN_PASSWORD": LOGIN["password"]}
-    process = subprocess.Popen([os.environ["PROGRAM"]], env=os.environ | settings)
+def server(data, log):
+    settings = {"DATA": data, "SMTP": "log", "ADMIN_EMAIL": LOGIN["email"], "ADMIN_PASSWORD": LOGIN["password"]}
+    process = subprocess.Popen([os.environ["PROGRAM"]], env=os.environ | settings, stderr=log)
     try:
         wait_until_up()
         yield
@@ -54,16 +64,22 @@ paper = {
     "tiebreak_method": "by_lot",
 }
 
-with tempfile.TemporaryDirectory() as data:
-    with server(data):
+with tempfile.TemporaryDirectory() as data, tempfile.NamedTemporaryFile() as log:
+    with server(data, log):
         call("account/sign_in", **LOGIN)
         poll_id = call("drafts/add", paper=paper)
         call("chairing/open", seen={"id": poll_id, "paper": paper}, closes_at=None)
-        own_vote = call("voting/mine", poll_id=poll_id)
-        call("voting/cast", poll_id=poll_id, replacing=own_vote, places=list(range(OPTION_COUNT, 0, -1)))
-        call("chairing/close", id=poll_id, was_warned=True)
+        invitees = ["ann@example.com", "bo@example.com"]
+        for email in invitees:
+            call("people/invite", name="A voter", email=email, role="member")
+            call("reset/set_password", code=mailed_code(log, email), password=LOGIN["password"])
+        for email in invitees + [LOGIN["email"]]:
+            call("account/sign_in", email=email, password=LOGIN["password"])
+            own_vote = call("voting/mine", poll_id=poll_id)
+            call("voting/cast", poll_id=poll_id, replacing=own_vote, places=list(range(OPTION_COUNT, 0, -1)))
+        call("chairing/close", id=poll_id, may_end_undecided=False)
 
-    with server(data):
+    with server(data, log):
         poll = call("polls/one", id=poll_id)
 
 assert poll["paper"] == paper

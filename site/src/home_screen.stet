@@ -83,10 +83,10 @@ view ClosedTile(entry: ClosedEntry) {
     <small class="muted">
       "{locale.moment_date(entry.closed_at)} · {entry.ballot_count.with_noun("ballot", "ballots")}"
     </small>
-    if entry.winner is some(name) {
-      <p class="gold"><Icon name={icons.trophy}/>{name}</p>
-    } else {
-      <p class="muted">"No winner"</p>
+    match entry.ending {
+      :won_by(name) => <p class="gold"><Icon name={icons.trophy}/>{name}</p>
+      :undecided => <p class="muted">"Undecided"</p>
+      :no_winner => <p class="muted">"No winner"</p>
     }
   </a>
 }

@@ -1,6 +1,7 @@
 // How the count works, with examples that run the same code as a real poll. Anyone may read it.
 import ../../share/ranked_pairs
 import ../../share/ranking { Ranking }
+import ../../share/turnout { min_ballots }
 import ./layout { Layout }
 import ./result_view { ResultView }
 import ./tally { Tally }
@@ -37,7 +38,7 @@ view MethodScreen() at "/how-it-works" in Layout {
   <h1>"How it works"</h1>
   <div class="columns stages">
     <Stage number={1} heading="Rank in private">
-      "Put the options in order, and tie any that you like equally. Those that you leave out count as last. You can change your ballot until the poll closes."
+      "Put the options in order, and tie any that you like equally. Those that you leave out count as last. You can change your ballot until the poll closes. With fewer than {min_ballots} ballots, it ends undecided."
     </Stage>
     <Stage number={2} heading="Compare every pair">
       "Of any two options, the one that more members put higher wins. An option that beats every other in this way always wins the poll."

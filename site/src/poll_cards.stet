@@ -4,7 +4,7 @@ import router
 import widgets/dialog
 import ../../share/paper { max_options }
 import ../../share/ranking { Place, Ranking }
-import ../../share/turnout
+import ../../share/turnout { min_ballots }
 import ../../src/chairing
 import ../../src/drafts
 import ../../src/polls { ShownPoll }
@@ -17,6 +17,9 @@ pub view TurnoutCard(ballot_count: Int, member_count: Int) {
     <progress aria-label="Turnout" value={ballot_count} max={member_count}></progress>
     <small class="muted">
       "The club has {member_count.with_noun("member", "members")}. Nobody sees who has voted, and there are no totals until the poll closes."
+    </small>
+    <small class="muted">
+      "It needs {min_ballots} ballots to be counted. The totals are then published, which can hint at how people voted if few vote or all agree."
     </small>
   </section>
 }
@@ -38,11 +41,11 @@ pub view TiebreakCard(poll: ShownPoll) {
 }
 
 // The ballot starts folded, since a result is often shown to a whole room.
-pub view CountedBallotCard(names: List<Text>, ballot: OwnBallot?) {
+pub view ClosedBallotCard(poll: ShownPoll, names: List<Text>, ballot: OwnBallot?) {
   <section class="card stack own-ballot">
     <h2>"Your ballot"</h2>
     if ballot is some(own) {
-      <small class="muted">"It was counted, and only you can see it."</small>
+      <small class="muted">{ballots_fate(poll)}</small>
       <details>
         <summary>"Show my ballot"</summary>
         <ol>
@@ -58,6 +61,14 @@ pub view CountedBallotCard(names: List<Text>, ballot: OwnBallot?) {
       <small class="muted">"You didn't vote in this poll."</small>
     }
   </section>
+}
+
+fn ballots_fate(poll: ShownPoll) -> Text {
+  if poll.result?.outcome is none { return "Only you can see it." }
+  if turnout.is_enough(poll.ballot_count) { return "It was counted, and only you can see it." }
+
+  // An earlier release published this result.
+  "It was counted. With so few ballots, the totals can give it away."
 }
 
 fn names_at(names: [Text], places: Ranking, place: Place?) -> List<Text> {
@@ -80,13 +91,13 @@ pub view ChairCard(poll: ShownPoll) {
       <button
         on.click={
           warning = closing_warning(poll.ballot_count)
-          was_warned = turnout.is_revealing(poll.ballot_count)
+          may_end_undecided = not turnout.is_enough(poll.ballot_count)
           if await dialog.confirm(
             "Close this poll for good?",
             detail: warning,
-            accept: "Close and count",
+            accept: if may_end_undecided { "Close anyway" } else { "Close and count" },
           ) {
-            await Server.chairing.close(poll.id, was_warned)
+            await Server.chairing.close(poll.id, may_end_undecided)
           }
         }
       >
@@ -109,10 +120,11 @@ pub view ChairCard(poll: ShownPoll) {
 }
 
 fn closing_warning(ballot_count: Int) -> Text {
-  match ballot_count {
-    0 => "Nobody has voted yet, so there would be no winner."
-    _ if turnout.is_revealing(ballot_count) => "With only {ballot_count.with_noun("ballot", "ballots")}, the totals could give away how someone voted."
-    else => "{ballot_count} ballots are in. No more will be accepted, and every member will see the result."
+  so_far: Text = "{ballot_count.with_noun("ballot is", "ballots are")} in."
+  if turnout.is_enough(ballot_count) {
+    "{so_far} No more will be accepted, and every member will see the result."
+  } else {
+    "{so_far} With fewer than {min_ballots}, the poll will end undecided, with no winner or totals."
   }
 }
 

@@ -2,13 +2,14 @@
 import locale
 import widgets/relative_time { RelativeTime }
 import ../../share/ranked_pairs { Outcome }
+import ../../share/turnout { min_ballots }
 import ../../src/account
 import ../../src/polls { ShownPoll }
 import ../../src/voting { OwnBallot }
 import ./ballot_card { BallotCard }
 import ./layout { Layout }
 import ./paper_views { PaperHeading }
-import ./poll_cards { AskAgainButton, ChairCard, CountedBallotCard, TiebreakCard, TurnoutCard }
+import ./poll_cards { AskAgainButton, ChairCard, ClosedBallotCard, TiebreakCard, TurnoutCard }
 import ./result_view { ResultView }
 import ./tally { Tally }
 
@@ -35,18 +36,38 @@ view PollScreen(id: Text) at "/polls/{id}" in Layout {
   }
 }
 
-view ClosedPoll(poll: ShownPoll, outcome: Outcome, ballot: OwnBallot?, children: view()) {
+view ClosedPoll(poll: ShownPoll, outcome: Outcome?, ballot: OwnBallot?, children: view()) {
   live names: List<Text> = poll.paper.options.map(option => option.name)
 
-  if poll.ballot_count == 0 {
-    <div class="card empty"><p>"Nobody voted, so there's no winner."</p> children()</div>
-  } else {
-    <ResultView counted={Tally { names: @names, ballot_count: poll.ballot_count, outcome }}>
-      <CountedBallotCard names={@names} ballot={ballot}/>
+  match outcome {
+    none => <div class="with-aside">
+      <UndecidedCard ballot_count={poll.ballot_count}>children()</UndecidedCard>
+      <aside class="stack">
+        <ClosedBallotCard poll={poll} names={@names} ballot={ballot}/>
+        <TiebreakCard poll={poll}/>
+      </aside>
+    </div>
+    some(_) if poll.ballot_count == 0 => <div class="card empty">
+      <p>"Nobody voted, so there's no winner."</p> children()
+    </div>
+    some(counted) => <ResultView
+      counted={Tally { names: @names, ballot_count: poll.ballot_count, outcome: counted }}
+    >
+      <ClosedBallotCard poll={poll} names={@names} ballot={ballot}/>
       <TiebreakCard poll={poll}/>
       children()
     </ResultView>
   }
+}
+
+view UndecidedCard(ballot_count: Int, children: view()) {
+  <section class="card empty">
+    <h2>"Undecided"</h2>
+    <p>
+      "This poll closed with {ballot_count.with_noun("ballot", "ballots")}, and needed {min_ballots} to be counted. So it has no winner, and no totals are published."
+    </p>
+    children()
+  </section>
 }
 
 view Standing(poll: ShownPoll) {
