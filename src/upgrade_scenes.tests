@@ -1,0 +1,63 @@
+// The server starts on test/earlier_data, which the build of commit a901f07 saved. That has the
+// chair and the members ann, bo and cy. Each poll there has the options A, B and C, with the
+// tiebreak in that order:
+// - "Open with one" and "Closed with one" have Ann's ballot CAB, and "Closed with none" has none.
+// - "Open loop" and "Closed loop" have the ballots ACB, CBA and BAC.
+// - "Unopened" is a draft.
+import test_tabs { css }
+import server/scenarios { TestClient, anonymous, checkpoint }
+import ./account { mailed_code, signed_in }
+import ./chairing
+import ./main { play_with_files }
+import ./polls
+import ./reset
+
+with scenarios
+
+const first_file: [u8] = embed "../test/earlier_data/state.0"
+const second_file: [u8] = embed "../test/earlier_data/state.1"
+
+fn play_on_earlier_data(scene: fn()) {
+  play_with_files([("data/state.0", first_file), ("data/state.1", second_file)], scene)
+}
+
+// A scene doesn't hash passwords as a real build does, so each person has to choose theirs again.
+fn returning(name: Str) -> TestClient {
+  since = checkpoint()
+  anonymous().send(Server.reset.send_link("{name}@example.com"))
+  anonymous().send(Server.reset.set_password(mailed_code(name, since), "a-password"))
+  signed_in(name)
+}
+
+fn id_of(member: TestClient, question: Str) -> Text {
+  listed = member.send(Server.polls.overview())
+  if listed.open.first_where(it => it.question == question) is some(entry) { return entry.id }
+  listed.closed.first_where(it => it.question == question)?.id else panic("not listed")
+}
+
+test "results that were published with fewer than three ballots stay as they were" with test_tabs {
+  play_on_earlier_data(() => {
+    ann = returning("ann")
+    tab = ann.open_tab("/")
+    expect tab.texts(css(".tile:not(.open) > *")).chunks(3).map(tile => tile.join(" | ")) == [
+      "Closed with none | Jan 8, 2027 · 0 ballots | No winner",
+      "Closed with one | Jan 8, 2027 · 1 ballot | C",
+      "Closed loop | Jan 8, 2027 · 3 ballots | B",
+    ]
+    tab.visit("/polls/{id_of(ann, "Closed with one")}")
+    expect tab.texts(css(".final-order strong")) == ["C", "A", "B"]
+    expect tab.is_visible("It was counted. With so few ballots, the totals can give it away.")
+    tab.visit("/polls/{id_of(ann, "Closed with none")}")
+    expect tab.is_visible("Nobody voted, so there's no winner.")
+  })
+}
+
+test "a poll that was already open with one ballot ends undecided" with test_tabs {
+  play_on_earlier_data(() => {
+    chair = returning("chair")
+    id = id_of(chair, "Open with one")
+    tab = chair.open_tab("/polls/{id}")
+    for step in ["Close now", "Close anyway"] { tab.click(step) }
+    expect tab.is_visible("Undecided") and chair.send(Server.polls.one(id)).result?.outcome is none
+  })
+}
