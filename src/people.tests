@@ -105,3 +105,28 @@ test "a chair can disable another, even the first, but not themselves" with scen
     expect ann.send(Server.people.set_disabled(ann_id, true)) fails e and e.kind is :forbidden
   })
 }
+
+// ## Late requests
+
+test "an Enable that was held up doesn't undo a newer Disable" with scenarios, test_tabs {
+  play(() => {
+    (chair, (ann, _), _) = (signed_in("chair"), invited("ann", :chair), invited("dee"))
+    office = ann.open_tab("/people")
+    for step in ["Manage dee@example.com", "Disable"] { office.click(step) }
+    phone = chair.open_tab("/people")
+    phone.set_network(:late_request(5s))
+    for step in ["Manage dee@example.com", "Enable"] { phone.click(step) }
+    for choice in ["Enable", "Disable"] {
+      for step in ["Manage dee@example.com", choice] { office.click(step) }
+    }
+
+    phone.set_network(:ok)
+    wait(6s)
+    signing_in = Server.account.sign_in("dee@example.com", "a-password")
+    expect anonymous().send(signing_in) fails _
+    expect phone.has_text(css("body"), "A chair has changed that person")
+
+    for step in ["Manage dee@example.com", "Enable"] { phone.click(step) }
+    expect anonymous().send(signing_in) succeeds
+  })
+}
