@@ -1,3 +1,4 @@
+import calls { ExportCall }
 import test_tabs { css, open_tab }
 import server/scenarios { TestClient, anonymous, checkpoint, wait }
 import ./account { join_by_form, joined, mailed_code, signed_in }
@@ -128,5 +129,61 @@ test "an Enable that was held up doesn't undo a newer Disable" with scenarios, t
 
     for step in ["Manage dee@example.com", "Enable"] { phone.click(step) }
     expect anonymous().send(signing_in) succeeds
+  })
+}
+
+type Step = enable | disable | make_chair | make_member | make_wait | let_in | invite | withdraw
+type Steps = List<Step> where it.size <= 6
+
+// The call that a page would make if it showed the people as they are now.
+fn managing(chair: TestClient, name: Str, step: Step) -> ExportCall<()> {
+  shown = chair.send(Server.people.list())
+  id: Text = shown.first_where(it => it.name == name)?.id else "nobody"
+  match step {
+    :enable => Server.people.set_disabled(id, false)
+    :disable => Server.people.set_disabled(id, true)
+    :make_chair => Server.people.set_role(id, :chair)
+    :make_member => Server.people.set_role(id, :member)
+    :make_wait => Server.people.set_role(id, :waiting)
+    :let_in => Server.people.let_in(id)
+    :invite => Server.people.invite(name, "{name}@example.com", :chair)
+    :withdraw => Server.people.withdraw(id)
+  }
+}
+
+type Standing = stranger | newcomer | invitee | member
+
+test "no request changes a person after a later one has, whatever that left" (
+  at_first: Standing,
+  steps: Steps,
+) with scenarios {
+  set_time_limit(5m)
+  play(() => {
+    chair = signed_in("chair")
+    match at_first {
+      :stranger => {}
+      :newcomer => _ = joined("dee")
+      :invitee => chair.send(managing(chair, "dee", :invite))
+      :member => _ = invited("dee")
+    }
+
+    var held_up = List<(Step, ExportCall<()>)>()
+    for step in steps {
+      held_up += Step.all.map(other => (other, managing(chair, "dee", other)))
+      before = chair.send(Server.people.list())
+      chair.send(managing(chair, "dee", step)) catch refusal {
+        // It may not suit them, but it's never out of date.
+        expect refusal.code != "changed_elsewhere"
+        continue
+      }
+
+      after = chair.send(Server.people.list())
+      if step is :let_in and after == before { continue }  // They were already in.
+      for (late_step, call) in held_up {
+        was_accepted = chair.post_call(call).status() == 200
+        expect chair.send(Server.people.list()) == after
+        expect not was_accepted or late_step is :let_in
+      }
+    }
   })
 }
