@@ -6,7 +6,6 @@ The brief leaves these open. Each says what the app does until the owner decides
 - **How strong is a victory?** It's measured by its margin, so 6–1 is stronger than 8–5. With ties and omissions, going by the winner's votes can give a different order.
 - **Should the option that's higher in the tiebreak always win a dead heat?** It may not, since the tiebreak orders pairs and not finalists. Take the tiebreak A, B, C. If A beats C, C beats B and B beats A, all equally, B wins. If C beats A, and B draws with both, C wins. To have A and B win those, take the victory over the lower loser first. That could only apply to new polls.
 - **Should the server's log show who voted?** It has the time and the account's id for each cast and withdrawal, but not the poll or the ranking. Setting `audit_before_write: false` would drop those lines, along with the record of which chair opened or closed a poll.
-- **Should a late request to change a person be refused?** For a role or for disabling someone, the last request to arrive wins. So an Enable that was held up on the network can undo a newer Disable. Refusing it would take a saved revision for each account, as a ballot has.
 - **Who is a member?** Anyone whom a chair has invited or let in, even after a poll has opened. A ballot still counts if its voter is later disabled, so a chair can't strike one out that way. The app can't tell if one person has two accounts, so it trusts the chairs to see to that.
 
 ## Rules that must always hold
@@ -16,6 +15,7 @@ The brief leaves these open. Each says what the app does until the owner decides
 - Someone who has joined sees no poll, and can't vote, until a chair lets them in.
 - A member sees every poll that has opened, its tiebreak, how many ballots it has, their own ballot, and the result once it has closed.
 - A chair is a member who can also write drafts, open and close polls, and manage people. Nobody else sees a draft or another person's email address.
+- A chair's late request never undoes a newer change that a chair made to that person.
 
 ### Ballots
 - Nobody is shown another person's ballot, or whether they voted or withdrew. That goes for chairs too. The turnout and the totals can still hint at it, as README.md says.
@@ -48,6 +48,8 @@ The brief leaves these open. Each says what the app does until the owner decides
 - If the tiebreak settled none of the winner's own pairs, but broke a loop that they might depend on, the result says that it "may have changed who won". The app doesn't try every tiebreak to find out.
 - A ballot has to rank at least one option. To abstain after voting, withdraw it.
 - A cast or a withdrawal from a page that hasn't seen the member's latest one is refused once, so that a late request can't undo a newer one.
+- Enabling, disabling or setting the role of someone is refused if a chair has changed them since the page showed them, even if that was changed back. The chair is told why, and can try again. Letting in, inviting and withdrawing an invitation count as changes, and are refused in the same way. Letting in someone who is already in does nothing.
+- A hash of an address is kept after its invitation is withdrawn, so that a late invitation can be refused.
 - A closing time is optional, and has to be in the future. A chair can move it, remove it or close early, but only while the poll is open.
 - A chair who closes a poll with fewer than three ballots, even none, is warned that it will end undecided. Closing is refused if they needed that warning and didn't get it. If a third ballot comes in after the warning, the poll is counted.
 - An undecided poll's page and its line in the list say so, and how many ballots it had. Its voters still see their own ballots, and a chair can copy it to a new draft.

@@ -7,7 +7,7 @@ import ./account { joined, signed_in }
 import ./chairing { open_poll }
 import ./drafts { add_draft, outing }
 import ./main { play }
-import ./people { invited }
+import ./people { as_of_now, invited }
 import ./voting { add_indifferent_voters, casting, take_back, vote }
 
 // This fails if someone can use what's only for chairs, or see or change what's another's. It finds
@@ -33,8 +33,12 @@ test "only a chair can tell what a member's email address is" with scenarios {
     _ = worlds.secretly_either(
       owner: chair,
       outsiders: [bo, anonymous()],
-      () => chair.post_call(Server.people.invite("Ann", "ann@example.com", :member)),
-      () => chair.post_call(Server.people.invite("Ann", "amy@example.com", :member)),
+      () => chair.post_call(
+        Server.people.invite(as_of_now(chair), "Ann", "ann@example.com", :member)
+      ),
+      () => chair.post_call(
+        Server.people.invite(as_of_now(chair), "Ann", "amy@example.com", :member)
+      ),
     )
     try_each_write(chair, bo)
   })
@@ -151,7 +155,9 @@ fn set_up_users(name: Str) -> Customer {
     staff: [copy chair],
     staff_only: ["/_calls/people/*", "/_calls/drafts/*", "/_calls/chairing/*"],
     refused: [(signed_out, "/_calls/account/me"), (newcomer, only_for_members)],
-    leavers: [(leaver, chair.new_call(Server.people.set_disabled(leaver_id, true)))],
+    leavers: [
+      (leaver, chair.new_call(Server.people.set_disabled(as_of_now(chair), leaver_id, true))),
+    ],
   }
 }
 

@@ -7,7 +7,7 @@ import ./account { joined, sign_in_by_form, signed_in }
 import ./chairing { open_poll, rescheduling }
 import ./drafts { a_b_or_c, add_draft, outing }
 import ./main { play }
-import ./people { invited }
+import ./people { as_of_now, invited }
 import ./polls
 import ./voting { take_back, vote }
 
@@ -58,8 +58,8 @@ test "a member sees the turnout and the tiebreak, but not the chair's buttons" w
   play(() => {
     (chair, (ann, _), (_, leaver_id)) = (signed_in("chair"), invited("ann"), invited("left"))
     _ = (invited("bo"), joined("newcomer"))
-    chair.send(Server.people.set_disabled(leaver_id, true))
-    chair.send(Server.people.invite("Cy", "cy@example.com", :member))
+    chair.send(Server.people.set_disabled(as_of_now(chair), leaver_id, true))
+    chair.send(Server.people.invite(as_of_now(chair), "Cy", "cy@example.com", :member))
     names: [Str] = ["Abbey", "Beach", "Caves", "Docks"]
     id = open_poll(chair, paper_of("Where to?", names))
     tab = ann.open_tab("/polls/{id}")

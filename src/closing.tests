@@ -7,7 +7,7 @@ import ./account { signed_in }
 import ./chairing { open_poll, rescheduling }
 import ./drafts { outing }
 import ./main { play }
-import ./people { invited }
+import ./people { as_of_now, invited }
 import ./polls
 import ./voting { add_indifferent_voters, casting, take_back, vote, withdrawing }
 
@@ -125,7 +125,7 @@ test "a ballot still counts if its voter is disabled" {
     id = open_poll(chair, outing())
     vote(ann, id, "D")
     add_indifferent_voters(id, 2)
-    chair.send(Server.people.set_disabled(ann_id, true))
+    chair.send(Server.people.set_disabled(as_of_now(chair), ann_id, true))
     chair.send(Server.chairing.close(id, may_end_undecided: true))
     expect order_for(chair, id) == [3, 0, 1, 2]
   })

@@ -10,6 +10,7 @@ import server/compression
 import server/config
 import server/earlier_pages
 import server/http
+import server/members
 import server/private_rows
 import server/saved_state
 import ./chairing
@@ -30,6 +31,12 @@ claim never uses private_rows.read_as except [
 
 // Otherwise a query could close a poll in its own copy of the State, and show the totals early.
 claim never uses closing.close except [chairing.close, closing.close_polls_when_due]
+
+// Otherwise a late request could undo a newer change to a person.
+claim never uses members.set_role except [people.change_person]
+claim never uses members.enable except [people.change_person]
+claim never uses members.disable except [people.change_person]
+claim never uses members.withdraw_invitation except [people.change_person]
 
 fn main() {
   system.private_file_modes()  // so that this machine's other users can't read what it saves

@@ -1,6 +1,7 @@
 import calls { ExportCall }
+import tasks
 import test_tabs { css, open_tab }
-import server/scenarios { TestClient, anonymous, checkpoint, wait }
+import server/scenarios { TestClient, anonymous, checkpoint, kill, start, wait }
 import ./account { join_by_form, joined, mailed_code, signed_in }
 import ./main { play }
 import ./people
@@ -10,13 +11,16 @@ import ./roles { Role }
 // Returns someone whom the chair has invited, and their account's id.
 pub fn invited(name: Str, role: Role = :member) -> (TestClient, Text) {
   (chair, since) = (signed_in("chair"), checkpoint())
-  chair.send(Server.people.invite(name, "{name}@example.com", role))
+  chair.send(Server.people.invite(as_of_now(chair), name, "{name}@example.com", role))
   anonymous().send(Server.reset.set_password(mailed_code(name, since), "a-password"))
   (signed_in(name), id_of(chair, name))
 }
 
+// The revision that a page would send if it were up to date.
+pub fn as_of_now(chair: TestClient) -> Int { chair.send(Server.people.list()).revision }
+
 fn id_of(chair: TestClient, name: Str) -> Text {
-  everyone = chair.send(Server.people.list())
+  everyone = chair.send(Server.people.list()).people
   copy (everyone.first_where(it => it.email == "{name}@example.com") else panic("not listed")).id
 }
 
@@ -30,7 +34,7 @@ test "a chair invites another, demotes them, and disables them" with scenarios, 
     anonymous().send(Server.reset.set_password(mailed_code("ann", since), "a-password"))
 
     ann = signed_in("ann")
-    expect ann.send(Server.people.list()).size == 2
+    expect ann.send(Server.people.list()).people.size == 2
     wait(1s)
     office.click("Manage ann@example.com")
     office.click("Make an ordinary member")
@@ -44,7 +48,7 @@ test "a chair invites another, demotes them, and disables them" with scenarios, 
 test "someone who joins waits, and only a chair can let them in" with scenarios {
   play(() => {
     (chair, ann, (bo, _)) = (signed_in("chair"), joined("ann"), invited("bo"))
-    letting_in = Server.people.let_in(id_of(chair, "ann"))
+    letting_in = Server.people.let_in(as_of_now(chair), id_of(chair, "ann"))
     expect ann.send(letting_in) fails e and e.kind is :forbidden
     expect bo.send(letting_in) fails e and e.kind is :forbidden
     expect ann.send(Server.account.me()).role == :waiting
@@ -80,20 +84,23 @@ test "a newcomer who is turned away is no longer waiting" with scenarios, test_t
 
 test "letting someone in from a screen that's out of date doesn't demote them" with scenarios {
   play(() => {
-    (ann, ann_id) = invited("ann", :chair)
-    signed_in("chair").send(Server.people.let_in(ann_id))
+    chair = signed_in("chair")
+    (earlier, (ann, ann_id)) = (as_of_now(chair), invited("ann", :chair))
+    chair.send(Server.people.let_in(earlier, ann_id))
     expect ann.send(Server.account.me()).role == :chair
   })
 }
 
 test "a member can't invite anyone, give a role or disable anyone" with scenarios {
   play(() => {
-    ((ann, _), _) = (invited("ann"), invited("bo"))
-    inviting = Server.people.invite("cy", "cy@example.com", :member)
+    (chair, (ann, _), _) = (signed_in("chair"), invited("ann"), invited("bo"))
+    inviting = Server.people.invite(as_of_now(chair), "cy", "cy@example.com", :member)
     expect ann.send(inviting) fails e and e.kind is :forbidden
-    for person in signed_in("chair").send(Server.people.list()) {
-      expect ann.send(Server.people.set_role(person.id, :chair)) fails e and e.kind is :forbidden
-      expect ann.send(Server.people.set_disabled(person.id, true)) fails e and e.kind is :forbidden
+    for person in chair.send(Server.people.list()).people {
+      expect ann.send(Server.people.set_role(as_of_now(chair), person.id, :chair)) fails e
+        and e.kind is :forbidden
+      expect ann.send(Server.people.set_disabled(as_of_now(chair), person.id, true)) fails e
+        and e.kind is :forbidden
     }
   })
 }
@@ -101,9 +108,10 @@ test "a member can't invite anyone, give a role or disable anyone" with scenario
 test "a chair can disable another, even the first, but not themselves" with scenarios {
   play(() => {
     ((ann, ann_id), first) = (invited("ann", :chair), signed_in("chair"))
-    ann.send(Server.people.set_disabled(id_of(ann, "chair"), true))
+    ann.send(Server.people.set_disabled(as_of_now(ann), id_of(ann, "chair"), true))
     expect first.send(Server.people.list()) fails e and e.kind is :signed_out
-    expect ann.send(Server.people.set_disabled(ann_id, true)) fails e and e.kind is :forbidden
+    expect ann.send(Server.people.set_disabled(as_of_now(ann), ann_id, true)) fails e
+      and e.kind is :forbidden
   })
 }
 
@@ -138,17 +146,63 @@ type Steps = List<Step> where it.size <= 6
 // The call that a page would make if it showed the people as they are now.
 fn managing(chair: TestClient, name: Str, step: Step) -> ExportCall<()> {
   shown = chair.send(Server.people.list())
-  id: Text = shown.first_where(it => it.name == name)?.id else "nobody"
+  id: Text = shown.people.first_where(it => it.name == name)?.id else "nobody"
   match step {
-    :enable => Server.people.set_disabled(id, false)
-    :disable => Server.people.set_disabled(id, true)
-    :make_chair => Server.people.set_role(id, :chair)
-    :make_member => Server.people.set_role(id, :member)
-    :make_wait => Server.people.set_role(id, :waiting)
-    :let_in => Server.people.let_in(id)
-    :invite => Server.people.invite(name, "{name}@example.com", :chair)
-    :withdraw => Server.people.withdraw(id)
+    :enable => Server.people.set_disabled(shown.revision, id, false)
+    :disable => Server.people.set_disabled(shown.revision, id, true)
+    :make_chair => Server.people.set_role(shown.revision, id, :chair)
+    :make_member => Server.people.set_role(shown.revision, id, :member)
+    :make_wait => Server.people.set_role(shown.revision, id, :waiting)
+    :let_in => Server.people.let_in(shown.revision, id)
+    :invite => Server.people.invite(shown.revision, name, "{name}@example.com", :chair)
+    :withdraw => Server.people.withdraw(shown.revision, id)
   }
+}
+
+test "a late promotion is refused after a restart too, but only for the person who changed"
+    with scenarios {
+  play(() => {
+    (chair, (bo, _), (cy, _)) = (signed_in("chair"), invited("bo"), invited("cy"))
+    (for_bo, for_cy) = (managing(chair, "bo", :make_chair), managing(chair, "cy", :make_chair))
+    chair.send(managing(chair, "bo", :make_chair))
+    chair.send(managing(chair, "bo", :make_member))
+    if each(false, true) {
+      kill()
+      start([])
+    }
+
+    expect chair.send(for_bo) fails e and e.message == changed_elsewhere
+    chair.send(for_cy)
+    expect bo.send(Server.account.me()).role == :member
+      and cy.send(Server.account.me()).role == :chair
+  })
+}
+
+test "a late invitation doesn't undo a withdrawal, however the address is capitalized"
+    with scenarios {
+  play(() => {
+    chair = signed_in("chair")
+    held_up = Server.people.invite(as_of_now(chair), "zoë", "ZOË@Example.com", :chair)
+    chair.send(managing(chair, "zoë", :invite))
+    chair.send(managing(chair, "zoë", :withdraw))
+    expect chair.send(held_up) fails e and e.message == changed_elsewhere
+    expect chair.send(Server.people.list()).people.size == 1
+  })
+}
+
+test "of two chairs who change a person at once, one is refused" with scenarios {
+  play(() => {
+    (chair, (ann, _), _) = (signed_in("chair"), invited("ann", :chair), invited("dee"))
+    racing = [
+      chair.new_call(managing(chair, "dee", :disable)),
+      ann.new_call(managing(ann, "dee", :enable)),
+    ]
+    simulate(only: [], () => {
+      accepted = tasks.map_index(2, i => racing[i].send().status() == 200)
+      expect accepted[0] != accepted[1]
+      expect chair.send(Server.people.list()).people.any(it => it.is_disabled) == accepted[0]
+    })
+  })
 }
 
 type Standing = stranger | newcomer | invitee | member

@@ -43,6 +43,9 @@ type BallotTable = store.Table<(Text, Text), Private<Ballot>>
 // no `outcome` if the poll ended undecided. Earlier releases counted a poll whatever its turnout.
 pub data PollResult { closed_at: Moment, outcome: Outcome? }
 
+// This stands for a person even when they have no account, as after an invitation is withdrawn.
+pub type AddressHash = [u8; 32]
+
 pub type State {
   // By user id. Show these to others, and not email addresses.
   pub names: store.Table<Text, UserName> = store.Table(),
@@ -53,6 +56,10 @@ pub type State {
 
   // How often each ballot has been cast or withdrawn. These have the same keys, and are as private.
   ballot_revisions: store.Table<(Text, Text), Int> = store.Table(),
+
+  // How many changes the chairs have made to people, and which of those was each person's latest.
+  pub people_revision: Int = 0,
+  pub person_revisions: store.Table<AddressHash, Int> = store.Table(),
 }
 
 pub State is store.Tables
@@ -90,13 +97,33 @@ pub State is saved_state.Stored {
   // This runs after every change, whichever mutation, job or sign-up made it. If a rule is broken,
   // nothing is saved.
   fn rules(before: State, after: State, edit tx: Tx) {
-    State { names, drafts, polls, ballots, results, ballot_revisions } = after
+    State {
+      names,
+      drafts,
+      polls,
+      ballots,
+      results,
+      ballot_revisions,
+      people_revision,
+      person_revisions,
+    } = after
+
     is_chair = tx.role >= Role.chair.rank()
 
     only_own_name = names.all_changes(before.names, (member_id, _, _) => member_id == tx.user_id)
     kept_names =
       tx.keeps_rule("only a chair can set someone else's name", only_own_name or is_chair)
     proved require kept_names
+
+    is_newest = person_revisions.all_changes(before.person_revisions, (_, earlier, later) => {
+      later == people_revision and people_revision > max(earlier else 0, before.people_revision)
+    })
+
+    kept_newest = tx.keeps_rule(
+      "a person's revision only changes to a new one",
+      is_newest and people_revision >= before.people_revision,
+    )
+    proved require kept_newest
 
     only_chairs_draft = drafts.all_changes(before.drafts, (_, _, _) => is_chair)
     kept_drafts = tx.keeps_rule("only a chair can write a draft", only_chairs_draft)

@@ -7,6 +7,7 @@ import ./drafts { outing }
 
 const opened_at = Moment.epoch()
 const deadline = opened_at + 1h
+const dee: AddressHash = [0; 32]
 
 fn sample_poll() -> Poll {
   Poll { paper: outing(), tiebreak: [0, 1, 2, 3], opened_at, closes_at: deadline }
@@ -17,7 +18,8 @@ fn ballot_of(owner: Str, text: Str) -> Private<Ballot> {
 }
 
 fn sample_state() -> State {
-  var sample = State {}
+  var sample = State { people_revision: 2 }
+  sample.person_revisions.insert(dee, 1)
   sample.polls.insert("open", sample_poll())
   for voter in ["ann", "bo"] {
     sample.ballots.insert(("open", voter), ballot_of(voter, "A"))
@@ -53,6 +55,18 @@ test "only a chair can set someone else's name" {
   expect is_allowed(:waiting, db => db.names.put("ann", "Ann"))
   expect not is_allowed(:member, db => db.names.put("bo", "Bo"))
   expect is_allowed(:chair, db => db.names.put("bo", "Bo"))
+}
+
+fn revise_dee(edit db: State, hers: Int, everyones: Int) {
+  db.person_revisions.put(dee, hers)
+  db.people_revision = everyones
+}
+
+test "a person's revision only changes to a new one" {
+  expect is_allowed(:chair, db => revise_dee(edit db, 3, 3))
+  expect not is_allowed(:chair, db => revise_dee(edit db, 2, each(2, 3)))
+  expect not is_allowed(:chair, db => revise_dee(edit db, 1, 1))
+  expect not is_allowed(:chair, db => db.person_revisions.remove(dee))
 }
 
 test "only a chair can write a draft" {

@@ -7,7 +7,6 @@
 import test_tabs { css }
 import server/scenarios { TestClient, anonymous, checkpoint }
 import ./account { mailed_code, signed_in }
-import ./chairing
 import ./main { play_with_files }
 import ./polls
 import ./reset

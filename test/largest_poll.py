@@ -71,7 +71,7 @@ with tempfile.TemporaryDirectory() as data, tempfile.NamedTemporaryFile() as log
         call("chairing/open", seen={"id": poll_id, "paper": paper}, closes_at=None)
         invitees = ["ann@example.com", "bo@example.com"]
         for email in invitees:
-            call("people/invite", name="A voter", email=email, role="member")
+            call("people/invite", as_of=call("people/list")["revision"], name="A voter", email=email, role="member")
             call("reset/set_password", code=mailed_code(log, email), password=LOGIN["password"])
         for email in invitees + [LOGIN["email"]]:
             call("account/sign_in", email=email, password=LOGIN["password"])

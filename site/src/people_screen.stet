@@ -8,19 +8,23 @@ import ../../src/people { Person }
 import ./layout { Field, Layout }
 
 view PeopleScreen() at "/people" in Layout {
-  live everyone = await Server.people.list()
-  live waiting = @everyone.filter(is_waiting)
+  live roster = await Server.people.list()
+  live waiting = @roster.people.filter(is_waiting)
 
   <title>"People"</title>
   <h1>"People"</h1>
   <div class="with-aside">
     <div class="stack">
       if not @waiting.is_empty() {
-        <PeopleList heading="Waiting to be let in" listed={@waiting}/>
+        <PeopleList heading="Waiting to be let in" listed={@waiting} as_of={@roster.revision}/>
       }
-      <PeopleList heading="The club" listed={@everyone.filter(person => not is_waiting(person))}/>
+      <PeopleList
+        heading="The club"
+        listed={@roster.people.filter(person => not is_waiting(person))}
+        as_of={@roster.revision}
+      />
     </div>
-    <InvitationForm/>
+    <InvitationForm as_of={@roster.revision}/>
   </div>
 }
 
@@ -31,16 +35,16 @@ fn by_name(take listed: List<Person>) -> List<Person> {
   listed
 }
 
-view PeopleList(heading: Str, listed: List<Person>) {
+view PeopleList(heading: Str, listed: List<Person>, as_of: Int) {
   <section class="card stack">
     <h2>{heading}</h2>
     <ul class="list" tabindex="-1">
-      for person in by_name(listed) { <PersonRow person={person}/> }
+      for person in by_name(listed) { <PersonRow person={person} as_of={as_of}/> }
     </ul>
   </section>
 }
 
-view PersonRow(person: Person) {
+view PersonRow(person: Person, as_of: Int) {
   <li tabindex="-1">
     <Avatar name={person.name}/>
     <div>{person.name}<small>{person.email}</small></div>
@@ -48,42 +52,51 @@ view PersonRow(person: Person) {
     if person.is_invited { <span class="badge">"Invited"</span> }
     if person.is_disabled { <span class="badge danger">"Disabled"</span> }
     if is_waiting(person) {
-      <button aria-label="Let in {person.email}" on.click={await Server.people.let_in(person.id)}>
+      <button
+        aria-label="Let in {person.email}"
+        on.click={await Server.people.let_in(as_of, person.id)}
+      >
         "Let in"
       </button>
     }
-    if person.is_me { <span class="badge">"You"</span> } else { <PersonMenu person={person}/> }
+    if person.is_me {
+      <span class="badge">"You"</span>
+    } else {
+      <PersonMenu person={person} as_of={as_of}/>
+    }
   </li>
 }
 
-view PersonMenu(person: Person) {
+view PersonMenu(person: Person, as_of: Int) {
   <menus.Menu class="ghost icon" aria-label="Manage {person.email}">
     view label() { <Icon name={icons.ellipsis}/> }
     match person.role {
-      :member => <menus.MenuItem on.click={await Server.people.set_role(person.id, :chair)}>
+      :member => <menus.MenuItem on.click={await Server.people.set_role(as_of, person.id, :chair)}>
         "Make a chair"
       </menus.MenuItem>
-      :chair => <menus.MenuItem on.click={await Server.people.set_role(person.id, :member)}>
+      :chair => <menus.MenuItem on.click={await Server.people.set_role(as_of, person.id, :member)}>
         "Make an ordinary member"
       </menus.MenuItem>
       :waiting => {}
     }
-    <menus.MenuItem on.click={await Server.people.set_disabled(person.id, not person.is_disabled)}>
+    <menus.MenuItem
+      on.click={await Server.people.set_disabled(as_of, person.id, not person.is_disabled)}
+    >
       if person.is_disabled { "Enable" } else { "Disable" }
     </menus.MenuItem>
     if person.is_invited {
-      <menus.MenuItem on.click={await Server.people.withdraw(person.id)}>
+      <menus.MenuItem on.click={await Server.people.withdraw(as_of, person.id)}>
         "Withdraw invitation"
       </menus.MenuItem>
     }
   </menus.Menu>
 }
 
-view InvitationForm() {
+view InvitationForm(as_of: Int) {
   <form
     class="card"
     on.submit={
-      await Server.people.invite(form)
+      await Server.people.invite(as_of, form)
       form.reset()
       toasts.show("The invitation is on its way.", kind: :success)
     }
