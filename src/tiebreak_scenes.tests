@@ -1,0 +1,53 @@
+// The tiebreak A, B, C settles a dead heat. Each step here was worked out by hand.
+import test_tabs { BrowserTab, css }
+import server/scenarios
+import ./account { signed_in }
+import ./chairing { open_poll }
+import ./drafts { a_b_or_c }
+import ./main { play }
+import ./people { invited }
+import ./voting { vote }
+
+with scenarios
+
+fn result_of(ballots: [Str]) -> BrowserTab {
+  chair = signed_in("chair")
+  id = open_poll(chair, a_b_or_c())
+  for i, ballot in ballots { vote(invited("voter-{i}").0, id, ballot) }
+  chair.send(Server.chairing.close(id, may_end_undecided: false))
+  chair.open_tab("/polls/{id}")
+}
+
+fn steps_on(tab: BrowserTab) -> List<Text> {
+  tab.click("Step by step")
+  tab.texts(css("tbody td")).chunks(4).map(row => "{row[0]} {row[1]} {row[3]}")
+}
+
+test "the favored option wins an even loop that runs against the tiebreak" with test_tabs {
+  play(() => {
+    tab = result_of(["A C B", "C B A", "B A C"])
+    expect tab.texts(css(".final-order strong")) == ["A", "C", "B"]
+    expect tab.has_text(css(".winner p"), "the tiebreak chose to skip it")
+    expect steps_on(tab)
+      == ["1. A over C 2–1 Locked in", "2. C over B 2–1 Locked in", "3. B over A 2–1 Skipped"]
+  })
+}
+
+test "the favored option wins an even loop that runs with the tiebreak" with test_tabs {
+  play(() => {
+    tab = result_of(["A B C", "B C A", "C A B"])
+    expect tab.texts(css(".final-order strong")) == ["A", "B", "C"]
+    expect tab.has_text(css(".winner p"), "the tiebreak chose to skip it")
+    expect steps_on(tab)
+      == ["1. B over C 2–1 Locked in", "2. A over B 2–1 Locked in", "3. C over A 2–1 Skipped"]
+  })
+}
+
+test "of two draws, the one over the lower loser is taken first" with test_tabs {
+  play(() => {
+    tab = result_of(["C A B", "C A B", "B C A", "B C A"])
+    expect tab.texts(css(".final-order strong")) == ["B", "C", "A"]
+    expect steps_on(tab)
+      == ["1. C over A 4–0 Locked in", "2. B over C 2–2 Locked in", "3. A over B 2–2 Skipped"]
+  })
+}
