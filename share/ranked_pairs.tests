@@ -82,6 +82,21 @@ test "the order is the best of all possible orders" (
   expect best == count(rankings, tiebreak).order
 }
 
+type LoopSize = Int where 2 <= it <= 30
+
+// Each voter starts at a different option, and goes once around the same ring.
+test "the top of the tiebreak wins any single loop that's perfectly even" (
+  seed: u32,
+  size: LoopSize,
+) {
+  (_, tiebreak) = random_poll(seed, size, 0)
+  rankings: List<Ranking> = List.filled_by(size, voter => {
+    List.filled_by(size, option => Place.of(1 + (voter + option) % size))
+  })
+
+  expect count(rankings, tiebreak).order[0] == tiebreak[0]
+}
+
 test "the order in which ballots came makes no difference" (
   seed: u32,
   options: OptionCount,
