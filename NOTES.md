@@ -4,7 +4,6 @@
 The brief leaves these open. Each says what the app does until the owner decides otherwise.
 
 - **How strong is a victory?** It's measured by its margin, so 6–1 is stronger than 8–5. With ties and omissions, going by the winner's votes can give a different order.
-- **Should the option that's higher in the tiebreak always win a dead heat?** It may not, since the tiebreak orders pairs and not finalists. Take the tiebreak A, B, C. If A beats C, C beats B and B beats A, all equally, B wins. If C beats A, and B draws with both, C wins. To have A and B win those, take the victory over the lower loser first. That could only apply to new polls.
 - **Should the server's log show who voted?** It has the time and the account's id for each cast and withdrawal, but not the poll or the ranking. Setting `audit_before_write: false` would drop those lines, along with the record of which chair opened or closed a poll.
 - **Who is a member?** Anyone whom a chair has invited or let in, even after a poll has opened. A ballot still counts if its voter is later disabled, so a chair can't strike one out that way. The app can't tell if one person has two accounts, so it trusts the chairs to see to that.
 
@@ -27,6 +26,7 @@ The brief leaves these open. Each says what the app does until the owner decides
 
 ### Polls
 - Once voting opens, the question, the options and the tiebreak never change, and the poll is never deleted.
+- A poll is counted by the tiebreak and the tiebreak rule that it opened with.
 - A poll that has closed is never reopened, and its result never changes.
 - A poll that closes with fewer than three ballots ends undecided, whether a chair or the clock closes it. It has no winner, order, totals or replay. A withdrawn ballot doesn't count toward three.
 - Any other result is the count of exactly the ballots that its poll had at closing.
@@ -43,7 +43,8 @@ The brief leaves these open. Each says what the app does until the owner decides
 - A draft doesn't open if an option's name is invisible, or two differ only by extra spaces or stray invisible marks. Letters that look alike in different alphabets aren't compared.
 - What a chair types in a poll's editor is kept on their device until they save or cancel, even if they sign out.
 - The tiebreak is an order of the options. The chair chooses whether it's drawn by lot as voting opens, or is the order in which they're listed.
-- Of two equal victories, the one whose winner is higher in the tiebreak goes first. If they have the same winner, the one over the lower loser does.
+- Of two equal victories, draws included, the one whose loser is lower in the tiebreak goes first. If they have the same loser, the one whose winner is higher does.
+- A poll that opened before that rule keeps the older one: the victory whose winner is higher goes first, and then the one over the lower loser. Each poll's page describes its own rule.
 - A draw counts as a victory by a margin of 0 for the option that's higher in the tiebreak. So it never overrules a real victory, and no two options share a final place.
 - If the tiebreak settled none of the winner's own pairs, but broke a loop that they might depend on, the result says that it "may have changed who won". The app doesn't try every tiebreak to find out.
 - A ballot has to rank at least one option. To abstain after voting, withdraw it.

@@ -4,7 +4,9 @@ part proofs/ranked_pairs
 
 import ./locks { Chain, Locks, comes_before, leads }
 import ./ranking { Ranking, votes_over }
-import ./victories { Tiebreak, Victory, covers_every_pair, is_earned, may_precede, repeats_no_pair }
+import ./victories {
+  Tiebreak, TiebreakRule, Victory, covers_every_pair, is_earned, may_precede, repeats_no_pair,
+}
 
 // What became of one victory. If earlier ones had already settled its pair, `settled_by` is their
 // chain. That runs against a victory that's skipped, and the same way as one that's locked in.
@@ -13,7 +15,7 @@ pub data Step { victory: Victory, is_locked: Bool, settled_by: Chain }
 // The winner comes first in `order`.
 pub data Outcome { order: List<Size>, steps: List<Step> }
 
-pub fn count(rankings: [Ranking], tiebreak: Tiebreak) -> Outcome {
+pub fn count(rankings: [Ranking], tiebreak: Tiebreak, rule: TiebreakRule) -> Outcome {
   spec option_count = tiebreak.size
 
   // An option that beats every other always wins, and one that loses to every other comes last.
@@ -39,7 +41,7 @@ pub fn count(rankings: [Ranking], tiebreak: Tiebreak) -> Outcome {
   claim repeats_no_pair(result.steps.map(step => step.victory))
   claim every step in result.steps { is_earned(step.victory, rankings, tiebreak) }
   claim every i in 1..result.steps.size {
-    may_precede(result.steps[i - 1].victory, result.steps[i].victory, tiebreak)
+    may_precede(result.steps[i - 1].victory, result.steps[i].victory, tiebreak, rule)
   }
 
   // A victory is only skipped for a loop, and the order agrees with all the rest.
@@ -53,10 +55,11 @@ pub fn count(rankings: [Ranking], tiebreak: Tiebreak) -> Outcome {
   // What the page's explanations rest on.
   claim every step in result.steps { is_borne_out(step, result.order) }
 
-  (steps, locked_in) = lock_in_turn(victories.strongest_first(rankings, tiebreak), tiebreak.size)
+  (steps, locked_in) =
+    lock_in_turn(victories.strongest_first(rankings, tiebreak, rule), tiebreak.size)
   order = locked_in.order()
   prove every victory in locked_in.locked { is_earned(victory, rankings, tiebreak) }
-  proof steps_are_borne_out(steps, order, rankings, tiebreak)
+  proof steps_are_borne_out(steps, order, rankings, tiebreak, rule)
   Outcome { order, steps }
 }
 

@@ -1,6 +1,6 @@
 import random
 import ./ranking { Place, rankings_of }
-import ./victories { describe, letter }
+import ./victories { current_rule, describe, letter }
 
 fn order_of(outcome: Outcome) -> Text { outcome.order.map(letter).join(" ") }
 
@@ -11,32 +11,37 @@ fn skipped(outcome: Outcome) -> List<Text> {
 }
 
 // This is the textbook choice of Tennessee's capital, where A is Memphis and B is Nashville.
-test "the option with the most first places comes last if most people dislike it" {
+test "the option with the most first places comes last if most people dislike it" (
+  rule: TiebreakRule,
+) {
   rankings = rankings_of(4, [(42, "A B C D"), (26, "B C D A"), (15, "C D B A"), (17, "D C B A")])
-  outcome = count(rankings, [0, 1, 2, 3])
+  outcome = count(rankings, [0, 1, 2, 3], rule)
   expect order_of(outcome) == "B C D A" and skipped(outcome).is_empty()
 }
 
-test "the weakest victory in a loop is skipped" {
-  outcome = count(rankings_of(3, [(4, "A B C"), (3, "B C A"), (2, "C A B")]), [2, 1, 0])
+test "the weakest victory in a loop is skipped" (rule: TiebreakRule) {
+  outcome = count(rankings_of(3, [(4, "A B C"), (3, "B C A"), (2, "C A B")]), [2, 1, 0], rule)
   expect order_of(outcome) == "A B C" and skipped(outcome) == ["CA 5-4 for AB 6-3, BC 7-2"]
 }
 
-test "the tiebreak decides a loop of equal victories" {
+test "the tiebreak decides a loop of equal victories" (rule: TiebreakRule) {
   rankings = rankings_of(3, [(1, "A B C"), (1, "B C A"), (1, "C A B")])
-  expect order_of(count(rankings, [0, 1, 2])) == "A B C"
-  expect order_of(count(rankings, [1, 2, 0])) == "B C A"
-  expect order_of(count(rankings, [0, 2, 1])) == "C A B"
+  expect order_of(count(rankings, [0, 1, 2], rule)) == "A B C"
+  expect order_of(count(rankings, [1, 2, 0], rule)) == "B C A"
+  expect order_of(count(rankings, [0, 2, 1], :by_winner)) == "C A B"
+  expect order_of(count(rankings, [0, 2, 1], :by_loser)) == "A B C"
 }
 
-test "with no ballots, the order is the tiebreak" {
-  expect order_of(count([], [2, 0, 3, 1])) == "C A D B"
+test "with no ballots, the order is the tiebreak" (rule: TiebreakRule) {
+  expect order_of(count([], [2, 0, 3, 1], rule)) == "C A D B"
 }
 
 test "a draw never overrules a victory" {
   // C beats A, and both draw with B. The tiebreak would put A above B, and B above C.
-  outcome = count(rankings_of(3, [(1, "C A B"), (1, "B C A")]), [0, 1, 2])
-  expect order_of(outcome) == "C A B" and skipped(outcome) == ["BC 1-1 for CA 2-0, AB 1-1"]
+  rankings = rankings_of(3, [(1, "C A B"), (1, "B C A")])
+  (older, newer) = (count(rankings, [0, 1, 2], :by_winner), count(rankings, [0, 1, 2], :by_loser))
+  expect order_of(older) == "C A B" and skipped(older) == ["BC 1-1 for CA 2-0, AB 1-1"]
+  expect order_of(newer) == "B C A" and skipped(newer) == ["AB 1-1 for BC 1-1, CA 2-0"]
 }
 
 // ## Generated polls
@@ -69,9 +74,10 @@ test "the order is the best of all possible orders" (
   seed: u32,
   options: OptionCount,
   voters: VoterCount,
+  rule: TiebreakRule,
 ) {
   (rankings, tiebreak) = random_poll(seed, options, voters)
-  strongest_first = victories.strongest_first(rankings, tiebreak)
+  strongest_first = victories.strongest_first(rankings, tiebreak, rule)
   orders = every_order(options)
   best = orders.max_by(order => {
     strongest_first.map(
@@ -79,7 +85,7 @@ test "the order is the best of all possible orders" (
     )
   })
 
-  expect best == count(rankings, tiebreak).order
+  expect best == count(rankings, tiebreak, rule).order
 }
 
 type LoopSize = Int where 2 <= it <= 30
@@ -94,19 +100,20 @@ test "the top of the tiebreak wins any single loop that's perfectly even" (
     List.filled_by(size, option => Place.of(1 + (voter + option) % size))
   })
 
-  expect count(rankings, tiebreak).order[0] == tiebreak[0]
+  expect count(rankings, tiebreak, current_rule).order[0] == tiebreak[0]
 }
 
 test "the order in which ballots came makes no difference" (
   seed: u32,
   options: OptionCount,
   voters: VoterCount,
+  rule: TiebreakRule,
 ) {
   (rankings, tiebreak) = random_poll(seed, options, voters)
-  expect count(rankings, tiebreak) == count(rankings.reversed(), tiebreak)
+  expect count(rankings, tiebreak, rule) == count(rankings.reversed(), tiebreak, rule)
 }
 
 test "the largest paper has one step for each pair" {
   (rankings, tiebreak) = random_poll(1, 30, 2_000)
-  expect count(rankings, tiebreak).steps.size == 435
+  expect count(rankings, tiebreak, current_rule).steps.size == 435
 }

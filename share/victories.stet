@@ -6,6 +6,12 @@ import ./ranking { Ranking, have_same_totals, support, votes_over }
 // Every option once, with the most favored first.
 pub type Tiebreak = List<Size> where every option in 0..it.size { it.has(option) }
 
+// Which side of two equal victories the tiebreak compares first.
+pub type TiebreakRule = by_winner | by_loser
+
+// A poll keeps the rule that it opened with. Earlier releases went by the winner.
+pub const current_rule = TiebreakRule.by_loser
+
 // A draw counts as a victory by a margin of 0, for whichever option the tiebreak favors.
 pub data Victory { winner: Size, loser: Size, votes_for: Size, votes_against: Size }
 
@@ -19,14 +25,22 @@ pub fn Victory.is_between(self, one: Size, other: Size) -> Bool {
   (@winner == one and @loser == other) or (@winner == other and @loser == one)
 }
 
-pub fn strongest_first(rankings: [Ranking], tiebreak: Tiebreak) -> List<Victory> {
+pub fn strongest_first(
+  rankings: [Ranking],
+  tiebreak: Tiebreak,
+  rule: TiebreakRule,
+) -> List<Victory> {
   claim every victory in result { is_earned(victory, rankings, tiebreak) }
   claim covers_every_pair(result, tiebreak.size) and repeats_no_pair(result)
-  claim every i in 1..result.size { may_precede(result[i - 1], result[i], tiebreak) }
+  claim every i in 1..result.size { may_precede(result[i - 1], result[i], tiebreak, rule) }
 
   var victories = compare_every_pair(rankings, tiebreak)
   victories.sort_by(victory => {
-    (-victory.margin(), position(tiebreak, victory.winner), -position(tiebreak, victory.loser))
+    (winner, loser) = (position(tiebreak, victory.winner), position(tiebreak, victory.loser))
+    match rule {
+      :by_winner => (-victory.margin(), winner, -loser)
+      :by_loser => (-victory.margin(), -loser, winner)
+    }
   })
 
   victories
@@ -86,6 +100,7 @@ pub spec fn is_earned(victory: Victory, rankings: [Ranking], tiebreak: [Size]) -
   Victory { winner, loser, votes_for, votes_against } = victory
   winner < tiebreak.size
     and loser < tiebreak.size
+    and tiebreak.has(winner)
     and tiebreak.has(loser)
     and votes_for == votes_over(rankings, winner, loser)
     and votes_against == votes_over(rankings, loser, winner)
@@ -107,11 +122,20 @@ pub spec fn repeats_no_pair(victories: [Victory]) -> Bool {
   }
 }
 
-// The wider margin goes first. Of two equal victories, it's the one whose winner the tiebreak
-// favors, or if they have the same winner, the one over the less favored loser.
-pub spec fn may_precede(first: Victory, second: Victory, tiebreak: [Size]) -> Bool {
+// The wider margin goes first. Of two equal victories, it's the one with the more favored winner or
+// the less favored loser, as the rule says. If they share that option, the other side decides.
+pub spec fn may_precede(
+  first: Victory,
+  second: Victory,
+  tiebreak: [Size],
+  rule: TiebreakRule,
+) -> Bool {
   lead = (first.votes_for - first.votes_against) - (second.votes_for - second.votes_against)
   if lead != 0 { return lead > 0 }
-  if first.winner != second.winner { return favors(tiebreak, first.winner, second.winner) }
-  not favors(tiebreak, first.loser, second.loser)
+  match rule {
+    :by_winner if first.winner != second.winner => favors(tiebreak, first.winner, second.winner)
+    :by_winner => not favors(tiebreak, first.loser, second.loser)
+    :by_loser if first.loser != second.loser => favors(tiebreak, second.loser, first.loser)
+    :by_loser => not favors(tiebreak, second.winner, first.winner)
+  }
 }

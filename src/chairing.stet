@@ -29,6 +29,7 @@ Opening is backend.Change {
     db.polls.insert(id, Poll {
       paper: draft.paper,
       tiebreak: @tiebreak,
+      tiebreak_rule: victories.current_rule,
       opened_at: tx.now,
       closes_at: @closes_at,
     })

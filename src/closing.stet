@@ -8,7 +8,7 @@ import ./state { PollResult, State, database }
 pub fn close(edit db: State, id: Str, closed_at: Moment) {
   var poll = db.polls.get(id) else panic("only a poll that exists is closed")
   outcome = if turnout.is_enough(db.ballot_count(id)) {
-    some(ranked_pairs.count(db.rankings_in(id), poll.tiebreak))
+    some(ranked_pairs.count(db.rankings_in(id), poll.tiebreak, poll.tiebreak_rule))
   } else {
     none
   }

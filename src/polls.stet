@@ -2,6 +2,7 @@
 import server/backend { User }
 import ../share/paper { Paper }
 import ../share/ranked_pairs { Outcome }
+import ../share/victories { TiebreakRule }
 import ./access
 import ./roles { Role }
 import ./state { Poll, State }
@@ -14,6 +15,7 @@ pub data ShownPoll {
   key id: Text,
   paper: Paper,
   tiebreak: List<Size>,
+  tiebreak_rule: TiebreakRule,
   closes_at: Moment?,
   revision: Int,
   ballot_count: Int,
@@ -27,6 +29,7 @@ export query one(user: User, db: State, id: Text) -> ShownPoll {
   claim if succeeds {
     db.polls.row(id)?.paper == result.paper
       and db.polls.row(id)?.tiebreak == result.tiebreak
+      and db.polls.row(id)?.tiebreak_rule == result.tiebreak_rule
       and db.polls.row(id)?.closes_at == result.closes_at
       and db.results.row(id)?.outcome == result.result?.outcome
       and db.ballot_count(id) == result.ballot_count
@@ -37,6 +40,7 @@ export query one(user: User, db: State, id: Text) -> ShownPoll {
     id,
     paper: poll.paper,
     tiebreak: poll.tiebreak,
+    tiebreak_rule: poll.tiebreak_rule,
     closes_at: poll.closes_at,
     revision: poll.revision,
     ballot_count: db.ballot_count(id),

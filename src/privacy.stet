@@ -102,7 +102,12 @@ pub fn closing_reveals_only_totals(
   claim result
 
   if one.polls.get(id) is some(poll) and one.ballot_count(id) >= 3 {
-    proof victories.only_totals_matter(one.rankings_in(id), other.rankings_in(id), poll.tiebreak)
+    proof victories.only_totals_matter(
+      one.rankings_in(id),
+      other.rankings_in(id),
+      poll.tiebreak,
+      poll.tiebreak_rule,
+    )
   }
 
   first = reply(() => chairing.close(staff, edit one, edit tx, id, may_end_undecided))

@@ -10,7 +10,7 @@ import server/store
 import ../share/paper { Paper }
 import ../share/ranked_pairs { Outcome }
 import ../share/ranking { Ranking }
-import ../share/victories { Tiebreak }
+import ../share/victories { Tiebreak, TiebreakRule }
 import ./roles { Role }
 
 // A form shows the message that follows each `where`.
@@ -25,7 +25,8 @@ pub data Poll {
   tiebreak: Tiebreak,
   opened_at: Moment,
   closes_at: Moment?,
-  revision: Int = 0,  // How often a chair has changed `closes_at`.
+  revision: Int = 0,                         // How often a chair has changed `closes_at`.
+  tiebreak_rule: TiebreakRule = :by_winner,  // The default is for polls from before this was saved.
 } where tiebreak.size == paper.options.size
 
 pub data PollIndexes { closes: store.Due }
@@ -139,12 +140,22 @@ pub State is saved_state.Stored {
 
     terms_are_fixed = polls.all_changes(before.polls, (_, old_poll, new_poll) => {
       opened = old_poll else return true
-      new_poll is some(poll) and poll.paper == opened.paper and poll.tiebreak == opened.tiebreak
+      new_poll is some(poll)
+        and poll.paper == opened.paper
+        and poll.tiebreak == opened.tiebreak
+        and poll.tiebreak_rule == opened.tiebreak_rule
     })
 
     kept_terms =
       tx.keeps_rule("a poll's paper and tiebreak are fixed when it opens", terms_are_fixed)
     proved require kept_terms
+
+    opens_by_loser = polls.all_changes(before.polls, (_, old_poll, new_poll) => {
+      old_poll is not none or new_poll?.tiebreak_rule == :by_loser
+    })
+
+    kept_by_loser = tx.keeps_rule("a new poll orders equal victories by loser", opens_by_loser)
+    proved require kept_by_loser
 
     only_own_ballot = ballots.all_changes(before.ballots, (key, _, ballot) => {
       tx.role >= Role.member.rank()
@@ -188,7 +199,8 @@ pub State is saved_state.Stored {
     is_counted = results.all_changes(before.results, (id, _, new_result) => {
       poll = polls.get(id) else return false
       if after.ballot_count(id) < 3 { return new_result?.outcome is none }
-      new_result?.outcome == ranked_pairs.count(after.rankings_in(id), poll.tiebreak)
+      new_result?.outcome
+        == ranked_pairs.count(after.rankings_in(id), poll.tiebreak, poll.tiebreak_rule)
     })
 
     kept_count =

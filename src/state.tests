@@ -10,7 +10,13 @@ const deadline = opened_at + 1h
 const dee: AddressHash = [0; 32]
 
 fn sample_poll() -> Poll {
-  Poll { paper: outing(), tiebreak: [0, 1, 2, 3], opened_at, closes_at: deadline }
+  Poll {
+    paper: outing(),
+    tiebreak: [0, 1, 2, 3],
+    tiebreak_rule: :by_loser,
+    opened_at,
+    closes_at: deadline,
+  }
 }
 
 fn ballot_of(owner: Str, text: Str) -> Private<Ballot> {
@@ -89,6 +95,11 @@ test "a poll's paper and tiebreak are fixed when it opens" {
   expect not is_allowed(:chair, db => db.polls.remove("open"))
 }
 
+test "a new poll orders equal victories by loser, and that never changes" {
+  by_winner = Poll { ..sample_poll(), tiebreak_rule: :by_winner }
+  expect not is_allowed(:chair, db => db.polls.put(each("new", "open"), by_winner))
+}
+
 test "only a member has a ballot, and only they can change it" {
   expect is_allowed(:member, db => set_ballot(edit db, ("open", "ann"), ballot_of("ann", "B")))
   expect not is_allowed(:waiting, db => set_ballot(edit db, ("open", "ann"), ballot_of("ann", "B")))
@@ -143,7 +154,7 @@ fn may_publish(id: Str, outcome: Outcome?) -> Bool {
 }
 
 fn count_of_votes_for_a(voters: Size) -> Outcome {
-  ranked_pairs.count(List.filled(voters, ranking_of(4, "A")), sample_poll().tiebreak)
+  ranked_pairs.count(List.filled(voters, ranking_of(4, "A")), sample_poll().tiebreak, :by_loser)
 }
 
 test "a result is the count of three ballots or more, or else undecided" {
@@ -159,5 +170,5 @@ test "each ballot is counted once, even if it's like another, and only in its ow
   closing.close(edit db, "open", opened_at)
   steps = db.results.get("open")?.outcome?.steps else []
   expect steps.map(step => describe(step.victory))
-    == ["AD 2-0", "AC 2-0", "AB 2-1", "BD 1-0", "BC 1-0", "CD 0-0"]
+    == ["AD 2-0", "AC 2-0", "BD 1-0", "BC 1-0", "AB 2-1", "CD 0-0"]
 }

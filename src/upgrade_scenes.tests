@@ -5,11 +5,13 @@
 // - "Open loop" and "Closed loop" have the ballots ACB, CBA and BAC.
 // - "Unopened" is a draft.
 import test_tabs { css }
-import server/scenarios { TestClient, anonymous, checkpoint }
+import server/scenarios { TestClient, anonymous, checkpoint, wait }
 import ./account { mailed_code, signed_in }
 import ./main { play_with_files }
 import ./polls
 import ./reset
+import ./voting { vote }
+import ./drafts
 
 with scenarios
 
@@ -58,5 +60,44 @@ test "a poll that was already open with one ballot ends undecided" with test_tab
     tab = chair.open_tab("/polls/{id}")
     for step in ["Close now", "Close anyway"] { tab.click(step) }
     expect tab.is_visible("Undecided") and chair.send(Server.polls.one(id)).result?.outcome is none
+  })
+}
+
+const old_rule = "the one whose winner is higher is taken first"
+const new_rule = "the one whose loser is lower is taken first"
+
+test "a poll that was already open keeps the old rule, and its copy gets the new" with test_tabs {
+  play_on_earlier_data(() => {
+    chair = returning("chair")
+    tab = chair.open_tab("/polls/{id_of(chair, "Open loop")}")
+    for step in ["Close now", "Close and count"] { tab.click(step) }
+    expect tab.texts(css(".final-order strong")) == ["B", "A", "C"]
+    expect tab.has_text(css(".tiebreak"), old_rule)
+
+    for step in ["Copy to a new draft", "Save and preview", "Open voting", "Open the poll"] {
+      tab.click(step)
+    }
+
+    for (name, ballot) in [("ann", "A C B"), ("bo", "C B A"), ("cy", "B A C")] {
+      vote(returning(name), id_of(chair, "Open loop"), ballot)
+    }
+
+    wait(2s)
+    for step in ["Close now", "Close and count"] { tab.click(step) }
+    expect tab.texts(css(".final-order strong")) == ["A", "C", "B"]
+    expect tab.has_text(css(".tiebreak"), new_rule)
+  })
+}
+
+test "a published result keeps the old rule, and a saved draft opens with the new" with test_tabs {
+  play_on_earlier_data(() => {
+    chair = returning("chair")
+    tab = chair.open_tab("/polls/{id_of(chair, "Closed loop")}")
+    expect tab.texts(css(".final-order strong")) == ["B", "A", "C"]
+    expect tab.has_text(css(".tiebreak"), old_rule)
+
+    tab.visit("/drafts/{chair.send(Server.drafts.list())[0].id}")
+    for step in ["Open voting", "Open the poll"] { tab.click(step) }
+    expect tab.has_text(css(".tiebreak"), new_rule)
   })
 }

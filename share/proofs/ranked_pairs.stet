@@ -1,9 +1,15 @@
 // What follows from the steps being in turn, and each having its chain.
 part of ranked_pairs
 
-proof fn steps_are_borne_out(steps: [Step], order: [Size], rankings: [Ranking], tiebreak: [Size]) {
+proof fn steps_are_borne_out(
+  steps: [Step],
+  order: [Size],
+  rankings: [Ranking],
+  tiebreak: [Size],
+  rule: TiebreakRule,
+) {
   require every i in 1..steps.size {
-    may_precede(steps[i - 1].victory, steps[i].victory, tiebreak)
+    may_precede(steps[i - 1].victory, steps[i].victory, tiebreak, rule)
   }
 
   require every step in steps { is_earned(step.victory, rankings, tiebreak) }
@@ -15,7 +21,7 @@ proof fn steps_are_borne_out(steps: [Step], order: [Size], rankings: [Ranking], 
 
   claim every step in steps { is_borne_out(step, order) }
 
-  margins_fall(steps, tiebreak)
+  margins_fall(steps, tiebreak, rule)
   prove every step in steps {
     if step.is_locked { agrees_with(order, step.victory) }
   } by {
@@ -33,16 +39,16 @@ proof fn steps_are_borne_out(steps: [Step], order: [Size], rankings: [Ranking], 
   }
 }
 
-pub proof fn margins_fall(steps: [Step], tiebreak: [Size]) {
+pub proof fn margins_fall(steps: [Step], tiebreak: [Size], rule: TiebreakRule) {
   require every i in 1..steps.size {
-    may_precede(steps[i - 1].victory, steps[i].victory, tiebreak)
+    may_precede(steps[i - 1].victory, steps[i].victory, tiebreak, rule)
   }
 
   claim every j, later in steps {
     every i in 0..j { steps[i].victory.margin() >= later.victory.margin() }
   }
 
-  if steps.size > 1 { margins_fall(steps[..steps.size - 1], tiebreak) }
+  if steps.size > 1 { margins_fall(steps[..steps.size - 1], tiebreak, rule) }
 }
 
 pub proof fn follow_chain(order: [Size], chain: [Victory], from: Size, to: Size) {

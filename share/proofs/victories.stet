@@ -2,23 +2,33 @@
 part of victories
 
 // All that `strongest_first` claims of its result.
-pub spec fn are_lined_up(victories: [Victory], rankings: [Ranking], tiebreak: [Size]) -> Bool {
+pub spec fn are_lined_up(
+  victories: [Victory],
+  rankings: [Ranking],
+  tiebreak: [Size],
+  rule: TiebreakRule,
+) -> Bool {
   (every victory in victories { is_earned(victory, rankings, tiebreak) })
     and covers_every_pair(victories, tiebreak.size)
     and repeats_no_pair(victories)
-    and every i in 1..victories.size { may_precede(victories[i - 1], victories[i], tiebreak) }
+    and every i in 1..victories.size { may_precede(victories[i - 1], victories[i], tiebreak, rule) }
 }
 
-pub proof fn only_totals_matter(one: [Ranking], other: [Ranking], tiebreak: Tiebreak) {
+pub proof fn only_totals_matter(
+  one: [Ranking],
+  other: [Ranking],
+  tiebreak: Tiebreak,
+  rule: TiebreakRule,
+) {
   require have_same_totals(one, other)
-  claim if strongest_first(one, tiebreak) returns first
-      and strongest_first(other, tiebreak) returns second {
+  claim if strongest_first(one, tiebreak, rule) returns first
+      and strongest_first(other, tiebreak, rule) returns second {
     identical(first, second)
   }
 
-  if strongest_first(one, tiebreak) returns first
-      and strongest_first(other, tiebreak) returns second {
-    only_one_way_to_line_up(first, second, one, tiebreak)
+  if strongest_first(one, tiebreak, rule) returns first
+      and strongest_first(other, tiebreak, rule) returns second {
+    only_one_way_to_line_up(first, second, one, tiebreak, rule)
   }
 }
 
@@ -27,46 +37,61 @@ proof fn only_one_way_to_line_up(
   other: [Victory],
   rankings: [Ranking],
   tiebreak: Tiebreak,
+  rule: TiebreakRule,
 ) {
-  require are_lined_up(one, rankings, tiebreak) and are_lined_up(other, rankings, tiebreak)
+  require are_lined_up(one, rankings, tiebreak, rule)
+    and are_lined_up(other, rankings, tiebreak, rule)
   claim identical(one, other)
 
-  turns_rise(one, rankings, tiebreak)
-  turns_rise(other, rankings, tiebreak)
+  turns_rise(one, rankings, tiebreak, rule)
+  turns_rise(other, rankings, tiebreak, rule)
   prove every victory in one { other.has(victory) } by {
-    has_each_earned(other, victory, rankings, tiebreak)
+    has_each_earned(other, victory, rankings, tiebreak, rule)
   }
 
   prove every victory in other { one.has(victory) } by {
-    has_each_earned(one, victory, rankings, tiebreak)
+    has_each_earned(one, victory, rankings, tiebreak, rule)
   }
 
-  same_members_sorted(one, other, (a, b) => turn(a, tiebreak) < turn(b, tiebreak))
+  same_members_sorted(one, other, (a, b) => turn(a, tiebreak, rule) < turn(b, tiebreak, rule))
 }
 
-spec fn turn(victory: Victory, tiebreak: [Size]) -> (Int, Int, Int) {
-  (
-    victory.votes_against - victory.votes_for,
-    tiebreak.find(victory.winner) else 0,
-    -(tiebreak.find(victory.loser) else 0),
-  )
+spec fn turn(victory: Victory, tiebreak: [Size], rule: TiebreakRule) -> (Int, Int, Int) {
+  shortfall = victory.votes_against - victory.votes_for
+  (winner, loser) = (tiebreak.find(victory.winner) else 0, tiebreak.find(victory.loser) else 0)
+  match rule {
+    :by_winner => (shortfall, winner, -loser)
+    :by_loser => (shortfall, -loser, winner)
+  }
 }
 
-proof fn turns_rise(victories: [Victory], rankings: [Ranking], tiebreak: Tiebreak) {
-  require are_lined_up(victories, rankings, tiebreak)
-  claim victories.strictly_sorted((a, b) => turn(a, tiebreak) < turn(b, tiebreak))
+proof fn turns_rise(
+  victories: [Victory],
+  rankings: [Ranking],
+  tiebreak: Tiebreak,
+  rule: TiebreakRule,
+) {
+  require are_lined_up(victories, rankings, tiebreak, rule)
+  claim victories.strictly_sorted((a, b) => turn(a, tiebreak, rule) < turn(b, tiebreak, rule))
 
   prove every i in 1..victories.size {
-    turn(victories[i - 1], tiebreak) < turn(victories[i], tiebreak)
+    turn(victories[i - 1], tiebreak, rule) < turn(victories[i], tiebreak, rule)
   } by {
-    no_two_share_a_turn(victories[i - 1], victories[i], tiebreak)
+    no_two_share_a_turn(victories[i - 1], victories[i], tiebreak, rule)
   }
 }
 
-proof fn no_two_share_a_turn(first: Victory, second: Victory, tiebreak: Tiebreak) {
+proof fn no_two_share_a_turn(
+  first: Victory,
+  second: Victory,
+  tiebreak: Tiebreak,
+  rule: TiebreakRule,
+) {
+  require tiebreak.has(first.winner) and tiebreak.has(second.winner)
   require tiebreak.has(first.loser) and tiebreak.has(second.loser)
-  require may_precede(first, second, tiebreak) and not first.is_between(second.winner, second.loser)
-  claim turn(first, tiebreak) < turn(second, tiebreak)
+  require may_precede(first, second, tiebreak, rule)
+    and not first.is_between(second.winner, second.loser)
+  claim turn(first, tiebreak, rule) < turn(second, tiebreak, rule)
 }
 
 pub proof fn has_each_earned(
@@ -74,8 +99,10 @@ pub proof fn has_each_earned(
   victory: Victory,
   rankings: [Ranking],
   tiebreak: [Size],
+  rule: TiebreakRule,
 ) {
-  require are_lined_up(victories, rankings, tiebreak) and is_earned(victory, rankings, tiebreak)
+  require are_lined_up(victories, rankings, tiebreak, rule)
+    and is_earned(victory, rankings, tiebreak)
   claim victories.has(victory)
 
   (option, rival) = (max(victory.winner, victory.loser), min(victory.winner, victory.loser))

@@ -2,6 +2,7 @@
 import ../../share/ranked_pairs
 import ../../share/ranking { Ranking }
 import ../../share/turnout { min_ballots }
+import ../../share/victories { current_rule }
 import ./layout { Layout }
 import ./result_view { ResultView }
 import ./tally { Tally }
@@ -72,7 +73,7 @@ view Stage(number: Int, heading: Str, children: view()) {
 view Experiment(example: Example) {
   var camps = example.camps()
   live rankings = @camps.flat_map(camp => List.filled(camp.voters, camp.places))
-  live outcome = ranked_pairs.count(@rankings, [0, 1, 2])
+  live outcome = ranked_pairs.count(@rankings, [0, 1, 2], current_rule)
   live show_of_hands: List<Text> = List.filled_by(dinners.size, option => {
     "{dinners[option]} {@rankings.count(places => places[option] == 1)}"
   })

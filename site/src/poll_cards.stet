@@ -5,6 +5,7 @@ import widgets/dialog
 import ../../share/paper { max_options }
 import ../../share/ranking { Place, Ranking }
 import ../../share/turnout { min_ballots }
+import ../../share/victories { TiebreakRule }
 import ../../src/chairing
 import ../../src/drafts
 import ../../src/polls { ShownPoll }
@@ -32,12 +33,17 @@ pub view TiebreakCard(poll: ShownPoll) {
         :by_lot => "Drawn by lot"
         :as_listed => "Set by the chair"
       }
-      " before voting opened. Of two equal victories, the higher option's is taken first. A draw goes to the higher option, unless that's already behind."
+      " before voting opened. {describe_rule(poll.tiebreak_rule)} A draw goes to the higher option, unless that's already behind."
     </small>
     <ol>
       for option in poll.tiebreak { <li>{poll.paper.options[option].name}</li> }
     </ol>
   </section>
+}
+
+table describe_rule(rule: TiebreakRule) -> Str {
+  :by_winner => "Of two equal victories, the one whose winner is higher is taken first. With the same winner, it's the one whose loser is lower."
+  :by_loser  => "Of two equal victories, the one whose loser is lower is taken first. With the same loser, it's the one whose winner is higher."
 }
 
 // The ballot starts folded, since a result is often shown to a whole room.

@@ -1,127 +1,140 @@
 import ../../share/ranked_pairs { every_order, random_poll }
 import ../../share/ranking { Ranking, plain_votes, ranking_of, rankings_of }
-import ../../share/victories { Tiebreak, letter }
+import ../../share/victories { Tiebreak, TiebreakRule, letter }
 
-fn count_by(rankings: [Ranking], tiebreak: Tiebreak) -> Tally {
+fn count_by(rankings: [Ranking], tiebreak: Tiebreak, rule: TiebreakRule) -> Tally {
   Tally {
     names: List.filled_by(tiebreak.size, option => letter(option)),
     ballot_count: rankings.size,
-    outcome: ranked_pairs.count(rankings, tiebreak),
+    outcome: ranked_pairs.count(rankings, tiebreak, rule),
   }
 }
 
-fn tally_of(camps: [(Int, Str)]) -> Tally { count_by(rankings_of(3, camps), [0, 1, 2]) }
+fn tally_of(camps: [(Int, Str)], rule: TiebreakRule) -> Tally {
+  count_by(rankings_of(3, camps), [0, 1, 2], rule)
+}
 
 // Those who would win under one tiebreak or another.
-fn possible_winners(rankings: [Ranking], option_count: Size) -> Set<Size> {
-  Set.of(every_order(option_count).map(tiebreak => count_by(rankings, tiebreak).winner()))
+fn possible_winners(rankings: [Ranking], option_count: Size, rule: TiebreakRule) -> Set<Size> {
+  Set.of(every_order(option_count).map(tiebreak => count_by(rankings, tiebreak, rule).winner()))
 }
 
 fn winners_reasons(counted: Tally) -> List<Text> {
   counted.matchups(counted.winner()).map(it => counted.reason(it.step))
 }
 
-test "a winner that beat every rival" {
-  counted = tally_of([(2, "C B"), (1, "A C")])
+test "a winner that beat every rival" (rule: TiebreakRule) {
+  counted = tally_of([(2, "C B"), (1, "A C")], rule)
   expect counted.summary() == "It beat every other option head to head."
   expect winners_reasons(counted) == ["C beat B (3–0).", "C beat A (2–1)."]
   expect [0, 1, 2].map(option => counted.record(option)) == ["lost 2", "won 1, lost 1", "won 2"]
 }
 
-test "a winner whose defeat was skipped" {
-  counted = tally_of([(4, "A B C"), (3, "B C A"), (2, "C A B")])
+test "a winner whose defeat was skipped" (rule: TiebreakRule) {
+  counted = tally_of([(4, "A B C"), (3, "B C A"), (2, "C A B")], rule)
   expect counted.summary().contains("Its one defeat")
   expect winners_reasons(counted)[1]
     == "C beat A (5–4), but that was skipped, since it would form a loop with stronger victories:"
   expect counted.matchup(0, 2).is_ahead and not counted.matchup(2, 0).is_ahead
 }
 
-test "equal victories aren't called stronger, even beside one that is" {
-  counted = tally_of([(2, "A B C"), (1, "B C A"), (2, "C A B")])
+test "equal victories aren't called stronger, even beside one that is" (rule: TiebreakRule) {
+  counted = tally_of([(2, "A B C"), (1, "B C A"), (2, "C A B")], rule)
   expect winners_reasons(counted).any(it => it.ends_with("The tiebreak put the equal ones first:"))
 }
 
-test "a draw that the tiebreak settled" {
-  counted = tally_of([(1, "B C"), (1, "C B")])
+test "a draw that the tiebreak settled" (rule: TiebreakRule) {
+  counted = tally_of([(1, "B C"), (1, "C B")], rule)
   expect counted.summary()
     == "No option beat it head to head. It drew with 1 rival, and came first on the tiebreak."
   expect winners_reasons(counted)[0] == "B and C drew 1–1, and the tiebreak favors B."
 }
 
-test "a draw that victories had already settled isn't put down to the tiebreak" {
-  favored = tally_of([(2, "A B C"), (1, "B C A"), (1, "C A B")])
+test "a draw that victories had already settled isn't put down to the tiebreak" (
+  rule: TiebreakRule,
+) {
+  favored = tally_of([(2, "A B C"), (1, "B C A"), (1, "C A B")], rule)
   expect winners_reasons(favored)[1] == "A and C drew 2–2, but A was already ahead:"
   expect favored.summary() == "No option beat it head to head, though it drew with 1 rival."
-  unfavored = tally_of([(2, "C B A"), (1, "B A C"), (1, "A C B")])
+  unfavored = tally_of([(2, "C B A"), (1, "B A C"), (1, "A C B")], rule)
   expect winners_reasons(unfavored)[1] == "A and C drew 2–2, but C was already ahead:"
 }
 
 // Each ballot is cast once, and the tiebreak is written as in "BCDA".
-fn summary_of(ballots: [Str], tiebreak: Str) -> Text {
+fn summary_of(ballots: [Str], tiebreak: Str, rule: TiebreakRule) -> Text {
   rankings = ballots.map(ballot => ranking_of(tiebreak.size, ballot))
-  count_by(rankings, tiebreak.bytes.map(name => Size(name - 'A'))).summary()
+  count_by(rankings, tiebreak.bytes.map(name => Size(name - 'A')), rule).summary()
 }
 
-test "a winner that the tiebreak picked from a loop of equal victories" {
-  expect summary_of(["A B C", "B C A", "C A B"], each("ABC", "BCA", "ACB"))
+test "a winner that the tiebreak picked from a loop of equal victories" (rule: TiebreakRule) {
+  expect summary_of(["A B C", "B C A", "C A B"], each("ABC", "BCA", "ACB"), rule)
     == "No option beat all the others. Its one defeat tied for the weakest link in a loop, and the tiebreak chose to skip it."
 }
 
-test "a winner with several defeats, or a defeat and a draw" {
-  expect summary_of(["A=B=C", "B C D", "D A B=C", "C B D", "A B=C", "D A B", "A=D B"], "DCBA")
+test "a winner with several defeats, or a defeat and a draw" (rule: TiebreakRule) {
+  expect summary_of(["A=B=C", "B C D", "D A B=C", "C B D", "A B=C", "D A B", "A=D B"], "DCBA", rule)
     .ends_with("Each of its 2 defeats was the weakest link in a loop, so they were skipped.")
-  expect summary_of(["D C", "B A D", "C A B"], "DCAB").ends_with(
+  expect summary_of(["D C", "B A D", "C A B"], "DCAB", rule).ends_with(
     "Each of its 2 defeats was skipped to break a loop. Where the weakest links were equal, the tiebreak chose."
   )
-  expect summary_of(["B=D C", "A B C=D", "C A=D"], "CBAD")
+  expect summary_of(["B=D C", "A B C=D", "C A=D"], "CBAD", rule)
     .ends_with("chose to skip it. It also drew with 1 rival, and came first on the tiebreak.")
 }
 
 test "a winner that drew with a rival whom the tiebreak favors" {
   // C beats A, and the tiebreak puts A above B, before the draw between B and C comes up.
-  expect summary_of(["C A B", "B C A"], "ABC")
+  expect summary_of(["C A B", "B C A"], "ABC", :by_winner)
     == "No option beat it head to head. It drew with 1 rival. The tiebreak favors B over it, but settled other pairs in a way that put it first."
+
+  // Here it puts B above C, before the draw between A and B comes up.
+  expect summary_of(["C A B", "B C A"], "ABC", :by_loser)
+    == "No option beat it head to head. It drew with 2 rivals. The tiebreak favors A over it, but settled other pairs in a way that put it first."
 }
 
-test "a winner whose draw was settled by a victory that the tiebreak had let stand" {
+test "a winner whose draw was settled by a victory that the tiebreak had let stand" (
+  rule: TiebreakRule,
+) {
   ballots: [Str] = ["D A B C", "B C", "A=C D"]
-  expect possible_winners(ballots.map(ballot => ranking_of(4, ballot)), 4).size > 1
-  expect summary_of(ballots, "BCDA").ends_with(
+  expect possible_winners(ballots.map(ballot => ranking_of(4, ballot)), 4, rule).size > 1
+  expect summary_of(ballots, "BCDA", rule).ends_with(
     "Earlier in the count, the tiebreak chose which victory in a loop to skip, and that may have changed who won."
   )
 }
 
 const alef = "\u{5d0}"
 
-test "a name that's written from right to left is set apart from the score after it" {
-  counted = Tally { ..tally_of([(2, "A B"), (1, "B A")]), names: ["A", alef, "C"] }
+test "a name that's written from right to left is set apart from the score after it" (
+  rule: TiebreakRule,
+) {
+  counted = Tally { ..tally_of([(2, "A B"), (1, "B A")], rule), names: ["A", alef, "C"] }
   expect winners_reasons(counted)[0] == "A beat \u{2068}{alef}\u{2069} (2–1)."
 }
 
 // ## Generated polls
 
 // The rarer wordings come up about once in a thousand polls, so this always tries several thousand.
-fn for_many_polls(check: fn(List<Ranking>, Tiebreak)) {
+fn for_many_polls(check: fn(List<Ranking>, Tiebreak, TiebreakRule)) {
   for seed in 0..4_000 {
     (rankings, tiebreak) = random_poll(u32(seed), 2 + seed % 4, 1 + seed % 9)
-    check(rankings, tiebreak)
+    for rule in TiebreakRule.all { check(rankings, tiebreak, rule) }
   }
 }
 
 test "the summary names the tiebreak whenever another would give a different winner" {
   set_time_limit(120s)
-  for_many_polls((rankings, tiebreak) => {
-    summary = count_by(rankings, tiebreak).summary()
+  for_many_polls((rankings, tiebreak, rule) => {
+    summary = count_by(rankings, tiebreak, rule).summary()
     if not summary.contains("may have changed who won") {
-      expect summary.contains("tiebreak") == (possible_winners(rankings, tiebreak.size).size > 1)
+      expect summary.contains("tiebreak")
+        == (possible_winners(rankings, tiebreak.size, rule).size > 1)
     }
   })
 }
 
 test "what the summary says of the winner's draws is true of the tiebreak that's shown" {
   set_time_limit(120s)
-  for_many_polls((rankings, tiebreak) => {
-    counted = count_by(rankings, tiebreak)
+  for_many_polls((rankings, tiebreak, rule) => {
+    counted = count_by(rankings, tiebreak, rule)
     (winner, summary) = (counted.winner(), counted.summary())
     favored = tiebreak[..tiebreak.find(winner) else panic("a tiebreak has every option")].filter(
       rival => plain_votes(rankings, winner, rival) == plain_votes(rankings, rival, winner)
@@ -136,9 +149,9 @@ test "what the summary says of the winner's draws is true of the tiebreak that's
 
 test "no explanation lets a name's direction reach the words or figures around it" {
   set_time_limit(120s)
-  for_many_polls((rankings, tiebreak) => {
+  for_many_polls((rankings, tiebreak, rule) => {
     counted = Tally {
-      ..count_by(rankings, tiebreak),
+      ..count_by(rankings, tiebreak, rule),
       names: List.filled(tiebreak.size, Text(alef)),
     }
 
@@ -171,8 +184,8 @@ fn widest_margins(steps: [Step], option_count: Size) -> List<List<Int>> {
 
 test "each option's votes, verdicts and record are those that the ballots give" {
   set_time_limit(120s)
-  for_many_polls((rankings, tiebreak) => {
-    counted = count_by(rankings, tiebreak)
+  for_many_polls((rankings, tiebreak, rule) => {
+    counted = count_by(rankings, tiebreak, rule)
     order = counted.outcome.order
     for place, option in order {
       var won = 0, drew = 0, lost = 0
@@ -209,8 +222,8 @@ fn expect_summary_to_count(summary: Str, drew: Int, lost: Int) {
 
 test "each step's reason is true of the ballots, and of the steps before it" {
   set_time_limit(120s)
-  for_many_polls((rankings, tiebreak) => {
-    counted = count_by(rankings, tiebreak)
+  for_many_polls((rankings, tiebreak, rule) => {
+    counted = count_by(rankings, tiebreak, rule)
     for i, step in counted.outcome.steps {
       Victory { winner, loser, .. } = step.victory
       (name, rival) = (letter(winner), letter(loser))

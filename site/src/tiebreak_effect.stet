@@ -6,7 +6,7 @@ import ../../share/ranked_pairs {
   Outcome, Step, agrees_with, count, follow_chain, is_borne_out, is_explained, place_in,
 }
 import ../../share/ranking { Ranking, votes_over }
-import ../../share/victories { Tiebreak, Victory, is_earned }
+import ../../share/victories { Tiebreak, TiebreakRule, Victory, is_earned }
 
 // It's a draw that nothing had settled, or it gave way to a chain with a link that's no stronger.
 pub fn is_settled_by_tiebreak(step: Step) -> Bool {
@@ -32,15 +32,17 @@ pub proof fn a_sure_winner_wins_under_any_tiebreak(
   rankings: [Ranking],
   used: Tiebreak,
   other: Tiebreak,
+  rule: TiebreakRule,
 ) {
   require used.size == other.size > 0
-  claim if count(rankings, used) returns real and count(rankings, other) returns recount {
+  claim if count(rankings, used, rule) returns real
+      and count(rankings, other, rule) returns recount {
     if is_sure_winner(real.order[0], real.steps) { recount.order[0] == real.order[0] }
   }
 
-  if count(rankings, used) returns real and count(rankings, other) returns recount {
+  if count(rankings, used, rule) returns real and count(rankings, other, rule) returns recount {
     if is_sure_winner(real.order[0], real.steps) {
-      same_winner(Counts { rankings, used, other, real, recount })
+      same_winner(Counts { rankings, used, other, rule, real, recount })
     }
   }
 }

@@ -8,23 +8,29 @@ spec data Counts {
   rankings: List<Ranking>,
   used: List<Size>,
   other: List<Size>,
+  rule: TiebreakRule,
   real: Outcome,
   recount: Outcome,
 }
 
 spec fn Counts.are_sound(self) -> Bool {
   @used.size == @other.size
-    and is_count(@real, @rankings, @used)
-    and is_count(@recount, @rankings, @other)
+    and is_count(@real, @rankings, @used, @rule)
+    and is_count(@recount, @rankings, @other, @rule)
 }
 
 // What this proof needs of the claims on `count`.
-spec fn is_count(outcome: Outcome, rankings: [Ranking], tiebreak: [Size]) -> Bool {
+spec fn is_count(
+  outcome: Outcome,
+  rankings: [Ranking],
+  tiebreak: [Size],
+  rule: TiebreakRule,
+) -> Bool {
   Outcome { order, steps } = outcome
   order.size == tiebreak.size
     and (every option in 0..tiebreak.size { order.has(option) })
     and (every option in order { option < tiebreak.size })
-    and victories.are_lined_up(steps.map(step => step.victory), rankings, tiebreak)
+    and victories.are_lined_up(steps.map(step => step.victory), rankings, tiebreak, rule)
     and (every step in steps {
       is_earned(step.victory, rankings, tiebreak) and is_borne_out(step, order)
     })
@@ -38,7 +44,7 @@ proof fn same_winner(counts: Counts) {
 
   (winner, usurper) = (counts.real.order[0], counts.recount.order[0])
   if usurper != winner {
-    pair_has_step(counts.recount, counts.rankings, counts.other, winner, usurper)
+    pair_has_step(counts.recount, counts.rankings, counts.other, counts.rule, winner, usurper)
     if counts.recount.steps.first_where(it => it.victory.is_between(winner, usurper))
         is some(step) {
       // The recount would have locked in some victory over the winner.
@@ -63,14 +69,14 @@ proof fn stays_ahead(counts: Counts, rival: Size) {
 
   prove margin_in_doubt(counts.real.steps) >= 0
   same_fates(counts, counts.recount.steps.size)
-  pair_has_step(counts.real, counts.rankings, counts.used, winner, rival)
+  pair_has_step(counts.real, counts.rankings, counts.used, counts.rule, winner, rival)
   if counts.real.steps.first_where(it => it.victory.is_between(winner, rival)) is some(step) {
     prove is_setback(step, winner)
     prove rests_on_margins_over(step, margin_in_doubt(counts.real.steps))
     prove leads(step.settled_by, winner, rival)
     prove every link in step.settled_by { agrees_with(counts.recount.order, link) } by {
       prove is_earned(link, counts.rankings, counts.used) and link.margin() > 0
-      victory_has_step(counts.recount, counts.rankings, counts.other, link)
+      victory_has_step(counts.recount, counts.rankings, counts.other, counts.rule, link)
     }
 
     follow_chain(counts.recount.order, step.settled_by, winner, rival)
@@ -107,12 +113,12 @@ proof fn same_fate(counts: Counts, at: Size) {
 
   claim agrees_with(counts.real.order, step.victory) == step.is_locked
 
-  Counts { rankings, used, other, real, recount } = counts
+  Counts { rankings, used, other, rule, real, recount } = counts
   prove margin_in_doubt(real.steps) >= 0
-  is_in_turn(real, rankings, used)
-  is_in_turn(recount, rankings, other)
+  is_in_turn(real, rankings, used, rule)
+  is_in_turn(recount, rankings, other, rule)
   prove every earlier in recount.steps[..at] { earlier.victory.margin() >= step.victory.margin() }
-  victory_has_step(real, rankings, used, step.victory)
+  victory_has_step(real, rankings, used, rule, step.victory)
   if not step.is_locked {
     follow_chain(real.order, step.settled_by, step.victory.loser, step.victory.winner)
   } else if real.steps.first_where(it => it.victory == step.victory) is some(twin)
@@ -120,30 +126,31 @@ proof fn same_fate(counts: Counts, at: Size) {
     prove not is_settled_by_tiebreak(twin)
     prove every link in twin.settled_by { agrees_with(recount.order, link) } by {
       prove is_earned(link, rankings, used) and link.margin() > step.victory.margin()
-      victory_has_step(recount, rankings, other, link)
+      victory_has_step(recount, rankings, other, rule, link)
     }
 
     follow_chain(recount.order, twin.settled_by, step.victory.loser, step.victory.winner)
   }
 }
 
-proof fn is_in_turn(outcome: Outcome, rankings: [Ranking], tiebreak: [Size]) {
-  require is_count(outcome, rankings, tiebreak)
+proof fn is_in_turn(outcome: Outcome, rankings: [Ranking], tiebreak: [Size], rule: TiebreakRule) {
+  require is_count(outcome, rankings, tiebreak, rule)
   claim every j, later in outcome.steps {
     every i in 0..j { outcome.steps[i].victory.margin() >= later.victory.margin() }
   }
 
-  ranked_pairs.margins_fall(outcome.steps, tiebreak)
+  ranked_pairs.margins_fall(outcome.steps, tiebreak, rule)
 }
 
 proof fn pair_has_step(
   outcome: Outcome,
   rankings: [Ranking],
   tiebreak: [Size],
+  rule: TiebreakRule,
   one: Size,
   other: Size,
 ) {
-  require is_count(outcome, rankings, tiebreak)
+  require is_count(outcome, rankings, tiebreak, rule)
   require one != other and one < tiebreak.size and other < tiebreak.size
   claim any step in outcome.steps { step.victory.is_between(one, other) }
 
@@ -155,12 +162,14 @@ proof fn victory_has_step(
   outcome: Outcome,
   rankings: [Ranking],
   tiebreak: [Size],
+  rule: TiebreakRule,
   victory: Victory,
 ) {
-  require is_count(outcome, rankings, tiebreak) and is_outright(victory, rankings, tiebreak.size)
+  require is_count(outcome, rankings, tiebreak, rule)
+    and is_outright(victory, rankings, tiebreak.size)
   claim any step in outcome.steps { step.victory == victory }
 
-  pair_has_step(outcome, rankings, tiebreak, victory.winner, victory.loser)
+  pair_has_step(outcome, rankings, tiebreak, rule, victory.winner, victory.loser)
 }
 
 spec fn is_outright(victory: Victory, rankings: [Ranking], option_count: Int) -> Bool {
