@@ -37,6 +37,18 @@ test "a member ranks with a tie and an omission, and that's what's saved" with t
   })
 }
 
+test "a member is told that their ballot is in, and when it was cast" with test_tabs {
+  play(() => {
+    (_, _, tab) = at_the_poll()
+    for step in ["Rank Abbey", "Cast my ballot"] { tab.click(step) }
+    wait(each(0s, 10m))
+    expect tab.has_text(
+      css(".ballot .status"),
+      "Your ballot is in. It was cast on Mar 1, 2027, 9:00",
+    )
+  })
+}
+
 test "a member reorders their ballot by the keys, replaces it and withdraws it" with test_tabs {
   play(() => {
     (ann, id, tab) = at_the_poll()
