@@ -82,7 +82,7 @@ test "a ballot is cast once, whatever the network does" with test_tabs {
     tab.set_network(each(:lost_request(1), :lost_reply(1), :repeat(5s)))
     tab.click("Cast my ballot")
     wait(45s)
-    expect has_ballot(ann, id, "C") and tab.has_text(css(".ballot .status"), "Cast ")
+    expect has_ballot(ann, id, "C") and tab.has_text(css(".ballot .status"), "Your ballot is in")
     expect not tab.has_text(css("body"), "somewhere else")
   })
 }

@@ -1,8 +1,8 @@
 // A member's own ballot in an open poll.
 import calls
+import locale
 import router
 import widgets/dialog
-import widgets/relative_time { RelativeTime }
 import widgets/toasts
 import ../../src/polls { ShownPoll }
 import ../../src/voting { OwnBallot, OwnVote }
@@ -66,7 +66,7 @@ view BallotStatus(saved: OwnBallot?, is_changed: Bool) {
     <span class="status warning">"This ranking isn't cast yet"</span>
   } else if saved is some(ballot) {
     <span class="status success">
-      <span>"Cast " <RelativeTime at={ballot.cast_at} is_past={true}/></span>
+      "Your ballot is in. It was cast on {locale.date_time(ballot.cast_at)}."
     </span>
   } else {
     <span class="status">"You haven't voted"</span>

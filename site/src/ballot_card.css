@@ -1,0 +1,1 @@
+.status { white-space: normal }
