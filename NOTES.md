@@ -1,11 +1,7 @@
 # Notes
 
 ## Open questions
-The brief leaves these open. Each says what the app does until the owner decides otherwise.
-
-- **How strong is a victory?** It's measured by its margin, so 6–1 is stronger than 8–5. With ties and omissions, going by the winner's votes can give a different order.
-- **Should the server's log show who voted?** It has the time and the account's id for each cast and withdrawal, but not the poll or the ranking. Setting `audit_before_write: false` would drop those lines, along with the record of which chair opened or closed a poll.
-- **Who is a member?** Anyone whom a chair has invited or let in, even after a poll has opened. A ballot still counts if its voter is later disabled, so a chair can't strike one out that way. The app can't tell if one person has two accounts, so it trusts the chairs to see to that.
+There are none.
 
 ## Rules that must always hold
 
@@ -32,25 +28,31 @@ The brief leaves these open. Each says what the app does until the owner decides
 - Any other result is the count of exactly the ballots that its poll had at closing.
 
 ### The count
-- An option that beats every other head to head always wins.
+- An option that beats every other head to head always wins a poll that's counted.
 - Victories are taken from strongest to weakest, and equal ones in the order that the tiebreak gives.
 - A victory is skipped only if it would form a loop with those that are already locked in.
 - The final order has every option once, and agrees with every victory that's locked in.
 - Every explanation is true of its count. If another tiebreak would give a different winner, the words beside the winner name the tiebreak.
 
 ## Other rules that a user would notice
+- A member is anyone whom a chair has invited or let in, even after a poll has opened. Chairs are trusted to decide that, and to give each person one account.
+- A ballot still counts if its voter is later disabled.
+- The server's log may name who voted, since whoever reads it can read the data too.
 - A poll has 2 to 30 options, with different names. A question takes up to 140 characters, its details 2,000, an option's name 60 and its note 140.
 - A draft doesn't open if an option's name is invisible, or two differ only by extra spaces or stray invisible marks. Letters that look alike in different alphabets aren't compared.
 - What a chair types in a poll's editor is kept on their device until they save or cancel, even if they sign out.
+- A victory's strength is its margin, so 6–1 is stronger than 8–5.
 - The tiebreak is an order of the options. The chair chooses whether it's drawn by lot as voting opens, or is the order in which they're listed.
 - Of two equal victories, draws included, the one whose loser is lower in the tiebreak goes first. If they have the same loser, the one whose winner is higher does.
 - A poll that opened before that rule keeps the older one: the victory whose winner is higher goes first, and then the one over the lower loser. Each poll's page describes its own rule.
 - A draw counts as a victory by a margin of 0 for the option that's higher in the tiebreak. So it never overrules a real victory, and no two options share a final place.
 - If the tiebreak settled none of the winner's own pairs, but broke a loop that they might depend on, the result says that it "may have changed who won". The app doesn't try every tiebreak to find out.
+- Old results are never recounted.
 - A ballot has to rank at least one option. To abstain after voting, withdraw it.
 - A cast or a withdrawal from a page that hasn't seen the member's latest one is refused once, so that a late request can't undo a newer one.
 - Enabling, disabling or setting the role of someone is refused if a chair has changed them since the page showed them, even if that was changed back. The chair is told why, and can try again. Letting in, inviting and withdrawing an invitation count as changes, and are refused in the same way. Letting in someone who is already in does nothing.
 - A hash of an address is kept after its invitation is withdrawn, so that a late invitation can be refused.
+- A late change to your own name is refused only if the name is no longer the one that the page showed.
 - A closing time is optional, and has to be in the future. A chair can move it, remove it or close early, but only while the poll is open.
 - A chair who closes a poll with fewer than three ballots, even none, is warned that it will end undecided. Closing is refused if they needed that warning and didn't get it. If a third ballot comes in after the warning, the poll is counted.
 - An undecided poll's page and its line in the list say so, and how many ballots it had. Its voters still see their own ballots, and a chair can copy it to a new draft.
