@@ -82,6 +82,8 @@ pub fn voting_keeps_secrets(
     )
   }
 
+  prove identical(first, second)
+  prove one.differs_only_in_secrets(other, user.id)
   proof_only(identical(first, second) and one.differs_only_in_secrets(other, user.id))
 }
 
