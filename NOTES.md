@@ -24,8 +24,24 @@ There are none.
 - Once voting opens, the question, the options and the tiebreak never change, and the poll is never deleted.
 - A poll is counted by the tiebreak and the tiebreak rule that it opened with.
 - A poll that has closed is never reopened, and its result never changes.
-- A poll that closes with fewer than three ballots ends undecided, whether a chair or the clock closes it. It has no winner, order, totals or replay. A withdrawn ballot doesn't count toward three.
+- A poll that closes with fewer than three ballots, or a formal vote that closes short of its quorum, ends undecided, whether a chair or the clock closes it. It has no winner, order, totals or replay. A withdrawn ballot doesn't count toward either.
 - Any other result is the count of exactly the ballots that its poll had at closing.
+
+### Formal votes
+- The roll is every member and chair who isn't disabled as voting opens, including those who are invited and haven't accepted.
+- The roll and the quorum never change once the vote opens. Someone whose invitation is withdrawn, and who is invited afresh, isn't on it.
+- Every ballot is from someone on the roll, who was an enabled member when they cast it. Nobody else is urged to vote.
+- A member sees the roll's size, and whether they're on it, but not who else is.
+- A quorum is 3 ballots or more, or 1% to 100% of the roll. A percentage is rounded up, and never needs fewer than three ballots.
+- A formal vote only opens with a closing time, a roll that can meet its quorum, and mail set up.
+- Its closing time only ever moves later.
+- It's counted only if it met its quorum, and never before its closing time unless the whole roll has voted. Otherwise a chair can only close it early while it's short of its quorum.
+
+### Mail about formal votes
+- Everyone on the roll is mailed separately when the vote opens, when its closing time changes and when it closes. Other polls send no mail.
+- No mail goes to someone who isn't an enabled or invited member when it's sent.
+- Mail reveals no more about anyone's ballot than the vote's page does.
+- A relay that's down never holds up opening, voting or closing, and the mail goes later. Late mail gives the current closing time, and once the vote has closed only the record goes.
 
 ### The count
 - An option that beats every other head to head always wins a poll that's counted.
@@ -53,8 +69,13 @@ There are none.
 - Enabling, disabling or setting the role of someone is refused if a chair has changed them since the page showed them, even if that was changed back. The chair is told why, and can try again. Letting in, inviting and withdrawing an invitation count as changes, and are refused in the same way. Letting in someone who is already in does nothing.
 - A hash of an address is kept after its invitation is withdrawn, so that a late invitation can be refused.
 - A late change to your own name is refused only if the name is no longer the one that the page showed.
-- A closing time is optional, and has to be in the future. A chair can move it, remove it or close early, but only while the poll is open.
-- A chair who closes a poll with fewer than three ballots, even none, is warned that it will end undecided. Closing is refused if they needed that warning and didn't get it. If a third ballot comes in after the warning, the poll is counted.
+- A closing time has to be in the future. An ordinary poll's is optional, and a chair can move it, remove it or close early, but only while the poll is open.
+- A chair who closes a poll with too few ballots, even none, is warned that it will end undecided. Closing is refused if they needed that warning and didn't get it. If a third ballot comes in after the warning, an ordinary poll is counted. So is a formal vote if the whole roll has voted by then.
 - An undecided poll's page and its line in the list say so, and how many ballots it had. Its voters still see their own ballots, and a chair can copy it to a new draft.
 - A result that an earlier release published with fewer than three ballots stays as it was, and shows no winner if it had none. Its voters are told that the totals can give their ballot away.
-- The app sends no mail about polls, so the chair shares a poll's address.
+- A chair who isn't on a formal vote's roll can still move its closing time or close it, by the same rules.
+- Someone on the roll who is disabled and enabled again can vote. A mail that was tried while they were disabled is never sent.
+- Times in mail are in UTC.
+- Each move of a closing time sends its own mail, so several that were held up all give the same, current time.
+- Mail is tried for as long as the relay is down, at least every ten minutes. One that the relay refuses for good is logged and not tried again, and the chair isn't told.
+- `SMTP=log` counts as having mail set up.
