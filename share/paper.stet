@@ -1,5 +1,6 @@
 // What a poll asks. A form shows the message that follows each `where`.
 import unicode
+import ./turnout { Quorum }
 
 pub const max_options = 30
 
@@ -49,4 +50,7 @@ pub data Paper {
   details: Details = "",
   options: Options,
   tiebreak_method: TiebreakMethod = :by_lot,
+  quorum: Quorum? = none,  // Only a formal vote has one.
 }
+
+pub fn Paper.is_formal(self) -> Bool { @quorum is not none }

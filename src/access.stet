@@ -2,6 +2,7 @@
 // test the user themselves.
 import calls
 import server/backend { Staff, Tx, User }
+import server/members
 import ./roles { Role }
 import ./state { Ballot, DraftPoll, Poll, State, database }
 
@@ -51,12 +52,36 @@ pub fn poll_while_open(db: State, tx: Tx, id: Str) -> Poll {
   found
 }
 
+// Returns the poll for a change to the caller's own ballot.
+pub fn poll_to_vote_in(db: State, tx: Tx, id: Str) -> Poll {
+  found = poll_while_open(db, tx, id)
+  if db.is_left_off(id, tx.user_id) {
+    fail calls.forbidden(
+      "You can't vote, since you aren't on the roll that was fixed when voting opened."
+    )
+  }
+
+  found
+}
+
 // How many people could vote today.
 pub fn member_count(user: User) -> Int {
   check_is_member(user.role)
   database.members()
     .list().items
     .count(it => it.role >= Role.member.rank() and not it.disabled and not it.invited)
+}
+
+// ## Rolls
+
+// This includes someone who has been invited, and hasn't accepted yet.
+pub fn is_in_club(person: members.Member) -> Bool {
+  person.role >= Role.member.rank() and not person.disabled
+}
+
+// The ids of those who would be on the roll of a formal vote that opened now.
+pub fn roll_from(everyone: members.Members, _: Staff) -> List<Text> {
+  everyone.list().items.filter(is_in_club).map(person => person.id)
 }
 
 // ## Ballots

@@ -33,6 +33,22 @@ Opening is backend.Change {
       opened_at: tx.now,
       closes_at: @closes_at,
     })
+
+    if draft.paper.is_formal() {
+      db.save_roll(id, access.roll_from(tx.members, staff))
+      check_can_meet_quorum(db.roll_size(id), db.ballots_needed(id))
+      if @closes_at is none { fail calls.invalid(needs_closing_time) }
+    }
+  }
+}
+
+const needs_closing_time = "A formal vote must have a closing time."
+
+fn check_can_meet_quorum(roll_size: Int, needed: Int) {
+  if roll_size < needed {
+    fail calls.invalid(
+      "The quorum needs {needed} ballots, but the roll would have only {roll_size}, so voting hasn't opened."
+    )
   }
 }
 

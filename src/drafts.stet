@@ -3,7 +3,7 @@ import calls { Edit, Seen }
 import server/backend { Staff, Tx }
 import ../share/paper { Paper }
 import ./access
-import ./state { DraftPoll, State }
+import ./state { DraftPoll, State, database }
 
 pub data ShownDraft { key id: Text, paper: Paper }
 
@@ -16,6 +16,9 @@ export query list(staff: Staff, db: State) -> List<ShownDraft> {
 export query one(staff: Staff, db: State, id: Text) -> ShownDraft {
   ShownDraft { id, paper: access.draft(db, staff, id).paper }
 }
+
+// How large a formal vote's roll would be if it opened now.
+export query roll_size(staff: Staff) -> Int { access.roll_from(database.members(), staff).size }
 
 export mutation add(_: Staff, edit db: State, edit tx: Tx, paper: Paper) -> Text {
   id = tx.new_id()

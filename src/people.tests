@@ -140,11 +140,11 @@ test "an Enable that was held up doesn't undo a newer Disable" with scenarios, t
   })
 }
 
-type Step = enable | disable | make_chair | make_member | make_wait | let_in | invite | withdraw
+pub type Step = enable | disable | make_chair | make_member | make_wait | let_in | invite | withdraw
 type Steps = List<Step> where it.size <= 6
 
 // The call that a page would make if it showed the people as they are now.
-fn managing(chair: TestClient, name: Str, step: Step) -> ExportCall<()> {
+pub fn managing(chair: TestClient, name: Str, step: Step) -> ExportCall<()> {
   shown = chair.send(Server.people.list())
   id: Text = shown.people.first_where(it => it.name == name)?.id else "nobody"
   match step {

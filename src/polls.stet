@@ -10,7 +10,9 @@ import ./state { Poll, State }
 // There's no `outcome` if the poll ended undecided.
 pub data ShownResult { closed_at: Moment, outcome: Outcome? }
 
-// There's no `result` until it has closed.
+pub data ShownRoll { size: Int, has_me: Bool }
+
+// There's no `result` until it has closed, and only a formal vote has a `roll`.
 pub data ShownPoll {
   key id: Text,
   paper: Paper,
@@ -19,6 +21,8 @@ pub data ShownPoll {
   closes_at: Moment?,
   revision: Int,
   ballot_count: Int,
+  ballots_needed: Int,
+  roll: ShownRoll?,
   result: ShownResult?,
 }
 
@@ -33,6 +37,11 @@ export query one(user: User, db: State, id: Text) -> ShownPoll {
       and db.polls.row(id)?.closes_at == result.closes_at
       and db.results.row(id)?.outcome == result.result?.outcome
       and db.ballot_count(id) == result.ballot_count
+      and db.ballots_needed(id) == result.ballots_needed
+  }
+
+  claim if succeeds and result.paper.is_formal() {
+    result.roll == ShownRoll { size: db.roll_size(id), has_me: db.is_on_roll(id, user.id) }
   }
 
   poll = access.poll(db, user, id)
@@ -44,6 +53,11 @@ export query one(user: User, db: State, id: Text) -> ShownPoll {
     closes_at: poll.closes_at,
     revision: poll.revision,
     ballot_count: db.ballot_count(id),
+    ballots_needed: db.ballots_needed(id),
+    roll: poll.paper.quorum.map(_ => ShownRoll {
+      size: db.roll_size(id),
+      has_me: db.is_on_roll(id, user.id),
+    }),
     result: db.results.get(id)
       .map(it => ShownResult { closed_at: it.closed_at, outcome: it.outcome }),
   }

@@ -1,6 +1,7 @@
 // What the server saves, and the rules that it follows. Rows are held in memory, and each change is
 // synced to a log on disk before the reply is sent.
 part ballot_box
+part roll_book
 
 import server/backend { Tx, User }
 import server/members
@@ -10,6 +11,7 @@ import server/store
 import ../share/paper { Paper }
 import ../share/ranked_pairs { Outcome }
 import ../share/ranking { Ranking }
+import ../share/turnout { Quorum }
 import ../share/victories { Tiebreak, TiebreakRule }
 import ./roles { Role }
 
@@ -61,6 +63,9 @@ pub type State {
   // How many changes the chairs have made to people, and which of those was each person's latest.
   pub people_revision: Int = 0,
   pub person_revisions: store.Table<AddressHash, Int> = store.Table(),
+
+  // Who may vote in each formal vote, by poll and member. Other modules use roll_book.stet.
+  rolls: store.Table<(Text, Text), ()> = store.Table(),
 }
 
 pub State is store.Tables
@@ -107,6 +112,7 @@ pub State is saved_state.Stored {
       ballot_revisions,
       people_revision,
       person_revisions,
+      rolls,
     } = after
 
     is_chair = tx.role >= Role.chair.rank()
@@ -156,6 +162,29 @@ pub State is saved_state.Stored {
 
     kept_by_loser = tx.keeps_rule("a new poll orders equal victories by loser", opens_by_loser)
     proved require kept_by_loser
+
+    roll_is_fixed = rolls.all_changes(before.rolls, (key, _, _) => {
+      polls.has(key.0) and not before.polls.has(key.0)
+    })
+
+    kept_roll = tx.keeps_rule("a roll is fixed when its vote opens", roll_is_fixed)
+    proved require kept_roll
+
+    can_be_decided = polls.all_changes(before.polls, (id, old_poll, new_poll) => {
+      if old_poll is not none or new_poll?.paper.quorum is none { return true }
+      new_poll?.closes_at is not none and after.roll_size(id) >= after.ballots_needed(id)
+    })
+
+    kept_decidable = tx.keeps_rule(
+      "a formal vote opens with a closing time, and a roll that can meet its quorum",
+      can_be_decided,
+    )
+    proved require kept_decidable
+
+    is_from_roll =
+      ballots.all_changes(before.ballots, (key, _, _) => not after.is_left_off(key.0, key.1))
+    kept_from_roll = tx.keeps_rule("a formal vote's ballots are from its roll", is_from_roll)
+    proved require kept_from_roll
 
     only_own_ballot = ballots.all_changes(before.ballots, (key, _, ballot) => {
       tx.role >= Role.member.rank()

@@ -19,6 +19,19 @@ fn sample_poll() -> Poll {
   }
 }
 
+fn formal_poll() -> Poll {
+  Poll { ..sample_poll(), paper: Paper { ..outing(), quorum: :ballots(4) } }
+}
+
+const five_names: List<Text> = ["bo", "cy", "di", "ed", "ann"]
+
+// Ann is on the roll only if its size is 5.
+fn add_formal_vote(edit db: State, id: Str, roll_size: Size, ballot_count: Size = 0) {
+  db.polls.insert(id, formal_poll())
+  db.save_roll(id, five_names[..roll_size])
+  for voter in five_names[..ballot_count] { db.ballots.insert((id, voter), ballot_of(voter, "A")) }
+}
+
 fn ballot_of(owner: Str, text: Str) -> Private<Ballot> {
   Private(owner, Ballot { ranking: ranking_of(4, text), cast_at: opened_at })
 }
@@ -37,6 +50,8 @@ fn sample_state() -> State {
     sample.ballots.insert(("popular", voter), ballot_of(voter, "A"))
   }
 
+  add_formal_vote(edit sample, "without ann", 4)
+  for count in 3..=5 { add_formal_vote(edit sample, "{count} of 5", 5, count) }
   sample.polls.insert("closed", sample_poll())
   closing.close(edit sample, "closed", opened_at)
   sample
@@ -171,4 +186,31 @@ test "each ballot is counted once, even if it's like another, and only in its ow
   steps = db.results.get("open")?.outcome?.steps else []
   expect steps.map(step => describe(step.victory))
     == ["AD 2-0", "AC 2-0", "BD 1-0", "BC 1-0", "AB 2-1", "CD 0-0"]
+}
+
+// ## Formal votes
+
+test "a roll and a quorum are fixed when their vote opens" {
+  expect not is_allowed(:chair, db => db.save_roll(each("without ann", "open", "missing"), ["ann"]))
+  expect not is_allowed(:chair, db => db.rolls.remove(("3 of 5", "ed")))
+  eased = Paper { ..outing(), quorum: each(none, some(Quorum.ballots(3))) }
+  expect not is_allowed(:chair, db => db.polls.put("3 of 5", Poll {
+    ..formal_poll(),
+    paper: eased,
+  }))
+}
+
+test "a formal vote opens with a closing time, and a roll that can meet its quorum" {
+  expect is_allowed(:chair, db => add_formal_vote(edit db, "new", 4))
+  expect not is_allowed(:chair, db => add_formal_vote(edit db, "new", 3))
+  expect not is_allowed(:chair, db => {
+    add_formal_vote(edit db, "new", 4)
+    db.polls.put("new", Poll { ..formal_poll(), closes_at: none })
+  })
+}
+
+test "a formal vote's ballots are from its roll" {
+  hers = ballot_of("ann", "B")
+  expect is_allowed(:member, db => set_ballot(edit db, ("3 of 5", "ann"), hers))
+  expect not is_allowed(:chair, db => set_ballot(edit db, ("without ann", "ann"), hers))
 }

@@ -42,7 +42,7 @@ export mutation cast(
 
   claim db.keeps_other_ballots(old db, poll_id, tx.user_id)
 
-  poll = access.poll_while_open(db, tx, poll_id)
+  poll = access.poll_to_vote_in(db, tx, poll_id)
   if places.size != poll.paper.options.size {
     fail calls.invalid("That ballot doesn't have this poll's options.")
   }
@@ -67,7 +67,7 @@ export mutation withdraw(
 
   claim db.keeps_other_ballots(old db, poll_id, tx.user_id)
 
-  _ = access.poll_while_open(db, tx, poll_id)
+  _ = access.poll_to_vote_in(db, tx, poll_id)
   seen.check_unchanged(mine(user, db, poll_id), changed_elsewhere)
   db.remove_own_ballot(tx, poll_id)
 }
@@ -77,10 +77,12 @@ const changed_elsewhere =
 
 // ## What the claims mean
 
-// The caller is a member, the poll is open, and their page has seen their latest change.
+// The caller is a member who is on any roll that the poll has, the poll is open, and their page has
+// seen their latest change.
 spec fn may_change(db: State, user: User, tx: Tx, poll_id: Text, seen: Seen<OwnVote>) -> Bool {
   tx.role >= Role.member.rank()
     and user.role >= Role.member.rank()
+    and not db.is_left_off(poll_id, tx.user_id)
     and db.is_open(poll_id, tx.now)
     and seen.value.revision == db.saved_revision(poll_id, user.id)
     and seen.value.ballot == db.own_ballot(user, poll_id)

@@ -1,0 +1,68 @@
+// The club that the tests of formal votes share.
+import time
+import server/scenarios { TestClient, anonymous, checkpoint }
+import ../share/paper { Paper }
+import ../share/turnout { Quorum }
+import ./account { joined, mailed_code, signed_in }
+import ./chairing { open_poll }
+import ./drafts { a_b_or_c }
+import ./people { Step, as_of_now, invited, managing }
+import ./polls { ShownPoll }
+import ./reset
+import ./voting { vote }
+
+// A scene starts on the Monday before, just after 09:00 UTC.
+pub const friday_noon = time.parse("2027-03-05T12:00:00Z") else panic("that's a time")
+
+pub data Club {
+  chair: TestClient,
+  ann: TestClient,
+  bo: TestClient,
+  cy: TestClient,
+  dee: TestClient,
+  eves_code: Text,
+}
+
+// Eve is invited and hasn't accepted, Fay is waiting to be let in, and Gus is disabled.
+pub fn Club.new() -> Club {
+  (chair, since) = (signed_in("chair"), checkpoint())
+  chair.send(Server.people.invite(as_of_now(chair), "eve", "eve@example.com", :member))
+  club = Club {
+    chair,
+    ann: invited("ann").0,
+    bo: invited("bo").0,
+    cy: invited("cy").0,
+    dee: invited("dee").0,
+    eves_code: mailed_code("eve", since),
+  }
+
+  _ = (joined("fay"), invited("gus"))
+  club.manage("gus", :disable)
+  club
+}
+
+pub fn Club.manage(self, name: Str, step: Step) { @chair.send(managing(@chair, name, step)) }
+
+pub fn Club.eve_accepts(self) -> TestClient {
+  anonymous().send(Server.reset.set_password(@eves_code, "a-password"))
+  signed_in("eve")
+}
+
+pub fn formal(quorum: Quorum = :percent(60)) -> Paper { Paper { ..a_b_or_c(), quorum } }
+
+// Returns the vote's id.
+pub fn Club.open_vote(
+  self,
+  quorum: Quorum = :percent(60),
+  closes_at: Moment? = friday_noon,
+) -> Text {
+  open_poll(@chair, formal(quorum), closes_at)
+}
+
+// Ann, Bo, Cy, Dee and the chair vote in turn, for as long as there are ballots.
+pub fn Club.cast(self, id: Str, ballots: [Str]) {
+  voters = [@ann, @bo, @cy, @dee, @chair]
+  for i, ballot in ballots { vote(voters[i], id, ballot) }
+}
+
+pub fn Club.shown(self, id: Str) -> ShownPoll { @chair.send(Server.polls.one(id)) }
