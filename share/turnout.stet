@@ -29,3 +29,15 @@ pub fn ballots_needed(quorum: Quorum?, roll_size: Int) -> Int {
     some(:percent(share)) => max(min_ballots, (share * roll_size).ceil_div(100))
   }
 }
+
+// What comes of a chair's closing a poll by hand.
+pub type EarlyClosing = counted | undecided | refused
+
+// An ordinary poll has no roll.
+pub fn early_closing(ballot_count: Int, needed: Int, roll_size: Int?) -> EarlyClosing {
+  if ballot_count < needed { return :undecided }
+  if roll_size is some(everyone) and ballot_count < everyone { :refused } else { :counted }
+}
+
+pub const why_it_stays_open =
+  "This vote has met its quorum, so it can't close early unless the whole roll has voted."

@@ -89,22 +89,39 @@ export mutation set_closing_time(
 
   poll = access.poll_while_open(db, tx, id)
   revision.check_unchanged(poll.revision)
+  if poll.paper.is_formal() { check_is_no_sooner(closes_at, poll.closes_at) }
   check_is_ahead(closes_at, tx.now)
   db.polls.put(id, Poll { ..poll, closes_at, revision: poll.revision + 1 })
+}
+
+fn check_is_no_sooner(chosen: Moment?, current: Moment?) {
+  deadline = chosen else fail calls.invalid(needs_closing_time)
+  if current is some(announced) and deadline < announced {
+    fail calls.invalid("A formal vote's closing time can be moved later, but not brought forward.")
+  }
 }
 
 // `may_end_undecided` says that the chair was warned of that. If the clock or another chair has
 // just closed the poll, there's nothing left to do.
 export mutation close(_: Staff, edit db: State, edit tx: Tx, id: Text, may_end_undecided: Bool) {
   claim if tx.role >= Role.chair.rank() and (old db).is_open(id, tx.now) {
-    fails == ((old db).ballot_count(id) < 3 and not may_end_undecided)
+    fails
+      == if (old db).ballot_count(id) < (old db).ballots_needed(id) {
+        not may_end_undecided
+      } else {
+        (old db).polls.row(id)?.paper.quorum is not none
+          and (old db).ballot_count(id) < (old db).roll_size(id)
+      }
   }
 
   claim if succeeds { db.results.row(id) is not none }
 
   if db.results.has(id) { return }
-  _ = access.poll_while_open(db, tx, id)
-  if not turnout.is_enough(db.ballot_count(id)) and not may_end_undecided {
+  poll = access.poll_while_open(db, tx, id)
+  roll_size = poll.paper.quorum.map(_ => db.roll_size(id))
+  ending = turnout.early_closing(db.ballot_count(id), db.ballots_needed(id), roll_size)
+  if ending is :refused { fail calls.invalid(turnout.why_it_stays_open) }
+  if ending is :undecided and not may_end_undecided {
     fail calls.invalid(
       "The poll is still open. Its turnout has changed, and closing it now would leave it undecided."
     )

@@ -2,12 +2,11 @@
 import server/jobs
 import server/saved_state { Tx }
 import ../share/ranked_pairs
-import ../share/turnout
 import ./state { PollResult, State, database }
 
 pub fn close(edit db: State, id: Str, closed_at: Moment) {
   var poll = db.polls.get(id) else panic("only a poll that exists is closed")
-  outcome = if turnout.is_enough(db.ballot_count(id)) {
+  outcome = if db.ballot_count(id) >= db.ballots_needed(id) {
     some(ranked_pairs.count(db.rankings_in(id), poll.tiebreak, poll.tiebreak_rule))
   } else {
     none

@@ -15,7 +15,7 @@ with scenarios
 
 const too_late = "Voting has closed, so that wasn't saved."
 
-fn order_for(member: TestClient, id: Str) -> List<Size> {
+pub fn order_for(member: TestClient, id: Str) -> List<Size> {
   member.send(Server.polls.one(id)).result?.outcome?.order else []
 }
 

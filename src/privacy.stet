@@ -87,7 +87,7 @@ pub fn voting_keeps_secrets(
   proof_only(identical(first, second) and one.differs_only_in_secrets(other, user.id))
 }
 
-// With three ballots or more, closing is meant to publish each pair's totals. It reveals nothing
+// With enough ballots, closing is meant to publish each pair's totals. It reveals nothing
 // else, such as which rankings made them, or the order of their voters.
 pub fn closing_reveals_only_totals(
   edit one: State,
@@ -99,11 +99,11 @@ pub fn closing_reveals_only_totals(
   may_end_undecided: Bool,
 ) -> ProofOnly<Bool> fails nothing {
   proved require one.differs_only_in_secrets(other, viewer)
-  proved require one.ballot_count(id) < 3
+  proved require one.ballot_count(id) < one.ballots_needed(id)
     or have_same_totals(one.rankings_in(id), other.rankings_in(id))
   claim result
 
-  if one.polls.get(id) is some(poll) and one.ballot_count(id) >= 3 {
+  if one.polls.get(id) is some(poll) and one.ballot_count(id) >= one.ballots_needed(id) {
     proof victories.only_totals_matter(
       one.rankings_in(id),
       other.rankings_in(id),
@@ -117,8 +117,8 @@ pub fn closing_reveals_only_totals(
   proof_only(identical(first, second) and one.differs_only_in_secrets(other, viewer))
 }
 
-// Whether a chair or the clock closes a poll with fewer than three ballots, its rankings stay among
-// the secrets that the proofs above keep out of every reply.
+// Whether a chair or the clock closes a poll with too few ballots, its rankings stay among the
+// secrets that the proofs above keep out of every reply.
 pub fn undecided_poll_keeps_secrets(
   edit one: State,
   edit other: State,
@@ -126,7 +126,8 @@ pub fn undecided_poll_keeps_secrets(
   id: Text,
   closed_at: Moment,
 ) -> ProofOnly<Bool> fails nothing {
-  proved require one.differs_only_in_secrets(other, viewer) and one.ballot_count(id) < 3
+  proved require one.differs_only_in_secrets(other, viewer)
+  proved require one.ballot_count(id) < one.ballots_needed(id)
   claim result
 
   closing.close(edit one, id, closed_at)

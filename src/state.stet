@@ -217,6 +217,26 @@ pub State is saved_state.Stored {
     kept_closing = tx.keeps_rule("only a chair can close a poll early", only_chairs_close)
     proved require kept_closing
 
+    only_moves_later = polls.all_changes(before.polls, (id, old_poll, new_poll) => {
+      if old_poll?.paper.quorum is none or results.has(id) { return true }
+      announced = old_poll?.closes_at else return true
+      new_poll?.closes_at is some(deadline) and deadline >= announced
+    })
+
+    kept_later = tx.keeps_rule("a formal vote's closing time only moves later", only_moves_later)
+    proved require kept_later
+
+    waits_for_roll = results.all_changes(before.results, (id, _, new_result) => {
+      if polls.get(id)?.paper.quorum is none or new_result?.outcome is none { return true }
+      not before.is_open(id, tx.now) or after.ballot_count(id) >= after.roll_size(id)
+    })
+
+    kept_waiting = tx.keeps_rule(
+      "a formal vote is only counted early if its whole roll has voted",
+      waits_for_roll,
+    )
+    proved require kept_waiting
+
     stays_closed = results.all_old_rows(before.results, _ => false)
       and polls.all_changes(before.polls, (id, old_poll, _) => {
         old_poll is none or before.is_open(id, tx.now) or results.has(id)
@@ -227,13 +247,13 @@ pub State is saved_state.Stored {
 
     is_counted = results.all_changes(before.results, (id, _, new_result) => {
       poll = polls.get(id) else return false
-      if after.ballot_count(id) < 3 { return new_result?.outcome is none }
+      if after.ballot_count(id) < after.ballots_needed(id) { return new_result?.outcome is none }
       new_result?.outcome
         == ranked_pairs.count(after.rankings_in(id), poll.tiebreak, poll.tiebreak_rule)
     })
 
     kept_count =
-      tx.keeps_rule("a result is the count of three ballots or more, or else undecided", is_counted)
+      tx.keeps_rule("a result is the count of enough ballots, or else undecided", is_counted)
     proved require kept_count
   }
 

@@ -214,3 +214,25 @@ test "a formal vote's ballots are from its roll" {
   expect is_allowed(:member, db => set_ballot(edit db, ("3 of 5", "ann"), hers))
   expect not is_allowed(:chair, db => set_ballot(edit db, ("without ann", "ann"), hers))
 }
+
+fn may_close_at(closes_at: Moment?) -> Bool {
+  is_allowed(:chair, db => db.polls.put("3 of 5", Poll { ..formal_poll(), closes_at }))
+}
+
+test "a formal vote's closing time only moves later" {
+  expect may_close_at(deadline) and may_close_at(deadline + 1ms)
+  expect not may_close_at(deadline - 1ms) and not may_close_at(none)
+}
+
+test "a formal vote is counted just if it met its quorum" {
+  expect may_publish("3 of 5", none) and not may_publish("4 of 5", none)
+  short = PollResult { closed_at: deadline, outcome: count_of_votes_for_a(3) }
+  expect not is_allowed(:chair, deadline, db => db.results.put("3 of 5", short))
+}
+
+test "a formal vote is only counted early if its whole roll has voted" {
+  counted = PollResult { closed_at: deadline, outcome: count_of_votes_for_a(4) }
+  expect is_allowed(:chair, deadline, db => db.results.put("4 of 5", counted))
+  expect not is_allowed(:chair, deadline - 1ms, db => db.results.put("4 of 5", counted))
+  expect may_publish("5 of 5", count_of_votes_for_a(5))
+}
