@@ -5,14 +5,17 @@ import ../share/paper { Paper }
 import ../share/turnout
 import ../share/victories { Tiebreak }
 import ./access
+import ./account_mail
 import ./closing
 import ./drafts { ShownDraft }
 import ./roles { Role }
 import ./state { Poll, State }
+import ./vote_mail
 
 // Turns a draft into a poll, which keeps its id. A transaction can't draw lots, so that's done
 // first.
 export mutation open(_: Staff, seen: Seen<ShownDraft>, closes_at: Moment?) -> After<Opening, ()> {
+  if seen.value.paper.is_formal() { check_can_give_notice() }
   After(Opening { seen, closes_at, tiebreak: choose_tiebreak(seen.value.paper) })
 }
 
@@ -38,11 +41,18 @@ Opening is backend.Change {
       db.save_roll(id, access.roll_from(tx.members, staff))
       check_can_meet_quorum(db.roll_size(id), db.ballots_needed(id))
       if @closes_at is none { fail calls.invalid(needs_closing_time) }
+      vote_mail.announce(db, edit tx, id, :opening)
     }
   }
 }
 
 const needs_closing_time = "A formal vote must have a closing time."
+
+fn check_can_give_notice() {
+  account_mail.check_can_send() catch _ {
+    fail calls.invalid("A formal vote needs notice by mail, and this site can't send email yet.")
+  }
+}
 
 fn check_can_meet_quorum(roll_size: Int, needed: Int) {
   if roll_size < needed {
@@ -92,6 +102,7 @@ export mutation set_closing_time(
   if poll.paper.is_formal() { check_is_no_sooner(closes_at, poll.closes_at) }
   check_is_ahead(closes_at, tx.now)
   db.polls.put(id, Poll { ..poll, closes_at, revision: poll.revision + 1 })
+  if closes_at != poll.closes_at { vote_mail.announce(db, edit tx, id, :rescheduling) }
 }
 
 fn check_is_no_sooner(chosen: Moment?, current: Moment?) {
@@ -128,6 +139,7 @@ export mutation close(_: Staff, edit db: State, edit tx: Tx, id: Text, may_end_u
   }
 
   closing.close(edit db, id, tx.now)
+  vote_mail.announce(db, edit tx, id, :closing)
 }
 
 fn check_is_ahead(closes_at: Moment?, now: Moment) {

@@ -3,6 +3,7 @@ import server/jobs
 import server/saved_state { Tx }
 import ../share/ranked_pairs
 import ./state { PollResult, State, database }
+import ./vote_mail
 
 pub fn close(edit db: State, id: Str, closed_at: Moment) {
   var poll = db.polls.get(id) else panic("only a poll that exists is closed")
@@ -12,7 +13,8 @@ pub fn close(edit db: State, id: Str, closed_at: Moment) {
     none
   }
 
-  db.results.insert(id, PollResult { closed_at, outcome })
+  is_early = poll.closes_at is some(deadline) and closed_at < deadline
+  db.results.insert(id, PollResult { closed_at, outcome, is_early })
   poll.closes_at = none
   db.polls.put(id, poll)
 }
@@ -25,5 +27,6 @@ pub fn close_polls_when_due() {
 fn close_on_time(edit db: State, edit tx: Tx, id: Str) {
   if db.polls.get(id)?.closes_at is some(deadline) and deadline <= tx.now {
     close(edit db, id, deadline)
+    vote_mail.announce(db, edit tx, id, :closing)
   }
 }

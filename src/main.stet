@@ -19,6 +19,7 @@ import ./people
 import ./privacy
 import ./routes
 import ./state { database }
+import ./vote_mail
 
 // A ballot is only looked into to show it to its voter, to count it at closing, and to check
 // what's saved.
@@ -31,6 +32,9 @@ claim never uses private_rows.read_as except [
 
 // Otherwise a query could close a poll in its own copy of the State, and show the totals early.
 claim never uses closing.close except [chairing.close, closing.close_polls_when_due]
+
+// A roll is only listed to address its mail.
+claim never uses state.State.roll_of except [vote_mail.announce]
 
 // Otherwise a late request could undo a newer change to a person.
 claim never uses members.set_role except [people.change_person]

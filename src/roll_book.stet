@@ -36,3 +36,8 @@ fn State.quorum_of(self, poll_id: Str) -> Quorum? {
 pub fn State.save_roll(edit self, poll_id: Str, member_ids: [Text]) {
   for member_id in member_ids { @rolls.put((poll_id, member_id), ()) }
 }
+
+// A claim in main.stet lets only `vote_mail.announce` call this.
+pub fn State.roll_of(self, poll_id: Str) -> List<Text> {
+  @rolls.all().under(poll_id).keys().map(key => key.1)
+}

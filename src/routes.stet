@@ -10,6 +10,7 @@ import ./people
 import ./polls
 import ./reset
 import ./state { database }
+import ./vote_mail
 import ./voting
 
 // To keep one user from filling the server, add `calls_per_tenant` (`stet doc OVERLOAD`).
@@ -32,6 +33,7 @@ pub fn add(edit router: backend.Router) {
   router.background(() => account_mail.send_codes(database))
   router.background(() => account_mail.send_links(database))
   router.background(() => closing.close_polls_when_due())
+  router.background(() => vote_mail.send_queued())
 }
 
 // Says who sent each request.

@@ -44,7 +44,11 @@ type BallotTable = store.Table<(Text, Text), Private<Ballot>>
 
 // This is saved, and not worked out again, so that no later release can change who won. There's
 // no `outcome` if the poll ended undecided. Earlier releases counted a poll whatever its turnout.
-pub data PollResult { closed_at: Moment, outcome: Outcome? }
+pub data PollResult {
+  closed_at: Moment,
+  outcome: Outcome?,
+  is_early: Bool = false,  // It closed before a closing time. Earlier releases didn't save this.
+}
 
 // This stands for a person even when they have no account, as after an invitation is withdrawn.
 pub type AddressHash = [u8; 32]

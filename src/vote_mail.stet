@@ -1,0 +1,106 @@
+// Mail to a formal vote's roll. The change that calls for it saves a job for each person. A job
+// holds no address or wording, so a mail that goes late follows how things stand by then.
+import error
+import json { Json }
+import smtp
+import server/jobs
+import server/mail
+import server/saved_state { Tx }
+import ./access
+import ./letters { Bulletin, Minutes, News }
+import ./mail_settings { Mailer }
+import ./state { Poll, State, database }
+
+pub type Occasion = opening | rescheduling | closing
+pub Occasion is Json { is_saved = true }
+
+data Delivery { poll_id: Text, member_id: Text, occasion: Occasion }
+Delivery is Json { is_saved = true }
+
+data Deliveries {}
+
+Deliveries is jobs.Queue {
+  name = "vote_mail"
+  Value = Delivery
+}
+
+// An ordinary poll has no roll, so this sends nothing about one.
+pub fn announce(db: State, edit tx: Tx, poll_id: Str, occasion: Occasion) {
+  for member_id in db.roll_of(poll_id) {
+    Deliveries {}.add(edit tx, poll_id, Delivery { poll_id, member_id, occasion })
+  }
+}
+
+// What a mail would say if it went now. Once the vote has closed, only the record has any news.
+pub fn bulletin(db: State, poll_id: Str, occasion: Occasion, now: Moment) -> Bulletin? {
+  poll = try db.polls.get(poll_id)
+  news: News = match occasion {
+    :closing => :closed(try minutes_of(db, poll_id, poll))
+    _ if not db.is_open(poll_id, now) => return none
+    :opening => :opened(try poll.closes_at)
+    :rescheduling => :rescheduled(try poll.closes_at)
+  }
+
+  Bulletin {
+    paper: poll.paper,
+    roll_size: db.roll_size(poll_id),
+    ballots_needed: db.ballots_needed(poll_id),
+    news,
+  }
+}
+
+fn minutes_of(db: State, poll_id: Str, poll: Poll) -> Minutes? {
+  closed = try db.results.get(poll_id)
+  Minutes {
+    opened_at: poll.opened_at,
+    closed_at: closed.closed_at,
+    is_early: closed.is_early,
+    ballot_count: db.ballot_count(poll_id),
+    order: closed.outcome?.order,
+  }
+}
+
+// ## Sending
+
+// By default, a job would be given up after three days of an outage.
+const patience = jobs.Options { give_up: :not_ever }
+
+// This runs until the server stops. If the settings are wrong, `account_mail.send_links` logs why,
+// and the jobs wait for a later start.
+pub fn send_queued() {
+  (mailer, site_url) = (mail_settings.mailer(), mail_settings.site_url()) catch _ { return }
+  Deliveries {}.run_calls(
+    database,
+    :one_peer,
+    job => deliver(mailer, site_url, job.value),
+    patience,
+  )
+}
+
+fn deliver(mailer: Mailer, site_url: Href, delivery: Delivery) {
+  letter = letter_for(delivery) else return
+  address =
+    smtp.Address.parse_international(letter.to) else fail jobs.give_up(error.other("bad address"))
+  message = smtp.Mail {
+    sender: smtp.Mailbox { name: "", address: mailer.sender },
+    to: [smtp.Mailbox { name: "", address }],
+    subject: letter.bulletin.subject(),
+    text: letter.bulletin.body("{site_url}/polls/{delivery.poll_id}"),
+  }
+
+  // The vote or the person may change while a slow relay answers.
+  verdict = mail.try_send_smtp_if(mailer.relay, "", message, () => letter_for(delivery) == letter)
+  if verdict is :give_up(refusal, _) { fail jobs.give_up(refusal) }
+  jobs.require_sent(verdict)
+}
+
+data Letter { to: Text, bulletin: Bulletin }
+
+fn letter_for(delivery: Delivery) -> Letter? {
+  person = try database.members().get(delivery.member_id)
+  if not access.is_in_club(person) { return none }
+  Letter {
+    to: person.name,
+    bulletin: try bulletin(database.state(), delivery.poll_id, delivery.occasion, Clock.now()),
+  }
+}
