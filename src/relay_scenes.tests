@@ -1,0 +1,90 @@
+// What becomes of a formal vote's mail when the relay or the server fails.
+import calls { Seen }
+import server/scenarios { Behavior, checkpoint, kill, set_peer, set_peer_behavior, start, wait }
+import ./chairing { rescheduling }
+import ./club { Club, formal, friday_noon }
+import ./drafts { add_draft }
+import ./main { play }
+import ./vote_mail { mailed_to, recipients, the_roll }
+
+with scenarios
+
+test "each notice goes once the relay is back, even after a restart and four days" {
+  set_time_limit(5m)
+  play(() => {
+    (club, since) = (Club(), checkpoint())
+    set_peer("smtp", :down)
+    club.cast(club.open_vote(), ["A"])
+    kill()
+    start([])
+    wait(each(1m, 96h))
+    set_peer("smtp", :ok)
+    wait(15m)
+    expect mailed_to(since).contains("A formal vote has opened")
+  })
+}
+
+test "if the vote has closed by the time the relay is back, only the record goes" {
+  play(() => {
+    (club, since) = (Club(), checkpoint())
+    set_peer("smtp", :down)
+    id = club.open_vote(closes_at: Clock.now() + 1m)
+    club.chair.send(rescheduling(club.chair, id, Clock.now() + 2m))
+    if each(false, true) {
+      club.chair.send(Server.chairing.close(id, may_end_undecided: true))
+    }
+
+    kill()
+    wait(3m)
+    set_peer("smtp", :ok)
+    start([])
+    wait(15m)
+    expect mailed_to(since).contains("This formal vote has closed.")
+  })
+}
+
+test "late mail gives the current closing time, and skips someone who was disabled meanwhile" {
+  play(() => {
+    (club, since) = (Club(), checkpoint())
+    set_peer("smtp", :down)
+    id = club.open_vote()
+    for later in [1h, 24h] {
+      club.chair.send(rescheduling(club.chair, id, friday_noon + later))
+    }
+
+    club.manage("dee", :disable)
+    set_peer("smtp", :ok)
+    wait(15m)
+    expect recipients(since)
+      == the_roll.filter(name => name != "dee").flat_map(name => List.filled(3, name))
+    expect since.outgoing_calls("MAIL")
+      .all(it => it.body.contains("Closes: Saturday, March 6, 2027, 12:00 UTC"))
+  })
+}
+
+test "if the relay refuses one address for good, the others get their mail" {
+  play(() => {
+    (club, since) = (Club(), checkpoint())
+    set_peer_behavior("smtp", Behavior { response: :status(550), path: "bo@example.com" })
+    _ = club.open_vote()
+    wait(30m)
+    expect recipients(since) == the_roll.filter(name => name != "bo")
+  })
+}
+
+test "everyone gets a notice, whatever fails as the vote opens" {
+  set_time_limit(5m)
+  play(() => {
+    (club, since) = (Club(), checkpoint())
+    opening = Server.chairing.open(Seen.of(add_draft(club.chair, formal())), friday_noon)
+    same_call = club.chair.with_header("idempotency-key", "first")
+    simulate(() => {
+      _ = same_call.post_call(opening)
+      wait(1s)
+    })
+
+    same_call.send(opening)
+    wait(30m)
+    expect Set.of(recipients(since)) == Set.of(the_roll)
+  })
+}
