@@ -9,6 +9,7 @@ pub view ClosingTimeDialog(
   heading: Str,
   accept: Str,
   current: Moment?,
+  is_formal: Bool,
   on.choose: Moment?,
   on.close,
 ) {
@@ -20,7 +21,13 @@ pub view ClosingTimeDialog(
     // allow(unchecked-edit): the caller sends a Seen of the time that this replaces.
     <form data-never-store="" on.submit={await choose(form)}>
       <h2>{heading}</h2>
-      <p>"Choose when the poll closes by itself, or leave the day blank to close it by hand."</p>
+      if is_formal {
+        <p>
+          "Choose when the vote closes. Everyone on the roll is told by mail, and after that the time can only be moved later."
+        </p>
+      } else {
+        <p>"Choose when the poll closes by itself, or leave the day blank to close it by hand."</p>
+      }
       <div class="row">
         <Field
           label="Closing day"

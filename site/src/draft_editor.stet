@@ -5,6 +5,7 @@ import icons { Icon }
 import router
 import extra/sortable { Sortable }
 import ../../share/paper { Option, Paper, TiebreakMethod, max_options }
+import ../../share/turnout { Quorum, min_ballots }
 import ../../src/drafts
 import ./layout { Field, Layout }
 
@@ -69,6 +70,7 @@ view PaperFields(edit draft: Draft<Paper>, on.cancel) {
       "It settles draws and equal victories. Everyone can see it before they vote."
     </small>
   </div>
+  <FormalFields quorum={edit @draft.quorum}/>
   <footer>
     <button class="primary">"Save and preview"</button>
     <button
@@ -82,6 +84,38 @@ view PaperFields(edit draft: Draft<Paper>, on.cancel) {
       "Cancel"
     </button>
   </footer>
+}
+
+view FormalFields(edit quorum: Draft<Quorum?>) {
+  <div class="card stack">
+    <label>
+      <input
+        type="checkbox"
+        checked={edit @quorum}
+        on.change={
+          if checked and @quorum.value() is none { @quorum.set(Quorum.ballots(min_ballots)) }
+        }
+      />
+      "Make this a formal vote"
+    </label>
+    <small class="muted">
+      "Only those in the club when it opens can vote. It needs a quorum and a closing time, and they get a notice and a record by mail."
+    </small>
+    if @quorum.is_on() {
+      <label>
+        "Quorum"
+        <select value={edit @quorum}>
+          <option value="ballots">"A number of ballots"</option>
+          <option value="percent">"A percentage of the roll"</option>
+        </select>
+      </label>
+      if @quorum.percent.is_on() {
+        <Field label="Percentage needed" inputmode="numeric" value={edit @quorum.percent}/>
+      } else {
+        <Field label="Ballots needed" inputmode="numeric" value={edit @quorum.ballots}/>
+      }
+    }
+  </div>
 }
 
 view OptionFields(edit draft: Draft<Paper>) {

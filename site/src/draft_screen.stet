@@ -2,6 +2,7 @@
 import calls
 import router
 import widgets/dialog
+import ../../share/turnout { Quorum }
 import ../../src/chairing
 import ../../src/drafts { ShownDraft }
 import ./closing_time_dialog { ClosingTimeDialog }
@@ -38,6 +39,7 @@ view NextSteps(draft: ShownDraft) {
         :as_listed => "The tiebreak will favor the options in this order."
       }
     </p>
+    if draft.paper.quorum is some(quorum) { <RollPreview quorum={quorum}/> }
     <p>"Read it over first. Once voting opens, the poll can't be edited or deleted."</p>
     <div class="row">
       <button class="primary" on.click={@is_opening = true}>"Open voting"</button>
@@ -60,11 +62,24 @@ view NextSteps(draft: ShownDraft) {
       heading="How long is voting open?"
       accept="Open the poll"
       current={none}
+      is_formal={draft.paper.is_formal()}
       on.choose={
         await Server.chairing.open(@decision.seen, value)
         router.replace("/polls/{draft.id}")
       }
       on.close={@is_opening = false}
     />
+  }
+}
+
+view RollPreview(quorum: Quorum) {
+  live roll_size = Server.drafts.roll_size()
+
+  if @roll_size is some(roll_size) {
+    needed = turnout.ballots_needed(quorum, roll_size)
+    <p>"If it opened now, it would have a roll of {roll_size}, and need {needed} ballots."</p>
+    if roll_size < needed {
+      <p class="alert warning">"That roll is too small for the quorum, so it can't open yet."</p>
+    }
   }
 }

@@ -5,7 +5,10 @@ import ../../share/paper { Option, Paper }
 pub view PaperHeading(asking: Paper, children: view()) {
   <title>{asking.question}</title>
   <div class="paper-heading">
-    <p class="row muted standing">children()</p>
+    <p class="row muted standing">
+      if asking.is_formal() { <span class="badge primary">"Formal vote"</span> }
+      children()
+    </p>
     <h1>{asking.question}</h1>
     if not asking.details.is_blank() { <p class="lead">{asking.details}</p> }
   </div>

@@ -116,6 +116,7 @@ pub view ChairCard(poll: ShownPoll) {
       heading="When should it close?"
       accept="Save"
       current={poll.closes_at}
+      is_formal={poll.paper.is_formal()}
       on.choose={
         await Server.chairing.set_closing_time(poll.id, @decision.seen, value)
         @is_choosing_time = false
