@@ -74,6 +74,8 @@ pub data OpenEntry {
   ballot_count: Int,
   closes_at: Moment?,
   has_my_ballot: Bool,
+  is_formal: Bool,
+  may_vote: Bool,
 }
 
 // `no_winner` is for a poll with no ballots that an earlier release counted.
@@ -85,6 +87,7 @@ pub data ClosedEntry {
   ballot_count: Int,
   closed_at: Moment,
   ending: Ending,
+  is_formal: Bool,
 }
 
 pub data Overview { open: List<OpenEntry> = [], closed: List<ClosedEntry> = [] }
@@ -128,6 +131,8 @@ fn open_entry(db: State, user: User, id: Str, poll: Poll) -> OpenEntry {
     ballot_count: db.ballot_count(id),
     closes_at: poll.closes_at,
     has_my_ballot: db.own_ballot(user, id) is not none,
+    is_formal: poll.paper.is_formal(),
+    may_vote: not db.is_left_off(id, user.id),
   }
 }
 
@@ -141,5 +146,12 @@ fn closed_entry(db: State, id: Str, poll: Poll) -> ClosedEntry? {
     some(winner) => :won_by(poll.paper.options[winner].name)
   }
 
-  ClosedEntry { id, question: poll.paper.question, ballot_count, closed_at, ending }
+  ClosedEntry {
+    id,
+    question: poll.paper.question,
+    ballot_count,
+    closed_at,
+    ending,
+    is_formal: poll.paper.is_formal(),
+  }
 }

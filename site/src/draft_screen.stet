@@ -7,7 +7,7 @@ import ../../src/chairing
 import ../../src/drafts { ShownDraft }
 import ./closing_time_dialog { ClosingTimeDialog }
 import ./layout { Layout }
-import ./paper_views { OptionLabel, PaperHeading }
+import ./paper_views { OptionsCard, PaperHeading }
 
 view DraftScreen(id: Text) at "/drafts/{id}" in Layout {
   live draft = await Server.drafts.one(id)
@@ -17,12 +17,7 @@ view DraftScreen(id: Text) at "/drafts/{id}" in Layout {
     <span>"Only chairs can see this"</span>
   </PaperHeading>
   <div class="with-aside">
-    <section class="card stack">
-      <h2>"Options"</h2>
-      <ul class="list">
-        for option in @draft.paper.options { <li><OptionLabel option={option}/></li> }
-      </ul>
-    </section>
+    <OptionsCard options={@draft.paper.options}/>
     <NextSteps draft={@draft}/>
   </div>
 }

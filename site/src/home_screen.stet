@@ -7,6 +7,7 @@ import ../../src/drafts
 import ../../src/people
 import ../../src/polls { ClosedEntry, OpenEntry }
 import ./layout { Layout }
+import ./paper_views { FormalBadge }
 
 view HomeScreen() at "/" in Layout {
   live me = await Server.account.me()
@@ -66,13 +67,16 @@ view OpenTile(entry: OpenEntry) {
   <a class="card tile open" href="/polls/{entry.id}">
     <h3>{entry.question}</h3>
     <small class="muted">
+      if entry.is_formal { <FormalBadge/> " " }
       "{entry.option_count} options · {entry.ballot_count.with_noun("ballot", "ballots")}"
       if entry.closes_at is some(deadline) { " · closes " <RelativeTime at={deadline}/> }
     </small>
     if entry.has_my_ballot {
       <p class="success"><Icon name={icons.circle_check}/>"You've voted"</p>
-    } else {
+    } else if entry.may_vote {
       <p class="primary"><Icon name={icons.vote}/>"Vote now"</p>
+    } else {
+      <p class="muted">"You aren't on its roll"</p>
     }
   </a>
 }
@@ -81,6 +85,7 @@ view ClosedTile(entry: ClosedEntry) {
   <a class="card tile" href="/polls/{entry.id}">
     <h3>{entry.question}</h3>
     <small class="muted">
+      if entry.is_formal { <FormalBadge/> " " }
       "{locale.moment_date(entry.closed_at)} · {entry.ballot_count.with_noun("ballot", "ballots")}"
     </small>
     match entry.ending {
@@ -101,6 +106,7 @@ view Drafts() {
         <a class="card tile draft" href="/drafts/{draft.id}">
           <h3>{draft.paper.question}</h3>
           <small class="muted">
+            if draft.paper.is_formal() { <FormalBadge/> " " }
             "{draft.paper.options.size} options · only chairs can see this"
           </small>
         </a>

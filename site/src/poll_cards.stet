@@ -4,25 +4,48 @@ import router
 import widgets/dialog
 import ../../share/paper { max_options }
 import ../../share/ranking { Place, Ranking }
-import ../../share/turnout { min_ballots }
+import ../../share/turnout { EarlyClosing }
 import ../../share/victories { TiebreakRule }
 import ../../src/chairing
 import ../../src/drafts
-import ../../src/polls { ShownPoll }
+import ../../src/polls { ShownPoll, ShownRoll }
 import ../../src/voting { OwnBallot }
 import ./closing_time_dialog { ClosingTimeDialog }
 
-pub view TurnoutCard(ballot_count: Int, member_count: Int) {
+pub view TurnoutCard(poll: ShownPoll, member_count: Int) {
   <section class="card stack turnout">
-    <h2>"{ballot_count.with_noun("ballot", "ballots")} so far"</h2>
-    <progress aria-label="Turnout" value={ballot_count} max={member_count}></progress>
+    <h2>"{poll.ballot_count.with_noun("ballot", "ballots")} so far"</h2>
+    <progress
+      aria-label="Turnout"
+      value={poll.ballot_count}
+      max={poll.roll?.size else member_count}
+    ></progress>
     <small class="muted">
-      "The club has {member_count.with_noun("member", "members")}. Nobody sees who has voted, and there are no totals until the poll closes."
+      match poll.roll {
+        some(roll) => "{describe_roll(roll)}"
+        none => "The club has {member_count.with_noun("member", "members")}."
+      }
+      " Nobody sees who has voted, and there are no totals until the poll closes."
     </small>
     <small class="muted">
-      "It needs {min_ballots} ballots to be counted. The totals are then published, which can hint at how people voted if few vote or all agree."
+      "It needs {poll.ballots_needed} ballots to be counted. The totals are then published, which can hint at how people voted if few vote or all agree."
     </small>
   </section>
+}
+
+// A formal vote's turnout, once it has closed.
+pub view RollCard(poll: ShownPoll, roll: ShownRoll) {
+  <section class="card stack turnout">
+    <h2>"Turnout"</h2>
+    <small class="muted">
+      "It had {poll.ballot_count.with_noun("ballot", "ballots")}, and needed {poll.ballots_needed}. {describe_roll(roll)}"
+    </small>
+  </section>
+}
+
+fn describe_roll(roll: ShownRoll) -> Text {
+  own_place: Str = if roll.has_me { "you're on it" } else { "you aren't on it" }
+  "The roll has {roll.size} people, and {own_place}."
 }
 
 pub view TiebreakCard(poll: ShownPoll) {
@@ -95,9 +118,10 @@ pub view ChairCard(poll: ShownPoll) {
     <div class="row">
       <button on.click={@is_choosing_time = true}>"Set closing time"</button>
       <button
+        disabled={if_closed_now(poll) is :refused}
         on.click={
-          warning = closing_warning(poll.ballot_count)
-          may_end_undecided = not turnout.is_enough(poll.ballot_count)
+          warning = closing_warning(poll)
+          may_end_undecided = if_closed_now(poll) is :undecided
           if await dialog.confirm(
             "Close this poll for good?",
             detail: warning,
@@ -110,6 +134,7 @@ pub view ChairCard(poll: ShownPoll) {
         "Close now"
       </button>
     </div>
+    if if_closed_now(poll) is :refused { <small class="muted">{turnout.why_it_stays_open}</small> }
   </section>
   if @is_choosing_time {
     <ClosingTimeDialog
@@ -126,12 +151,16 @@ pub view ChairCard(poll: ShownPoll) {
   }
 }
 
-fn closing_warning(ballot_count: Int) -> Text {
-  so_far: Text = "{ballot_count.with_noun("ballot is", "ballots are")} in."
-  if turnout.is_enough(ballot_count) {
+fn if_closed_now(poll: ShownPoll) -> EarlyClosing {
+  turnout.early_closing(poll.ballot_count, poll.ballots_needed, poll.roll?.size)
+}
+
+fn closing_warning(poll: ShownPoll) -> Text {
+  so_far: Text = "{poll.ballot_count.with_noun("ballot is", "ballots are")} in."
+  if if_closed_now(poll) is :counted {
     "{so_far} No more will be accepted, and every member will see the result."
   } else {
-    "{so_far} With fewer than {min_ballots}, the poll will end undecided, with no winner or totals."
+    "{so_far} With fewer than {poll.ballots_needed}, the poll will end undecided, with no winner or totals."
   }
 }
 

@@ -2,14 +2,15 @@
 import locale
 import widgets/relative_time { RelativeTime }
 import ../../share/ranked_pairs { Outcome }
-import ../../share/turnout { min_ballots }
 import ../../src/account
 import ../../src/polls { ShownPoll }
 import ../../src/voting { OwnBallot }
 import ./ballot_card { BallotCard }
 import ./layout { Layout }
-import ./paper_views { PaperHeading }
-import ./poll_cards { AskAgainButton, ChairCard, ClosedBallotCard, TiebreakCard, TurnoutCard }
+import ./paper_views { OptionsCard, PaperHeading }
+import ./poll_cards {
+  AskAgainButton, ChairCard, ClosedBallotCard, RollCard, TiebreakCard, TurnoutCard,
+}
 import ./result_view { ResultView }
 import ./tally { Tally }
 
@@ -26,9 +27,17 @@ view PollScreen(id: Text) at "/polls/{id}" in Layout {
     </ClosedPoll>
   } else {
     <div class="with-aside">
-      <BallotCard poll={@poll} vote={@vote}/>
+      if @poll.roll?.has_me == false {
+        <OptionsCard options={@poll.paper.options}>
+          <p class="alert">
+            "You can't vote in this one. Its roll was fixed when voting opened, and has only those who were in the club then."
+          </p>
+        </OptionsCard>
+      } else {
+        <BallotCard poll={@poll} vote={@vote}/>
+      }
       <aside class="stack">
-        <TurnoutCard ballot_count={@poll.ballot_count} member_count={@member_count}/>
+        <TurnoutCard poll={@poll} member_count={@member_count}/>
         if @me.role is :chair { <ChairCard poll={@poll}/> }
         <TiebreakCard poll={@poll}/>
       </aside>
@@ -41,11 +50,10 @@ view ClosedPoll(poll: ShownPoll, outcome: Outcome?, ballot: OwnBallot?, children
 
   match outcome {
     none => <div class="with-aside">
-      <UndecidedCard ballot_count={poll.ballot_count}>children()</UndecidedCard>
-      <aside class="stack">
-        <ClosedBallotCard poll={poll} names={@names} ballot={ballot}/>
-        <TiebreakCard poll={poll}/>
-      </aside>
+      <UndecidedCard ballot_count={poll.ballot_count} needed={poll.ballots_needed}>
+        children()
+      </UndecidedCard>
+      <aside class="stack"><ClosedCards poll={poll} names={@names} ballot={ballot}/></aside>
     </div>
     some(_) if poll.ballot_count == 0 => <div class="card empty">
       <p>"Nobody voted, so there's no winner."</p> children()
@@ -53,18 +61,25 @@ view ClosedPoll(poll: ShownPoll, outcome: Outcome?, ballot: OwnBallot?, children
     some(counted) => <ResultView
       counted={Tally { names: @names, ballot_count: poll.ballot_count, outcome: counted }}
     >
-      <ClosedBallotCard poll={poll} names={@names} ballot={ballot}/>
-      <TiebreakCard poll={poll}/>
+      <ClosedCards poll={poll} names={@names} ballot={ballot}/>
       children()
     </ResultView>
   }
 }
 
-view UndecidedCard(ballot_count: Int, children: view()) {
+view ClosedCards(poll: ShownPoll, names: List<Text>, ballot: OwnBallot?) {
+  if poll.roll is some(roll) { <RollCard poll={poll} roll={roll}/> }
+  if poll.roll?.has_me != false {
+    <ClosedBallotCard poll={poll} names={names} ballot={ballot}/>
+  }
+  <TiebreakCard poll={poll}/>
+}
+
+view UndecidedCard(ballot_count: Int, needed: Int, children: view()) {
   <section class="card empty">
     <h2>"Undecided"</h2>
     <p>
-      "This poll closed with {ballot_count.with_noun("ballot", "ballots")}, and needed {min_ballots} to be counted. So it has no winner, and no totals are published."
+      "This poll closed with {ballot_count.with_noun("ballot", "ballots")}, and needed {needed} to be counted. So it has no winner, and no totals are published."
     </p>
     children()
   </section>
