@@ -79,12 +79,20 @@ pub spec fn State.keeps_other_ballots(self, before: State, poll_id: Str, voter: 
   @ballots.differs_only_at(before.ballots, (poll_id, voter))
 }
 
-// The two agree on all that `viewer` may know. That leaves who else voted, and how.
+// The two agree on all that `viewer` may know. That leaves who else is on a roll, who else voted,
+// and how.
 pub spec fn State.differs_only_in_secrets(self, other: State, viewer: Str) -> Bool {
-  identical(self, State { ..other, ballots: @ballots, ballot_revisions: @ballot_revisions })
+  identical(self, State {
+    ..other,
+    ballots: @ballots,
+    ballot_revisions: @ballot_revisions,
+    rolls: @rolls,
+  })
     and every poll_id: Text {
       @ballots.count_in(:under(poll_id)) == other.ballots.count_in(:under(poll_id))
         and identical(@ballots.row((poll_id, viewer)), other.ballots.row((poll_id, viewer)))
         and @saved_revision(poll_id, viewer) == other.saved_revision(poll_id, viewer)
+        and @rolls.count_in(:under(poll_id)) == other.rolls.count_in(:under(poll_id))
+        and @rolls.row((poll_id, viewer)) == other.rolls.row((poll_id, viewer))
     }
 }

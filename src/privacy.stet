@@ -1,8 +1,10 @@
-// Proves that no reply gives away another person's ballot, or whether they voted. Each proof makes
-// one call in two States that differ only in those secrets. Nothing calls this code, so add to it
-// when you add an export that reaches ballot_box.stet.
+// Proves that no reply or mail gives away another person's ballot, whether they voted or whether
+// they're on a roll. Each proof makes one call in two States that differ only in those secrets.
+// Nothing calls this code, so add to it when you add an export that reaches ballot_box.stet or
+// roll_book.stet.
 import calls { Seen }
 import server/backend { Staff, Tx, User }
+import ../share/ranked_pairs
 import ../share/ranking { Ranking, have_same_totals }
 import ../share/victories
 import ./account
@@ -11,6 +13,7 @@ import ./closing
 import ./drafts
 import ./polls
 import ./state { State }
+import ./vote_mail { Occasion }
 import ./voting { OwnVote }
 
 // A refusal could give a secret away too, so those are compared as well.
@@ -54,6 +57,20 @@ pub fn overview_keeps_secrets(one: State, other: State, user: User) -> ProofOnly
   claim result
 
   replies_agree(one, other, db => polls.overview(user, db))
+}
+
+pub fn mail_keeps_secrets(
+  one: State,
+  other: State,
+  viewer: Text,
+  id: Text,
+  occasion: Occasion,
+  now: Moment,
+) -> ProofOnly<Bool> fails nothing {
+  proved require one.differs_only_in_secrets(other, viewer)
+  claim result
+
+  replies_agree(one, other, db => vote_mail.bulletin(db, id, occasion, now))
 }
 
 pub type BallotChange = cast(Ranking) | withdraw
@@ -110,10 +127,25 @@ pub fn closing_reveals_only_totals(
       poll.tiebreak,
       poll.tiebreak_rule,
     )
+    prove if ranked_pairs.count(one.rankings_in(id), poll.tiebreak, poll.tiebreak_rule) returns ours
+        and ranked_pairs.count(
+          other.rankings_in(id),
+          poll.tiebreak,
+          poll.tiebreak_rule,
+        ) returns theirs {
+      identical(ours, theirs)
+    }
   }
 
+  prove one.ballots_needed(id) == other.ballots_needed(id)
   first = reply(() => chairing.close(staff, edit one, edit tx, id, may_end_undecided))
   second = reply(() => chairing.close(staff, edit other, edit tx, id, may_end_undecided))
+  prove (first is :answered(_)) == (second is :answered(_))
+  prove identical(one.polls, other.polls)
+  prove identical(one.results.row(id)?.outcome, other.results.row(id)?.outcome)
+  prove identical(one.results, other.results)
+  prove one.differs_only_in_secrets(other, viewer)
+  prove identical(first, second)
   proof_only(identical(first, second) and one.differs_only_in_secrets(other, viewer))
 }
 

@@ -33,6 +33,15 @@ pub fn announce(db: State, edit tx: Tx, poll_id: Str, occasion: Occasion) {
 
 // What a mail would say if it went now. Once the vote has closed, only the record has any news.
 pub fn bulletin(db: State, poll_id: Str, occasion: Occasion, now: Moment) -> Bulletin? {
+  // Nobody is called to a vote that has closed, or given a time or a result that isn't the page's.
+  claim match result?.news {
+    some(:opened(closes_at)) | some(:rescheduled(closes_at)) =>
+      db.is_open(poll_id, now) and db.polls.row(poll_id)?.closes_at == closes_at
+    some(:closed(minutes)) =>
+      db.results.row(poll_id) is some(saved) and minutes.order == saved.outcome?.order
+    none => true
+  }
+
   poll = try db.polls.get(poll_id)
   news: News = match occasion {
     :closing => :closed(try minutes_of(db, poll_id, poll))
