@@ -1,11 +1,12 @@
 import calls { Edit, Seen }
 import server/access_test { Customer }
-import server/scenarios { TestClient, anonymous, wait }
+import server/scenarios { Reply, TestClient, anonymous, wait }
 import server/two_worlds
 import ../share/paper { paper_of }
 import ./account { joined, signed_in }
 import ./chairing { open_poll }
-import ./drafts { add_draft, outing }
+import ./club { formal, friday_noon }
+import ./drafts { ShownDraft, add_draft, outing }
 import ./main { play }
 import ./people { as_of_now, invited }
 import ./voting { add_indifferent_voters, casting, take_back, vote }
@@ -114,6 +115,23 @@ test "nobody can tell who voted, or whose ballot was whose, even after the count
   })
 }
 
+test "a member can't tell who else is on a roll" with scenarios {
+  set_time_limit(5m)
+  two_worlds.run(play, worlds => {
+    (chair, (ann, ann_id), (_, bo_id), (cy, _)) =
+      (signed_in("chair"), invited("ann"), invited("bo"), invited("cy"))
+    draft = add_draft(chair, formal())
+    _ = worlds.secretly_either(
+      owner: ann,
+      outsiders: [copy cy],
+      () => open_without(chair, draft, ann_id),
+      () => open_without(chair, draft, bo_id),
+    )
+    vote(cy, draft.id, "A")
+    try_each_write(chair, cy)
+  })
+}
+
 test "a member can't tell what a draft says" with scenarios {
   set_time_limit(5m)
   two_worlds.run(play, worlds => {
@@ -129,6 +147,13 @@ test "a member can't tell what a draft says" with scenarios {
 }
 
 // ## Helpers
+
+// The member is left off the roll, but is back in the club afterward.
+fn open_without(chair: TestClient, draft: ShownDraft, member_id: Str) -> Reply {
+  chair.send(Server.people.set_role(as_of_now(chair), member_id, :waiting))
+  chair.send(Server.chairing.open(Seen.of(draft), friday_noon))
+  chair.post_call(Server.people.let_in(as_of_now(chair), member_id))
+}
 
 // These take what a page has seen, which two_worlds can't make up.
 fn try_each_write(chair: TestClient, outsider: TestClient) {
@@ -149,6 +174,7 @@ fn set_up_users(name: Str) -> Customer {
   expect signed_out.post("/_calls/sign_out", "").status() == 204
   ((member, _), (leaver, leaver_id)) = (invited(name), invited("left-{name}", :chair))
   _ = add_draft(chair, paper_of("A draft about {name}", ["Yes", "No"]))
+  _ = add_draft(chair, formal())
   vote(member, open_poll(chair, outing(), Clock.now() + 240h), "B A")
   Customer {
     people: [member],

@@ -62,13 +62,32 @@ test "late mail gives the current closing time, and skips someone who was disabl
   })
 }
 
+test "mail waits while the server runs with no mail set up" {
+  play(() => {
+    club = Club()
+    id = club.open_vote()
+    wait(5s)
+    since = checkpoint()
+    start(["MAIL_FROM="])
+    club.chair.send(Server.chairing.close(id, may_end_undecided: true))
+    wait(1m)
+    start(["MAIL_FROM=app@example.com"])
+    expect mailed_to(since).contains("This formal vote has closed.")
+  })
+}
+
 test "if the relay refuses one address for good, the others get their mail" {
   play(() => {
     (club, since) = (Club(), checkpoint())
     set_peer_behavior("smtp", Behavior { response: :status(550), path: "bo@example.com" })
     _ = club.open_vote()
+    wait(5s)
+    others = the_roll.filter(name => name != "bo")
+    expect recipients(since) == others
+
+    set_peer_behavior("smtp", Behavior { path: "bo@example.com" }, optional: true)
     wait(30m)
-    expect recipients(since) == the_roll.filter(name => name != "bo")
+    expect recipients(since) == others  // Bo's isn't tried again.
   })
 }
 

@@ -4,10 +4,13 @@
 // - "Open with one" and "Closed with one" have Ann's ballot CAB, and "Closed with none" has none.
 // - "Open loop" and "Closed loop" have the ballots ACB, CBA and BAC.
 // - "Unopened" is a draft.
+import calls { Seen }
 import test_tabs { css }
 import server/scenarios { TestClient, anonymous, checkpoint, wait }
 import ./account { mailed_code, signed_in }
+import ./chairing
 import ./main { play_with_files }
+import ./people { invited }
 import ./polls
 import ./reset
 import ./voting { vote }
@@ -99,5 +102,22 @@ test "a published result keeps the old rule, and a saved draft opens with the ne
     tab.visit("/drafts/{chair.send(Server.drafts.list())[0].id}")
     for step in ["Open voting", "Open the poll"] { tab.click(step) }
     expect tab.has_text(css(".tiebreak"), new_rule)
+  })
+}
+
+test "a poll or a draft that was already saved isn't formal, and sends no mail" {
+  play_on_earlier_data(() => {
+    (chair, (hal, _)) = (returning("chair"), invited("hal"))
+    (draft, since) = (chair.send(Server.drafts.list())[0], checkpoint())
+    chair.send(Server.chairing.open(Seen.of(draft), none))
+    for id in [draft.id, id_of(chair, "Open loop")] {
+      vote(hal, id, "A")
+      chair.send(Server.chairing.close(id, may_end_undecided: true))
+      shown = hal.send(Server.polls.one(id))
+      expect shown.roll is none and shown.ballots_needed == 3
+    }
+
+    wait(1m)
+    expect since.outgoing_calls("MAIL").is_empty()
   })
 }

@@ -1,6 +1,7 @@
 import server/scenarios { Checkpoint, checkpoint, kill, start, wait }
+import ../share/paper { Paper }
 import ./chairing { open_poll, rescheduling }
-import ./club { Club, friday_noon }
+import ./club { Club, formal, friday_noon }
 import ./drafts { a_b_or_c }
 import ./main { play }
 import ./people { Step, invited }
@@ -125,5 +126,16 @@ test "with no mail set up, only an ordinary poll opens" {
     expect club.open_vote() fails e
       and e.message == "A formal vote needs notice by mail, and this site can't send email yet."
     expect open_poll(club.chair, a_b_or_c()) succeeds
+  })
+}
+
+test "a notice reaches an address that isn't ASCII, whatever is in the question" {
+  play(() => {
+    club = Club()
+    club.manage("zoë", :invite)
+    wait(5s)
+    since = checkpoint()
+    _ = open_poll(club.chair, Paper { ..formal(), question: "Café\r\nor\u{0}pub?" }, friday_noon)
+    expect mailed_to(since, the_roll + ["zoë"]).starts_with("Question: Café or pub?\n")
   })
 }
