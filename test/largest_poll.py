@@ -1,15 +1,22 @@
 #!/usr/bin/env python3
-"""Runs the largest paper through the built server, and reads its result after a restart."""
+"""Runs the largest paper through the built server, and reads its result after a restart.
+
+It then runs it as a formal vote, with a real mail relay.
+"""
 import contextlib
+import datetime
 import json
 import os
 import re
+import socketserver
 import subprocess
 import tempfile
+import threading
 import time
 import urllib.error
 import urllib.request
 import uuid
+from email import message_from_bytes, policy
 
 URL = os.environ["URL"].rstrip("/")
 LOGIN = {"email": "chair@example.com", "password": "a-long-test-password"}
@@ -45,8 +52,9 @@ def mailed_code(log, email):
 
 
 @contextlib.contextmanager
-def server(data, log):
-    settings = {"DATA": data, "SMTP": "log", "ADMIN_EMAIL": LOGIN["email"], "ADMIN_PASSWORD": LOGIN["password"]}
+def server(data, log, smtp="log"):
+    settings = {"DATA": data, "SMTP": smtp, "ADMIN_EMAIL": LOGIN["email"], "ADMIN_PASSWORD": LOGIN["password"]}
+    settings |= {"MAIL_FROM": "app@example.com", "SITE_URL": URL}
     process = subprocess.Popen([os.environ["PROGRAM"]], env=os.environ | settings, stderr=log)
     try:
         wait_until_up()
@@ -54,6 +62,64 @@ def server(data, log):
     finally:
         process.kill()
         process.wait()
+
+
+class Relay(socketserver.StreamRequestHandler):
+    """Takes every mail, but keeps Cy's waiting before its text is sent, which a scene's relay can't do."""
+
+    mails = []
+    is_holding, may_go_on = threading.Event(), threading.Event()
+
+    def handle(self):
+        self.wfile.write(b"220 ready\r\n")
+        for command in self.rfile:
+            if b"<cy@" in command:
+                self.is_holding.set()
+                self.may_go_on.wait(30)
+            if command == b"DATA\r\n" and not self.take_mail():
+                return
+            self.wfile.write(b"250 ok\r\n")
+
+    def take_mail(self):
+        self.wfile.write(b"354 go on\r\n")
+        text = b""
+        for line in self.rfile:
+            if line == b".\r\n":
+                self.mails.append(message_from_bytes(text, policy=policy.default))
+                return True
+            text += line.removeprefix(b".")
+        return False
+
+
+@contextlib.contextmanager
+def relay():
+    with socketserver.ThreadingTCPServer(("127.0.0.1", 0), Relay) as listener:
+        threading.Thread(target=listener.serve_forever, daemon=True).start()
+        yield f"127.0.0.1:{listener.server_address[1]}"
+        listener.shutdown()
+
+
+def wait_for_mails(count):
+    for _ in range(600):
+        if len(Relay.mails) >= count:
+            return
+        time.sleep(0.1)
+    raise SystemExit(f"Only {len(Relay.mails)} of {count} mails came.")
+
+
+def vote_in_reverse(voters, poll_id):
+    for email in voters:
+        call("account/sign_in", email=email, password=LOGIN["password"])
+        own_vote = call("voting/mine", poll_id=poll_id)
+        call("voting/cast", poll_id=poll_id, replacing=own_vote, places=list(range(OPTION_COUNT, 0, -1)))
+
+
+def open_formal_vote():
+    formal = paper | {"quorum": {"percent": 75}}
+    vote_id = call("drafts/add", paper=formal)
+    tomorrow = datetime.datetime.now(datetime.timezone.utc) + datetime.timedelta(days=1)
+    call("chairing/open", seen={"id": vote_id, "paper": formal}, closes_at=tomorrow.isoformat())
+    return vote_id
 
 
 # Every text is as long as it may be, in characters of four bytes.
@@ -73,15 +139,35 @@ with tempfile.TemporaryDirectory() as data, tempfile.NamedTemporaryFile() as log
         for email in invitees:
             call("people/invite", as_of=call("people/list")["revision"], name="A voter", email=email, role="member")
             call("reset/set_password", code=mailed_code(log, email), password=LOGIN["password"])
-        for email in invitees + [LOGIN["email"]]:
-            call("account/sign_in", email=email, password=LOGIN["password"])
-            own_vote = call("voting/mine", poll_id=poll_id)
-            call("voting/cast", poll_id=poll_id, replacing=own_vote, places=list(range(OPTION_COUNT, 0, -1)))
+        call("people/invite", as_of=call("people/list")["revision"], name="Cy", email="cy@example.com", role="member")
+        mailed_code(log, "cy@example.com")
+        voters = invitees + [LOGIN["email"]]
+        vote_in_reverse(voters, poll_id)
         call("chairing/close", id=poll_id, may_end_undecided=False)
 
     with server(data, log):
         poll = call("polls/one", id=poll_id)
 
+    with relay() as smtp, server(data, log, smtp):
+        # Cy is disabled while their notice is on its way, so it mustn't arrive.
+        open_formal_vote()
+        assert Relay.is_holding.wait(30)
+        roster = call("people/list")
+        call("people/set_disabled", as_of=roster["revision"], id=roster["people"][-1]["id"], is_disabled=True)
+        Relay.may_go_on.set()
+
+        vote_id = open_formal_vote()
+        wait_for_mails(6)
+        vote_in_reverse(voters, vote_id)
+        call("chairing/close", id=vote_id, may_end_undecided=False)
+        wait_for_mails(9)
+
 assert poll["paper"] == paper
 assert poll["result"]["outcome"]["order"] == list(reversed(range(OPTION_COUNT)))
 assert len(poll["result"]["outcome"]["steps"]) == 435
+
+assert sorted(mail["to"] for mail in Relay.mails) == sorted(voters * 3)
+final_order = [f"{place}. {option['name']}" for place, option in enumerate(reversed(paper["options"]), 1)]
+for record in Relay.mails[6:]:
+    assert record["subject"] == f"Record of a formal vote: {paper['question']}"
+    assert [line for line in record.get_content().splitlines() if line[:1].isdigit()] == final_order
