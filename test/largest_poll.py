@@ -71,6 +71,10 @@ class Relay(socketserver.StreamRequestHandler):
     is_holding, may_go_on = threading.Event(), threading.Event()
 
     def handle(self):
+        with contextlib.suppress(ConnectionError):  # The server may hang up without reading the last reply.
+            self.converse()
+
+    def converse(self):
         self.wfile.write(b"220 ready\r\n")
         for command in self.rfile:
             if b"<cy@" in command:
