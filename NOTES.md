@@ -77,5 +77,5 @@ There are none.
 - Someone on the roll who is disabled and enabled again can vote. A mail that was tried while they were disabled is never sent.
 - Times in mail are in UTC.
 - Each move of a closing time sends its own mail, so several that were held up all give the same, current time.
-- Mail is tried for as long as the relay is down, at least every ten minutes. One that the relay refuses for good is logged and not tried again, and the chair isn't told.
+- Mail is tried for as long as the relay is down, and may take ten minutes or so to go once it's back. One that the relay refuses for good is logged and not tried again, and the chair isn't told.
 - `SMTP=log` counts as having mail set up.
