@@ -137,12 +137,16 @@ pub fn closing_reveals_only_totals(
     }
   }
 
+  prove one.roll_size(id) == other.roll_size(id)
+  prove one.ballot_count(id) == other.ballot_count(id)
   prove one.ballots_needed(id) == other.ballots_needed(id)
   first = reply(() => chairing.close(staff, edit one, edit tx, id, may_end_undecided))
+  prove tx.now == old tx.now and tx.role == old tx.role
   second = reply(() => chairing.close(staff, edit other, edit tx, id, may_end_undecided))
   prove (first is :answered(_)) == (second is :answered(_))
   prove identical(one.polls, other.polls)
   prove identical(one.results.row(id)?.outcome, other.results.row(id)?.outcome)
+  prove identical(one.results.row(id), other.results.row(id))
   prove identical(one.results, other.results)
   prove one.differs_only_in_secrets(other, viewer)
   prove identical(first, second)
