@@ -1,7 +1,8 @@
 # Notes
 
 ## Open questions
-There are none.
+- **Is a range good enough for a reminder's figure, when someone on the roll has left the club?** The ticket asks for the number who are really being mailed. But a chair could disable Dee, send a reminder, and tell from that number and the turnout whether she had voted, which nobody may be shown. Being told that there's nobody to remind would give it away too. So just where the number would depend on whether such people voted, the page gives a range, as in "Reminded 3 to 4 people", and the reminder counts even if it may reach nobody. An exact figure there would mean giving up that rule.
+- **May a chair learn whether someone who has left the club is on a roll?** A reminder's figure can show that. We took it that they may, since the People screen already shows chairs who will be on a roll as it's fixed. Otherwise no club with a disabled account could have an exact figure.
 
 ## Rules that must always hold
 
@@ -43,6 +44,13 @@ There are none.
 - Mail reveals no more about anyone's ballot than the vote's page does.
 - A relay that's down never holds up opening, voting or closing, and the mail goes later. Late mail gives the current closing time, and once the vote has closed only the record goes.
 
+### Reminders
+- A reminder only goes to someone on the roll who has no ballot in, while the vote is open. That's judged as their mail goes, and the rules for mail above apply.
+- Only a chair can send one, only for an open formal vote, and never within 24 hours of that vote's last. Moving the closing time doesn't reset that.
+- One that's refused doesn't count, as when there's nobody to remind or no mail set up.
+- Only chairs are shown when the latest was sent, and to how many people. That's fixed when it's sent, and stays after closing.
+- The figure leaves out anyone who can't be mailed. Neither it nor a refusal depends on who has voted, beyond the turnout.
+
 ### The count
 - An option that beats every other head to head always wins a poll that's counted.
 - Victories are taken from strongest to weakest, and equal ones in the order that the tiebreak gives.
@@ -79,3 +87,9 @@ There are none.
 - Each move of a closing time sends its own mail, so several that were held up all give the same, current time.
 - Mail is tried for as long as the relay is down, and may take ten minutes or so to go once it's back. One that the relay refuses for good is logged and not tried again, and the chair isn't told.
 - `SMTP=log` counts as having mail set up.
+- A reminder gives the question, the closing time, the ballots needed and a link, in the same words for everyone.
+- A reminder's figure is a range if it's open to doubt how many of the ballots are from people who are now disabled or waiting. So it's exact if there are none of those on the roll, if nobody has voted, or if everyone who could have has. Someone who never accepted their invitation can't have voted, and raises no doubt.
+- A reminder's figure includes an address that the relay then refuses.
+- Someone who has a ballot in when their reminder is tried is never sent that one, even if they withdraw while the others' are held up.
+- Each reminder sends its own mail, so after an outage of over a day, two may arrive together.
+- A chair who isn't on the roll can send a reminder too.
