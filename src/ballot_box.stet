@@ -1,11 +1,18 @@
 // The only ways to the saved ballots. A ballot's key names its voter, so the table is private to
-// this module, and nothing here returns a key or lets its caller choose a voter.
+// this module, and nothing here returns a key. Only `has_ballot` lets its caller choose a voter.
 part of state
 
 pub fn State.ballot_count(self, poll_id: Str) -> Int {
   claim result == @ballots.count_in(:under(poll_id))
 
   @ballots.count_under(poll_id)
+}
+
+// A claim in main.stet lets only `vote_mail.bulletin_for` call this.
+pub fn State.has_ballot(self, poll_id: Str, voter: Str) -> Bool {
+  claim result == (@saved_ballot(poll_id, voter) is not none)
+
+  @ballots.has((poll_id, voter))
 }
 
 pub fn State.own_ballot(self, user: User, poll_id: Str) -> Ballot? {

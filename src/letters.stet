@@ -5,7 +5,12 @@ import zone
 import ../share/paper { Paper }
 
 pub data Bulletin { paper: Paper, roll_size: Int, ballots_needed: Int, news: News }
-pub type News = opened(closes_at: Moment) | rescheduled(closes_at: Moment) | closed(Minutes)
+
+pub type News =
+  | opened(closes_at: Moment)
+  | rescheduled(closes_at: Moment)
+  | still_open(closes_at: Moment)
+  | closed(Minutes)
 
 // There's no `order` if the vote ended undecided.
 pub data Minutes {
@@ -20,6 +25,7 @@ pub fn Bulletin.subject(self) -> Text {
   heading: Str = match @news {
     :opened(_) => "Notice of a formal vote"
     :rescheduled(_) => "New closing time"
+    :still_open(_) => "Reminder to vote"
     :closed(_) => "Record of a formal vote"
   }
 
@@ -31,6 +37,7 @@ pub fn Bulletin.body(self, link: Href) -> Text {
     :opened(closes_at) => @notice(closes_at)
     :rescheduled(closes_at) =>
       "This formal vote's closing time has changed.\n\nCloses: {in_utc(closes_at)}"
+    :still_open(closes_at) => @reminder(closes_at)
     :closed(minutes) => @record(minutes)
   }
 
@@ -47,6 +54,15 @@ fn Bulletin.notice(self, closes_at: Moment) -> Text {
 
     Closes: {in_utc(closes_at)}
     On the roll: {@roll_size}
+    Ballots needed: {@ballots_needed}
+    """
+}
+
+fn Bulletin.reminder(self, closes_at: Moment) -> Text {
+  """
+    This formal vote is still open, and you have no ballot in.
+
+    Closes: {in_utc(closes_at)}
     Ballots needed: {@ballots_needed}
     """
 }

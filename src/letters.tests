@@ -41,6 +41,23 @@ test "a notice has the question, the options, the closing time and the ballots n
     """
 }
 
+test "a reminder has the question, the closing time and the ballots needed" {
+  reminder = bulletin_of(:still_open(friday_noon))
+  expect reminder.subject() == "Reminder to vote: Which?"
+  expect reminder.body(link) == """
+    Question: Which?
+
+    This formal vote is still open, and you have no ballot in.
+
+    Closes: Friday, March 5, 2027, 12:00 UTC
+    Ballots needed: 4
+
+    The vote's page:
+    https://app.example/polls/1
+
+    """
+}
+
 test "a record has all that the minutes need" {
   record = bulletin_of(:closed(on_time()))
   expect record.subject() == "Record of a formal vote: Which?"

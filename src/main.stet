@@ -36,6 +36,10 @@ claim never uses closing.close except [chairing.close, closing.close_polls_when_
 // A roll is only listed to address its mail.
 claim never uses state.State.roll_of except [vote_mail.announce]
 
+// Whether someone else has voted is only looked up as their mail goes, so no reply can show it.
+claim never uses state.State.has_ballot except [vote_mail.bulletin_for]
+claim never uses vote_mail.bulletin_for except [vote_mail.send_queued]
+
 // Otherwise a late request could undo a newer change to a person.
 claim never uses members.set_role except [people.change_person]
 claim never uses members.enable except [people.change_person]

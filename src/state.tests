@@ -36,7 +36,7 @@ fn ballot_of(owner: Str, text: Str) -> Private<Ballot> {
   Private(owner, Ballot { ranking: ranking_of(4, text), cast_at: opened_at })
 }
 
-fn sample_state() -> State {
+pub fn sample_state() -> State {
   var sample = State { people_revision: 2 }
   sample.person_revisions.insert(dee, 1)
   sample.polls.insert("open", sample_poll())

@@ -11,7 +11,7 @@ import ./letters { Bulletin, Minutes, News }
 import ./mail_settings { Mailer }
 import ./state { Poll, State, database }
 
-pub type Occasion = opening | rescheduling | closing
+pub type Occasion = opening | rescheduling | closing | reminding
 pub Occasion is Json { is_saved = true }
 
 data Delivery { poll_id: Text, member_id: Text, occasion: Occasion }
@@ -37,7 +37,7 @@ pub fn announce(db: State, edit tx: Tx, poll_id: Str, occasion: Occasion) {
 pub fn bulletin(db: State, poll_id: Str, occasion: Occasion, now: Moment) -> Bulletin? {
   // Nobody is called to a vote that has closed, or given a time or a result that isn't the page's.
   claim match result?.news {
-    some(:opened(closes_at)) | some(:rescheduled(closes_at)) =>
+    some(:opened(closes_at)) | some(:rescheduled(closes_at)) | some(:still_open(closes_at)) =>
       db.is_open(poll_id, now) and db.polls.row(poll_id)?.closes_at == closes_at
     some(:closed(minutes)) =>
       db.results.row(poll_id) is some(saved) and minutes.order == saved.outcome?.order
@@ -50,6 +50,7 @@ pub fn bulletin(db: State, poll_id: Str, occasion: Occasion, now: Moment) -> Bul
     _ if not db.is_open(poll_id, now) => return none
     :opening => :opened(try poll.closes_at)
     :rescheduling => :rescheduled(try poll.closes_at)
+    :reminding => :still_open(try poll.closes_at)
   }
 
   Bulletin {
@@ -58,6 +59,28 @@ pub fn bulletin(db: State, poll_id: Str, occasion: Occasion, now: Moment) -> Bul
     ballots_needed: db.ballots_needed(poll_id),
     news,
   }
+}
+
+// What would go to this person now. Only a reminder depends on who they are.
+pub fn bulletin_for(
+  db: State,
+  member_id: Str,
+  poll_id: Str,
+  occasion: Occasion,
+  now: Moment,
+) -> Bulletin? {
+  spec is_yet_to_vote =
+    db.is_on_roll(poll_id, member_id) and db.saved_ballot(poll_id, member_id) is none
+  claim if result?.news is some(:still_open(_)) { is_yet_to_vote and db.is_open(poll_id, now) }
+  claim if is_yet_to_vote or occasion is not :reminding {
+    identical(result, bulletin(db, poll_id, occasion, now))
+  }
+
+  if occasion is :reminding {
+    if db.has_ballot(poll_id, member_id) or not db.is_on_roll(poll_id, member_id) { return none }
+  }
+
+  bulletin(db, poll_id, occasion, now)
 }
 
 fn minutes_of(db: State, poll_id: Str, poll: Poll) -> Minutes? {
@@ -112,6 +135,12 @@ fn letter_for(delivery: Delivery) -> Letter? {
   if not access.is_in_club(person) { return none }
   Letter {
     to: person.name,
-    bulletin: try bulletin(database.state(), delivery.poll_id, delivery.occasion, Clock.now()),
+    bulletin: try bulletin_for(
+      database.state(),
+      delivery.member_id,
+      delivery.poll_id,
+      delivery.occasion,
+      Clock.now(),
+    ),
   }
 }

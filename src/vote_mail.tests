@@ -5,6 +5,7 @@ import ./club { Club, formal, friday_noon }
 import ./drafts { a_b_or_c }
 import ./main { play }
 import ./people { Step, invited }
+import ./state { sample_state }
 
 with scenarios
 
@@ -138,4 +139,13 @@ test "a notice reaches an address that isn't ASCII, whatever is in the question"
     _ = open_poll(club.chair, Paper { ..formal(), question: "Café\r\nor\u{0}pub?" }, friday_noon)
     expect mailed_to(since, the_roll + ["zoë"]).starts_with("Question: Café or pub?\n")
   })
+}
+
+test "a reminder is only for someone on the roll with no ballot in, while the vote is open" {
+  (db, people) = (sample_state(), ["bo", "cy", "di", "ed", "ann", "stranger"])
+  (id, elapsed, expected): (Str, Duration, Str) =
+    each(("3 of 5", 1h - 1ms, "ed ann"), ("3 of 5", 1h, ""), ("5 of 5", 0h, ""), ("open", 0h, ""))
+  now = Moment.epoch() + elapsed
+  expect people.filter(name => bulletin_for(db, name, id, :reminding, now) is not none).join(" ")
+    == expected
 }
