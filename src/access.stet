@@ -3,8 +3,9 @@
 import calls
 import server/backend { Staff, Tx, User }
 import server/members
+import ../share/headcount { Census }
 import ./roles { Role }
-import ./state { Ballot, DraftPoll, Poll, State, database }
+import ./state { Ballot, DraftPoll, Poll, Reminder, State, database }
 
 // ## Drafts
 // The chairs share these, and only a chair's call has a `Staff`.
@@ -82,6 +83,22 @@ pub fn is_in_club(person: members.Member) -> Bool {
 // The ids of those who would be on the roll of a formal vote that opened now.
 pub fn roll_from(everyone: members.Members, _: Staff) -> List<Text> {
   everyone.list().items.filter(is_in_club).map(person => person.id)
+}
+
+// Someone whose invitation was withdrawn has no account, and never voted.
+pub fn census(db: State, everyone: members.Members, _: Staff, poll_id: Str) -> Census {
+  on_roll = everyone.list().items.filter(person => db.is_on_roll(poll_id, person.id))
+  Census {
+    active: on_roll.count(person => is_in_club(person) and not person.invited),
+    invited: on_roll.count(person => is_in_club(person) and person.invited),
+    departed: on_roll.count(person => not is_in_club(person) and not person.invited),
+  }
+}
+
+// ## Reminders
+
+pub fn latest_reminder(db: State, user: User, poll_id: Str) -> Reminder? {
+  if user.role >= Role.chair.rank() { db.reminders.get(poll_id) } else { none }
 }
 
 // ## Ballots

@@ -10,6 +10,7 @@ import ./drafts { ShownDraft, add_draft, outing }
 import ./main { play }
 import ./people { as_of_now, invited }
 import ./voting { add_indifferent_voters, casting, take_back, vote }
+import ./reminders
 
 // This fails if someone can use what's only for chairs, or see or change what's another's. It finds
 // each export by itself.
@@ -164,6 +165,7 @@ fn try_each_write(chair: TestClient, outsider: TestClient) {
   _ = outsider.post_call(Server.drafts.delete(Seen.of(spare)))
   _ = outsider.post_call(Server.chairing.open(Seen.of(draft), none))
   _ = outsider.post_call(Server.chairing.set_closing_time(id, Seen.of(0), none))
+  _ = outsider.post_call(Server.reminders.send(id))
   vote(outsider, id, "A")
   take_back(outsider, id)
 }
@@ -179,7 +181,9 @@ fn set_up_users(name: Str) -> Customer {
   Customer {
     people: [member],
     staff: [copy chair],
-    staff_only: ["/_calls/people/*", "/_calls/drafts/*", "/_calls/chairing/*"],
+    staff_only: [
+      "/_calls/people/*", "/_calls/drafts/*", "/_calls/chairing/*", "/_calls/reminders/*",
+    ],
     refused: [(signed_out, "/_calls/account/me"), (newcomer, only_for_members)],
     leavers: [
       (leaver, chair.new_call(Server.people.set_disabled(as_of_now(chair), leaver_id, true))),

@@ -1,5 +1,6 @@
 // What members read about the polls.
 import server/backend { User }
+import ../share/headcount { Headcount }
 import ../share/paper { Paper }
 import ../share/ranked_pairs { Outcome }
 import ../share/victories { TiebreakRule }
@@ -12,7 +13,10 @@ pub data ShownResult { closed_at: Moment, outcome: Outcome? }
 
 pub data ShownRoll { size: Int, has_me: Bool }
 
-// There's no `result` until it has closed, and only a formal vote has a `roll`.
+pub data ShownReminder { sent_at: Moment, reached: Headcount, next_at: Moment }
+
+// There's no `result` until it has closed, and only a formal vote has a `roll`. Only a chair is
+// sent its latest `reminder`.
 pub data ShownPoll {
   key id: Text,
   paper: Paper,
@@ -23,6 +27,7 @@ pub data ShownPoll {
   ballot_count: Int,
   ballots_needed: Int,
   roll: ShownRoll?,
+  reminder: ShownReminder?,
   result: ShownResult?,
 }
 
@@ -44,6 +49,12 @@ export query one(user: User, db: State, id: Text) -> ShownPoll {
     result.roll == ShownRoll { size: db.roll_size(id), has_me: db.is_on_roll(id, user.id) }
   }
 
+  claim if succeeds and user.role < Role.chair.rank() { result.reminder is none }
+  claim if succeeds and user.role >= Role.chair.rank() {
+    db.reminders.row(id)?.sent_at == result.reminder?.sent_at
+      and db.reminders.row(id)?.reached == result.reminder?.reached
+  }
+
   poll = access.poll(db, user, id)
   ShownPoll {
     id,
@@ -58,6 +69,8 @@ export query one(user: User, db: State, id: Text) -> ShownPoll {
       size: db.roll_size(id),
       has_me: db.is_on_roll(id, user.id),
     }),
+    reminder: access.latest_reminder(db, user, id)
+      .map(it => ShownReminder { sent_at: it.sent_at, reached: it.reached, next_at: it.next_at() }),
     result: db.results.get(id)
       .map(it => ShownResult { closed_at: it.closed_at, outcome: it.outcome }),
   }

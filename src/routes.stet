@@ -8,6 +8,7 @@ import ./closing
 import ./drafts
 import ./people
 import ./polls
+import ./reminders
 import ./reset
 import ./state { database }
 import ./vote_mail
@@ -27,6 +28,7 @@ pub fn add(edit router: backend.Router) {
   drafts.add_routes(edit router)
   people.add_routes(edit router)
   polls.add_routes(edit router)
+  reminders.add_routes(edit router)
   reset.add_routes(edit router)
   voting.add_routes(edit router)
   backend.add_sign_out(edit router, database)

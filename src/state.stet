@@ -8,6 +8,7 @@ import server/members
 import server/private_rows { Private }
 import server/saved_state
 import server/store
+import ../share/headcount { Headcount }
 import ../share/paper { Paper }
 import ../share/ranked_pairs { Outcome }
 import ../share/ranking { Ranking }
@@ -50,6 +51,11 @@ pub data PollResult {
   is_early: Bool = false,  // It closed before a closing time. Earlier releases didn't save this.
 }
 
+pub data Reminder { sent_at: Moment, reached: Headcount }
+
+// When its vote can have another.
+pub fn Reminder.next_at(self) -> Moment { @sent_at + 24h }
+
 // This stands for a person even when they have no account, as after an invitation is withdrawn.
 pub type AddressHash = [u8; 32]
 
@@ -70,6 +76,8 @@ pub type State {
 
   // Who may vote in each formal vote, by poll and member. Other modules use roll_book.stet.
   rolls: store.Table<(Text, Text), ()> = store.Table(),
+
+  pub reminders: store.Table<Text, Reminder> = store.Table(),  // each vote's latest, by poll id
 }
 
 pub State is store.Tables
@@ -117,6 +125,7 @@ pub State is saved_state.Stored {
       people_revision,
       person_revisions,
       rolls,
+      reminders,
     } = after
 
     is_chair = tx.role >= Role.chair.rank()
@@ -240,6 +249,23 @@ pub State is saved_state.Stored {
       waits_for_roll,
     )
     proved require kept_waiting
+
+    only_chairs_remind = reminders.all_changes(before.reminders, (id, _, _) => {
+      is_chair and polls.get(id)?.paper.quorum is not none and before.is_open(id, tx.now)
+    })
+
+    kept_reminding = tx.keeps_rule(
+      "only a chair sends a reminder, and only for an open formal vote",
+      only_chairs_remind,
+    )
+    proved require kept_reminding
+
+    is_spaced_out = reminders.all_changes(before.reminders, (_, earlier, later) => {
+      later?.sent_at == tx.now and not (earlier is some(last) and tx.now < last.sent_at + 24h)
+    })
+
+    kept_spacing = tx.keeps_rule("a vote's reminders are at least 24 hours apart", is_spaced_out)
+    proved require kept_spacing
 
     stays_closed = results.all_old_rows(before.results, _ => false)
       and polls.all_changes(before.polls, (id, old_poll, _) => {

@@ -52,6 +52,7 @@ pub fn sample_state() -> State {
 
   add_formal_vote(edit sample, "without ann", 4)
   for count in 3..=5 { add_formal_vote(edit sample, "{count} of 5", 5, count) }
+  sample.reminders.insert("4 of 5", reminder_at(opened_at + 1m - 24h))
   sample.polls.insert("closed", sample_poll())
   closing.close(edit sample, "closed", opened_at)
   sample
@@ -235,4 +236,26 @@ test "a formal vote is only counted early if its whole roll has voted" {
   expect is_allowed(:chair, deadline, db => db.results.put("4 of 5", counted))
   expect not is_allowed(:chair, deadline - 1ms, db => db.results.put("4 of 5", counted))
   expect may_publish("5 of 5", count_of_votes_for_a(5))
+}
+
+// ## Reminders
+
+fn reminder_at(sent_at: Moment) -> Reminder {
+  Reminder { sent_at, reached: Headcount { fewest: 2, most: 2 } }
+}
+
+fn may_remind(role: Role, id: Str, now: Moment = opened_at) -> Bool {
+  is_allowed(role, now, db => db.reminders.put(id, reminder_at(now)))
+}
+
+test "only a chair sends a reminder, and only for an open formal vote" {
+  expect may_remind(:chair, "3 of 5", deadline - 1ms) and not may_remind(:chair, "3 of 5", deadline)
+  expect not may_remind(:member, "3 of 5") and not may_remind(:chair, each("open", "missing"))
+}
+
+test "a vote's reminders are at least 24 hours apart" {
+  expect may_remind(:chair, "4 of 5", opened_at + 1m)
+  expect not may_remind(:chair, "4 of 5", opened_at + 1m - 1ms)
+  expect not is_allowed(:chair, db => db.reminders.remove("4 of 5"))
+  expect not is_allowed(:chair, db => db.reminders.put("3 of 5", reminder_at(opened_at - 24h)))
 }

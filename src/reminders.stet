@@ -1,0 +1,43 @@
+// A chair's reminder to those on a formal vote's roll who have no ballot in. Nothing here knows who
+// they are: the whole roll's mail is queued, and each person's is judged as it goes.
+import calls
+import server/backend { After, Staff, Tx }
+import ./access
+import ./account_mail
+import ./state { Reminder, State }
+import ./vote_mail
+
+// A transaction can't read the mail settings, so that's done first.
+export mutation send(_: Staff, id: Text) -> After<Reminding, ()> {
+  account_mail.check_can_send() catch _ {
+    fail calls.invalid("A reminder goes by mail, and this site can't send email yet.")
+  }
+
+  After(Reminding { id })
+}
+
+data Reminding { id: Text }
+
+Reminding is backend.Change {
+  fn save(self, staff: Staff, edit db: State, edit tx: Tx) { remind(staff, edit db, edit tx, @id) }
+}
+
+pub fn remind(staff: Staff, edit db: State, edit tx: Tx, id: Str) {
+  if not access.poll_while_open(db, tx, id).paper.is_formal() {
+    fail calls.invalid("Only a formal vote can have a reminder.")
+  }
+
+  if db.reminders.get(id) is some(latest) and tx.now < latest.next_at() {
+    fail calls.invalid(
+      "This vote has had a reminder in the last 24 hours, so that one wasn't sent."
+    )
+  }
+
+  reached = access.census(db, tx.members, staff, id).headcount(db.ballot_count(id))
+  if reached.most == 0 {
+    fail calls.invalid("There's nobody to remind. Everyone on the roll has voted or left the club.")
+  }
+
+  db.reminders.put(id, Reminder { sent_at: tx.now, reached })
+  vote_mail.announce(db, edit tx, id, :reminding)
+}

@@ -1,0 +1,142 @@
+import tasks
+import server/scenarios { TestClient, checkpoint, kill, start, wait }
+import ./chairing { open_poll, rescheduling }
+import ./club { Club, formal, friday_noon }
+import ./drafts { a_b_or_c, add_draft }
+import ./main { play }
+import ./people { invited }
+import ./polls
+import ./vote_mail { mailed_to, recipients, the_roll }
+import ./voting { take_back, vote }
+
+with scenarios
+
+pub const too_soon = "This vote has had a reminder in the last 24 hours, so that one wasn't sent."
+pub const nobody = "There's nobody to remind. Everyone on the roll has voted or left the club."
+
+// Returns the club, and the id of a formal vote whose notices have gone.
+pub fn under_way(closes_at: Moment = friday_noon) -> (Club, Text) {
+  club = Club()
+  id = club.open_vote(closes_at: closes_at)
+  wait(5s)
+  (club, id)
+}
+
+pub fn send_reminder(chair: TestClient, id: Str) { chair.send(Server.reminders.send(id)) }
+
+pub fn figure(viewer: TestClient, id: Str) -> Text? {
+  viewer.send(Server.polls.one(id)).reminder?.reached.in_words()
+}
+
+test "a chair reminds those with no ballot in, and a member can't, or see that they did" {
+  play(() => {
+    (club, id) = under_way()
+    club.cast(id, ["A", "B"])
+    since = checkpoint()
+    expect send_reminder(club.ann, id) fails e and e.kind is :forbidden
+    send_reminder(club.chair, id)
+    mail = mailed_to(since, ["chair", "cy", "dee", "eve"])
+    expect mail.starts_with("Question: Which?\n")
+    expect mail.contains("Closes: Friday, March 5, 2027, 12:00 UTC\nBallots needed: 4\n")
+    expect mail.contains("\nhttps://app.example/polls/{id}\n")
+    expect figure(club.chair, id) == "4 people" and figure(club.ann, id) is none
+  })
+}
+
+test "someone who withdrew gets the same words, and the figure never changes" {
+  play(() => {
+    (club, id) = under_way(Clock.now() + 10m)
+    club.cast(id, ["A", "A", "B", "B", "C"])
+    take_back(club.bo, id)
+    since = checkpoint()
+    send_reminder(club.chair, id)
+    _ = mailed_to(since, ["bo", "eve"])
+    shown = club.shown(id).reminder
+    expect figure(club.chair, id) == "2 people"
+
+    vote(club.bo, id, "A")
+    kill()
+    start([])
+    expect club.shown(id).reminder == shown
+    wait(10m)
+    expect club.shown(id).result is not none and club.shown(id).reminder == shown
+  })
+}
+
+test "of two chairs who press at once, one is refused, and another vote has its own reminder" {
+  play(() => {
+    (club, id) = under_way()
+    club.manage("ann", :make_chair)
+    (other_id, chairs) = (club.open_vote(), [club.chair, club.ann])
+    wait(5s)
+    since = checkpoint()
+    racing = chairs.map(chair => chair.new_call(Server.reminders.send(id)))
+    simulate(only: [], () => {
+      replies = tasks.map_index(2, i => racing[i].send())
+      expect replies.count(it => it.status() == 200) == 1
+      expect replies.count(it => it.contains(too_soon)) == 1
+      _ = mailed_to(since)
+    })
+
+    later = checkpoint()
+    send_reminder(club.ann, other_id)
+    expect mailed_to(later).contains(other_id)
+  })
+}
+
+test "with nobody to remind, it doesn't count as a reminder" {
+  play(() => {
+    (club, id) = under_way()
+    club.cast(id, ["A", "A", "B", "B", "C"])
+    vote(club.eve_accepts(), id, "A")
+    since = checkpoint()
+    expect send_reminder(club.chair, id) fails e and e.message == nobody
+    wait(1m)
+    expect recipients(since).is_empty() and figure(club.chair, id) is none
+
+    take_back(club.cy, id)
+    send_reminder(club.chair, id)
+    _ = mailed_to(since, ["cy"])
+    expect figure(club.chair, id) == "1 person"
+  })
+}
+
+test "there's no reminder for an ordinary poll, a draft or a vote that has closed" {
+  play(() => {
+    deadline = Clock.now() + 10m
+    (club, id) = under_way(deadline)
+    since = checkpoint()
+    expect send_reminder(club.chair, open_poll(club.chair, a_b_or_c())) fails e
+      and e.message == "Only a formal vote can have a reminder."
+    expect send_reminder(club.chair, add_draft(club.chair, formal()).id) fails e
+      and e.kind is :not_found
+
+    wait(deadline - Clock.now())
+    expect send_reminder(club.chair, id) fails e and e.message.starts_with("Voting has closed")
+    expect mailed_to(since).contains("This formal vote has closed.")
+  })
+}
+
+test "with no mail set up, a reminder is refused, and doesn't use up the 24 hours" {
+  play(() => {
+    (club, id) = under_way()
+    since = checkpoint()
+    start(["MAIL_FROM="])
+    expect send_reminder(club.chair, id) fails e
+      and e.message == "A reminder goes by mail, and this site can't send email yet."
+    start(["MAIL_FROM=app@example.com"])
+    send_reminder(club.chair, id)
+    _ = mailed_to(since)
+  })
+}
+
+test "a chair who isn't on the roll can send a reminder, but isn't mailed or counted" {
+  play(() => {
+    (club, id) = under_way()
+    club.manage("fay", :let_in)
+    ((hal, _), since) = (invited("hal", :chair), checkpoint())
+    send_reminder(hal, id)
+    _ = mailed_to(since)
+    expect figure(hal, id) == "6 people"
+  })
+}
