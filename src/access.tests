@@ -116,6 +116,50 @@ test "nobody can tell who voted, or whose ballot was whose, even after the count
   })
 }
 
+test "a chair can't use a reminder to tell whether someone whom they disabled had voted"
+    with scenarios {
+  set_time_limit(5m)
+  two_worlds.run(play, worlds => {
+    (chair, (ann, _), (bo, _), (dee, dee_id)) =
+      (signed_in("chair"), invited("ann"), invited("bo"), invited("dee"))
+    (quiet, busy) =
+      (open_poll(chair, formal(), friday_noon), open_poll(chair, formal(), friday_noon))
+    for voter in [copy chair, copy ann] { vote(voter, busy, "A") }
+
+    // If it's Bo who votes, the busy vote has nobody left to mail.
+    _ = worlds.secretly_either(
+      owner: bo,
+      outsiders: [copy chair],
+      () => {
+        vote(bo, quiet, "A")
+        bo.post_call(casting(bo, busy, "A"))
+      },
+      () => {
+        vote(dee, quiet, "A")
+        dee.post_call(casting(dee, busy, "A"))
+      },
+    )
+    chair.send(Server.people.set_disabled(as_of_now(chair), dee_id, true))
+    for id in [quiet, busy] { chair.send(Server.reminders.send(id)) }
+    try_each_write(chair, chair)
+  })
+}
+
+test "a member can't tell that a reminder was sent to others" with scenarios {
+  set_time_limit(5m)
+  two_worlds.run(play, worlds => {
+    (chair, (ann, _), _) = (signed_in("chair"), invited("ann"), invited("bo"))
+    id = open_poll(chair, formal(), friday_noon)
+    vote(ann, id, "A")
+    _ = worlds.secretly(
+      owner: chair,
+      outsiders: [copy ann],
+      () => chair.post_call(Server.reminders.send(id)),
+    )
+    try_each_write(chair, ann)
+  })
+}
+
 test "a member can't tell who else is on a roll" with scenarios {
   set_time_limit(5m)
   two_worlds.run(play, worlds => {
@@ -165,9 +209,12 @@ fn try_each_write(chair: TestClient, outsider: TestClient) {
   _ = outsider.post_call(Server.drafts.delete(Seen.of(spare)))
   _ = outsider.post_call(Server.chairing.open(Seen.of(draft), none))
   _ = outsider.post_call(Server.chairing.set_closing_time(id, Seen.of(0), none))
-  _ = outsider.post_call(Server.reminders.send(id))
   vote(outsider, id, "A")
   take_back(outsider, id)
+
+  motion = add_draft(chair, formal())
+  _ = chair.post_call(Server.chairing.open(Seen.of(motion), friday_noon))
+  _ = outsider.post_call(Server.reminders.send(motion.id))
 }
 
 // This is called for each of two members, on one server.

@@ -4,7 +4,7 @@ import ./chairing { open_poll, rescheduling }
 import ./club { Club, formal, friday_noon }
 import ./drafts { a_b_or_c, add_draft }
 import ./main { play }
-import ./people { invited }
+import ./people { Step, invited }
 import ./polls
 import ./vote_mail { mailed_to, recipients, the_roll }
 import ./voting { take_back, vote }
@@ -138,5 +138,54 @@ test "a chair who isn't on the roll can send a reminder, but isn't mailed or cou
     send_reminder(hal, id)
     _ = mailed_to(since)
     expect figure(hal, id) == "6 people"
+  })
+}
+
+// ## When someone on the roll has left the club
+
+test "someone who has left isn't mailed, or counted if they can't have voted" {
+  (leaver, step, ballot_count, expected): (Str, Step, Size, Str) = each(
+    ("eve", :withdraw, 2, "3 people"),
+    ("eve", :disable, 2, "3 people"),
+    ("dee", :disable, 0, "5 people"),
+    ("dee", :make_wait, 0, "5 people"),
+  )
+  play(() => {
+    (club, id) = under_way()
+    club.cast(id, ["A", "B"][..ballot_count])
+    club.manage(leaver, step)
+    since = checkpoint()
+    send_reminder(club.chair, id)
+    _ = mailed_to(since, the_roll[ballot_count..].filter(name => name != leaver))
+    expect figure(club.chair, id) == expected
+  })
+}
+
+test "if they may have voted, the figure is the same range whether or not they did" {
+  (leaver, step) = (each("ann", "dee"), each(Step.disable, Step.make_wait))
+  play(() => {
+    (club, id) = under_way()
+    club.cast(id, ["A", "B"])
+    club.manage(leaver, step)
+    since = checkpoint()
+    send_reminder(club.chair, id)
+    _ = mailed_to(since, the_roll[2..].filter(name => name != leaver))
+    expect figure(club.chair, id) == "3 to 4 people"
+  })
+}
+
+test "a chair is only told that there's nobody to remind if the turnout shows as much" {
+  has_dee_voted = each(false, true)
+  play(() => {
+    (club, id) = under_way()
+    club.cast(id, ["A", "A", "B", "B", "C"])
+    if not has_dee_voted { take_back(club.dee, id) }
+    club.manage("dee", :disable)
+    club.manage("eve", :withdraw)
+    since = checkpoint()
+    expect club.chair.post_call(Server.reminders.send(id)).contains(nobody) == has_dee_voted
+    expect figure(club.chair, id) == if has_dee_voted { none } else { some("0 to 1 people") }
+    wait(1m)
+    expect recipients(since).is_empty()
   })
 }
