@@ -5,7 +5,9 @@ import ./chairing { rescheduling }
 import ./club { Club, formal, friday_noon }
 import ./drafts { add_draft }
 import ./main { play }
+import ./reminders { figure, send_reminder, under_way }
 import ./vote_mail { mailed_to, recipients, the_roll }
+import ./voting { take_back, vote }
 
 with scenarios
 
@@ -105,5 +107,73 @@ test "everyone gets a notice, whatever fails as the vote opens" {
     same_call.send(opening)
     wait(30m)
     expect Set.of(recipients(since)) == Set.of(the_roll)
+  })
+}
+
+// ## Reminders
+
+test "someone who votes during an outage isn't reminded, and nobody is if the vote closes" {
+  closes_first = each(false, true)
+  play(() => {
+    (club, id) = under_way()
+    club.cast(id, ["A", "B"])
+    since = checkpoint()
+    set_peer("smtp", :down)
+    send_reminder(club.chair, id)
+    expect figure(club.chair, id) == "4 people"
+    vote(club.cy, id, "C")
+    kill()
+    start([])
+    if closes_first {
+      club.chair.send(Server.chairing.close(id, may_end_undecided: true))
+    }
+
+    set_peer("smtp", :ok)
+    wait(15m)
+    if closes_first {
+      expect mailed_to(since).contains("This formal vote has closed.")
+    } else {
+      expect mailed_to(since, ["chair", "dee", "eve"]).contains("you have no ballot in")
+    }
+
+    expect figure(club.chair, id) == "4 people"
+  })
+}
+
+test "a late reminder gives the current closing time, and skips someone who was disabled meanwhile" {
+  play(() => {
+    (club, id) = under_way()
+    club.cast(id, ["A", "B"])
+    since = checkpoint()
+    set_peer("smtp", :down)
+    send_reminder(club.chair, id)
+    wait(1m)
+    club.chair.send(rescheduling(club.chair, id, friday_noon + 24h))
+    club.manage("dee", :disable)
+    take_back(club.ann, id)  // Hers was dropped when it was tried, since she had a ballot in.
+    set_peer("smtp", :ok)
+    wait(15m)
+    mails = since.outgoing_calls("MAIL").filter(it => it.body.contains("you have no ballot in"))
+    expect mails.map(it => it.header("to").replace("@example.com", "")).sorted()
+      == ["chair", "cy", "eve"]
+    expect mails.all(it => it.body.contains("Closes: Saturday, March 6, 2027, 12:00 UTC"))
+  })
+}
+
+test "just those with no ballot in are reminded, whatever fails as it's sent" {
+  set_time_limit(5m)
+  play(() => {
+    (club, id) = under_way()
+    club.cast(id, ["A", "B"])
+    (since, same_call) = (checkpoint(), club.chair.with_header("idempotency-key", "first"))
+    simulate(() => {
+      _ = same_call.post_call(Server.reminders.send(id))
+      wait(1s)
+    })
+
+    send_reminder(same_call, id)
+    wait(30m)
+    expect Set.of(recipients(since)) == Set.of(the_roll[2..])
+    expect figure(club.chair, id) == "4 people"
   })
 }
