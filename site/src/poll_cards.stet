@@ -1,5 +1,6 @@
 // The cards beside a poll.
 import calls
+import locale
 import router
 import widgets/dialog
 import ../../share/paper { max_options }
@@ -8,7 +9,8 @@ import ../../share/turnout { EarlyClosing }
 import ../../share/victories { TiebreakRule }
 import ../../src/chairing
 import ../../src/drafts
-import ../../src/polls { ShownPoll, ShownRoll }
+import ../../src/polls { ShownPoll, ShownReminder, ShownRoll }
+import ../../src/reminders
 import ../../src/voting { OwnBallot }
 import ./closing_time_dialog { ClosingTimeDialog }
 
@@ -40,6 +42,7 @@ pub view RollCard(poll: ShownPoll, roll: ShownRoll) {
     <small class="muted">
       "It had {poll.ballot_count.with_noun("ballot", "ballots")}, and needed {poll.ballots_needed}. {describe_roll(roll)}"
     </small>
+    if poll.reminder is some(latest) { <LatestReminder reminder={latest}/> }
   </section>
 }
 
@@ -135,6 +138,7 @@ pub view ChairCard(poll: ShownPoll) {
       </button>
     </div>
     if if_closed_now(poll) is :refused { <small class="muted">{turnout.why_it_stays_open}</small> }
+    if poll.paper.is_formal() { <Reminding poll={poll}/> }
   </section>
   if @is_choosing_time {
     <ClosingTimeDialog
@@ -148,6 +152,30 @@ pub view ChairCard(poll: ShownPoll) {
       }
       on.close={@is_choosing_time = false}
     />
+  }
+}
+
+// The button stays enabled, since it's the server's clock that says whether it's too soon.
+view Reminding(poll: ShownPoll) {
+  <div class="row">
+    <button on.click={await Server.reminders.send(poll.id)}>"Send a reminder"</button>
+  </div>
+  <div class="stack" role="status">
+    if poll.reminder is some(latest) {
+      <LatestReminder reminder={latest}/>
+      <small class="muted">"The next can go on or after {locale.date_time(latest.next_at)}."</small>
+    } else {
+      <small class="muted">"It mails those on the roll who have no ballot in, at most once in 24 hours."</small>
+    }
+  </div>
+}
+
+view LatestReminder(reminder: ShownReminder) {
+  <p>"Reminded {reminder.reached.in_words()} on {locale.date_time(reminder.sent_at)}"</p>
+  if not reminder.reached.is_exact() {
+    <small class="muted">
+      "Those who had left the club weren't mailed, so the exact number could show whether they had voted."
+    </small>
   }
 }
 
