@@ -86,6 +86,8 @@ pub spec fn State.keeps_other_ballots(self, before: State, poll_id: Str, voter: 
   @ballots.differs_only_at(before.ballots, (poll_id, voter))
 }
 
+pub spec fn State.has_same_rolls(self, other: State) -> Bool { identical(@rolls, other.rolls) }
+
 // The two agree on all that `viewer` may know. That leaves who else is on a roll, who else voted,
 // and how.
 pub spec fn State.differs_only_in_secrets(self, other: State, viewer: Str) -> Bool {

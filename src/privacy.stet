@@ -7,11 +7,13 @@ import server/backend { Staff, Tx, User }
 import ../share/ranked_pairs
 import ../share/ranking { Ranking, have_same_totals }
 import ../share/victories
+import ./access
 import ./account
 import ./chairing
 import ./closing
 import ./drafts
 import ./polls
+import ./reminders
 import ./state { State }
 import ./vote_mail { Occasion }
 import ./voting { OwnVote }
@@ -71,6 +73,49 @@ pub fn mail_keeps_secrets(
   claim result
 
   replies_agree(one, other, db => vote_mail.bulletin(db, id, occasion, now))
+}
+
+// Whether a mail goes may depend on its reader's own ballot, but not on anyone else's.
+pub fn delivery_keeps_secrets(
+  one: State,
+  other: State,
+  reader: Text,
+  id: Text,
+  occasion: Occasion,
+  now: Moment,
+) -> ProofOnly<Bool> fails nothing {
+  proved require one.differs_only_in_secrets(other, reader)
+  claim result
+
+  replies_agree(one, other, db => vote_mail.bulletin_for(db, reader, id, occasion, now))
+}
+
+// Whoever the chairs have disabled, a reminder's figure and its refusals don't show who has voted.
+// They do depend on how many of those on the roll have left the club.
+pub fn reminding_keeps_secrets(
+  edit one: State,
+  edit other: State,
+  viewer: Text,
+  staff: Staff,
+  edit tx: Tx,
+  edit same_tx: Tx,
+  id: Text,
+) -> ProofOnly<Bool> fails nothing {
+  proved require one.differs_only_in_secrets(other, viewer) and one.has_same_rolls(other)
+  proved require identical(tx, same_tx)
+  claim result
+
+  prove one.ballot_count(id) == other.ballot_count(id)
+  prove identical(
+    access.census(one, tx.members, staff, id),
+    access.census(other, same_tx.members, staff, id),
+  )
+  first = reply(() => reminders.remind(staff, edit one, edit tx, id))
+  second = reply(() => reminders.remind(staff, edit other, edit same_tx, id))
+  prove identical(first, second)
+  prove identical(one.reminders, other.reminders)
+  prove one.differs_only_in_secrets(other, viewer)
+  proof_only(identical(first, second) and one.differs_only_in_secrets(other, viewer))
 }
 
 pub type BallotChange = cast(Ranking) | withdraw

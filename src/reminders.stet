@@ -4,6 +4,7 @@ import calls
 import server/backend { After, Staff, Tx }
 import ./access
 import ./account_mail
+import ./roles { Role }
 import ./state { Reminder, State }
 import ./vote_mail
 
@@ -23,6 +24,22 @@ Reminding is backend.Change {
 }
 
 pub fn remind(staff: Staff, edit db: State, edit tx: Tx, id: Str) {
+  // The rules would all hold if every reminder were refused, so this says exactly which get
+  // through.
+  spec figure =
+    access.census(old db, (old tx).members, staff, id).headcount((old db).ballot_count(id))
+  claim if tx.role >= Role.chair.rank() {
+    succeeds
+      == ((old db).is_open(id, tx.now)
+        and (old db).polls.row(id)?.paper.quorum is not none
+        and not ((old db).reminders.row(id) is some(last) and tx.now < last.sent_at + 24h)
+        and figure.most != 0)
+  }
+
+  claim if succeeds {
+    db.reminders.row(id) == Reminder { sent_at: tx.now, reached: figure }
+  }
+
   if not access.poll_while_open(db, tx, id).paper.is_formal() {
     fail calls.invalid("Only a formal vote can have a reminder.")
   }

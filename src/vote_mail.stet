@@ -26,6 +26,8 @@ Deliveries is jobs.Queue {
 
 // An ordinary poll has no roll, so this sends nothing about one.
 pub fn announce(db: State, edit tx: Tx, poll_id: Str, occasion: Occasion) {
+  // So the rules for saved reminders cover their mail too.
+  proved require occasion is not :reminding or db.reminders.row(poll_id)?.sent_at == tx.now
   claim tx.now == old tx.now and tx.role == old tx.role  // for the proof in privacy.stet
 
   for member_id in db.roll_of(poll_id) {

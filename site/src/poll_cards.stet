@@ -165,7 +165,9 @@ view Reminding(poll: ShownPoll) {
       <LatestReminder reminder={latest}/>
       <small class="muted">"The next can go on or after {locale.date_time(latest.next_at)}."</small>
     } else {
-      <small class="muted">"It mails those on the roll who have no ballot in, at most once in 24 hours."</small>
+      <small class="muted">
+        "It mails those on the roll who have no ballot in, at most once in 24 hours."
+      </small>
     }
   </div>
 }
