@@ -12,7 +12,9 @@ import ./chairing
 import ./main { play_with_files }
 import ./people { invited }
 import ./polls
+import ./reminders { figure, send_reminder }
 import ./reset
+import ./vote_mail { mailed_to }
 import ./voting { vote }
 import ./drafts
 
@@ -120,4 +122,23 @@ test "a poll or a draft that was already saved isn't formal, and sends no mail" 
     wait(1m)
     expect since.outgoing_calls("MAIL").is_empty()
   })
+}
+
+// The build of commit 720fb6b saved these. They have a formal vote that closes on Friday, with the
+// chair, Ann and Bo on its roll, and Ann's ballot.
+const formal_first_file: [u8] = embed "../test/earlier_formal_vote/state.0"
+const formal_second_file: [u8] = embed "../test/earlier_formal_vote/state.1"
+
+test "a formal vote that was already open can have a reminder" {
+  play_with_files(
+    [("data/state.0", formal_first_file), ("data/state.1", formal_second_file)],
+    () => {
+      chair = returning("chair")
+      (id, since) = (id_of(chair, "Already open"), checkpoint())
+      expect figure(chair, id) is none
+      send_reminder(chair, id)
+      expect mailed_to(since, ["bo", "chair"]).contains("you have no ballot in")
+      expect figure(chair, id) == "2 people"
+    },
+  )
 }
