@@ -1,7 +1,7 @@
 #!/usr/bin/env python3
 """Runs the largest paper through the built server, and reads its result after a restart.
 
-It then runs it as a formal vote, with a real mail relay.
+It then runs it as a formal vote with a reminder, through a real mail relay.
 """
 import contextlib
 import datetime
@@ -65,9 +65,10 @@ def server(data, log, smtp="log"):
 
 
 class Relay(socketserver.StreamRequestHandler):
-    """Takes every mail, but keeps Cy's waiting before its text is sent, which a scene's relay can't do."""
+    """Takes every mail, but keeps one reader's waiting before its text is sent, which a scene's relay can't do."""
 
     mails = []
+    held_for = b"<cy@"
     is_holding, may_go_on = threading.Event(), threading.Event()
 
     def handle(self):
@@ -77,7 +78,7 @@ class Relay(socketserver.StreamRequestHandler):
     def converse(self):
         self.wfile.write(b"220 ready\r\n")
         for command in self.rfile:
-            if b"<cy@" in command:
+            if self.held_for in command:
                 self.is_holding.set()
                 self.may_go_on.wait(30)
             if command == b"DATA\r\n" and not self.take_mail():
@@ -162,16 +163,31 @@ with tempfile.TemporaryDirectory() as data, tempfile.NamedTemporaryFile() as log
 
         vote_id = open_formal_vote()
         wait_for_mails(6)
+
+        # Bo votes while his reminder is on its way, so only Ann's may arrive.
+        vote_in_reverse([LOGIN["email"]], vote_id)
+        Relay.held_for = b"<bo@"
+        Relay.is_holding.clear()
+        Relay.may_go_on.clear()
+        call("reminders/send", id=vote_id)
+        assert Relay.is_holding.wait(30)
+        vote_in_reverse(["bo@example.com"], vote_id)
+        Relay.may_go_on.set()
+        wait_for_mails(7)
+
         vote_in_reverse(voters, vote_id)
+        reminder = call("polls/one", id=vote_id)["reminder"]
         call("chairing/close", id=vote_id, may_end_undecided=False)
-        wait_for_mails(9)
+        wait_for_mails(10)
 
 assert poll["paper"] == paper
 assert poll["result"]["outcome"]["order"] == list(reversed(range(OPTION_COUNT)))
 assert len(poll["result"]["outcome"]["steps"]) == 435
 
-assert sorted(mail["to"] for mail in Relay.mails) == sorted(voters * 3)
+assert sorted(mail["to"] for mail in Relay.mails) == sorted(voters * 3 + ["ann@example.com"])
+assert Relay.mails[6]["subject"] == f"Reminder to vote: {paper['question']}"
+assert reminder["reached"] == {"fewest": 2, "most": 2}
 final_order = [f"{place}. {option['name']}" for place, option in enumerate(reversed(paper["options"]), 1)]
-for record in Relay.mails[6:]:
+for record in Relay.mails[7:]:
     assert record["subject"] == f"Record of a formal vote: {paper['question']}"
     assert [line for line in record.get_content().splitlines() if line[:1].isdigit()] == final_order
