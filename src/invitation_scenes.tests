@@ -1,0 +1,45 @@
+// A chair resends and withdraws invitations on the People screen.
+import test_tabs { BrowserTab }
+import server/scenarios { TestClient, anonymous, checkpoint, wait }
+import ./account { mailed_code, signed_in }
+import ./club { Club }
+import ./main { play }
+import ./reset
+import ./voting { vote }
+
+with scenarios
+
+fn choose_for_eve(office: BrowserTab, choice: Str) {
+  for step in ["Manage eve@example.com", choice] { office.click(step) }
+}
+
+// Returns the code in her new link.
+fn resend_to_eve(office: BrowserTab) -> Text {
+  since = checkpoint()
+  choose_for_eve(office, "Resend invitation")
+  wait(1m)
+  expect since.outgoing_calls("MAIL").size == 1
+  mailed_code("eve", since)
+}
+
+fn eve_accepts(code: Str) -> TestClient {
+  anonymous().send(Server.reset.set_password(code, "a-password"))
+  signed_in("eve")
+}
+
+test "resending an expired invitation keeps her name, her role and her vote" with test_tabs {
+  play(() => {
+    club = Club()
+    club.manage("eve", :make_chair)
+    wait(192h)
+    id = club.open_vote(:ballots(4), Clock.now() + 24h)
+    expect club.eve_accepts() fails _
+    wait(5s)
+
+    eve = eve_accepts(resend_to_eve(club.chair.open_tab("/people")))
+    me = eve.send(Server.account.me())
+    expect me.name == "eve" and me.role == :chair
+    vote(eve, id, "A")
+    expect club.shown(id).roll?.size == 6 and club.shown(id).ballot_count == 1
+  })
+}
