@@ -1,5 +1,5 @@
 // A chair resends and withdraws invitations on the People screen.
-import test_tabs { BrowserTab }
+import test_tabs { BrowserTab, css, role }
 import server/scenarios { TestClient, anonymous, checkpoint, wait }
 import ./account { mailed_code, signed_in }
 import ./club { Club }
@@ -40,6 +40,46 @@ test "resending an expired invitation keeps her name, her role and her vote" wit
     me = eve.send(Server.account.me())
     expect me.name == "eve" and me.role == :chair
     vote(eve, id, "A")
+    expect club.shown(id).roll?.size == 6 and club.shown(id).ballot_count == 1
+  })
+}
+
+// An item is chosen by its place in her menu, so this also presses any that's added later.
+type Move = press_first | press_second | press_third | press_last | let_link_expire
+type Moves = List<Move> where it.size <= 5
+
+fn eves_menu(office: BrowserTab) -> List<Text> {
+  office.click("Manage eve@example.com")
+  items = office.texts(role(:menuitem))
+  office.press("escape")
+  items
+}
+
+test "an invitee can still vote, whatever a chair presses without agreeing to a warning" (
+  moves: Moves,
+) with test_tabs {
+  set_time_limit(5m)
+  play(() => {
+    club = Club()
+    id = club.open_vote(:ballots(4), Clock.now() + 2_400h)
+    for move in moves {
+      if move is :let_link_expire {
+        wait(192h)
+        continue
+      }
+
+      office = signed_in("chair").open_tab("/people")
+      items = eves_menu(office)
+      choose_for_eve(office, items[if move is :press_last { items.size - 1 } else { Int(move) }])
+      if office.is_visible(css("dialog")) { office.click("Cancel") }
+      expect office.is_visible("eve@example.com")
+      office.close()
+    }
+
+    wait(5s)
+    office = signed_in("chair").open_tab("/people")
+    if eves_menu(office).has("Enable") { choose_for_eve(office, "Enable") }
+    vote(eve_accepts(resend_to_eve(office)), id, "A")
     expect club.shown(id).roll?.size == 6 and club.shown(id).ballot_count == 1
   })
 }
