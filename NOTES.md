@@ -12,6 +12,7 @@
 - A member sees every poll that has opened, its tiebreak, how many ballots it has, their own ballot, and the result once it has closed.
 - A chair is a member who can also write drafts, open and close polls, and manage people. Nobody else sees a draft or another person's email address.
 - A chair's late request never undoes a newer change that a chair made to that person.
+- An invitee keeps their place on every roll unless a chair, after a warning, withdraws their invitation.
 
 ### Ballots
 - Nobody is shown another person's ballot, or whether they voted or withdrew. That goes for chairs too. The turnout and the totals can still hint at it, as README.md says.
@@ -74,7 +75,9 @@
 - Old results are never recounted.
 - A ballot has to rank at least one option. To abstain after voting, withdraw it.
 - A cast or a withdrawal from a page that hasn't seen the member's latest one is refused once, so that a late request can't undo a newer one.
-- Enabling, disabling or setting the role of someone is refused if a chair has changed them since the page showed them, even if that was changed back. The chair is told why, and can try again. Letting in, inviting and withdrawing an invitation count as changes, and are refused in the same way. Letting in someone who is already in does nothing.
+- Enabling, disabling or setting the role of someone is refused if a chair has changed them since the page showed them, even if that was changed back. The chair is told why, and can try again. Letting in, inviting, and resending or withdrawing an invitation count as changes, and are refused in the same way. Letting in someone who is already in does nothing.
+- Resending an invitation ends the old link at once. It's refused for someone who is disabled or has accepted, and with no mail set up.
+- Disabling an invitee ends their link, so once they're enabled again it has to be resent.
 - A hash of an address is kept after its invitation is withdrawn, so that a late invitation can be refused.
 - A late change to your own name is refused only if the name is no longer the one that the page showed.
 - A closing time has to be in the future. An ordinary poll's is optional, and a chair can move it, remove it or close early, but only while the poll is open.

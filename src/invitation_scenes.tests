@@ -1,13 +1,21 @@
 // A chair resends and withdraws invitations on the People screen.
 import test_tabs { BrowserTab, css, role }
-import server/scenarios { TestClient, anonymous, checkpoint, wait }
+import server/scenarios { TestClient, anonymous, checkpoint, set_peer, start, wait }
 import ./account { mailed_code, signed_in }
 import ./club { Club }
 import ./main { play }
+import ./people { managing }
 import ./reset
 import ./voting { vote }
 
 with scenarios
+
+fn eves_menu(office: BrowserTab) -> List<Text> {
+  office.click("Manage eve@example.com")
+  items = office.texts(role(:menuitem))
+  office.press("escape")
+  items
+}
 
 fn choose_for_eve(office: BrowserTab, choice: Str) {
   for step in ["Manage eve@example.com", choice] { office.click(step) }
@@ -36,24 +44,104 @@ test "resending an expired invitation keeps her name, her role and her vote" wit
     expect club.eve_accepts() fails _
     wait(5s)
 
-    eve = eve_accepts(resend_to_eve(club.chair.open_tab("/people")))
+    office = club.chair.open_tab("/people")
+    eve = eve_accepts(resend_to_eve(office))
     me = eve.send(Server.account.me())
     expect me.name == "eve" and me.role == :chair
     vote(eve, id, "A")
     expect club.shown(id).roll?.size == 6 and club.shown(id).ballot_count == 1
+
+    since = checkpoint()
+    wait(2s)
+    expect not eves_menu(office).has("Resend invitation")
+    expect club.manage("eve", :resend) fails e
+      and e.message == "That person has already accepted their invitation."
+    wait(1m)
+    expect since.outgoing_calls("MAIL").is_empty()
+  })
+}
+
+test "a disabled invitee can't be sent a link, and a resend from before that is refused"
+    with test_tabs {
+  play(() => {
+    club = Club()
+    wait(24h)
+    id = club.open_vote(:ballots(4))
+    (office, held_up) = (club.chair.open_tab("/people"), managing(club.chair, "eve", :resend))
+    wait(5s)
+    since = checkpoint()
+    choose_for_eve(office, "Disable")
+    expect eves_menu(office) == ["Make a chair", "Enable", "Withdraw invitation"]
+    expect club.manage("eve", :resend) fails e
+      and e.message == "Enable that person before resending their invitation."
+
+    choose_for_eve(office, "Enable")
+    expect club.chair.send(held_up) fails e and e.code == "changed_elsewhere"
+    expect club.bo.send(managing(club.chair, "eve", :resend)) fails e and e.kind is :forbidden
+    wait(1m)
+    expect since.outgoing_calls("MAIL").is_empty()
+
+    code = resend_to_eve(office)
+    expect club.eve_accepts() fails _
+    vote(eve_accepts(code), id, "A")
+  })
+}
+
+test "resending ends the old link at once, even if the new one is held up" {
+  play(() => {
+    club = Club()
+    set_peer("smtp", :down)
+    club.manage("eve", :resend)
+    expect club.eve_accepts() fails _
+    wait(1m)
+  })
+}
+
+test "with no mail set up, resending is refused and the old link still works" {
+  play(() => {
+    club = Club()
+    start(["MAIL_FROM="])
+    expect club.manage("eve", :resend) fails e and e.message == "This site can't send email yet."
+    expect club.eve_accepts() succeeds
+  })
+}
+
+test "a chair is warned before withdrawing an invitation, and can cancel" with test_tabs {
+  play(() => {
+    club = Club()
+    _ = club.open_vote(:ballots(4))
+    if each(false, true) { club.manage("eve", :disable) }
+    (office, before) = (club.chair.open_tab("/people"), club.chair.send(Server.people.list()))
+    choose_for_eve(office, "Withdraw invitation")
+    expect office.is_visible(
+      "They'd lose any place on an open vote's roll, even if you invited them again. Resending the invitation keeps it."
+    )
+    office.click("Cancel")
+    expect club.chair.send(Server.people.list()) == before
+
+    choose_for_eve(office, "Withdraw invitation")
+    office.click("Withdraw it")
+    expect not office.is_visible("eve@example.com")
+    expect club.eve_accepts() fails _
+  })
+}
+
+test "a withdrawal doesn't undo a resend that was made while its warning showed" with test_tabs {
+  play(() => {
+    club = Club()
+    (office, since) = (club.chair.open_tab("/people"), checkpoint())
+    choose_for_eve(office, "Withdraw invitation")
+    club.manage("eve", :resend)
+    wait(5s)
+    office.click("Withdraw it")
+    expect office.has_text(css("body"), "A chair has changed that person")
+    expect eve_accepts(mailed_code("eve", since)) succeeds
   })
 }
 
 // An item is chosen by its place in her menu, so this also presses any that's added later.
 type Move = press_first | press_second | press_third | press_last | let_link_expire
 type Moves = List<Move> where it.size <= 5
-
-fn eves_menu(office: BrowserTab) -> List<Text> {
-  office.click("Manage eve@example.com")
-  items = office.texts(role(:menuitem))
-  office.press("escape")
-  items
-}
 
 test "an invitee can still vote, whatever a chair presses without agreeing to a warning" (
   moves: Moves,

@@ -84,7 +84,23 @@ Invitation is backend.Change {
   }
 }
 
-// Removes someone who hasn't accepted, which ends their link and frees their address.
+// Mails an invitee a new link, and ends the old one. Their account stays, and so does their place
+// on each roll.
+export mutation resend(_: Staff, as_of: Int, id: Text) -> After<Resending, ()> {
+  account_mail.check_can_send()
+  After(Resending { as_of, id })
+}
+
+data Resending { as_of: Int, id: Text }
+
+Resending is backend.Change {
+  fn save(self, staff: Staff, edit db: State, edit tx: Tx) {
+    change_person(staff, edit db, edit tx, @as_of, @id, :resend)
+  }
+}
+
+// Removes someone who hasn't accepted, which ends their link and frees their address. Inviting them
+// afresh makes another account, which is on no earlier roll.
 export mutation withdraw(staff: Staff, edit db: State, edit tx: Tx, as_of: Int, id: Text) {
   change_person(staff, edit db, edit tx, as_of, id, :withdraw)
   db.names.remove(id)
@@ -121,7 +137,7 @@ export mutation set_disabled(
 
 // ## Keeping changes in order
 
-pub type PersonChange = set_role(Role) | enable | disable | withdraw
+pub type PersonChange = set_role(Role) | enable | disable | resend | withdraw
 
 // A claim in main.stet leaves no other way to make these changes.
 pub fn change_person(
@@ -134,13 +150,28 @@ pub fn change_person(
 ) {
   claim if succeeds { revise(as_of: as_of) returned _ }
 
-  revise(edit db, sha256.sha256(unicode.name_key(find_person(tx, id).name)), as_of)
+  person = find_person(tx, id)
+  revise(edit db, sha256.sha256(unicode.name_key(person.name)), as_of)
   permission = members.as_staff(staff)
   match change {
     :set_role(role) => members.set_role(edit tx, id, role.rank(), permission, database)
     :enable => members.enable(edit tx, id, permission, database)
     :disable => members.disable(edit tx, id, permission, database)
+    :resend => {
+      check_can_be_invited(person)
+      password_reset.queue_code(edit tx, id, database)
+    }
     :withdraw => members.withdraw_invitation(edit tx, id, permission, database)
+  }
+}
+
+fn check_can_be_invited(person: members.Member) {
+  if not person.invited {
+    fail calls.invalid("That person has already accepted their invitation.")
+  }
+
+  if person.disabled {
+    fail calls.invalid("Enable that person before resending their invitation.")
   }
 }
 

@@ -140,7 +140,17 @@ test "an Enable that was held up doesn't undo a newer Disable" with scenarios, t
   })
 }
 
-pub type Step = enable | disable | make_chair | make_member | make_wait | let_in | invite | withdraw
+pub type Step =
+  | enable
+  | disable
+  | make_chair
+  | make_member
+  | make_wait
+  | let_in
+  | invite
+  | resend
+  | withdraw
+
 type Steps = List<Step> where it.size <= 6
 
 // The call that a page would make if it showed the people as they are now.
@@ -155,6 +165,7 @@ pub fn managing(chair: TestClient, name: Str, step: Step) -> ExportCall<()> {
     :make_wait => Server.people.set_role(shown.revision, id, :waiting)
     :let_in => Server.people.let_in(shown.revision, id)
     :invite => Server.people.invite(shown.revision, name, "{name}@example.com", :chair)
+    :resend => Server.people.resend(shown.revision, id)
     :withdraw => Server.people.withdraw(shown.revision, id)
   }
 }

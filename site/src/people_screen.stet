@@ -2,6 +2,7 @@
 import avatar { Avatar }
 import icons { Icon }
 import locale
+import widgets/dialog
 import widgets/menus
 import widgets/toasts
 import ../../src/people { Person }
@@ -84,12 +85,34 @@ view PersonMenu(person: Person, as_of: Int) {
     >
       if person.is_disabled { "Enable" } else { "Disable" }
     </menus.MenuItem>
+    if person.is_invited and not person.is_disabled {
+      <menus.MenuItem
+        on.click={
+          await Server.people.resend(as_of, person.id)
+          toasts.show("A new link is on its way, and the old one has ended.", kind: :success)
+        }
+      >
+        "Resend invitation"
+      </menus.MenuItem>
+    }
     if person.is_invited {
-      <menus.MenuItem on.click={await Server.people.withdraw(as_of, person.id)}>
+      <menus.MenuItem on.click={await ask_to_withdraw(person, as_of)}>
         "Withdraw invitation"
       </menus.MenuItem>
     }
   </menus.Menu>
+}
+
+// `as_of` is from before the question, so a change that's made while it shows isn't undone.
+fn ask_to_withdraw(take person: Person, as_of: Int) {
+  if await dialog.confirm(
+    "Withdraw the invitation to {person.email}?",
+    detail: "They'd lose any place on an open vote's roll, even if you invited them again. Resending the invitation keeps it.",
+    accept: "Withdraw it",
+    is_destructive: true,
+  ) {
+    await Server.people.withdraw(as_of, person.id)
+  }
 }
 
 view InvitationForm(as_of: Int) {
