@@ -1,11 +1,14 @@
-// The tiebreak A, B, C settles a dead heat. Each step here was worked out by hand.
+// The tiebreak settles a dead heat. Each step here was worked out by hand.
 import test_tabs { BrowserTab, css }
-import server/scenarios
+import server/scenarios { checkpoint, wait }
+import ../share/paper { Paper, paper_of }
 import ./account { signed_in }
 import ./chairing { open_poll }
+import ./club { Club, friday_noon }
 import ./drafts { a_b_or_c }
 import ./main { play }
 import ./people { invited }
+import ./vote_mail { mailed_to }
 import ./voting { vote }
 
 with scenarios
@@ -49,5 +52,50 @@ test "of two draws, the one over the lower loser is taken first" with test_tabs 
     expect tab.texts(css(".final-order strong")) == ["B", "C", "A"]
     expect steps_on(tab)
       == ["1. C over A 4–0 Locked in", "2. B over C 2–2 Locked in", "3. A over B 2–2 Skipped"]
+  })
+}
+
+// ## The record and the list
+
+// What a member reads of one result: the words beside its winner on its page, its line in the list
+// of polls, and the mailed record.
+data Reports { page: Text, list: Text, record: Text }
+
+fn as_listed(names: [Str]) -> Paper {
+  Paper { ..paper_of("Who?", names), tiebreak_method: :as_listed }
+}
+
+// Six people vote. A ballot calls the paper's first option A, whatever its name.
+fn reports_of(asking: Paper, ballots: [Str]) -> Reports {
+  club = Club()
+  id = open_poll(club.chair, Paper { ..asking, quorum: :ballots(4) }, friday_noon)
+  club.cast(id, ballots[..5])
+  vote(club.eve_accepts(), id, ballots[5])
+  wait(5s)
+  since = checkpoint()
+  club.chair.send(Server.chairing.close(id, may_end_undecided: false))
+  Reports {
+    record: mailed_to(since),
+    page: club.ann.open_tab("/polls/{id}").texts(css(".winner p"))[0],
+    list: club.ann.open_tab("/").texts(css(".tile .gold"))[0],
+  }
+}
+
+test "the record and the list say that the tiebreak settled a draw for first place" with test_tabs {
+  play(() => {
+    reports = reports_of(as_listed(["Bo", "Ann"]), ["A", "A", "A", "B", "B", "B"])
+    expect reports.record.contains("""
+      Final order:
+      1. Bo
+      2. Ann
+
+      The tiebreak chose the winner.
+
+      The tiebreak was set by the chair before voting opened. From highest to lowest:
+      - Bo
+      - Ann
+
+      """)
+    expect reports.list == "Bo The tiebreak chose the winner."
   })
 }
