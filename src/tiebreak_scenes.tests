@@ -1,7 +1,7 @@
 // The tiebreak settles a dead heat. Each step here was worked out by hand.
 import test_tabs { BrowserTab, css }
 import server/scenarios { checkpoint, wait }
-import ../share/paper { Paper, paper_of }
+import ../share/paper { Paper, TiebreakMethod, paper_of }
 import ./account { signed_in }
 import ./chairing { open_poll }
 import ./club { Club, friday_noon }
@@ -97,5 +97,29 @@ test "the record and the list say that the tiebreak settled a draw for first pla
 
       """)
     expect reports.list == "Bo The tiebreak chose the winner."
+  })
+}
+
+fn tiebreaks_part_in(words: Str) -> Text {
+  if words.contains("may have changed who won") { return "possible" }
+  if words.contains("tiebreak") { "decisive" } else { "none" }
+}
+
+// Short ballots that are each cast twice make ties common.
+type Choice = a | b | c | d
+
+test "the page, the list and the record agree on the tiebreak's part" (
+  camps: [(Choice, Choice); 3],
+  tiebreak_method: TiebreakMethod,
+) with test_tabs {
+  set_time_limit(5m)
+  play(() => {
+    ballots =
+      camps.flat_map(((top, next)) => List.filled(2, "{top.name} {next.name}".upper_ascii()))
+    asking = Paper { ..paper_of("Who?", ["A", "B", "C", "D"]), tiebreak_method }
+    reports = reports_of(asking, ballots.map(ballot => ballot[..]))
+    on_page = tiebreaks_part_in(reports.page)
+    expect tiebreaks_part_in(reports.list) == on_page
+    expect tiebreaks_part_in(reports.record) == on_page
   })
 }
