@@ -1,7 +1,7 @@
 // Puts a count into words.
 import ../../share/ranked_pairs { Outcome, Step }
+import ../../share/tiebreak_effect { is_settled_by_tiebreak, is_sure_winner }
 import ../../share/victories { Victory }
-import ./tiebreak_effect { is_settled_by_tiebreak, is_sure_winner }
 
 // `names` are the options', in the order of the paper.
 pub data Tally { names: List<Text>, ballot_count: Int, outcome: Outcome }

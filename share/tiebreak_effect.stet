@@ -1,12 +1,12 @@
 // Works out whether the tiebreak could have changed how a step of the count went.
 part proofs/tiebreak_effect
 
-import ../../share/locks { leads }
-import ../../share/ranked_pairs {
+import ./locks { leads }
+import ./ranked_pairs {
   Outcome, Step, agrees_with, count, follow_chain, is_borne_out, is_explained, place_in,
 }
-import ../../share/ranking { Ranking, votes_over }
-import ../../share/victories { Tiebreak, TiebreakRule, Victory, is_earned }
+import ./ranking { Ranking, votes_over }
+import ./victories { Tiebreak, TiebreakRule, Victory, is_earned }
 
 // It's a draw that nothing had settled, or it gave way to a chain with a link that's no stronger.
 pub fn is_settled_by_tiebreak(step: Step) -> Bool {
