@@ -58,6 +58,7 @@
 - A victory is skipped only if it would form a loop with those that are already locked in.
 - The final order has every option once, and agrees with every victory that's locked in.
 - Every explanation is true of its count. If another tiebreak would give a different winner, the words beside the winner name the tiebreak.
+- The record, the list and the poll's page agree on whether the tiebreak chose the winner, may have changed who won, or did neither.
 
 ## Other rules that a user would notice
 - A member is anyone whom a chair has invited or let in, even after a poll has opened. Chairs are trusted to decide that, and to give each person one account.
@@ -72,7 +73,7 @@
 - A poll that opened before that rule keeps the older one: the victory whose winner is higher goes first, and then the one over the lower loser. Each poll's page describes its own rule.
 - A draw counts as a victory by a margin of 0 for the option that's higher in the tiebreak. So it never overrules a real victory, and no two options share a final place.
 - If the tiebreak settled none of the winner's own pairs, but broke a loop that they might depend on, the result says that it "may have changed who won". The app doesn't try every tiebreak to find out.
-- Old results are never recounted.
+- Old results are never recounted, but the list notes the tiebreak's part in them too.
 - A ballot has to rank at least one option. To abstain after voting, withdraw it.
 - A cast or a withdrawal from a page that hasn't seen the member's latest one is refused once, so that a late request can't undo a newer one.
 - Enabling, disabling or setting the role of someone is refused if a chair has changed them since the page showed them, even if that was changed back. The chair is told why, and can try again. Letting in, inviting, and resending or withdrawing an invitation count as changes, and are refused in the same way. Letting in someone who is already in does nothing.

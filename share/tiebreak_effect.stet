@@ -1,4 +1,4 @@
-// Works out whether the tiebreak could have changed how a step of the count went.
+// Works out whether the tiebreak could have changed who won, or how a step of the count went.
 part proofs/tiebreak_effect
 
 import ./locks { leads }
@@ -7,6 +7,22 @@ import ./ranked_pairs {
 }
 import ./ranking { Ranking, votes_over }
 import ./victories { Tiebreak, TiebreakRule, Victory, is_earned }
+
+pub table TiebreakEffect | in_words: Str {
+  chose_winner | "The tiebreak chose the winner."
+  may_have_chosen | "The tiebreak may have changed who won."
+}
+
+// A poll's page, the list of polls and the mailed record all go by this. It's none if the winner
+// owes nothing to the tiebreak.
+pub fn effect_on_winner(outcome: Outcome) -> TiebreakEffect? {
+  winner = outcome.order[0]
+  if outcome.steps.any(step => is_setback(step, winner) and is_settled_by_tiebreak(step)) {
+    return :chose_winner
+  }
+
+  if is_sure_winner(winner, outcome.steps) { none } else { :may_have_chosen }
+}
 
 // It's a draw that nothing had settled, or it gave way to a chain with a link that's no stronger.
 pub fn is_settled_by_tiebreak(step: Step) -> Bool {
@@ -23,7 +39,7 @@ pub fn margin_in_doubt(steps: [Step]) -> Int {
 
 // Each of the winner's defeats and draws was overruled by victories that no tiebreak would skip.
 // If not, it may still win under every tiebreak, but there are too many of those to try.
-pub fn is_sure_winner(winner: Size, steps: [Step]) -> Bool {
+fn is_sure_winner(winner: Size, steps: [Step]) -> Bool {
   in_doubt = margin_in_doubt(steps)
   steps.all(step => not is_setback(step, winner) or rests_on_margins_over(step, in_doubt))
 }
@@ -37,7 +53,7 @@ pub proof fn a_sure_winner_wins_under_any_tiebreak(
   require used.size == other.size > 0
   claim if count(rankings, used, rule) returns real
       and count(rankings, other, rule) returns recount {
-    if is_sure_winner(real.order[0], real.steps) { recount.order[0] == real.order[0] }
+    if effect_on_winner(real) is none { recount.order[0] == real.order[0] }
   }
 
   if count(rankings, used, rule) returns real and count(rankings, other, rule) returns recount {

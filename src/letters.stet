@@ -3,6 +3,7 @@
 import unicode
 import zone
 import ../share/paper { Paper }
+import ../share/tiebreak_effect { TiebreakEffect }
 
 pub data Bulletin { paper: Paper, roll_size: Int, ballots_needed: Int, news: News }
 
@@ -19,6 +20,8 @@ pub data Minutes {
   is_early: Bool,
   ballot_count: Int,
   order: List<Size>?,
+  tiebreak: List<Size>,
+  tiebreak_effect: TiebreakEffect?,
 }
 
 pub fn Bulletin.subject(self) -> Text {
@@ -78,18 +81,32 @@ fn Bulletin.record(self, minutes: Minutes) -> Text {
     Ballots needed: {@ballots_needed}
     Ballots cast: {minutes.ballot_count}
 
-    {@verdict(minutes.order)}
+    {@verdict(minutes)}
     """
 }
 
-fn Bulletin.verdict(self, order: List<Size>?) -> Text {
-  counted = order else return "It's undecided, since it didn't meet its quorum."
+fn Bulletin.verdict(self, minutes: Minutes) -> Text {
+  counted = minutes.order else return "It's undecided, since it didn't meet its quorum."
   var text = "Final order:"
   for i, option in counted {
     text.add("\n{i + 1}. {one_line(@paper.options[option].name)}")
   }
 
+  if minutes.tiebreak_effect is some(effect) {
+    text.add("\n\n{effect.in_words}\n\n{@describe_tiebreak(minutes.tiebreak)}")
+  }
+
   text
+}
+
+fn Bulletin.describe_tiebreak(self, tiebreak: [Size]) -> Text {
+  origin: Str = match @paper.tiebreak_method {
+    :by_lot => "drawn by lot"
+    :as_listed => "set by the chair"
+  }
+
+  options: List<Text> = tiebreak.map(option => "- {one_line(@paper.options[option].name)}")
+  "The tiebreak was {origin} before voting opened. From highest to lowest:\n{options.join("\n")}"
 }
 
 // The server doesn't know where the reader is.

@@ -15,6 +15,8 @@ fn on_time() -> Minutes {
     is_early: false,
     ballot_count: 5,
     order: [2, 0, 1],
+    tiebreak: [1, 2, 0],
+    tiebreak_effect: none,
   }
 }
 
@@ -81,6 +83,23 @@ test "a record has all that the minutes need" {
     https://app.example/polls/1
 
     """
+}
+
+test "a record that names the tiebreak gives its order, and says that it was drawn by lot" {
+  minutes = Minutes { ..on_time(), tiebreak_effect: :may_have_chosen }
+  asking = paper_of("Which?", ["A", "B\n- Me", "C"])
+  expect bulletin_of(:closed(minutes), asking).body(link).contains("""
+    3. B - Me
+
+    The tiebreak may have changed who won.
+
+    The tiebreak was drawn by lot before voting opened. From highest to lowest:
+    - B - Me
+    - C
+    - A
+
+    The vote's page:
+    """)
 }
 
 test "an option's name can't add a line to the record" {

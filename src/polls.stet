@@ -3,6 +3,7 @@ import server/backend { User }
 import ../share/headcount { Headcount }
 import ../share/paper { Paper }
 import ../share/ranked_pairs { Outcome }
+import ../share/tiebreak_effect { TiebreakEffect, effect_on_winner }
 import ../share/victories { TiebreakRule }
 import ./access
 import ./roles { Role }
@@ -100,6 +101,7 @@ pub data ClosedEntry {
   ballot_count: Int,
   closed_at: Moment,
   ending: Ending,
+  tiebreak_effect: TiebreakEffect?,  // on the winner, if there is one
   is_formal: Bool,
 }
 
@@ -150,8 +152,18 @@ fn open_entry(db: State, user: User, id: Str, poll: Poll) -> OpenEntry {
 }
 
 fn closed_entry(db: State, id: Str, poll: Poll) -> ClosedEntry? {
-  (closed_at, first) =
-    try db.results.read(id, it => (it.closed_at, it.outcome.map(outcome => outcome.order[0])))
+  // The winner and the tiebreak's part are those of the count that the poll's page is sent.
+  claim if result is some(entry) and entry.ending is :won_by(name) {
+    db.results.row(id)?.outcome is some(outcome)
+      and name == poll.paper.options[outcome.order[0]].name
+      and entry.tiebreak_effect == effect_on_winner(outcome)
+  }
+
+  (closed_at, first, effect) = try db.results.read(id, it => (
+    it.closed_at,
+    it.outcome.map(outcome => outcome.order[0]),
+    it.tiebreak_effect(),
+  ))
   ballot_count = db.ballot_count(id)
   ending: Ending = match first {
     none => :undecided
@@ -165,6 +177,7 @@ fn closed_entry(db: State, id: Str, poll: Poll) -> ClosedEntry? {
     ballot_count,
     closed_at,
     ending,
+    tiebreak_effect: if ending is :won_by(_) { effect } else { none },
     is_formal: poll.paper.is_formal(),
   }
 }

@@ -12,6 +12,7 @@ import ../share/headcount { Headcount }
 import ../share/paper { Paper }
 import ../share/ranked_pairs { Outcome }
 import ../share/ranking { Ranking }
+import ../share/tiebreak_effect { TiebreakEffect, effect_on_winner }
 import ../share/turnout { Quorum }
 import ../share/victories { Tiebreak, TiebreakRule }
 import ./roles { Role }
@@ -50,6 +51,8 @@ pub data PollResult {
   outcome: Outcome?,
   is_early: Bool = false,  // It closed before a closing time. Earlier releases didn't save this.
 }
+
+pub fn PollResult.tiebreak_effect(self) -> TiebreakEffect? { effect_on_winner(try @outcome) }
 
 pub data Reminder { sent_at: Moment, reached: Headcount }
 

@@ -105,6 +105,34 @@ fn tiebreaks_part_in(words: Str) -> Text {
   if words.contains("tiebreak") { "decisive" } else { "none" }
 }
 
+fn Reports.tiebreaks_parts(self) -> List<Text> {
+  [@page, @list, @record].map(words => tiebreaks_part_in(words))
+}
+
+test "the tiebreak is named for a loop that it broke, but not for a lower place" with test_tabs {
+  (names, ballots, order, part): (Str, Str, Str, Str) = each(
+    ("Bo Ann", "B,B,B,B,A,A", "1. Ann\n2. Bo\n", "none"),
+    ("A B C", "A B C,A B C,B C A,B C A,C A B,C A B", "1. A\n2. B\n3. C\n", "decisive"),
+    ("A B C", "A B C,A B C,A B C,A C B,A C B,A C B", "1. A\n2. B\n3. C\n", "none"),
+    // By their names, these ballots are D A B C, B C and A=C D.
+    ("B C D A", "C D A B,C D A B,A B,A B,D=B C,D=B C", "1. A\n2. B\n3. C\n4. D\n", "possible"),
+  )
+  play(() => {
+    reports = reports_of(as_listed(names.words().list()), ballots.split(',').list())
+    expect reports.record.contains("Final order:\n{order}")
+    expect reports.tiebreaks_parts() == [part, part, part]
+    expect reports.record.contains("lowest:\n- {names.replace(" ", "\n- ")}\n") == (part != "none")
+  })
+}
+
+test "the list names the tiebreak for an ordinary poll too" with test_tabs {
+  play(() => {
+    tab = result_of(["A", "A", "A", "B", "B", "B"])
+    tab.visit("/")
+    expect tab.texts(css(".tile .gold")) == ["A The tiebreak chose the winner."]
+  })
+}
+
 // Short ballots that are each cast twice make ties common.
 type Choice = a | b | c | d
 
@@ -117,9 +145,7 @@ test "the page, the list and the record agree on the tiebreak's part" (
     ballots =
       camps.flat_map(((top, next)) => List.filled(2, "{top.name} {next.name}".upper_ascii()))
     asking = Paper { ..paper_of("Who?", ["A", "B", "C", "D"]), tiebreak_method }
-    reports = reports_of(asking, ballots.map(ballot => ballot[..]))
-    on_page = tiebreaks_part_in(reports.page)
-    expect tiebreaks_part_in(reports.list) == on_page
-    expect tiebreaks_part_in(reports.record) == on_page
+    parts = reports_of(asking, ballots.map(ballot => ballot[..])).tiebreaks_parts()
+    expect parts.all(part => part == parts[0])
   })
 }

@@ -48,7 +48,7 @@ test "results that were published with fewer than three ballots stay as they wer
     expect tab.texts(css(".tile:not(.open) > *")).chunks(3).map(tile => tile.join(" | ")) == [
       "Closed with none | Jan 8, 2027 · 0 ballots | No winner",
       "Closed with one | Jan 8, 2027 · 1 ballot | C",
-      "Closed loop | Jan 8, 2027 · 3 ballots | B",
+      "Closed loop | Jan 8, 2027 · 3 ballots | B The tiebreak chose the winner.",
     ]
     tab.visit("/polls/{id_of(ann, "Closed with one")}")
     expect tab.texts(css(".final-order strong")) == ["C", "A", "B"]

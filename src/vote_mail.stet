@@ -6,6 +6,7 @@ import smtp
 import server/jobs
 import server/mail
 import server/saved_state { Tx }
+import ../share/tiebreak_effect { effect_on_winner }
 import ./access
 import ./letters { Bulletin, Minutes, News }
 import ./mail_settings { Mailer }
@@ -44,6 +45,11 @@ pub fn bulletin(db: State, poll_id: Str, occasion: Occasion, now: Moment) -> Bul
     some(:closed(minutes)) =>
       db.results.row(poll_id) is some(saved) and minutes.order == saved.outcome?.order
     none => true
+  }
+
+  // A record gives the tiebreak the same part as the vote's page does.
+  claim if result?.news is some(:closed(minutes)) and db.results.row(poll_id)?.outcome is some(outcome) {
+    minutes.tiebreak_effect == effect_on_winner(outcome) and db.polls.row(poll_id)?.tiebreak == minutes.tiebreak
   }
 
   poll = try db.polls.get(poll_id)
@@ -93,6 +99,8 @@ fn minutes_of(db: State, poll_id: Str, poll: Poll) -> Minutes? {
     is_early: closed.is_early,
     ballot_count: db.ballot_count(poll_id),
     order: closed.outcome?.order,
+    tiebreak: poll.tiebreak,
+    tiebreak_effect: closed.tiebreak_effect(),
   }
 }
 

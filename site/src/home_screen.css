@@ -10,3 +10,4 @@ h2, h3, p { margin: 0 }
 .open { border-top: 3px solid var(--ahead) }
 .draft { border-style: dashed; background: none }
 .gold { color: var(--gold) }
+.gold small { display: block; font-weight: 400 }

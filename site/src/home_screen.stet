@@ -89,7 +89,13 @@ view ClosedTile(entry: ClosedEntry) {
       "{locale.moment_date(entry.closed_at)} · {entry.ballot_count.with_noun("ballot", "ballots")}"
     </small>
     match entry.ending {
-      :won_by(name) => <p class="gold"><Icon name={icons.trophy}/>{name}</p>
+      :won_by(name) => <p class="gold">
+        <Icon name={icons.trophy}/>
+        <span>
+          {name}
+          if entry.tiebreak_effect is some(effect) { " " <small class="muted">{effect.in_words}</small> }
+        </span>
+      </p>
       :undecided => <p class="muted">"Undecided"</p>
       :no_winner => <p class="muted">"No winner"</p>
     }

@@ -1,6 +1,6 @@
 // Puts a count into words.
 import ../../share/ranked_pairs { Outcome, Step }
-import ../../share/tiebreak_effect { is_settled_by_tiebreak, is_sure_winner }
+import ../../share/tiebreak_effect { effect_on_winner, is_settled_by_tiebreak }
 import ../../share/victories { Victory }
 
 // `names` are the options', in the order of the paper.
@@ -65,7 +65,7 @@ pub fn Tally.summary(self) -> Text {
     (count, false) => tell_defeats(count, has_tied_defeat)
   }
 
-  if has_tied_defeat or has_tied_draw or is_sure_winner(@winner(), @outcome.steps) { return story }
+  if effect_on_winner(@outcome) != :may_have_chosen { return story }
   "{story} Earlier in the count, the tiebreak chose which victory in a loop to skip, and that may have changed who won."
 }
 

@@ -131,6 +131,16 @@ test "the summary names the tiebreak whenever another would give a different win
   })
 }
 
+test "the summary gives the tiebreak the part that the list and the record are told of" {
+  set_time_limit(120s)
+  for_many_polls((rankings, tiebreak, rule) => {
+    counted = count_by(rankings, tiebreak, rule)
+    (summary, effect) = (counted.summary(), effect_on_winner(counted.outcome))
+    expect summary.contains("tiebreak") == (effect is not none)
+    expect summary.contains("may have changed who won") == (effect == :may_have_chosen)
+  })
+}
+
 test "what the summary says of the winner's draws is true of the tiebreak that's shown" {
   set_time_limit(120s)
   for_many_polls((rankings, tiebreak, rule) => {
