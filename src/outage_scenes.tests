@@ -1,8 +1,11 @@
 // What becomes of an invitation when the relay or the server fails.
-import server/scenarios { Checkpoint, anonymous, checkpoint, kill, set_peer, start, wait }
+import server/scenarios {
+  Checkpoint, anonymous, checkpoint, kill, move_clock, set_peer, start, wait,
+}
 import ./account { signed_in }
 import ./club { Club }
 import ./main { play }
+import ./people { managing }
 import ./reset
 import ./vote_mail { recipients }
 import ./voting { vote }
@@ -47,5 +50,78 @@ test "an invitation goes after a long outage, and its link then works for days, 
     }
 
     expect codes_for("hal", since).size == 1
+  })
+}
+
+// These fall on each side of the three days that the library tries a mail for, and of a link's
+// week.
+table Spell      | length: Duration {
+  minutes        | 15m
+  most_of_a_day  | 23h
+  days           | 80h
+  most_of_a_week | 160h
+  over_a_week    | 240h
+}
+
+type Mishap = time_passes(Spell) | server_stops(Spell) | machine_sleeps(Spell) | hal_asks_for_link
+type Mishaps = List<Mishap> where it.size <= 4
+
+// The relay comes back at the end of the last mishap, before the server has noticed any time pass.
+fn suffer_outage(mishaps: [Mishap]) {
+  for i, mishap in mishaps {
+    wait(5s)
+    match mishap {
+      :time_passes(spell) => wait(spell.length)
+      :server_stops(spell) => {
+        kill()
+        wait(spell.length)
+        if i == mishaps.size - 1 { set_peer("smtp", :ok, optional: true) }
+        start([])
+      }
+      :machine_sleeps(spell) => move_clock(spell.length)
+      :hal_asks_for_link => anonymous().send(Server.reset.send_link("hal@example.com"))
+    }
+  }
+
+  set_peer("smtp", :ok, optional: true)
+  wait(2h)
+}
+
+test "an invitation goes once, with days left on its link, whatever happens in an outage" (
+  mishaps: Mishaps,
+  is_resent: Bool,
+) {
+  set_time_limit(5m)
+  play(() => {
+    chair = signed_in("chair")
+    if is_resent {
+      chair.send(managing(chair, "hal", :invite))
+      wait(1m)
+    }
+
+    since = checkpoint()
+    set_peer("smtp", :down, optional: true)
+    chair.send(managing(chair, "hal", if is_resent { :resend } else { :invite }))
+    suffer_outage(mishaps)
+    codes = codes_for("hal", since)
+    expect codes.size == 1
+    wait(72h)
+    expect accept(codes[0]) succeeds
+  })
+}
+
+test "an invitation that was delivered expires, whatever happens in an outage afterward" (
+  mishaps: Mishaps,
+) {
+  set_time_limit(5m)
+  play(() => {
+    (chair, since) = (signed_in("chair"), checkpoint())
+    chair.send(managing(chair, "hal", :invite))
+    wait(15m)
+    set_peer("smtp", :down, optional: true)
+    suffer_outage(mishaps)
+    wait(168h - 2h)
+    expect not codes_for("hal", since).is_empty()
+    for code in codes_for("hal", since) { expect accept(code) fails _ }
   })
 }
