@@ -12,7 +12,11 @@
 - A member sees every poll that has opened, its tiebreak, how many ballots it has, their own ballot, and the result once it has closed.
 - A chair is a member who can also write drafts, open and close polls, and manage people. Nobody else sees a draft or another person's email address.
 - A chair's late request never undoes a newer change that a chair made to that person.
+
+### Invitations
 - An invitee keeps their place on every roll unless a chair, after a warning, withdraws their invitation.
+- An invitation goes however long the relay is down, through restarts too, within two hours of its return. Its link then works for at least three days.
+- One that was delivered expires, and only a chair can renew it.
 
 ### Ballots
 - Nobody is shown another person's ballot, or whether they voted or withdrew. That goes for chairs too. The turnout and the totals can still hint at it, as README.md says.
@@ -78,7 +82,9 @@
 - A cast or a withdrawal from a page that hasn't seen the member's latest one is refused once, so that a late request can't undo a newer one.
 - Enabling, disabling or setting the role of someone is refused if a chair has changed them since the page showed them, even if that was changed back. The chair is told why, and can try again. Letting in, inviting, and resending or withdrawing an invitation count as changes, and are refused in the same way. Letting in someone who is already in does nothing.
 - Resending an invitation ends the old link at once. It's refused for someone who is disabled or has accepted, and with no mail set up.
-- Disabling an invitee ends their link, so once they're enabled again it has to be resent.
+- Disabling an invitee ends their link, so once they're enabled again it has to be resent. So does an invitation that was held up, if it was tried while they were disabled.
+- An invitation's link works for a week, or at least six days if an outage held it up, so its mail promises six. Another link that the invitee asks for expires with the first.
+- Codes to join, reset links and links that an invitee asks for may lapse in an outage, and then have to be asked for again.
 - A hash of an address is kept after its invitation is withdrawn, so that a late invitation can be refused.
 - A late change to your own name is refused only if the name is no longer the one that the page showed.
 - A closing time has to be in the future. An ordinary poll's is optional, and a chair can move it, remove it or close early, but only while the poll is open.
@@ -89,7 +95,8 @@
 - Someone on the roll who is disabled and enabled again can vote. A mail that was tried while they were disabled is never sent.
 - Times in mail are in UTC.
 - Each move of a closing time sends its own mail, so several that were held up all give the same, current time.
-- Mail is tried for as long as the relay is down, and may take ten minutes or so to go once it's back. One that the relay refuses for good is logged and not tried again, and the chair isn't told.
+- A formal vote's mail is tried for as long as the relay is down, and may take ten minutes or so to go once it's back.
+- Any mail that the relay refuses for good is logged and not tried again, and the chair isn't told.
 - `SMTP=log` counts as having mail set up.
 - A reminder gives the question, the closing time, the ballots needed and a link, in the same words for everyone.
 - A reminder's figure is a range if it's open to doubt how many of the ballots are from people who are now disabled or waiting. So it's exact if there are none of those on the roll, if nobody has voted, or if everyone who could have has. Someone who never accepted their invitation can't have voted, and raises no doubt.

@@ -11,10 +11,12 @@ import server/config
 import server/earlier_pages
 import server/http
 import server/members
+import server/password_reset
 import server/private_rows
 import server/saved_state
 import ./chairing
 import ./closing
+import ./invitations
 import ./people
 import ./privacy
 import ./routes
@@ -45,6 +47,9 @@ claim never uses members.set_role except [people.change_person]
 claim never uses members.enable except [people.change_person]
 claim never uses members.disable except [people.change_person]
 claim never uses members.withdraw_invitation except [people.change_person]
+
+// Otherwise an invitation could be renewed where the rules wouldn't see it.
+claim never uses password_reset.queue_code except [invitations.queue]
 
 fn main() {
   system.private_file_modes()  // so that this machine's other users can't read what it saves

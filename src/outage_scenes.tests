@@ -1,6 +1,7 @@
 // What becomes of an invitation when the relay or the server fails.
 import server/scenarios {
-  Checkpoint, anonymous, checkpoint, kill, move_clock, set_peer, start, wait,
+  Behavior, set_peer_behavior, Checkpoint, anonymous, checkpoint, kill, move_clock, set_peer, start,
+  wait,
 }
 import ./account { signed_in }
 import ./club { Club }
@@ -123,5 +124,68 @@ test "an invitation that was delivered expires, whatever happens in an outage af
     wait(168h - 2h)
     expect not codes_for("hal", since).is_empty()
     for code in codes_for("hal", since) { expect accept(code) fails _ }
+  })
+}
+
+test "an invitation that the relay refuses for good isn't tried again" {
+  play(() => {
+    (chair, since) = (signed_in("chair"), checkpoint())
+    set_peer_behavior("smtp", Behavior { response: :status(550), path: "hal@example.com" })
+    chair.send(managing(chair, "hal", :invite))
+    wait(5s)
+    set_peer_behavior("smtp", Behavior { path: "hal@example.com" }, optional: true)
+    wait(50h)
+    expect codes_for("hal", since).is_empty()
+  })
+}
+
+test "an invitation that's held up still goes after a disabling, unless it was tried meanwhile" {
+  (disabled_for, expected) = each((0s, 1), (2h, 0), (50h, 0))
+  play(() => {
+    (chair, since) = (signed_in("chair"), checkpoint())
+    set_peer("smtp", :down)
+    chair.send(managing(chair, "hal", :invite))
+    wait(5h)
+    chair.send(managing(chair, "hal", :disable))
+    wait(disabled_for)
+    chair.send(managing(chair, "hal", :enable))
+    suffer_outage([:time_passes(:days)])
+    expect codes_for("hal", since).size == expected
+  })
+}
+
+test "a resend isn't lost if the first link reaches the relay just after it" {
+  play(() => {
+    (chair, since) = (signed_in("chair"), checkpoint())
+    set_peer_behavior("smtp", Behavior { delay: 10s })
+    chair.send(managing(chair, "hal", :invite))
+    wait(2s)
+    set_peer("smtp", :down)
+    chair.send(managing(chair, "hal", :resend))
+    suffer_outage([:time_passes(:over_a_week)])
+    codes = codes_for("hal", since)
+    expect codes.size == 2
+    expect accept(codes[0]) fails _
+    expect accept(codes[1]) succeeds
+  })
+}
+
+test "an invitee gets a link that works, whatever fails as they're invited" {
+  set_time_limit(5m)
+  play(() => {
+    (chair, since) = (signed_in("chair"), checkpoint())
+    (inviting, same_call) =
+      (managing(chair, "hal", :invite), chair.with_header("idempotency-key", "first"))
+    simulate(() => {
+      _ = same_call.post_call(inviting)
+      wait(1s)
+    })
+
+    same_call.send(inviting)
+    wait(2h)
+    codes = codes_for("hal", since)
+    wait(72h)
+    expect codes_for("hal", since) == codes
+    expect accept(codes[codes.size - 1]) succeeds
   })
 }

@@ -12,6 +12,7 @@ import server/password_reset
 import ./account
 import ./account { UserName }
 import ./account_mail
+import ./invitations
 import ./roles
 import ./roles { Role }
 import ./state { AddressHash, State, database }
@@ -81,6 +82,7 @@ Invitation is backend.Change {
     member = password_reset.invite(edit tx, @email, members.as_staff(staff), database)
     change_person(staff, edit db, edit tx, @as_of, member.id, :set_role(@role))
     db.names.put(member.id, @name)
+    invitations.queue(edit db, edit tx, member.id)  // This replaces the mail that `invite` queued.
   }
 }
 
@@ -155,11 +157,14 @@ pub fn change_person(
   permission = members.as_staff(staff)
   match change {
     :set_role(role) => members.set_role(edit tx, id, role.rank(), permission, database)
-    :enable => members.enable(edit tx, id, permission, database)
+    :enable => {
+      members.enable(edit tx, id, permission, database)
+      invitations.forget_if_dropped(edit db, tx, id)
+    }
     :disable => members.disable(edit tx, id, permission, database)
     :resend => {
       check_can_be_invited(person)
-      password_reset.queue_code(edit tx, id, database)
+      invitations.queue(edit db, edit tx, id)
     }
     :withdraw => members.withdraw_invitation(edit tx, id, permission, database)
   }

@@ -6,6 +6,7 @@ import ./account_mail
 import ./chairing
 import ./closing
 import ./drafts
+import ./invitations
 import ./people
 import ./polls
 import ./reminders
@@ -35,6 +36,7 @@ pub fn add(edit router: backend.Router) {
   router.background(() => account_mail.send_codes(database))
   router.background(() => account_mail.send_links(database))
   router.background(() => closing.close_polls_when_due())
+  router.background(() => invitations.renew_when_due())
   router.background(() => vote_mail.send_queued())
 }
 

@@ -62,6 +62,15 @@ pub fn Reminder.next_at(self) -> Moment { @sent_at + 24h }
 // This stands for a person even when they have no account, as after an invitation is withdrawn.
 pub type AddressHash = [u8; 32]
 
+// See invitations.stet.
+pub data UnsentInvitation { renews_at: Moment }
+
+pub data UnsentIndexes { renews: store.Due }
+
+pub UnsentIndexes is store.Indexes<Text, UnsentInvitation> {
+  fn add_keys(edit self, _id: Text, unsent: UnsentInvitation) { @renews.add(unsent.renews_at) }
+}
+
 pub type State {
   // By user id. Show these to others, and not email addresses.
   pub names: store.Table<Text, UserName> = store.Table(),
@@ -81,6 +90,10 @@ pub type State {
   rolls: store.Table<(Text, Text), ()> = store.Table(),
 
   pub reminders: store.Table<Text, Reminder> = store.Table(),  // each vote's latest, by poll id
+
+  // By member id.
+  pub unsent_invitations: store.Table<Text, UnsentInvitation, store.InMemory, UnsentIndexes> =
+    store.Table(),
 }
 
 pub State is store.Tables
@@ -129,6 +142,7 @@ pub State is saved_state.Stored {
       person_revisions,
       rolls,
       reminders,
+      unsent_invitations,
     } = after
 
     is_chair = tx.role >= Role.chair.rank()
@@ -147,6 +161,15 @@ pub State is saved_state.Stored {
       is_newest and people_revision >= before.people_revision,
     )
     proved require kept_newest
+
+    only_chairs_invite = unsent_invitations.all_changes(
+      before.unsent_invitations,
+      (_, earlier, _) => { is_chair or earlier is not none },
+    )
+
+    kept_inviting =
+      tx.keeps_rule("only a chair can renew an invitation that has gone", only_chairs_invite)
+    proved require kept_inviting
 
     only_chairs_draft = drafts.all_changes(before.drafts, (_, _, _) => is_chair)
     kept_drafts = tx.keeps_rule("only a chair can write a draft", only_chairs_draft)

@@ -39,6 +39,7 @@ fn ballot_of(owner: Str, text: Str) -> Private<Ballot> {
 pub fn sample_state() -> State {
   var sample = State { people_revision: 2 }
   sample.person_revisions.insert(dee, 1)
+  sample.unsent_invitations.insert("hal", UnsentInvitation { renews_at: opened_at })
   sample.polls.insert("open", sample_poll())
   for voter in ["ann", "bo"] {
     sample.ballots.insert(("open", voter), ballot_of(voter, "A"))
@@ -89,6 +90,13 @@ test "a person's revision only changes to a new one" {
   expect not is_allowed(:chair, db => revise_dee(edit db, 2, each(2, 3)))
   expect not is_allowed(:chair, db => revise_dee(edit db, 1, 1))
   expect not is_allowed(:chair, db => db.person_revisions.remove(dee))
+}
+
+test "only a chair can renew an invitation that has gone" {
+  renewed = UnsentInvitation { renews_at: deadline }
+  expect is_allowed(:waiting, db => db.unsent_invitations.put("hal", renewed))
+  expect not is_allowed(:member, db => db.unsent_invitations.put("eve", renewed))
+  expect is_allowed(:chair, db => db.unsent_invitations.put("eve", renewed))
 }
 
 test "only a chair can write a draft" {
