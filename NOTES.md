@@ -84,6 +84,7 @@
 - Resending an invitation ends the old link at once. It's refused for someone who is disabled or has accepted, and with no mail set up.
 - Disabling an invitee ends their link, so once they're enabled again it has to be resent. So does an invitation that was held up, if it was tried while they were disabled.
 - An invitation's link works for a week, or at least six days if an outage held it up, so its mail promises six. Another link that the invitee asks for expires with the first.
+- An invitation that an earlier release left waiting still goes. One that it had given up on has to be resent.
 - Codes to join, reset links and links that an invitee asks for may lapse in an outage, and then have to be asked for again.
 - A hash of an address is kept after its invitation is withdrawn, so that a late invitation can be refused.
 - A late change to your own name is refused only if the name is no longer the one that the page showed.

@@ -18,6 +18,18 @@ pub fn queue(edit db: State, edit tx: Tx, member_id: Str) {
   db.unsent_invitations.put(member_id, UnsentInvitation { renews_at: tx.now + renewal_interval })
 }
 
+// Takes over the invitations that an earlier release left waiting. Call it before any mail is sent,
+// since the library drops one whose link has expired.
+pub fn start_tracking() {
+  database.change(rules.no_caller(), (db, tx) => {
+    if db.tracks_invitations { return }
+    db.tracks_invitations = true
+    for person in tx.members.list().items {
+      if person.invited and ResetMails {}.count_for(tx, person.id) > 0 { queue(edit db, edit tx, person.id) }
+    }
+  })
+}
+
 // This runs until the server stops.
 pub fn renew_when_due() {
   jobs.when_due(database, db => db.unsent_invitations.times(it => it.renews), renew)

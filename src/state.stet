@@ -94,6 +94,7 @@ pub type State {
   // By member id.
   pub unsent_invitations: store.Table<Text, UnsentInvitation, store.InMemory, UnsentIndexes> =
     store.Table(),
+  pub tracks_invitations: Bool = false,  // Earlier releases didn't save which were unsent.
 }
 
 pub State is store.Tables
@@ -143,6 +144,7 @@ pub State is saved_state.Stored {
       rolls,
       reminders,
       unsent_invitations,
+      tracks_invitations,
     } = after
 
     is_chair = tx.role >= Role.chair.rank()
@@ -164,11 +166,15 @@ pub State is saved_state.Stored {
 
     only_chairs_invite = unsent_invitations.all_changes(
       before.unsent_invitations,
-      (_, earlier, _) => { is_chair or earlier is not none },
+      (_, earlier, _) => {
+        is_chair or earlier is not none or not before.tracks_invitations
+      },
     )
 
-    kept_inviting =
-      tx.keeps_rule("only a chair can renew an invitation that has gone", only_chairs_invite)
+    kept_inviting = tx.keeps_rule(
+      "only a chair can renew an invitation that has gone",
+      only_chairs_invite and (tracks_invitations or not before.tracks_invitations),
+    )
     proved require kept_inviting
 
     only_chairs_draft = drafts.all_changes(before.drafts, (_, _, _) => is_chair)

@@ -37,7 +37,7 @@ fn ballot_of(owner: Str, text: Str) -> Private<Ballot> {
 }
 
 pub fn sample_state() -> State {
-  var sample = State { people_revision: 2 }
+  var sample = State { people_revision: 2, tracks_invitations: true }
   sample.person_revisions.insert(dee, 1)
   sample.unsent_invitations.insert("hal", UnsentInvitation { renews_at: opened_at })
   sample.polls.insert("open", sample_poll())
@@ -97,6 +97,7 @@ test "only a chair can renew an invitation that has gone" {
   expect is_allowed(:waiting, db => db.unsent_invitations.put("hal", renewed))
   expect not is_allowed(:member, db => db.unsent_invitations.put("eve", renewed))
   expect is_allowed(:chair, db => db.unsent_invitations.put("eve", renewed))
+  expect not is_allowed(:chair, db => { db.tracks_invitations = false })
 }
 
 test "only a chair can write a draft" {

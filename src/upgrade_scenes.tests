@@ -6,7 +6,7 @@
 // - "Unopened" is a draft.
 import calls { Seen }
 import test_tabs { css }
-import server/scenarios { TestClient, anonymous, checkpoint, wait }
+import server/scenarios { Checkpoint, TestClient, anonymous, checkpoint, start, wait }
 import ./account { mailed_code, signed_in }
 import ./chairing
 import ./main { play_with_files }
@@ -141,4 +141,27 @@ test "a formal vote that was already open can have a reminder" {
       expect figure(chair, id) == "2 people"
     },
   )
+}
+
+// The build of commit 17826ad saved these. Eve's invitation had gone, and Hal's was waiting for a
+// relay that was down. The open poll "Twins" has two options that both read "Ann".
+const outage_first_file: [u8] = embed "../test/earlier_outage/state.0"
+const outage_second_file: [u8] = embed "../test/earlier_outage/state.1"
+
+fn play_on_earlier_outage(scene: fn()) {
+  play_with_files(
+    [("data/state.0", outage_first_file), ("data/state.1", outage_second_file)],
+    scene,
+  )
+}
+
+test "an invitation that was already waiting goes, and one that had gone isn't renewed" {
+  play_on_earlier_outage(() => {
+    since = Checkpoint {}  // from before the server started
+    wait(2h)
+    start([])
+    wait(72h)
+    expect since.outgoing_calls("MAIL").size == 1
+    anonymous().send(Server.reset.set_password(mailed_code("hal", since), "a-password"))
+  })
 }
