@@ -70,6 +70,18 @@ test "a poll doesn't open with two names that differ only by a second space" {
   })
 }
 
+test "a poll doesn't open with two options that both read Ann" {
+  play(() => {
+    chair = signed_in("chair")
+    for mark in ["\u{200c}", "\u{200d}", "\u{fe0f}", "\u{34f}", "\u{e0061}"] {
+      twins: List<Text> = ["Ann{mark}", "A{mark}nn", "{mark}Ann"]
+      for twin in twins {
+        expect open_poll(chair, paper_of("Who?", ["Ann", twin])) fails e and e.message == look_alike
+      }
+    }
+  })
+}
+
 test "a poll opens just if each option has a name that can be seen, and told from the others" {
   // These are a soft hyphen, a zero-width space, a direction mark and a word joiner.
   unseen: [Str] = ["\u{ad}", "\u{200b}", "\u{200e}", "\u{2060}"]
