@@ -1,4 +1,5 @@
 import calls { ExportCall }
+import unicode
 import server/scenarios { TestClient, anonymous }
 import ../share/paper { paper_of }
 import ./account { joined, signed_in }
@@ -104,6 +105,33 @@ test "a poll opens just if each option has a name that can be seen, and told fro
     wales = "\u{1f3f4}\u{e0067}\u{e0062}\u{e0077}\u{e006c}\u{e0073}\u{e007f}"
     expect open_poll(chair, paper_of("Soup?", [name, "Oxtail", scotland, wales])) succeeds
   })
+}
+
+// Unicode's own list, and the controls, annotation marks and blank that it leaves off that.
+fn every_invisible_character() -> List<Text> {
+  ignorable =
+    (unicode.property_ranges("Default_Ignorable_Code_Point") else panic("it's a property"))
+  others: List<Int> = [0, 8, 0xe, 0x1f, 0x7f, 0x84, 0x86, 0x9f, 0x2800, 0x2800, 0xfff9, 0xfffc]
+  var found = List<Text>()
+  for range in (ignorable + others).chunks(2) {
+    for code in range[0]..=range[1] { found.push("{Char.of(code) else panic("it's a character")}") }
+  }
+
+  found
+}
+
+test "no invisible character tells two names apart, wherever it stands" {
+  set_time_limit(120s)
+  name: [Str] = ["A", "\u{301}", "n", " ", "👩", "💻", "ש"]
+  for mark in every_invisible_character() {
+    for at in 0..=name.size {
+      twin: Text = "{name[..at].join("")}{mark}{name[at..].join("")}"
+      expect check_is_legible(paper_of("Who?", ["Án 👩💻ש", twin])) fails e
+        and e.message == look_alike
+    }
+
+    expect check_is_legible(paper_of("Who?", ["Ann", "{mark} {mark}"])) fails _
+  }
 }
 
 test "polls that are to have a lot drawn don't all open with the same tiebreak" {
