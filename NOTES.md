@@ -69,7 +69,7 @@
 - A ballot still counts if its voter is later disabled.
 - The server's log may name who voted, since whoever reads it can read the data too.
 - A poll has 2 to 30 options, with different names. A question takes up to 140 characters, its details 2,000, an option's name 60 and its note 140.
-- A draft doesn't open if an option's name is invisible, or two differ only by extra spaces or stray invisible marks. Letters that look alike in different alphabets aren't compared.
+- A draft doesn't open if an option's name is invisible, or two differ only by extra spaces or invisible characters, wherever those stand. Control characters and the blank braille cell count as invisible. Letters that look alike in different alphabets aren't compared.
 - What a chair types in a poll's editor is kept on their device until they save or cancel, even if they sign out.
 - A victory's strength is its margin, so 6–1 is stronger than 8–5.
 - The tiebreak is an order of the options. The chair chooses whether it's drawn by lot as voting opens, or is the order in which they're listed.

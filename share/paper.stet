@@ -29,17 +29,23 @@ fn are_distinct(options: [Option]) -> Bool {
     and Set.of(options.map(option => option.id)).size == options.size
 }
 
-// What a reader can make out of its name. A page draws a run of spaces as one, and doesn't draw an
-// invisible mark unless that's part of a letter or an emoji.
+// What a reader can make out of its name. A page draws a run of spaces as one. An invisible
+// character is left out even where it changes an emoji or a letter, since fonts differ on that.
 pub fn Option.visible_name(self) -> Text {
   var drawn = ""
-  for grapheme in unicode.graphemes(@name) {
-    if not unicode.trim_where(grapheme, unicode.is_default_ignorable).is_empty() {
-      drawn.add(grapheme)
-    }
+  for char in @name.chars {
+    if not is_invisible(char) { drawn.push_char(char) }
   }
 
   unicode.name_key(unicode.words(drawn).join(" "))
+}
+
+fn is_invisible(char: Char) -> Bool {
+  match char {
+    '\t'..='\r' | '\u{85}' => false               // These controls are spaces.
+    '\u{2800}' | '\u{fff9}'..='\u{fffc}' => true  // blank braille, and marks for notes and objects
+    else => unicode.is_default_ignorable(char) or unicode.category(char) is :control
+  }
 }
 
 // How the tiebreak is chosen when voting opens.

@@ -1,4 +1,5 @@
 import calls { ExportCall }
+import test_tabs { css }
 import unicode
 import server/scenarios { TestClient, anonymous }
 import ../share/paper { paper_of }
@@ -103,7 +104,26 @@ test "a poll opens just if each option has a name that can be seen, and told fro
     // The flags of Scotland and Wales differ only by characters that are invisible by themselves.
     scotland = "\u{1f3f4}\u{e0067}\u{e0062}\u{e0073}\u{e0063}\u{e0074}\u{e007f}"
     wales = "\u{1f3f4}\u{e0067}\u{e0062}\u{e0077}\u{e006c}\u{e0073}\u{e007f}"
-    expect open_poll(chair, paper_of("Soup?", [name, "Oxtail", scotland, wales])) succeeds
+    expect open_poll(chair, paper_of("Soup?", [scotland, wales])) fails e
+      and e.message == look_alike
+    expect open_poll(chair, paper_of("Soup?", [
+      name,
+      "Oxtail",
+      "Ox\ttails",
+      "Oxtails",
+      wales,
+    ])) succeeds
+  })
+}
+
+test "names that can be told apart open, and are shown as they were typed" with test_tabs {
+  play(() => {
+    names: List<Text> = ["Ann", "Ánn", "👩\u{200d}💻 Coders", "❤\u{fe0f} Hearts"]
+    chair = signed_in("chair")
+    asking = Paper { ..paper_of("Who?", names.map(name => name[..])), tiebreak_method: :as_listed }
+    tab = chair.open_tab("/polls/{open_poll(chair, asking)}")
+    expect tab.texts(css(".option-label strong")) == names
+      and tab.texts(css(".tiebreak li")) == names
   })
 }
 
@@ -120,17 +140,18 @@ fn every_invisible_character() -> List<Text> {
   found
 }
 
+// The second space and U+200B are there since a draft couldn't even be saved with only U+FEFF.
 test "no invisible character tells two names apart, wherever it stands" {
   set_time_limit(120s)
   name: [Str] = ["A", "\u{301}", "n", " ", "👩", "💻", "ש"]
   for mark in every_invisible_character() {
     for at in 0..=name.size {
       twin: Text = "{name[..at].join("")}{mark}{name[at..].join("")}"
-      expect check_is_legible(paper_of("Who?", ["Án 👩💻ש", twin])) fails e
+      expect check_is_legible(paper_of("Who?", ["Án  👩💻ש", twin])) fails e
         and e.message == look_alike
     }
 
-    expect check_is_legible(paper_of("Who?", ["Ann", "{mark} {mark}"])) fails _
+    expect check_is_legible(paper_of("Who?", ["Ann", "{mark}\u{200b} {mark}"])) fails _
   }
 }
 

@@ -165,3 +165,15 @@ test "an invitation that was already waiting goes, and one that had gone isn't r
     anonymous().send(Server.reset.set_password(mailed_code("hal", since), "a-password"))
   })
 }
+
+test "a poll that opened with twin options still takes ballots, and is counted" {
+  play_on_earlier_outage(() => {
+    chair = returning("chair")
+    id = id_of(chair, "Twins")
+    for voter in [copy chair, invited("ann").0, invited("bo").0] { vote(voter, id, "B") }
+    chair.send(Server.chairing.close(id, may_end_undecided: false))
+    shown = chair.send(Server.polls.one(id))
+    expect shown.paper.options.map(option => option.name) == ["Ann", "Ann\u{200c}"]
+    expect shown.result?.outcome?.order == [1, 0]
+  })
+}
