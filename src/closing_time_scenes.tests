@@ -1,0 +1,53 @@
+// A chair saves a closing time on a night when their clocks change.
+import test_tabs { BrowserTab, open_blank_tab }
+import time
+import server/scenarios { checkpoint, wait }
+import ./account { sign_in_by_form }
+import ./chairing { open_poll }
+import ./club { Club }
+import ./drafts { outing }
+import ./main { play }
+
+with scenarios
+
+fn moment(text: Str) -> Moment { time.parse(text) else panic("that's a time") }
+
+// The poll's page, as the chair sees it from that time zone.
+fn chairs_tab(zone: Str, id: Str) -> BrowserTab {
+  tab = open_blank_tab()
+  tab.set_time_zone(zone)
+  tab.visit("/polls/{id}")
+  sign_in_by_form(tab, "chair", "a-password")
+  tab
+}
+
+fn save_unchanged(tab: BrowserTab) {
+  for step in ["Set closing time", "Save"] { tab.click(step) }
+  expect not tab.is_visible("When should it close?")  // A refusal would leave it open.
+}
+
+test "saving the second 1:30 of a night doesn't move it, but typing 1:45 means the first"
+    with test_tabs {
+  play(() => {
+    (club, closes_at) = (Club(), moment("2027-11-07T06:30:00Z"))
+    (ordinary, formal) =
+      (open_poll(club.chair, outing(), closes_at), club.open_vote(:ballots(4), closes_at))
+    wait(5s)
+    since = checkpoint()
+    tab = chairs_tab("America/New_York", ordinary)
+    for id in [ordinary, formal] {
+      tab.visit("/polls/{id}")
+      save_unchanged(tab)
+      expect club.shown(id).closes_at == closes_at
+    }
+
+    wait(1m)
+    expect since.outgoing_calls("MAIL").is_empty()
+
+    tab.visit("/polls/{ordinary}")
+    tab.click("Set closing time")
+    tab.type("Closing time", "01:45")
+    tab.click("Save")
+    expect club.shown(ordinary).closes_at == moment("2027-11-07T05:45:00Z")
+  })
+}
