@@ -2,11 +2,12 @@
 import test_tabs { BrowserTab, open_blank_tab }
 import time
 import server/scenarios { checkpoint, wait }
-import ./account { sign_in_by_form }
+import ./account { sign_in_by_form, signed_in }
 import ./chairing { open_poll }
 import ./club { Club }
 import ./drafts { outing }
 import ./main { play }
+import ./polls
 
 with scenarios
 
@@ -49,5 +50,31 @@ test "saving the second 1:30 of a night doesn't move it, but typing 1:45 means t
     tab.type("Closing time", "01:45")
     tab.click("Save")
     expect club.shown(ordinary).closes_at == moment("2027-11-07T05:45:00Z")
+  })
+}
+
+table ClockChange   | zone: Str             | at: Str {
+  back_an_hour      | "America/New_York"    | "2027-11-07T06:00:00Z"
+  back_half_an_hour | "Australia/Lord_Howe" | "2027-04-03T15:00:00Z"
+  back_at_midnight  | "America/Santiago"    | "2027-04-04T03:00:00Z"
+  forward_an_hour   | "Europe/London"       | "2027-03-28T01:00:00Z"
+  none_at_new_year  | "Asia/Kathmandu"      | "2027-12-31T18:15:00Z"
+}
+
+type Minutes = Int where -90 <= it <= 90
+
+// The dialog doesn't show seconds, but the server takes them.
+test "a closing time that's saved as it was shown never moves" (
+  change: ClockChange,
+  minutes: Minutes,
+  has_seconds: Bool,
+) with test_tabs {
+  set_time_limit(5m)
+  play(() => {
+    closes_at = moment(change.at) + 1m * minutes + if has_seconds { 30_500ms } else { 0s }
+    chair = signed_in("chair")
+    id = open_poll(chair, outing(), closes_at)
+    save_unchanged(chairs_tab(change.zone, id))
+    expect chair.send(Server.polls.one(id)).closes_at == closes_at
   })
 }
