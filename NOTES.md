@@ -29,6 +29,7 @@
 ### Polls
 - Once voting opens, the question, the options and the tiebreak never change, and the poll is never deleted.
 - A poll is counted by the tiebreak and the tiebreak rule that it opened with.
+- A closing time moves only when a chair chooses another.
 - A poll that has closed is never reopened, and its result never changes.
 - A poll that closes with fewer than three ballots, or a formal vote that closes short of its quorum, ends undecided, whether a chair or the clock closes it. It has no winner, order, totals or replay. A withdrawn ballot doesn't count toward either.
 - Any other result is the count of exactly the ballots that its poll had at closing.

@@ -3,7 +3,7 @@ import test_tabs { BrowserTab, open_blank_tab }
 import time
 import server/scenarios { checkpoint, wait }
 import ./account { sign_in_by_form, signed_in }
-import ./chairing { open_poll }
+import ./chairing { open_poll, rescheduling }
 import ./club { Club }
 import ./drafts { outing }
 import ./main { play }
@@ -50,6 +50,21 @@ test "saving the second 1:30 of a night doesn't move it, but typing 1:45 means t
     tab.type("Closing time", "01:45")
     tab.click("Save")
     expect club.shown(ordinary).closes_at == moment("2027-11-07T05:45:00Z")
+  })
+}
+
+test "saving again after another chair's change keeps the time that they chose" with test_tabs {
+  at_first = each(none, some(moment("2027-11-06T12:00:00Z")), some(moment("2027-11-07T05:30:00Z")))
+  play(() => {
+    (chair, theirs) = (signed_in("chair"), moment("2027-11-07T06:30:00Z"))
+    id = open_poll(chair, outing(), at_first)
+    tab = chairs_tab("America/New_York", id)
+    tab.click("Set closing time")
+    chair.send(rescheduling(chair, id, theirs))
+    wait(2s)
+    for _ in 0..2 { tab.click("Save") }
+    expect not tab.is_visible("When should it close?")
+    expect chair.send(Server.polls.one(id)).closes_at == theirs
   })
 }
 

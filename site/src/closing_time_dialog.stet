@@ -14,8 +14,14 @@ pub view ClosingTimeDialog(
   on.close,
 ) {
   live on_the_clock = current.map(at => at + (locale.utc_offset(at) else 0s))
+  live shown_day = @on_the_clock.map(at => time.date(at))
+  live shown_hour: Text = @on_the_clock.map(at => hours_and_minutes(time.time_of_day(at))) else "20:00"
 
-  fn choose(day: Date?, hour: TimeOfDay?) { await on.choose(closing_time(day, hour)) }
+  // What's shown may not name `current`, since it has no seconds, and may occur twice in a night.
+  fn choose(day: Date?, hour: TimeOfDay?) {
+    is_as_shown = day == @shown_day and hour.map(hours_and_minutes) == @shown_hour
+    await on.choose(if is_as_shown { current } else { closing_time(day, hour) })
+  }
 
   <dialog.Dialog aria-label={heading} on.close={on.close()}>
     // allow(unchecked-edit): the caller sends a Seen of the time that this replaces.
@@ -33,13 +39,13 @@ pub view ClosingTimeDialog(
           label="Closing day"
           name="day"
           type="date"
-          value={@on_the_clock.map(at => "{time.date(at)}") else ""}
+          value={@shown_day.map(day => "{day}") else ""}
         />
         <Field
           label="Closing time"
           name="hour"
           type="time"
-          value={@on_the_clock.map(hours_and_minutes) else "20:00"}
+          value={@shown_hour}
         />
       </div>
       <footer>
@@ -57,7 +63,6 @@ fn closing_time(day: Date?, hour: TimeOfDay?) -> Moment? {
     else fail calls.invalid("Your browser doesn't know which time zone you're in.")
 }
 
-fn hours_and_minutes(at: Moment) -> Text {
-  clock = time.time_of_day(at)
+fn hours_and_minutes(clock: TimeOfDay) -> Text {
   "{clock.hour.zero_pad(2)}:{clock.minute.zero_pad(2)}"
 }
