@@ -1,8 +1,7 @@
 # Notes
 
 ## Open questions
-- **Is a range good enough for a reminder's figure, when someone on the roll has left the club?** The ticket asks for the number who are really being mailed. But a chair could disable Dee, send a reminder, and tell from that number and the turnout whether she had voted, which nobody may be shown. Being told that there's nobody to remind would give it away too. So just where the number would depend on whether such people voted, the page gives a range, as in "Reminded 3 to 4 people", and the reminder counts even if it may reach nobody. An exact figure there would mean giving up that rule.
-- **May a chair learn whether someone who has left the club is on a roll?** A reminder's figure can show that. We took it that they may, since the People screen already shows chairs who will be on a roll as it's fixed. Otherwise no club with a disabled account could have an exact figure.
+There are none.
 
 ## Rules that must always hold
 
@@ -102,6 +101,8 @@
 - `SMTP=log` counts as having mail set up.
 - A reminder gives the question, the closing time, the ballots needed and a link, in the same words for everyone.
 - A reminder's figure is a range if it's open to doubt how many of the ballots are from people who are now disabled or waiting. So it's exact if there are none of those on the roll, if nobody has voted, or if everyone who could have has. Someone who never accepted their invitation can't have voted, and raises no doubt.
+- A reminder whose figure is a range counts even if it may reach nobody, since a refusal would show who had voted.
+- A chair may learn from a reminder's figure that someone who has left the club is on a roll.
 - A reminder's figure includes an address that the relay then refuses.
 - Someone who has a ballot in when their reminder is tried is never sent that one, even if they withdraw while the others' are held up.
 - Each reminder sends its own mail, so after an outage of over a day, two may arrive together.
