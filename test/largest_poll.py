@@ -1,7 +1,8 @@
 #!/usr/bin/env python3
 """Runs the largest paper through the built server, and reads its result after a restart.
 
-It then runs it as a formal vote with a reminder, through a real mail relay.
+It then runs it as a formal vote with a reminder, and as one that only the tiebreak decides, through
+a real mail relay.
 """
 import contextlib
 import datetime
@@ -112,11 +113,15 @@ def wait_for_mails(count):
     raise SystemExit(f"Only {len(Relay.mails)} of {count} mails came.")
 
 
-def vote_in_reverse(voters, poll_id):
+def vote(voters, poll_id, places):
     for email in voters:
         call("account/sign_in", email=email, password=LOGIN["password"])
         own_vote = call("voting/mine", poll_id=poll_id)
-        call("voting/cast", poll_id=poll_id, replacing=own_vote, places=list(range(OPTION_COUNT, 0, -1)))
+        call("voting/cast", poll_id=poll_id, replacing=own_vote, places=places)
+
+
+def vote_in_reverse(voters, poll_id):
+    vote(voters, poll_id, list(range(OPTION_COUNT, 0, -1)))
 
 
 def open_formal_vote():
@@ -180,14 +185,29 @@ with tempfile.TemporaryDirectory() as data, tempfile.NamedTemporaryFile() as log
         call("chairing/close", id=vote_id, may_end_undecided=False)
         wait_for_mails(10)
 
+        drawn_id = open_formal_vote()
+        wait_for_mails(13)
+        vote(voters, drawn_id, [1] * OPTION_COUNT)
+        call("chairing/close", id=drawn_id, may_end_undecided=False)
+        wait_for_mails(16)
+        lot = call("polls/one", id=drawn_id)["tiebreak"]
+        listed = call("polls/overview")["closed"]
+
 assert poll["paper"] == paper
 assert poll["result"]["outcome"]["order"] == list(reversed(range(OPTION_COUNT)))
 assert len(poll["result"]["outcome"]["steps"]) == 435
 
-assert sorted(mail["to"] for mail in Relay.mails) == sorted(voters * 3 + ["ann@example.com"])
+assert sorted(mail["to"] for mail in Relay.mails) == sorted(voters * 5 + ["ann@example.com"])
 assert Relay.mails[6]["subject"] == f"Reminder to vote: {paper['question']}"
 assert reminder["reached"] == {"fewest": 2, "most": 2}
 final_order = [f"{place}. {option['name']}" for place, option in enumerate(reversed(paper["options"]), 1)]
-for record in Relay.mails[7:]:
+for record in Relay.mails[7:10]:
     assert record["subject"] == f"Record of a formal vote: {paper['question']}"
     assert [line for line in record.get_content().splitlines() if line[:1].isdigit()] == final_order
+    assert "tiebreak" not in record.get_content()
+
+assert [entry.get("tiebreak_effect") for entry in listed] == ["chose_winner", None, None]
+for record in Relay.mails[13:]:
+    lines = record.get_content().splitlines()
+    assert "The tiebreak chose the winner." in lines
+    assert [line[2:] for line in lines if line.startswith("- ")] == [paper["options"][i]["name"] for i in lot]
