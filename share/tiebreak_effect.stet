@@ -9,8 +9,8 @@ import ./ranking { Ranking, votes_over }
 import ./victories { Tiebreak, TiebreakRule, Victory, is_earned }
 
 pub table TiebreakEffect | in_words: Str {
-  chose_winner | "The tiebreak chose the winner."
-  may_have_chosen | "The tiebreak may have changed who won."
+  chose_winner           | "The tiebreak chose the winner."
+  may_have_chosen        | "The tiebreak may have changed who won."
 }
 
 // A poll's page, the list of polls and the mailed record all go by this. It's none if the winner

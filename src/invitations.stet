@@ -25,7 +25,9 @@ pub fn start_tracking() {
     if db.tracks_invitations { return }
     db.tracks_invitations = true
     for person in tx.members.list().items {
-      if person.invited and ResetMails {}.count_for(tx, person.id) > 0 { queue(edit db, edit tx, person.id) }
+      if person.invited and ResetMails {}.count_for(tx, person.id) > 0 {
+        queue(edit db, edit tx, person.id)
+      }
     }
   })
 }

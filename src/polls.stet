@@ -159,11 +159,10 @@ fn closed_entry(db: State, id: Str, poll: Poll) -> ClosedEntry? {
       and entry.tiebreak_effect == effect_on_winner(outcome)
   }
 
-  (closed_at, first, effect) = try db.results.read(id, it => (
-    it.closed_at,
-    it.outcome.map(outcome => outcome.order[0]),
-    it.tiebreak_effect(),
-  ))
+  (closed_at, first, effect) = try db.results.read(
+    id,
+    it => (it.closed_at, it.outcome.map(outcome => outcome.order[0]), it.tiebreak_effect()),
+  )
   ballot_count = db.ballot_count(id)
   ending: Ending = match first {
     none => :undecided

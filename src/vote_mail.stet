@@ -48,8 +48,10 @@ pub fn bulletin(db: State, poll_id: Str, occasion: Occasion, now: Moment) -> Bul
   }
 
   // A record gives the tiebreak the same part as the vote's page does.
-  claim if result?.news is some(:closed(minutes)) and db.results.row(poll_id)?.outcome is some(outcome) {
-    minutes.tiebreak_effect == effect_on_winner(outcome) and db.polls.row(poll_id)?.tiebreak == minutes.tiebreak
+  claim if result?.news is some(:closed(minutes))
+      and db.results.row(poll_id)?.outcome is some(outcome) {
+    minutes.tiebreak_effect == effect_on_winner(outcome)
+      and db.polls.row(poll_id)?.tiebreak == minutes.tiebreak
   }
 
   poll = try db.polls.get(poll_id)

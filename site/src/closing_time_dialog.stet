@@ -15,7 +15,8 @@ pub view ClosingTimeDialog(
 ) {
   live on_the_clock = current.map(at => at + (locale.utc_offset(at) else 0s))
   live shown_day = @on_the_clock.map(at => time.date(at))
-  live shown_hour: Text = @on_the_clock.map(at => hours_and_minutes(time.time_of_day(at))) else "20:00"
+  live shown_hour: Text =
+    @on_the_clock.map(at => hours_and_minutes(time.time_of_day(at))) else "20:00"
 
   // What's shown may not name `current`, since it has no seconds, and may occur twice in a night.
   fn choose(day: Date?, hour: TimeOfDay?) {
@@ -41,12 +42,7 @@ pub view ClosingTimeDialog(
           type="date"
           value={@shown_day.map(day => "{day}") else ""}
         />
-        <Field
-          label="Closing time"
-          name="hour"
-          type="time"
-          value={@shown_hour}
-        />
+        <Field label="Closing time" name="hour" type="time" value={@shown_hour}/>
       </div>
       <footer>
         <button type="button" class="ghost" on.click={on.close()}>"Cancel"</button>

@@ -93,7 +93,9 @@ view ClosedTile(entry: ClosedEntry) {
         <Icon name={icons.trophy}/>
         <span>
           {name}
-          if entry.tiebreak_effect is some(effect) { " " <small class="muted">{effect.in_words}</small> }
+          if entry.tiebreak_effect is some(effect) {
+            " " <small class="muted">{effect.in_words}</small>
+          }
         </span>
       </p>
       :undecided => <p class="muted">"Undecided"</p>
