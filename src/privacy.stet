@@ -189,6 +189,7 @@ pub fn closing_reveals_only_totals(
   prove tx.now == old tx.now and tx.role == old tx.role
   second = reply(() => chairing.close(staff, edit other, edit tx, id, may_end_undecided))
   prove (first is :answered(_)) == (second is :answered(_))
+  prove identical(one.polls.row(id), other.polls.row(id))
   prove identical(one.polls, other.polls)
   prove identical(one.results.row(id)?.outcome, other.results.row(id)?.outcome)
   prove identical(one.results.row(id), other.results.row(id))
