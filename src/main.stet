@@ -48,6 +48,12 @@ claim never uses members.enable except [people.change_person]
 claim never uses members.disable except [people.change_person]
 claim never uses members.withdraw_invitation except [people.change_person]
 
+claim never uses invitations.queue except [
+  people.change_person,
+  invitations.renew_when_due,
+  invitations.start_tracking,
+]
+
 // Otherwise an invitation could be renewed where the rules wouldn't see it.
 claim never uses password_reset.queue_code except [invitations.queue]
 

@@ -80,9 +80,8 @@ data Invitation { as_of: Int, name: UserName, email: Text, role: Role }
 Invitation is backend.Change {
   fn save(self, staff: Staff, edit db: State, edit tx: Tx) {
     member = password_reset.invite(edit tx, @email, members.as_staff(staff), database)
-    change_person(staff, edit db, edit tx, @as_of, member.id, :set_role(@role))
+    change_person(staff, edit db, edit tx, @as_of, member.id, :invite_as(@role))
     db.names.put(member.id, @name)
-    invitations.queue(edit db, edit tx, member.id)  // This replaces the mail that `invite` queued.
   }
 }
 
@@ -139,7 +138,7 @@ export mutation set_disabled(
 
 // ## Keeping changes in order
 
-pub type PersonChange = set_role(Role) | enable | disable | resend | withdraw
+pub type PersonChange = invite_as(Role) | set_role(Role) | enable | disable | resend | withdraw
 
 // A claim in main.stet leaves no other way to make these changes.
 pub fn change_person(
@@ -156,6 +155,10 @@ pub fn change_person(
   revise(edit db, sha256.sha256(unicode.name_key(person.name)), as_of)
   permission = members.as_staff(staff)
   match change {
+    :invite_as(role) => {
+      members.set_role(edit tx, id, role.rank(), permission, database)
+      invitations.queue(edit db, edit tx, id)  // in place of the mail that the library queued
+    }
     :set_role(role) => members.set_role(edit tx, id, role.rank(), permission, database)
     :enable => {
       members.enable(edit tx, id, permission, database)
