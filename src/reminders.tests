@@ -103,7 +103,8 @@ test "with nobody to remind, it doesn't count as a reminder" {
 
 test "there's no reminder for an ordinary poll, a draft or a vote that has closed" {
   play(() => {
-    deadline = Clock.now() + 10m
+    // The store times a change in whole milliseconds, so the deadline is in those too.
+    deadline = Moment.epoch() + Duration.from_ms(Clock.now().ms()) + 10m
     (club, id) = under_way(deadline)
     since = checkpoint()
     expect send_reminder(club.chair, open_poll(club.chair, a_b_or_c())) fails e
