@@ -5,6 +5,7 @@ import ./account { mailed_code, signed_in }
 import ./club { Club }
 import ./main { play }
 import ./people { managing }
+import ./polls
 import ./reset
 import ./voting { vote }
 
@@ -167,7 +168,9 @@ test "an invitee can still vote, whatever a chair presses without agreeing to a 
     wait(5s)
     office = signed_in("chair").open_tab("/people")
     if eves_menu(office).has("Enable") { choose_for_eve(office, "Enable") }
-    vote(eve_accepts(resend_to_eve(office)), id, "A")
-    expect club.shown(id).roll?.size == 6 and club.shown(id).ballot_count == 1
+    eve = eve_accepts(resend_to_eve(office))
+    vote(eve, id, "A")
+    shown = eve.send(Server.polls.one(id))
+    expect shown.roll?.size == 6 and shown.ballot_count == 1
   })
 }
