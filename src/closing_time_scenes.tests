@@ -1,4 +1,4 @@
-// A chair saves a closing time on a night when their clocks change.
+// A chair sets a closing time in their own time zone, even on a night when the clocks change.
 import test_tabs { BrowserTab, open_blank_tab }
 import time
 import server/scenarios { checkpoint, wait }
@@ -25,6 +25,25 @@ fn chairs_tab(zone: Str, id: Str) -> BrowserTab {
 fn save_unchanged(tab: BrowserTab) {
   for step in ["Set closing time", "Save"] { tab.click(step) }
   expect not tab.is_visible("When should it close?")  // A refusal would leave it open.
+}
+
+test "a first closing time starts as a blank day at 20:00, and needs a time of day" with test_tabs {
+  play(() => {
+    chair = signed_in("chair")
+    id = open_poll(chair, outing())
+    tab = chairs_tab("UTC", id)
+    tab.click("Set closing time")
+    expect tab.value("Closing day") == "" and tab.value("Closing time") == "20:00"
+    tab.type("Closing day", "2027-03-05")
+    tab.type("Closing time", "")
+    tab.click("Save")
+    expect tab.is_visible("Choose a time of day too.")
+    expect chair.send(Server.polls.one(id)).closes_at is none
+
+    tab.type("Closing time", "20:00")
+    tab.click("Save")
+    expect chair.send(Server.polls.one(id)).closes_at == moment("2027-03-05T20:00:00Z")
+  })
 }
 
 test "saving the second 1:30 of a night doesn't move it, but typing 1:45 means the first"

@@ -37,6 +37,24 @@ test "the polls that close soonest come first, and then the newest results" with
   })
 }
 
+test "the draft that was saved last comes first" with test_tabs {
+  play(() => {
+    chair = signed_in("chair")
+    for question in ["First?", "Second?", "Third?"] {
+      _ = add_draft(chair, asking(question))
+      wait(1s)
+    }
+
+    tab = chair.open_tab("/")
+    expect tab.texts(css(".draft h3")) == ["Third?", "Second?", "First?"]
+    tab.click(css(".draft h3", text: "First?"))
+    tab.click("Edit")
+    tab.type("Option 1", "Arcade")
+    for step in ["Save and preview", "Polls"] { tab.click(step) }
+    expect tab.texts(css(".draft h3")) == ["First?", "Third?", "Second?"]
+  })
+}
+
 test "only a chair is shown drafts, newcomers and the button for a new poll" with test_tabs {
   play(() => {
     (chair, (ann, _), _) = (signed_in("chair"), invited("ann"), joined("newcomer"))

@@ -1,11 +1,11 @@
-// A chair resends and withdraws invitations on the People screen.
+// An invitee gets a new link, or a chair withdraws their invitation on the People screen.
 import test_tabs { BrowserTab, css, role }
 import server/scenarios { TestClient, anonymous, checkpoint, set_peer, start, wait }
-import ./account { mailed_code, signed_in }
+import ./account { Me, mailed_code, signed_in }
 import ./club { Club }
 import ./main { play }
 import ./people { managing }
-import ./polls
+import ./polls { ShownRoll }
 import ./reset
 import ./voting { vote }
 
@@ -104,6 +104,54 @@ test "with no mail set up, resending is refused and the old link still works" {
     start(["MAIL_FROM="])
     expect club.manage("eve", :resend) fails e and e.message == "This site can't send email yet."
     expect club.eve_accepts() succeeds
+  })
+}
+
+test "another link that an invitee asks for expires with the first" {
+  (delay, still_works) = each((95h, true), (97h, false))
+  play(() => {
+    _ = Club()
+    wait(72h)
+    since = checkpoint()
+    anonymous().send(Server.reset.send_link("eve@example.com"))
+    wait(delay)
+    expect since.outgoing_calls("MAIL").size == 1
+    code = mailed_code("eve", since)
+    if still_works {
+      expect eve_accepts(code) succeeds
+    } else {
+      expect eve_accepts(code) fails e and e.message == "This link has been used or has expired."
+    }
+  })
+}
+
+fn invite_as_chair(office: BrowserTab, name: Str, email: Str) {
+  office.type("Their name", name)
+  office.type("Their email", email)
+  office.type("Their role", "chair")
+  office.click("Invite")
+  wait(1m)
+}
+
+test "inviting an address again replaces an invitee's name, role and link, but not a member's"
+    with test_tabs {
+  play(() => {
+    club = Club()
+    id = club.open_vote()
+    wait(5s)
+    (office, since) = (club.chair.open_tab("/people"), checkpoint())
+    invite_as_chair(office, "Evelyn", "eve@example.com")
+    expect since.outgoing_calls("MAIL").size == 1
+    expect club.eve_accepts() fails e and e.message == "This link has been used or has expired."
+    eve = eve_accepts(mailed_code("eve", since))
+    expect eve.send(Server.account.me()) == Me { name: "Evelyn", role: :chair }
+    expect eve.send(Server.polls.one(id)).roll == ShownRoll { size: 6, has_me: true }
+
+    later = checkpoint()
+    invite_as_chair(office, "Robert", "bo@example.com")
+    expect office.is_visible("That name or email address already has an account.")
+    expect later.outgoing_calls("MAIL").is_empty()
+    expect club.bo.send(Server.account.me()) == Me { name: "bo", role: :member }
   })
 }
 

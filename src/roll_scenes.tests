@@ -1,8 +1,9 @@
 // Who is on a formal vote's roll, and what that lets them do.
 import calls { Seen }
 import tasks
-import server/scenarios { kill, start }
-import ../share/turnout { Quorum }
+import server/scenarios { checkpoint, kill, start, wait }
+import ../share/paper { Paper, paper_of }
+import ../share/turnout { Quorum, QuorumBallots }
 import ./account { signed_in }
 import ./chairing { open_poll }
 import ./club { Club, formal, friday_noon }
@@ -88,6 +89,28 @@ test "a formal vote stays a draft if its roll is too small, or it has no closing
       and e.message == "A formal vote must have a closing time."
     expect club.chair.send(Server.drafts.list()).size == 2
     expect club.chair.send(Server.polls.overview()).open.is_empty()
+  })
+}
+
+test "a formal draft with several faults is refused for one at a time, and sends no mail" {
+  (twin, past) = ("Ann\u{200c}", friday_noon - 168h)
+  (rival, ballots, closes_at, refusal): (Str, QuorumBallots, Moment?, Str) = each(
+    (twin, 7, past, "That closing time has already passed. Choose a later one."),
+    (twin, 7, none, "Two options have names that look the same. Edit the draft first."),
+    (
+      "Bo",
+      7,
+      none,
+      "The quorum needs 7 ballots, but the roll would have only 6, so voting hasn't opened.",
+    ),
+    ("Bo", 4, none, "A formal vote must have a closing time."),
+  )
+  play(() => {
+    (club, since) = (Club(), checkpoint())
+    asking = Paper { ..paper_of("Who?", ["Ann", rival]), quorum: :ballots(ballots) }
+    expect open_poll(club.chair, asking, closes_at) fails e and e.message == refusal
+    wait(1m)
+    expect since.outgoing_calls("MAIL").is_empty()
   })
 }
 
