@@ -77,3 +77,12 @@ test "with no mail set up, nobody is invited, joins or gets a reset link" {
     expect chair.send(Server.people.list()) == before
   })
 }
+
+test "a start with no mail set up logs which setting is missing" {
+  play(() => {
+    since = checkpoint()
+    start(["MAIL_FROM="])
+    wait(1s)
+    expect since.log_lines().count(line => line.contains("mail: set MAIL_FROM")) == 1
+  })
+}

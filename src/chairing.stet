@@ -5,9 +5,9 @@ import ../share/paper { Paper }
 import ../share/turnout
 import ../share/victories { Tiebreak }
 import ./access
-import ./account_mail
 import ./closing
 import ./drafts { ShownDraft }
+import ./mailing
 import ./roles { Role }
 import ./state { Poll, State }
 import ./vote_mail
@@ -49,7 +49,7 @@ Opening is backend.Change {
 const needs_closing_time = "A formal vote must have a closing time."
 
 fn check_can_give_notice() {
-  account_mail.check_can_send() catch _ {
+  if not mailing.is_set_up() {
     fail calls.invalid("A formal vote needs notice by mail, and this site can't send email yet.")
   }
 }

@@ -1,16 +1,19 @@
-// Keeps an outage from losing an invitation. The library gives a mail up after three days, and
-// counts a link's week from the first try. So each invitation is saved as unsent until the relay
-// has answered for it, and is started afresh every day until then.
-import error { Verdict }
+// Mails invitations, and keeps an outage from losing one. The library gives a mail up after three
+// days, and counts a link's life from the first try. So each invitation is saved as unsent until
+// the relay has answered for it, and is started afresh every day until then.
 import server/jobs { Queue }
-import server/members { ResetMails }
+import server/members { Member, ResetMails }
 import server/password_reset
 import server/rules
 import server/saved_state { Tx }
+import ./account_letters
+import ./mailing { Letter, Mailer }
 import ./state { State, UnsentInvitation, database }
 
-// So a link that goes late has at least six of its seven days left.
+// A link that goes late may be one interval old already, so its mail promises only what's left.
+pub const link_lifetime = 168h
 const renewal_interval = 24h
+const promised_time = "six days of getting your invitation"
 
 // Queues a new link for an invitee, and ends any earlier one.
 pub fn queue(edit db: State, edit tx: Tx, member_id: Str) {
@@ -51,23 +54,37 @@ pub fn forget_if_dropped(edit db: State, tx: Tx, member_id: Str) {
   if ResetMails {}.count_for(tx, member_id) == 0 { db.unsent_invitations.remove(member_id) }
 }
 
-// Makes one try at an invitee's link, or returns none if another is taking its place. A link that
-// they asked for after their invitation had gone isn't saved as unsent, so it's never renewed.
-pub fn deliver(member_id: Str, code: Str, send: fn() -> Verdict<Text>) -> Verdict<Text>? {
-  unsent = database.state().unsent_invitations.get(member_id)
+// ## Sending
+
+// Makes one try at an invitee's link, unless another is taking its place. A link that they asked
+// for after their invitation had gone isn't saved as unsent, so it's never renewed.
+pub fn send(mailer: Mailer, invitee: Member, code: Str) {
+  unsent = database.state().unsent_invitations.get(invitee.id)
 
   // After a long stop this link may be nearly spent, and `renew` is about to replace it.
-  if unsent is some(it) and it.renews_at <= Clock.now() { return none }
+  if unsent is some(it) and it.renews_at <= Clock.now() { return }
 
   // Otherwise a link that has just been replaced could be taken for the new one.
-  if not password_reset.is_valid_code(code, database) { return none }
+  if not password_reset.is_valid_code(code, database) { return }
 
-  verdict = send()
-  if unsent is not none and verdict is :done(_) | :give_up(_, _) {
-    database.change(rules.no_caller(), (db, _) => {
-      if db.unsent_invitations.get(member_id) == unsent { db.unsent_invitations.remove(member_id) }
-    })
+  verdict = mailer.try_send(invitee.name, letter(mailer.site_url, code))
+  if unsent is some(tried) and verdict is :done(_) | :give_up(_, _) {
+    stop_renewing(invitee.id, tried)
   }
 
-  verdict
+  jobs.require_sent(verdict)
+}
+
+fn letter(site_url: Href, code: Str) -> Letter {
+  Letter {
+    subject: "You're invited",
+    text: account_letters.link_text(site_url, code, promised_time),
+  }
+}
+
+// If it was resent or renewed while the relay answered, the new one is still unsent.
+fn stop_renewing(member_id: Str, tried: UnsentInvitation) {
+  database.change(rules.no_caller(), (db, _) => {
+    if db.unsent_invitations.get(member_id) == tried { db.unsent_invitations.remove(member_id) }
+  })
 }

@@ -3,14 +3,14 @@
 import calls
 import server/backend { After, Staff, Tx }
 import ./access
-import ./account_mail
+import ./mailing
 import ./roles { Role }
 import ./state { Reminder, State }
 import ./vote_mail
 
 // A transaction can't read the mail settings, so that's done first.
 export mutation send(_: Staff, id: Text) -> After<Reminding, ()> {
-  account_mail.check_can_send() catch _ {
+  if not mailing.is_set_up() {
     fail calls.invalid("A reminder goes by mail, and this site can't send email yet.")
   }
 

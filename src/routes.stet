@@ -7,6 +7,7 @@ import ./chairing
 import ./closing
 import ./drafts
 import ./invitations
+import ./mailing
 import ./people
 import ./polls
 import ./reminders
@@ -33,8 +34,9 @@ pub fn add(edit router: backend.Router) {
   reset.add_routes(edit router)
   voting.add_routes(edit router)
   backend.add_sign_out(edit router, database)
-  router.background(() => account_mail.send_codes(database))
-  router.background(() => account_mail.send_links(database))
+  router.background(() => mailing.warn_if_not_set_up())
+  router.background(() => account_mail.send_codes())
+  router.background(() => account_mail.send_links())
   router.background(() => closing.close_polls_when_due())
   router.background(() => invitations.renew_when_due())
   router.background(() => vote_mail.send_queued())

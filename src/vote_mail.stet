@@ -1,16 +1,13 @@
 // Mail to a formal vote's roll. The change that calls for it saves a job for each person. A job
 // holds no address or wording, so a mail that goes late follows how things stand by then.
-import error
 import json { Json }
-import smtp
 import server/jobs
-import server/mail
 import server/saved_state { Tx }
 import ../share/tiebreak_effect { effect_on_winner }
 import ./access
-import ./letters { Bulletin, Minutes, News }
-import ./mail_settings { Mailer }
+import ./mailing { Letter, Mailer }
 import ./state { Poll, State, database }
+import ./vote_letters { Bulletin, Minutes, News }
 
 pub type Occasion = opening | rescheduling | closing | reminding
 pub Occasion is Json { is_saved = true }
@@ -111,41 +108,32 @@ fn minutes_of(db: State, poll_id: Str, poll: Poll) -> Minutes? {
 // By default, a job would be given up after three days of an outage.
 const patience = jobs.Options { give_up: :not_ever }
 
-// This runs until the server stops. If the settings are wrong, `account_mail.send_links` logs why,
-// and the jobs wait for a later start.
+// This runs until the server stops.
 pub fn send_queued() {
-  (mailer, site_url) = (mail_settings.mailer(), mail_settings.site_url()) catch _ { return }
-  Deliveries {}.run_calls(
-    database,
-    :one_peer,
-    job => deliver(mailer, site_url, job.value),
-    patience,
-  )
+  mailer = mailing.mailer() else return
+  Deliveries {}.run_calls(database, :one_peer, job => send(mailer, job.value), patience)
 }
 
-fn deliver(mailer: Mailer, site_url: Href, delivery: Delivery) {
-  letter = letter_for(delivery) else return
-  address =
-    smtp.Address.parse_international(letter.to) else fail jobs.give_up(error.other("bad address"))
-  message = smtp.Mail {
-    sender: smtp.Mailbox { name: "", address: mailer.sender },
-    to: [smtp.Mailbox { name: "", address }],
-    subject: letter.bulletin.subject(),
-    text: letter.bulletin.body("{site_url}/polls/{delivery.poll_id}"),
+fn send(mailer: Mailer, delivery: Delivery) {
+  due = due_now(delivery) else return
+  letter = Letter {
+    subject: due.bulletin.subject(),
+    text: due.bulletin.body("{mailer.site_url}/polls/{delivery.poll_id}"),
   }
 
-  // The vote or the person may change while a slow relay answers.
-  verdict = mail.try_send_smtp_if(mailer.relay, "", message, () => letter_for(delivery) == letter)
+  verdict = mailer.try_send_if(due.to, letter, () => due_now(delivery) == due)
+
+  // With `patience`, even a mail that was refused for good would otherwise be tried forever.
   if verdict is :give_up(refusal, _) { fail jobs.give_up(refusal) }
   jobs.require_sent(verdict)
 }
 
-data Letter { to: Text, bulletin: Bulletin }
+data DueMail { to: Text, bulletin: Bulletin }
 
-fn letter_for(delivery: Delivery) -> Letter? {
+fn due_now(delivery: Delivery) -> DueMail? {
   person = try database.members().get(delivery.member_id)
   if not access.is_in_club(person) { return none }
-  Letter {
+  DueMail {
     to: person.name,
     bulletin: try bulletin_for(
       database.state(),
