@@ -3,14 +3,14 @@ import server/access_test { Customer }
 import server/scenarios { Reply, TestClient, anonymous, wait }
 import server/two_worlds
 import ../share/paper { paper_of }
-import ./account { joined, signed_in }
-import ./chairing { open_poll }
-import ./club { formal, friday_noon }
-import ./drafts { ShownDraft, add_draft, outing }
+import ./chairing
+import ./drafts { ShownDraft }
 import ./main { play }
-import ./people { as_of_now, invited }
-import ./voting { add_indifferent_voters, casting, take_back, vote }
+import ./people
 import ./reminders
+import ./helpers/accounts { as_of_now, invited, joined, signed_in }
+import ./helpers/club { friday_noon }
+import ./helpers/polling { add_draft, casting, formal, open_poll, outing, take_back, vote }
 
 // This fails if someone can use what's only for chairs, or see or change what's another's. It finds
 // each export by itself.

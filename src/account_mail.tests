@@ -1,9 +1,11 @@
 import server/scenarios { Checkpoint, anonymous, checkpoint, start, wait }
-import ./account { mailed_code }
-import ./club { Club }
+import ./account
 import ./main { play }
-import ./people { as_of_now }
+import ./people
 import ./reset
+import ./helpers/accounts { as_of_now }
+import ./helpers/club { Club }
+import ./helpers/inbox { mailed_code }
 
 with scenarios
 

@@ -1,12 +1,12 @@
 // A member votes through the page.
 import test_tabs { BrowserTab, css }
 import server/scenarios { TestClient, wait }
-import ./account { sign_in_by_form, signed_in }
-import ./chairing { open_poll }
-import ./drafts { outing }
+import ./chairing
 import ./main { play }
-import ./people { invited }
-import ./voting { has_ballot, take_back, vote }
+import ./voting
+import ./helpers/accounts { invited, signed_in }
+import ./helpers/polling { has_ballot, open_poll, outing, take_back, vote }
+import ./helpers/tabs { sign_in_by_form }
 
 with scenarios
 

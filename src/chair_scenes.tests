@@ -3,13 +3,13 @@ import test_tabs { css, open_blank_tab }
 import time
 import server/scenarios { wait }
 import ../share/paper { paper_of }
-import ./account { joined, sign_in_by_form, signed_in }
-import ./chairing { open_poll, rescheduling }
-import ./drafts { a_b_or_c, add_draft, outing }
+import ./chairing
 import ./main { play }
-import ./people { as_of_now, invited }
+import ./people
 import ./polls
-import ./voting { take_back, vote }
+import ./helpers/accounts { as_of_now, invited, joined, signed_in }
+import ./helpers/polling { a_b_or_c, add_draft, open_poll, outing, rescheduling, take_back, vote }
+import ./helpers/tabs { sign_in_by_form }
 
 with scenarios
 

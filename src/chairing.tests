@@ -1,28 +1,13 @@
-import calls { ExportCall }
 import test_tabs { css }
 import unicode
-import server/scenarios { TestClient, anonymous }
+import server/scenarios { anonymous }
 import ../share/paper { paper_of }
-import ./account { joined, signed_in }
-import ./drafts { add_draft, outing }
 import ./main { play }
-import ./people { invited }
 import ./polls
+import ./helpers/accounts { invited, joined, signed_in }
+import ./helpers/polling { add_draft, open_poll, outing }
 
 with scenarios
-
-// Returns the poll's id.
-pub fn open_poll(chair: TestClient, asking: Paper, closes_at: Moment? = none) -> Text {
-  draft = add_draft(chair, asking)
-  chair.send(Server.chairing.open(Seen.of(draft), closes_at))
-  draft.id
-}
-
-// The call that replaces the closing time that the poll has now.
-pub fn rescheduling(chair: TestClient, id: Str, closes_at: Moment?) -> ExportCall<()> {
-  shown = chair.send(Server.polls.one(id))
-  Server.chairing.set_closing_time(id, Seen.of(shown.revision), closes_at)
-}
 
 test "members see a poll once a chair has opened it, and others never do" {
   play(() => {

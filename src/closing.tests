@@ -1,23 +1,22 @@
 import calls { ExportCall }
 import tasks
-import server/scenarios { TestClient, kill, start, wait }
+import server/scenarios { kill, start, wait }
 import ../share/ranking { Ranking, plain_votes, ranking_of }
 import ../share/victories { Victory }
-import ./account { signed_in }
-import ./chairing { open_poll, rescheduling }
-import ./drafts { outing }
+import ./chairing
 import ./main { play }
-import ./people { as_of_now, invited }
+import ./people
 import ./polls
-import ./voting { add_indifferent_voters, casting, take_back, vote, withdrawing }
+import ./voting
+import ./helpers/accounts { as_of_now, invited, signed_in }
+import ./helpers/polling {
+  add_indifferent_voters, casting, open_poll, order_for, outing, rescheduling, take_back, vote,
+  withdrawing,
+}
 
 with scenarios
 
 const too_late = "Voting has closed, so that wasn't saved."
-
-pub fn order_for(member: TestClient, id: Str) -> List<Size> {
-  member.send(Server.polls.one(id)).result?.outcome?.order else []
-}
 
 test "only a chair can close a poll, and the result counts each member's latest ballot" {
   play(() => {

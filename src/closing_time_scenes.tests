@@ -2,12 +2,12 @@
 import test_tabs { BrowserTab, open_blank_tab }
 import time
 import server/scenarios { checkpoint, wait }
-import ./account { sign_in_by_form, signed_in }
-import ./chairing { open_poll, rescheduling }
-import ./club { Club }
-import ./drafts { outing }
 import ./main { play }
 import ./polls
+import ./helpers/accounts { signed_in }
+import ./helpers/club { Club }
+import ./helpers/polling { open_poll, outing, rescheduling }
+import ./helpers/tabs { sign_in_by_form }
 
 with scenarios
 

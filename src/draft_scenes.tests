@@ -2,10 +2,10 @@
 import test_tabs { css }
 import server/scenarios { wait }
 import ../share/paper { paper_of }
-import ./account { signed_in }
-import ./drafts { add_draft, outing }
+import ./drafts
 import ./main { play }
-import ./people { invited }
+import ./helpers/accounts { invited, signed_in }
+import ./helpers/polling { add_draft, outing }
 
 with scenarios
 

@@ -1,26 +1,9 @@
-import server/scenarios { TestClient, anonymous }
-import ../share/paper { paper_of }
-import ./account { signed_in }
+import server/scenarios { anonymous }
 import ./main { play }
-import ./people { invited }
+import ./helpers/accounts { invited, signed_in }
+import ./helpers/polling { add_draft, outing }
 
 with scenarios
-
-// The options begin with A to D, which is how the tests' ballots name them.
-pub fn outing() -> Paper {
-  Paper {
-    ..paper_of("Where to?", ["Abbey", "Beach", "Caves", "Docks"]),
-    tiebreak_method: :as_listed,
-  }
-}
-
-pub fn a_b_or_c() -> Paper {
-  Paper { ..paper_of("Which?", ["A", "B", "C"]), tiebreak_method: :as_listed }
-}
-
-pub fn add_draft(chair: TestClient, asking: Paper) -> ShownDraft {
-  chair.send(Server.drafts.one(chair.send(Server.drafts.add(asking))))
-}
 
 test "only a chair can see or write a draft" {
   play(() => {

@@ -2,13 +2,13 @@
 import test_tabs { BrowserTab, css }
 import server/scenarios { TestClient, wait }
 import ../share/turnout { Quorum }
-import ./account { signed_in }
-import ./club { Club, formal }
-import ./drafts { add_draft }
-import ./main { play }
-import ./people { invited }
-import ./polls { ShownRoll }
 import ./chairing
+import ./drafts
+import ./main { play }
+import ./polls { ShownRoll }
+import ./helpers/accounts { invited, signed_in }
+import ./helpers/club { Club }
+import ./helpers/polling { add_draft, formal }
 
 with scenarios
 

@@ -2,12 +2,11 @@
 import test_tabs { css }
 import server/scenarios { wait }
 import ../share/turnout { why_it_stays_open }
-import ./chairing { open_poll }
-import ./club { Club, formal }
-import ./drafts { a_b_or_c, add_draft }
+import ./chairing
 import ./main { play }
-import ./people { invited }
-import ./voting { take_back, vote }
+import ./helpers/accounts { invited }
+import ./helpers/club { Club }
+import ./helpers/polling { a_b_or_c, add_draft, formal, open_poll, take_back, vote }
 
 with scenarios
 

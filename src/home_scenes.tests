@@ -2,12 +2,10 @@
 import test_tabs { css }
 import server/scenarios { wait }
 import ../share/paper { Paper }
-import ./account { joined, signed_in }
-import ./chairing { open_poll }
-import ./drafts { add_draft, outing }
+import ./chairing
 import ./main { play }
-import ./people { invited }
-import ./voting { vote }
+import ./helpers/accounts { invited, joined, signed_in }
+import ./helpers/polling { add_draft, open_poll, outing, vote }
 
 with scenarios
 

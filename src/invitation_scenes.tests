@@ -1,13 +1,15 @@
 // An invitee gets a new link, or a chair withdraws their invitation on the People screen.
 import test_tabs { BrowserTab, css, role }
 import server/scenarios { TestClient, anonymous, checkpoint, set_peer, start, wait }
-import ./account { Me, mailed_code, signed_in }
-import ./club { Club }
+import ./account { Me }
 import ./main { play }
-import ./people { managing }
+import ./people
 import ./polls { ShownRoll }
 import ./reset
-import ./voting { vote }
+import ./helpers/accounts { managing, signed_in }
+import ./helpers/club { Club }
+import ./helpers/inbox { mailed_code }
+import ./helpers/polling { vote }
 
 with scenarios
 

@@ -1,23 +1,15 @@
 // What becomes of an invitation when the relay or the server fails.
 import server/scenarios {
-  Behavior, set_peer_behavior, Checkpoint, anonymous, checkpoint, kill, move_clock, set_peer, start,
-  wait,
+  Behavior, anonymous, checkpoint, kill, move_clock, set_peer, set_peer_behavior, start, wait,
 }
-import ./account { signed_in }
-import ./club { Club }
 import ./main { play }
-import ./people { managing }
 import ./reset
-import ./vote_mail { recipients }
-import ./voting { vote }
+import ./helpers/accounts { managing, signed_in }
+import ./helpers/club { Club }
+import ./helpers/inbox { codes_for, recipients }
+import ./helpers/polling { vote }
 
 with scenarios
-
-// The code in each link that has been mailed to them.
-fn codes_for(name: Str, since: Checkpoint) -> List<Text> {
-  since.outgoing_calls("MAIL {name}@example.com")
-    .filter_map(mail => mail.body.lines()[0].cut_text("/reset#").1.map(code => Text(code)))
-}
 
 fn accept(code: Str) {
   anonymous().send(Server.reset.set_password(code, "a-password"))

@@ -1,28 +1,12 @@
 import calls { ExportCall }
 import tasks
 import test_tabs { css, open_tab }
-import server/scenarios { TestClient, anonymous, checkpoint, kill, start, wait }
-import ./account { join_by_form, joined, mailed_code, signed_in }
+import server/scenarios { anonymous, checkpoint, kill, start, wait }
 import ./main { play }
-import ./people
 import ./reset
-import ./roles { Role }
-
-// Returns someone whom the chair has invited, and their account's id.
-pub fn invited(name: Str, role: Role = :member) -> (TestClient, Text) {
-  (chair, since) = (signed_in("chair"), checkpoint())
-  chair.send(Server.people.invite(as_of_now(chair), name, "{name}@example.com", role))
-  anonymous().send(Server.reset.set_password(mailed_code(name, since), "a-password"))
-  (signed_in(name), id_of(chair, name))
-}
-
-// The revision that a page would send if it were up to date.
-pub fn as_of_now(chair: TestClient) -> Int { chair.send(Server.people.list()).revision }
-
-fn id_of(chair: TestClient, name: Str) -> Text {
-  everyone = chair.send(Server.people.list()).people
-  copy (everyone.first_where(it => it.email == "{name}@example.com") else panic("not listed")).id
-}
+import ./helpers/accounts { Step, as_of_now, id_of, invited, joined, managing, signed_in }
+import ./helpers/inbox { mailed_code }
+import ./helpers/tabs { join_by_form }
 
 test "a chair invites another, demotes them, and disables them" with scenarios, test_tabs {
   play(() => {
@@ -140,36 +124,6 @@ test "an Enable that was held up doesn't undo a newer Disable" with scenarios, t
   })
 }
 
-pub type Step =
-  | enable
-  | disable
-  | make_chair
-  | make_member
-  | make_wait
-  | let_in
-  | invite
-  | resend
-  | withdraw
-
-type Steps = List<Step> where it.size <= 6
-
-// The call that a page would make if it showed the people as they are now.
-pub fn managing(chair: TestClient, name: Str, step: Step) -> ExportCall<()> {
-  shown = chair.send(Server.people.list())
-  id: Text = shown.people.first_where(it => it.name == name)?.id else "nobody"
-  match step {
-    :enable => Server.people.set_disabled(shown.revision, id, false)
-    :disable => Server.people.set_disabled(shown.revision, id, true)
-    :make_chair => Server.people.set_role(shown.revision, id, :chair)
-    :make_member => Server.people.set_role(shown.revision, id, :member)
-    :make_wait => Server.people.set_role(shown.revision, id, :waiting)
-    :let_in => Server.people.let_in(shown.revision, id)
-    :invite => Server.people.invite(shown.revision, name, "{name}@example.com", :chair)
-    :resend => Server.people.resend(shown.revision, id)
-    :withdraw => Server.people.withdraw(shown.revision, id)
-  }
-}
-
 test "a late promotion is refused after a restart too, but only for the person who changed"
     with scenarios {
   play(() => {
@@ -217,6 +171,7 @@ test "of two chairs who change a person at once, one is refused" with scenarios 
 }
 
 type Standing = stranger | newcomer | invitee | member
+type Steps = List<Step> where it.size <= 6
 
 test "no request changes a person after a later one has, whatever that left" (
   at_first: Standing,

@@ -3,11 +3,10 @@ import tasks
 import server/scenarios { kill, start, wait }
 import ../share/turnout { why_it_stays_open }
 import ../share/victories { describe }
-import ./chairing { rescheduling }
-import ./closing { order_for }
-import ./club { Club, friday_noon }
+import ./chairing
 import ./main { play }
-import ./voting { casting, take_back, vote }
+import ./helpers/club { Club, friday_noon }
+import ./helpers/polling { casting, order_for, rescheduling, vote }
 
 with scenarios
 

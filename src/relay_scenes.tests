@@ -1,13 +1,12 @@
 // What becomes of a formal vote's mail when the relay or the server fails.
 import calls { Seen }
 import server/scenarios { Behavior, checkpoint, kill, set_peer, set_peer_behavior, start, wait }
-import ./chairing { rescheduling }
-import ./club { Club, formal, friday_noon }
-import ./drafts { add_draft }
+import ./chairing
 import ./main { play }
-import ./reminders { figure, send_reminder, under_way }
-import ./vote_mail { mailed_to, recipients, the_roll }
-import ./voting { take_back, vote }
+import ./reminders
+import ./helpers/club { Club, friday_noon, the_roll, under_way }
+import ./helpers/inbox { mailed_to, recipients }
+import ./helpers/polling { add_draft, figure, formal, rescheduling, send_reminder, take_back, vote }
 
 with scenarios
 

@@ -2,14 +2,12 @@
 import test_tabs { open_blank_tab }
 import time
 import server/scenarios { checkpoint, start, wait }
-import ./account { sign_in_by_form }
-import ./chairing { open_poll, rescheduling }
-import ./club { friday_noon }
-import ./drafts { a_b_or_c }
 import ./main { play }
-import ./reminders { nobody, too_soon, under_way }
-import ./vote_mail { mailed_to, the_roll }
-import ./voting { vote }
+import ./reminders { nobody, too_soon }
+import ./helpers/club { friday_noon, the_roll, under_way }
+import ./helpers/inbox { mailed_to }
+import ./helpers/polling { a_b_or_c, open_poll, rescheduling, vote }
+import ./helpers/tabs { sign_in_by_form }
 
 with scenarios
 

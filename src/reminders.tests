@@ -1,32 +1,17 @@
 import tasks
-import server/scenarios { TestClient, checkpoint, kill, start, wait }
-import ./chairing { open_poll, rescheduling }
-import ./club { Club, formal, friday_noon }
-import ./drafts { a_b_or_c, add_draft }
+import server/scenarios { checkpoint, kill, start, wait }
 import ./main { play }
-import ./people { Step, invited }
-import ./polls
-import ./vote_mail { mailed_to, recipients, the_roll }
-import ./voting { take_back, vote }
+import ./helpers/accounts { Step, invited }
+import ./helpers/club { the_roll, under_way }
+import ./helpers/inbox { mailed_to, recipients }
+import ./helpers/polling {
+  a_b_or_c, add_draft, figure, formal, open_poll, send_reminder, take_back, vote,
+}
 
 with scenarios
 
 pub const too_soon = "This vote has had a reminder in the last 24 hours, so that one wasn't sent."
 pub const nobody = "There's nobody to remind. Everyone on the roll has voted or left the club."
-
-// Returns the club, and the id of a formal vote whose notices have gone.
-pub fn under_way(closes_at: Moment = friday_noon) -> (Club, Text) {
-  club = Club()
-  id = club.open_vote(closes_at: closes_at)
-  wait(5s)
-  (club, id)
-}
-
-pub fn send_reminder(chair: TestClient, id: Str) { chair.send(Server.reminders.send(id)) }
-
-pub fn figure(viewer: TestClient, id: Str) -> Text? {
-  viewer.send(Server.polls.one(id)).reminder?.reached.in_words()
-}
 
 test "a chair reminds those with no ballot in, and a member can't, or see that they did" {
   play(() => {

@@ -2,12 +2,11 @@
 import calls { Seen }
 import test_tabs { BrowserTab, css }
 import server/scenarios { wait }
-import ./account { signed_in }
-import ./chairing { open_poll }
-import ./drafts { outing }
+import ./chairing
 import ./main { play }
-import ./people { invited }
-import ./voting { no_vote_yet, vote }
+import ./voting
+import ./helpers/accounts { invited, signed_in }
+import ./helpers/polling { no_vote_yet, open_poll, outing, vote }
 
 with scenarios
 

@@ -4,14 +4,13 @@ import tasks
 import server/scenarios { checkpoint, kill, start, wait }
 import ../share/paper { Paper, paper_of }
 import ../share/turnout { Quorum, QuorumBallots }
-import ./account { signed_in }
-import ./chairing { open_poll }
-import ./club { Club, formal, friday_noon }
-import ./drafts { a_b_or_c, add_draft }
+import ./chairing
+import ./drafts
 import ./main { play }
-import ./people { invited, managing }
 import ./polls { ShownRoll }
-import ./voting { casting, take_back, vote }
+import ./helpers/accounts { invited, managing, signed_in }
+import ./helpers/club { Club, friday_noon }
+import ./helpers/polling { a_b_or_c, add_draft, casting, formal, open_poll, take_back, vote }
 
 with scenarios
 

@@ -3,7 +3,7 @@
 import ../share/ranking { ranking_of }
 import ../share/victories { describe }
 import ./closing
-import ./drafts { outing }
+import ./helpers/polling { outing }
 
 const opened_at = Moment.epoch()
 const deadline = opened_at + 1h

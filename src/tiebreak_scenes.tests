@@ -2,14 +2,12 @@
 import test_tabs { BrowserTab, css }
 import server/scenarios { checkpoint, wait }
 import ../share/paper { Paper, TiebreakMethod, paper_of }
-import ./account { signed_in }
-import ./chairing { open_poll }
-import ./club { Club, friday_noon }
-import ./drafts { a_b_or_c }
+import ./chairing
 import ./main { play }
-import ./people { invited }
-import ./vote_mail { mailed_to }
-import ./voting { vote }
+import ./helpers/accounts { invited, signed_in }
+import ./helpers/club { Club, friday_noon }
+import ./helpers/inbox { mailed_to }
+import ./helpers/polling { a_b_or_c, open_poll, vote }
 
 with scenarios
 

@@ -1,13 +1,10 @@
 // A poll closes with too few ballots to be counted.
 import test_tabs { css }
 import server/scenarios { kill, start, wait }
-import ./account { signed_in }
-import ./chairing { open_poll }
-import ./drafts { a_b_or_c }
 import ./main { play }
-import ./people { invited }
 import ./polls
-import ./voting { vote }
+import ./helpers/accounts { invited, signed_in }
+import ./helpers/polling { a_b_or_c, open_poll, vote }
 
 with scenarios
 

@@ -7,16 +7,14 @@
 import calls { Seen }
 import test_tabs { css }
 import server/scenarios { Checkpoint, TestClient, anonymous, checkpoint, start, wait }
-import ./account { mailed_code, signed_in }
 import ./chairing
-import ./main { play_with_files }
-import ./people { invited }
-import ./polls
-import ./reminders { figure, send_reminder }
-import ./reset
-import ./vote_mail { mailed_to }
-import ./voting { vote }
 import ./drafts
+import ./main { play_with_files }
+import ./polls
+import ./reset
+import ./helpers/accounts { invited, signed_in }
+import ./helpers/inbox { mailed_code, mailed_to }
+import ./helpers/polling { figure, send_reminder, vote }
 
 with scenarios
 

@@ -1,6 +1,7 @@
 import smtp
 import ../share/paper { Question, paper_of }
-import ./club { formal, friday_noon }
+import ./helpers/club { friday_noon }
+import ./helpers/polling { formal }
 
 const link: Href = "https://app.example/polls/1"
 

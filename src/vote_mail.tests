@@ -1,29 +1,14 @@
-import server/scenarios { Checkpoint, checkpoint, kill, start, wait }
+import server/scenarios { checkpoint, kill, start, wait }
 import ../share/paper { Paper }
-import ./chairing { open_poll, rescheduling }
-import ./club { Club, formal, friday_noon }
-import ./drafts { a_b_or_c }
+import ./chairing
 import ./main { play }
-import ./people { Step, invited }
 import ./state { sample_state }
+import ./helpers/accounts { Step, invited }
+import ./helpers/club { Club, friday_noon, the_roll }
+import ./helpers/inbox { mailed_to }
+import ./helpers/polling { a_b_or_c, formal, open_poll, rescheduling }
 
 with scenarios
-
-pub const the_roll: List<Text> = ["ann", "bo", "chair", "cy", "dee", "eve"]
-
-// Whom mail about a poll has gone to, once for each mail.
-pub fn recipients(since: Checkpoint) -> List<Text> {
-  mails = since.outgoing_calls("MAIL").filter(it => it.body.contains("/polls/"))
-  mails.map(it => it.header("to").replace("@example.com", "")).sorted()
-}
-
-// Checks that just these people have each had one mail, all in the same words, and returns those.
-pub fn mailed_to(since: Checkpoint, names: [Text] = the_roll) -> Text {
-  wait(5s)
-  mails = since.outgoing_calls("MAIL")
-  expect recipients(since) == names and mails.all(it => it.body == mails[0].body)
-  mails[0].body.replace("\r\n", "\n")
-}
 
 test "the roll gets a notice and a record, and nobody who came in later does" {
   play(() => {

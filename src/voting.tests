@@ -2,43 +2,14 @@ import calls { ExportCall }
 import tasks
 import server/scenarios { TestClient, anonymous, wait }
 import ../share/ranking { ranking_of }
-import ./account { joined, signed_in }
-import ./chairing { open_poll }
-import ./drafts { outing }
 import ./main { play }
-import ./people { invited }
 import ./polls
+import ./helpers/accounts { invited, joined, signed_in }
+import ./helpers/polling {
+  casting, has_ballot, no_vote_yet, open_poll, outing, take_back, vote, withdrawing,
+}
 
 with scenarios
-
-pub const no_vote_yet = OwnVote { ballot: none, revision: 0 }
-
-fn places_in(member: TestClient, id: Str, ballot: Str) -> Ranking {
-  ranking_of(member.send(Server.polls.one(id)).paper.options.size, ballot)
-}
-
-// The call that replaces the ballot that the member has now.
-pub fn casting(member: TestClient, id: Str, ballot: Str) -> ExportCall<()> {
-  replacing = Seen.of(member.send(Server.voting.mine(id)))
-  Server.voting.cast(id, replacing, places_in(member, id, ballot))
-}
-
-pub fn vote(member: TestClient, id: Str, ballot: Str) { member.send(casting(member, id, ballot)) }
-
-// These raise the turnout of a poll of four options, and change none of its totals.
-pub fn add_indifferent_voters(id: Str, count: Int) {
-  for i in 0..count { vote(invited("indifferent-{i}").0, id, "A=B=C=D") }
-}
-
-pub fn withdrawing(member: TestClient, id: Str) -> ExportCall<()> {
-  Server.voting.withdraw(id, Seen.of(member.send(Server.voting.mine(id))))
-}
-
-pub fn take_back(member: TestClient, id: Str) { member.send(withdrawing(member, id)) }
-
-pub fn has_ballot(member: TestClient, id: Str, ballot: Str) -> Bool {
-  member.send(Server.voting.mine(id)).ballot?.ranking == places_in(member, id, ballot)
-}
 
 test "a member's new ballot replaces their old one, and nobody else's" {
   play(() => {

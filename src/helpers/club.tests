@@ -1,18 +1,18 @@
 // The club that the tests of formal votes share.
 import time
-import server/scenarios { TestClient, anonymous, checkpoint }
-import ../share/paper { Paper }
-import ../share/turnout { Quorum }
-import ./account { joined, mailed_code, signed_in }
-import ./chairing { open_poll }
-import ./drafts { a_b_or_c }
-import ./people { Step, as_of_now, invited, managing }
-import ./polls { ShownPoll }
-import ./reset
-import ./voting { vote }
+import server/scenarios { TestClient, anonymous, checkpoint, wait }
+import ../../share/turnout { Quorum }
+import ../people
+import ../polls { ShownPoll }
+import ../reset
+import ./accounts { Step, as_of_now, invited, joined, managing, signed_in }
+import ./inbox { mailed_code }
+import ./polling { formal, open_poll, vote }
 
 // A scene starts on the Monday before, just after 09:00 UTC.
 pub const friday_noon = time.parse("2027-03-05T12:00:00Z") else panic("that's a time")
+
+pub const the_roll: List<Text> = ["ann", "bo", "chair", "cy", "dee", "eve"]
 
 pub data Club {
   chair: TestClient,
@@ -48,8 +48,6 @@ pub fn Club.eve_accepts(self) -> TestClient {
   signed_in("eve")
 }
 
-pub fn formal(quorum: Quorum = :percent(60)) -> Paper { Paper { ..a_b_or_c(), quorum } }
-
 // Returns the vote's id.
 pub fn Club.open_vote(
   self,
@@ -66,3 +64,11 @@ pub fn Club.cast(self, id: Str, ballots: [Str]) {
 }
 
 pub fn Club.shown(self, id: Str) -> ShownPoll { @chair.send(Server.polls.one(id)) }
+
+// Returns the club, and the id of a formal vote whose notices have gone.
+pub fn under_way(closes_at: Moment = friday_noon) -> (Club, Text) {
+  club = Club()
+  id = club.open_vote(closes_at: closes_at)
+  wait(5s)
+  (club, id)
+}

@@ -1,0 +1,75 @@
+// Gets a client for each kind of person, and manages people as a chair would.
+//
+// `Server.FILE.NAME(…)` makes the call that the page would. A client's `send` sends it and returns
+// the result, or fails as it would on the page. `post_call` returns the whole reply.
+import calls { ExportCall }
+import server/scenarios { Reply, TestClient, anonymous, as_user, checkpoint }
+import ../../share/joining { anyone_may_join }
+import ../account
+import ../people
+import ../reset
+import ../roles { Role }
+import ./inbox { mailed_code }
+
+// The settings in `play` add a chair, who is `signed_in("chair")`.
+pub fn signed_in(name: Str) -> TestClient {
+  signing_in = Server.account.sign_in("{name}@example.com", "a-password")
+  as_user(name).with_login(anonymous().post_call(signing_in))
+}
+
+pub fn joined(name: Str) -> TestClient {
+  if not anyone_may_join { return invited(name).0 }
+  since = checkpoint()
+  _ = post_join(name, none)
+  as_user(name).with_login(post_join(name, mailed_code(name, since)))
+}
+
+pub fn post_join(name: Str, code: Text?) -> Reply {
+  anonymous().post_call(Server.account.join(name, "{name}@example.com", "a-password", code))
+}
+
+// Returns someone whom the chair has invited, and their account's id.
+pub fn invited(name: Str, role: Role = :member) -> (TestClient, Text) {
+  (chair, since) = (signed_in("chair"), checkpoint())
+  chair.send(Server.people.invite(as_of_now(chair), name, "{name}@example.com", role))
+  anonymous().send(Server.reset.set_password(mailed_code(name, since), "a-password"))
+  (signed_in(name), id_of(chair, name))
+}
+
+// ## Managing people
+
+// The revision that a page would send if it were up to date.
+pub fn as_of_now(chair: TestClient) -> Int { chair.send(Server.people.list()).revision }
+
+pub fn id_of(chair: TestClient, name: Str) -> Text {
+  everyone = chair.send(Server.people.list()).people
+  copy (everyone.first_where(it => it.email == "{name}@example.com") else panic("not listed")).id
+}
+
+pub type Step =
+  | enable
+  | disable
+  | make_chair
+  | make_member
+  | make_wait
+  | let_in
+  | invite
+  | resend
+  | withdraw
+
+// The call that a page would make if it showed the people as they are now.
+pub fn managing(chair: TestClient, name: Str, step: Step) -> ExportCall<()> {
+  shown = chair.send(Server.people.list())
+  id: Text = shown.people.first_where(it => it.name == name)?.id else "nobody"
+  match step {
+    :enable => Server.people.set_disabled(shown.revision, id, false)
+    :disable => Server.people.set_disabled(shown.revision, id, true)
+    :make_chair => Server.people.set_role(shown.revision, id, :chair)
+    :make_member => Server.people.set_role(shown.revision, id, :member)
+    :make_wait => Server.people.set_role(shown.revision, id, :waiting)
+    :let_in => Server.people.let_in(shown.revision, id)
+    :invite => Server.people.invite(shown.revision, name, "{name}@example.com", :chair)
+    :resend => Server.people.resend(shown.revision, id)
+    :withdraw => Server.people.withdraw(shown.revision, id)
+  }
+}
