@@ -8,7 +8,7 @@ import ./drafts { ShownDraft }
 import ./main { play }
 import ./people
 import ./reminders
-import ./helpers/accounts { as_of_now, invited, joined, signed_in }
+import ./helpers/accounts { account_id, as_of_now, joined, managing, new_member, signed_in }
 import ./helpers/club { friday_noon }
 import ./helpers/polling { add_draft, casting, formal, open_poll, outing, take_back, vote }
 
@@ -31,7 +31,7 @@ test "each route keeps users apart" with scenarios {
 test "only a chair can tell what a member's email address is" with scenarios {
   set_time_limit(5m)
   two_worlds.run(play, worlds => {
-    (chair, (bo, _)) = (signed_in("chair"), invited("bo"))
+    (chair, bo) = (signed_in("chair"), new_member("bo"))
     _ = worlds.secretly_either(
       owner: chair,
       outsiders: [bo, anonymous()],
@@ -51,7 +51,7 @@ test "nobody can tell what another member's ballot says while the poll is open" 
   two_worlds.run(
     play,
     worlds => {
-      (chair, (ann, _), (bo, _)) = (signed_in("chair"), invited("ann"), invited("bo"))
+      (chair, ann, bo) = (signed_in("chair"), new_member("ann"), new_member("bo"))
       id = open_poll(chair, outing())
       _ = worlds.secretly_either(
         owner: ann,
@@ -69,7 +69,7 @@ test "nobody can tell what another member's ballot says while the poll is open" 
 test "nobody can tell what another member's ballot says in an undecided poll" with scenarios {
   set_time_limit(5m)
   two_worlds.run(play, worlds => {
-    (chair, (ann, _), (bo, _)) = (signed_in("chair"), invited("ann"), invited("bo"))
+    (chair, ann, bo) = (signed_in("chair"), new_member("ann"), new_member("bo"))
     (by_hand, by_clock) = (open_poll(chair, outing()), open_poll(chair, outing(), Clock.now() + 1m))
     _ = worlds.secretly_either(
       owner: ann,
@@ -93,13 +93,13 @@ test "nobody can tell what another member's ballot says in an undecided poll" wi
 test "nobody can tell who voted, or whose ballot was whose, even after the count" with scenarios {
   set_time_limit(5m)
   two_worlds.run(play, worlds => {
-    (chair, (ann, _), (bo, _), (cy, _)) =
-      (signed_in("chair"), invited("ann"), invited("bo"), invited("cy"))
+    (chair, ann, bo, cy) =
+      (signed_in("chair"), new_member("ann"), new_member("bo"), new_member("cy"))
     (id, still_open) = (open_poll(chair, outing()), open_poll(chair, outing()))
     vote(chair, id, "B")
     _ = worlds.secretly_either(
       owner: ann,
-      outsiders: [copy chair, invited("di").0],
+      outsiders: [copy chair, new_member("di")],
       () => {
         vote(ann, id, "A B")
         vote(bo, id, "D C")
@@ -120,8 +120,8 @@ test "a chair can't use a reminder to tell whether someone whom they disabled ha
     with scenarios {
   set_time_limit(5m)
   two_worlds.run(play, worlds => {
-    (chair, (ann, _), (bo, _), (dee, dee_id)) =
-      (signed_in("chair"), invited("ann"), invited("bo"), invited("dee"))
+    (chair, ann, bo, dee) =
+      (signed_in("chair"), new_member("ann"), new_member("bo"), new_member("dee"))
     (quiet, busy) =
       (open_poll(chair, formal(), friday_noon), open_poll(chair, formal(), friday_noon))
     for voter in [copy chair, copy ann] { vote(voter, busy, "A") }
@@ -139,7 +139,7 @@ test "a chair can't use a reminder to tell whether someone whom they disabled ha
         dee.post_call(casting(dee, busy, "A"))
       },
     )
-    chair.send(Server.people.set_disabled(as_of_now(chair), dee_id, true))
+    chair.send(managing(chair, "dee", :disable))
     for id in [quiet, busy] { chair.send(Server.reminders.send(id)) }
     try_each_write(chair, chair)
   })
@@ -148,7 +148,7 @@ test "a chair can't use a reminder to tell whether someone whom they disabled ha
 test "a member can't tell that a reminder was sent to others" with scenarios {
   set_time_limit(5m)
   two_worlds.run(play, worlds => {
-    (chair, (ann, _), _) = (signed_in("chair"), invited("ann"), invited("bo"))
+    (chair, ann, _) = (signed_in("chair"), new_member("ann"), new_member("bo"))
     id = open_poll(chair, formal(), friday_noon)
     vote(ann, id, "A")
     _ = worlds.secretly(
@@ -163,8 +163,9 @@ test "a member can't tell that a reminder was sent to others" with scenarios {
 test "a member can't tell who else is on a roll" with scenarios {
   set_time_limit(5m)
   two_worlds.run(play, worlds => {
-    (chair, (ann, ann_id), (_, bo_id), (cy, _)) =
-      (signed_in("chair"), invited("ann"), invited("bo"), invited("cy"))
+    (chair, ann, _, cy) =
+      (signed_in("chair"), new_member("ann"), new_member("bo"), new_member("cy"))
+    (ann_id, bo_id) = (account_id(chair, "ann"), account_id(chair, "bo"))
     draft = add_draft(chair, formal())
     _ = worlds.secretly_either(
       owner: ann,
@@ -180,7 +181,7 @@ test "a member can't tell who else is on a roll" with scenarios {
 test "a member can't tell what a draft says" with scenarios {
   set_time_limit(5m)
   two_worlds.run(play, worlds => {
-    (chair, (bo, _)) = (signed_in("chair"), invited("bo"))
+    (chair, bo) = (signed_in("chair"), new_member("bo"))
     _ = worlds.secretly_either(
       owner: chair,
       outsiders: [copy bo, anonymous()],
@@ -221,7 +222,7 @@ fn try_each_write(chair: TestClient, outsider: TestClient) {
 fn set_up_users(name: Str) -> Customer {
   (chair, newcomer, signed_out) = (signed_in("chair"), joined("new-{name}"), joined("old-{name}"))
   expect signed_out.post("/_calls/sign_out", "").status() == 204
-  ((member, _), (leaver, leaver_id)) = (invited(name), invited("left-{name}", :chair))
+  (member, leaver) = (new_member(name), new_member("left-{name}", :chair))
   _ = add_draft(chair, paper_of("A draft about {name}", ["Yes", "No"]))
   _ = add_draft(chair, formal())
   vote(member, open_poll(chair, outing(), Clock.now() + 240h), "B A")
@@ -232,9 +233,7 @@ fn set_up_users(name: Str) -> Customer {
       "/_calls/people/*", "/_calls/drafts/*", "/_calls/chairing/*", "/_calls/reminders/*",
     ],
     refused: [(signed_out, "/_calls/account/me"), (newcomer, only_for_members)],
-    leavers: [
-      (leaver, chair.new_call(Server.people.set_disabled(as_of_now(chair), leaver_id, true))),
-    ],
+    leavers: [(leaver, chair.new_call(managing(chair, "left-{name}", :disable)))],
   }
 }
 

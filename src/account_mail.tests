@@ -2,8 +2,7 @@ import server/scenarios { Checkpoint, anonymous, checkpoint, start, wait }
 import ./account
 import ./main { play }
 import ./people
-import ./reset
-import ./helpers/accounts { as_of_now }
+import ./helpers/accounts { as_of_now, ask_for_link, choose_password, link_is_spent }
 import ./helpers/club { Club }
 import ./helpers/inbox { mailed_code }
 
@@ -38,7 +37,7 @@ test "an invitation, a code to join and a reset link each say how long they last
       )
 
     since = checkpoint()
-    anonymous().send(Server.reset.send_link("bo@example.com"))
+    ask_for_link("bo")
     expect only_mail_to("bo", since)
       == (
         "Reset your password",
@@ -50,16 +49,13 @@ test "an invitation, a code to join and a reset link each say how long they last
 test "a reset link works for an hour, and none goes to an address with no account" {
   play(() => {
     (_, since) = (Club(), checkpoint())
-    for name in ["ann", "bo", "nobody"] {
-      anonymous().send(Server.reset.send_link("{name}@example.com"))
-    }
+    for name in ["ann", "bo", "nobody"] { ask_for_link(name) }
 
     (anns, bos) = (mailed_code("ann", since), mailed_code("bo", since))
     wait(59m)
-    expect anonymous().send(Server.reset.set_password(anns, "a-password")) succeeds
+    expect choose_password(anns) succeeds
     wait(2m)
-    expect anonymous().send(Server.reset.set_password(bos, "a-password")) fails e
-      and e.message == "This link has been used or has expired."
+    expect choose_password(bos) fails e and e.message == link_is_spent
     expect since.outgoing_calls("MAIL").size == 2
   })
 }
@@ -73,9 +69,7 @@ test "with no mail set up, nobody is invited, joins or gets a reset link" {
     expect chair.send(inviting) fails e and e.kind is :forbidden and e.message == refusal
     joining = Server.account.join("ida", "ida@example.com", "a-password", none)
     expect anonymous().send(joining) fails e and e.kind is :forbidden and e.message == refusal
-    expect anonymous().send(Server.reset.send_link("bo@example.com")) fails e
-      and e.kind is :forbidden
-      and e.message == refusal
+    expect ask_for_link("bo") fails e and e.kind is :forbidden and e.message == refusal
     expect chair.send(Server.people.list()) == before
   })
 }

@@ -4,7 +4,7 @@ import server/scenarios { TestClient, wait }
 import ./chairing
 import ./main { play }
 import ./voting
-import ./helpers/accounts { invited, signed_in }
+import ./helpers/accounts { new_member, signed_in }
 import ./helpers/polling { has_ballot, open_poll, outing, take_back, vote }
 import ./helpers/tabs { sign_in_by_form }
 
@@ -12,7 +12,7 @@ with scenarios
 
 // Returns Ann, an open poll's id, and her tab on it.
 fn at_the_poll() -> (TestClient, Text, BrowserTab) {
-  ((ann, _), id) = (invited("ann"), open_poll(signed_in("chair"), outing()))
+  (ann, id) = (new_member("ann"), open_poll(signed_in("chair"), outing()))
   tab = ann.open_tab("/polls/{id}")
   (ann, id, tab)
 }

@@ -7,7 +7,7 @@ import ./chairing
 import ./main { play }
 import ./people
 import ./polls
-import ./helpers/accounts { as_of_now, invited, joined, signed_in }
+import ./helpers/accounts { as_of_now, joined, managing, new_member, signed_in }
 import ./helpers/polling { a_b_or_c, add_draft, open_poll, outing, rescheduling, take_back, vote }
 import ./helpers/tabs { sign_in_by_form }
 
@@ -42,7 +42,7 @@ test "a chair opens a poll until a time in their own zone, and then moves that" 
 
 test "a chair is told if another moves the closing time while they're choosing one" with test_tabs {
   play(() => {
-    (chair, (ann, _), later) = (signed_in("chair"), invited("ann", :chair), Clock.now() + 48h)
+    (chair, ann, later) = (signed_in("chair"), new_member("ann", :chair), Clock.now() + 48h)
     id = open_poll(chair, outing())
     tab = chair.open_tab("/polls/{id}")
     tab.click("Set closing time")
@@ -56,9 +56,9 @@ test "a chair is told if another moves the closing time while they're choosing o
 
 test "a member sees the turnout and the tiebreak, but not the chair's buttons" with test_tabs {
   play(() => {
-    (chair, (ann, _), (_, leaver_id)) = (signed_in("chair"), invited("ann"), invited("left"))
-    _ = (invited("bo"), joined("newcomer"))
-    chair.send(Server.people.set_disabled(as_of_now(chair), leaver_id, true))
+    (chair, ann, _) = (signed_in("chair"), new_member("ann"), new_member("left"))
+    _ = (new_member("bo"), joined("newcomer"))
+    chair.send(managing(chair, "left", :disable))
     chair.send(Server.people.invite(as_of_now(chair), "Cy", "cy@example.com", :member))
     names: [Str] = ["Abbey", "Beach", "Caves", "Docks"]
     id = open_poll(chair, paper_of("Where to?", names))
@@ -79,7 +79,7 @@ test "a chair is warned before closing a poll that would end undecided" with tes
   play(() => {
     chair = signed_in("chair")
     id = open_poll(chair, outing())
-    for voter in [copy chair, invited("ann").0] { vote(voter, id, "A") }
+    for voter in [copy chair, new_member("ann")] { vote(voter, id, "A") }
     tab = chair.open_tab("/polls/{id}")
     tab.click("Close now")
     expect tab.is_visible(
@@ -92,7 +92,7 @@ test "a chair is warned before closing a poll that would end undecided" with tes
 
 test "a chair who was told that nobody has voted doesn't publish a lone ballot" with test_tabs {
   play(() => {
-    (chair, (ann, _)) = (signed_in("chair"), invited("ann"))
+    (chair, ann) = (signed_in("chair"), new_member("ann"))
     id = open_poll(chair, outing())
     tab = chair.open_tab("/polls/{id}")
     tab.click("Close now")
@@ -106,7 +106,7 @@ test "a chair who was told that nobody has voted doesn't publish a lone ballot" 
 
 test "a chair has to ask again if a withdrawal would leave the poll undecided" with test_tabs {
   play(() => {
-    (chair, voters) = (signed_in("chair"), ["ann", "bo", "cy"].map(name => invited(name).0))
+    (chair, voters) = (signed_in("chair"), ["ann", "bo", "cy"].map(name => new_member(name)))
     id = open_poll(chair, a_b_or_c())
     for i, ballot in ["A B C", "A B C", "B C A"] { vote(voters[i], id, ballot) }
     tab = chair.open_tab("/polls/{id}")
@@ -127,7 +127,7 @@ test "however the turnout changes, a chair only leaves a poll undecided after a 
   set_time_limit(5m)
   (when_asked, when_confirmed) = (each(0..=3), each(0..=3))
   play(() => {
-    (chair, voters) = (signed_in("chair"), ["ann", "bo", "cy"].map(name => invited(name).0))
+    (chair, voters) = (signed_in("chair"), ["ann", "bo", "cy"].map(name => new_member(name)))
     id = open_poll(chair, outing())
     for voter in voters[..when_asked] { vote(voter, id, "A") }
     tab = chair.open_tab("/polls/{id}")
@@ -151,7 +151,7 @@ test "a chair copies a closed poll, to ask it again" with test_tabs {
     chair = signed_in("chair")
     id = open_poll(chair, outing())
     chair.send(Server.chairing.close(id, may_end_undecided: true))
-    expect not invited("ann").0.open_tab("/polls/{id}").is_visible("Copy to a new draft")
+    expect not new_member("ann").open_tab("/polls/{id}").is_visible("Copy to a new draft")
     tab = chair.open_tab("/polls/{id}")
     tab.click("Copy to a new draft")
     expect tab.value("Question") == "Where to?" and tab.value("Option 4") == "Docks"

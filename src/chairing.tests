@@ -4,14 +4,14 @@ import server/scenarios { anonymous }
 import ../share/paper { paper_of }
 import ./main { play }
 import ./polls
-import ./helpers/accounts { invited, joined, signed_in }
+import ./helpers/accounts { joined, new_member, signed_in }
 import ./helpers/polling { add_draft, open_poll, outing }
 
 with scenarios
 
 test "members see a poll once a chair has opened it, and others never do" {
   play(() => {
-    (chair, (ann, _)) = (signed_in("chair"), invited("ann"))
+    (chair, ann) = (signed_in("chair"), new_member("ann"))
     draft = add_draft(chair, outing())
     (opening, reading) = (Server.chairing.open(Seen.of(draft), none), Server.polls.one(draft.id))
     expect ann.send(reading) fails e and e.kind is :not_found

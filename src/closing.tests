@@ -5,10 +5,9 @@ import ../share/ranking { Ranking, plain_votes, ranking_of }
 import ../share/victories { Victory }
 import ./chairing
 import ./main { play }
-import ./people
 import ./polls
 import ./voting
-import ./helpers/accounts { as_of_now, invited, signed_in }
+import ./helpers/accounts { managing, new_member, signed_in }
 import ./helpers/polling {
   add_indifferent_voters, casting, open_poll, order_for, outing, rescheduling, take_back, vote,
   withdrawing,
@@ -20,7 +19,7 @@ const too_late = "Voting has closed, so that wasn't saved."
 
 test "only a chair can close a poll, and the result counts each member's latest ballot" {
   play(() => {
-    (chair, (ann, _), (bo, _)) = (signed_in("chair"), invited("ann"), invited("bo"))
+    (chair, ann, bo) = (signed_in("chair"), new_member("ann"), new_member("bo"))
     id = open_poll(chair, outing())
     vote(bo, open_poll(chair, outing()), "A")
     for ballot in ["A", "A B", "D C B"] { vote(ann, id, ballot) }
@@ -74,7 +73,7 @@ test "a poll closes at its closing time, even if the server is down then" {
 
 test "a chair can move the closing time, but not into the past or over another's change" {
   play(() => {
-    (chair, (ann, _), first) = (signed_in("chair"), invited("ann"), Clock.now() + 10m)
+    (chair, ann, first) = (signed_in("chair"), new_member("ann"), Clock.now() + 10m)
     id = open_poll(chair, outing(), first)
     postponing = rescheduling(chair, id, first + each(1h, 2_000_000h))
     expect chair.send(rescheduling(chair, id, first - 1h)) fails e
@@ -120,11 +119,11 @@ test "a poll whose closing time was removed stays open" {
 
 test "a ballot still counts if its voter is disabled" {
   play(() => {
-    (chair, (ann, ann_id)) = (signed_in("chair"), invited("ann"))
+    (chair, ann) = (signed_in("chair"), new_member("ann"))
     id = open_poll(chair, outing())
     vote(ann, id, "D")
     add_indifferent_voters(id, 2)
-    chair.send(Server.people.set_disabled(as_of_now(chair), ann_id, true))
+    chair.send(managing(chair, "ann", :disable))
     chair.send(Server.chairing.close(id, may_end_undecided: true))
     expect order_for(chair, id) == [3, 0, 1, 2]
   })
@@ -135,7 +134,7 @@ test "a ballot that races the closing is either counted or refused" {
     chair = signed_in("chair")
     id = open_poll(chair, outing())
     add_indifferent_voters(id, 3)
-    (voters, ballot) = (["ann", "bo", "cy"].map(name => invited(name).0), casting(chair, id, "D"))
+    (voters, ballot) = (["ann", "bo", "cy"].map(name => new_member(name)), casting(chair, id, "D"))
     simulate(only: [], () => {
       replies = tasks.map_index(4, i => {
         if i < 3 {
@@ -155,7 +154,7 @@ test "a ballot that races the closing is either counted or refused" {
 
 test "a withdrawal that races the closing never leaves a poll undecided without a warning" {
   play(() => {
-    (chair, (ann, _)) = (signed_in("chair"), invited("ann"))
+    (chair, ann) = (signed_in("chair"), new_member("ann"))
     id = open_poll(chair, outing())
     add_indifferent_voters(id, 2)
     vote(ann, id, "D")
@@ -194,7 +193,7 @@ test "the result agrees with a plain list of each member's last ballot before cl
   set_time_limit(5m)
   play(() => {
     chair = signed_in("chair")
-    (id, members) = (open_poll(chair, outing()), Voter.all.map(voter => invited(voter.name).0))
+    (id, members) = (open_poll(chair, outing()), Voter.all.map(voter => new_member(voter.name)))
     add_indifferent_voters(id, indifferent)
     var latest: List<Ranking?> = [none, none, none], is_open = true
     for action in actions + [Action.close] {

@@ -4,7 +4,7 @@ import server/scenarios { wait }
 import ../share/paper { paper_of }
 import ./drafts
 import ./main { play }
-import ./helpers/accounts { invited, signed_in }
+import ./helpers/accounts { new_member, signed_in }
 import ./helpers/polling { add_draft, outing }
 
 with scenarios
@@ -96,7 +96,7 @@ test "the next new poll starts blank, once one has been saved or canceled" with 
 test "a member who follows a link to a draft is turned away" with test_tabs {
   play(() => {
     id = add_draft(signed_in("chair"), outing()).id
-    tab = invited("ann").0.open_tab(each("/new", "/drafts/{id}", "/drafts/{id}/edit"))
+    tab = new_member("ann").open_tab(each("/new", "/drafts/{id}", "/drafts/{id}/edit"))
     expect tab.texts(css("h1")) == ["You don't have permission to do that."]
     expect tab.count(css("nav")) == 1
   })

@@ -1,13 +1,13 @@
 import server/scenarios { anonymous }
 import ./main { play }
-import ./helpers/accounts { invited, signed_in }
+import ./helpers/accounts { new_member, signed_in }
 import ./helpers/polling { add_draft, outing }
 
 with scenarios
 
 test "only a chair can see or write a draft" {
   play(() => {
-    (draft, (ann, _)) = (add_draft(signed_in("chair"), outing()), invited("ann"))
+    (draft, ann) = (add_draft(signed_in("chair"), outing()), new_member("ann"))
     editing = Server.drafts.update(draft.id, Edit.of(outing(), outing()))
     expect ann.send(Server.drafts.list()) fails e and e.kind is :forbidden
     expect ann.send(Server.drafts.one(draft.id)) fails e and e.kind is :forbidden
@@ -20,7 +20,7 @@ test "only a chair can see or write a draft" {
 
 test "a chair can't overwrite or delete another's edit without seeing it" {
   play(() => {
-    (chair, (ann, _)) = (signed_in("chair"), invited("ann", :chair))
+    (chair, ann) = (signed_in("chair"), new_member("ann", :chair))
     draft = add_draft(chair, outing())
     (hers, theirs) =
       (Paper { ..outing(), question: "Hers?" }, Paper { ..outing(), question: "Theirs?" })

@@ -6,7 +6,7 @@ import ./chairing
 import ./drafts
 import ./main { play }
 import ./polls { ShownRoll }
-import ./helpers/accounts { invited, signed_in }
+import ./helpers/accounts { new_member, signed_in }
 import ./helpers/club { Club }
 import ./helpers/polling { add_draft, formal }
 
@@ -116,7 +116,7 @@ test "a copy is formal too, with the quorum as it was written and a roll of its 
     club = Club()
     id = club.open_vote()
     club.manage("eve", :withdraw)
-    (eve, _) = invited("eve")
+    eve = new_member("eve")
     club.manage("fay", :let_in)
     club.chair.send(Server.chairing.close(id, may_end_undecided: true))
     tab = club.chair.open_tab("/polls/{id}")

@@ -4,7 +4,7 @@ import server/scenarios { wait }
 import ../share/turnout { why_it_stays_open }
 import ./chairing
 import ./main { play }
-import ./helpers/accounts { invited }
+import ./helpers/accounts { new_member }
 import ./helpers/club { Club }
 import ./helpers/polling { a_b_or_c, add_draft, formal, open_poll, take_back, vote }
 
@@ -19,7 +19,7 @@ test "the list labels formal votes, and only urges those who can vote" with test
     expect office.texts(css(".tile small")).map(line => line.starts_with("Formal vote"))
       == [true, false, true, true]
     expect office.texts(css(".tile p")) == ["Vote now", "Vote now", "Undecided"]
-    expect invited("hal").0.open_tab("/").texts(css(".tile p"))
+    expect new_member("hal").open_tab("/").texts(css(".tile p"))
       == ["You aren't on its roll", "Vote now", "Undecided"]
   })
 }
@@ -50,7 +50,7 @@ test "a latecomer reads the vote and its result, and is told why they can't vote
     club = Club()
     id = club.open_vote(closes_at: Clock.now() + 5m)
     club.cast(id, ["C", "C", "C B", "B", "B A"])
-    tab = invited("hal").0.open_tab("/polls/{id}")
+    tab = new_member("hal").open_tab("/polls/{id}")
     expect tab.texts(css(".option-label")) == ["A", "B", "C"] and tab.count(css(".ballot")) == 0
     expect tab.has_text(css(".alert"), "You can't vote in this one. Its roll was fixed")
     expect tab.has_text(css(".turnout"), "The roll has 6 people, and you aren't on it.")

@@ -4,7 +4,7 @@ import server/scenarios { wait }
 import ../share/paper { Paper }
 import ./chairing
 import ./main { play }
-import ./helpers/accounts { invited, joined, signed_in }
+import ./helpers/accounts { joined, new_member, signed_in }
 import ./helpers/polling { add_draft, open_poll, outing, vote }
 
 with scenarios
@@ -13,13 +13,13 @@ fn asking(question: Str) -> Paper { Paper { ..outing(), question } }
 
 test "the polls that close soonest come first, and then the newest results" with test_tabs {
   play(() => {
-    (chair, (ann, _)) = (signed_in("chair"), invited("ann"))
+    (chair, ann) = (signed_in("chair"), new_member("ann"))
     vote(ann, open_poll(chair, asking("Soon?"), Clock.now() + 50h), "A")
     vote(chair, open_poll(chair, asking("Whenever?")), "A")
     _ = open_poll(chair, asking("Later?"), Clock.now() + 100h)
     (decided, ignored) =
       (open_poll(chair, asking("Decided?")), open_poll(chair, asking("Ignored?")))
-    for voter in [copy ann, copy chair, invited("bo").0] { vote(voter, decided, "C") }
+    for voter in [copy ann, copy chair, new_member("bo")] { vote(voter, decided, "C") }
     for id in [ignored, decided] {
       chair.send(Server.chairing.close(id, may_end_undecided: true))
       wait(1s)
@@ -55,7 +55,7 @@ test "the draft that was saved last comes first" with test_tabs {
 
 test "only a chair is shown drafts, newcomers and the button for a new poll" with test_tabs {
   play(() => {
-    (chair, (ann, _), _) = (signed_in("chair"), invited("ann"), joined("newcomer"))
+    (chair, ann, _) = (signed_in("chair"), new_member("ann"), joined("newcomer"))
     _ = add_draft(chair, outing())
     (office, tab) = (chair.open_tab("/"), ann.open_tab("/"))
     for text in ["Where to?", "1 person is waiting to be let in", "New poll"] {

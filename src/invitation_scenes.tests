@@ -1,12 +1,11 @@
 // An invitee gets a new link, or a chair withdraws their invitation on the People screen.
 import test_tabs { BrowserTab, css, role }
-import server/scenarios { TestClient, anonymous, checkpoint, set_peer, start, wait }
+import server/scenarios { checkpoint, set_peer, start, wait }
 import ./account { Me }
 import ./main { play }
 import ./people
 import ./polls { ShownRoll }
-import ./reset
-import ./helpers/accounts { managing, signed_in }
+import ./helpers/accounts { ask_for_link, link_is_spent, managing, signed_in, signed_in_by_link }
 import ./helpers/club { Club }
 import ./helpers/inbox { mailed_code }
 import ./helpers/polling { vote }
@@ -33,11 +32,6 @@ fn resend_to_eve(office: BrowserTab) -> Text {
   mailed_code("eve", since)
 }
 
-fn eve_accepts(code: Str) -> TestClient {
-  anonymous().send(Server.reset.set_password(code, "a-password"))
-  signed_in("eve")
-}
-
 test "resending an expired invitation keeps her name, her role and her vote" with test_tabs {
   play(() => {
     club = Club()
@@ -48,7 +42,7 @@ test "resending an expired invitation keeps her name, her role and her vote" wit
     wait(5s)
 
     office = club.chair.open_tab("/people")
-    eve = eve_accepts(resend_to_eve(office))
+    eve = signed_in_by_link("eve", resend_to_eve(office))
     me = eve.send(Server.account.me())
     expect me.name == "eve" and me.role == :chair
     vote(eve, id, "A")
@@ -86,7 +80,7 @@ test "a disabled invitee can't be sent a link, and a resend from before that is 
 
     code = resend_to_eve(office)
     expect club.eve_accepts() fails _
-    vote(eve_accepts(code), id, "A")
+    vote(signed_in_by_link("eve", code), id, "A")
   })
 }
 
@@ -115,14 +109,14 @@ test "another link that an invitee asks for expires with the first" {
     _ = Club()
     wait(72h)
     since = checkpoint()
-    anonymous().send(Server.reset.send_link("eve@example.com"))
+    ask_for_link("eve")
     wait(delay)
     expect since.outgoing_calls("MAIL").size == 1
     code = mailed_code("eve", since)
     if still_works {
-      expect eve_accepts(code) succeeds
+      expect signed_in_by_link("eve", code) succeeds
     } else {
-      expect eve_accepts(code) fails e and e.message == "This link has been used or has expired."
+      expect signed_in_by_link("eve", code) fails e and e.message == link_is_spent
     }
   })
 }
@@ -144,8 +138,8 @@ test "inviting an address again replaces an invitee's name, role and link, but n
     (office, since) = (club.chair.open_tab("/people"), checkpoint())
     invite_as_chair(office, "Evelyn", "eve@example.com")
     expect since.outgoing_calls("MAIL").size == 1
-    expect club.eve_accepts() fails e and e.message == "This link has been used or has expired."
-    eve = eve_accepts(mailed_code("eve", since))
+    expect club.eve_accepts() fails e and e.message == link_is_spent
+    eve = signed_in_by_link("eve", mailed_code("eve", since))
     expect eve.send(Server.account.me()) == Me { name: "Evelyn", role: :chair }
     expect eve.send(Server.polls.one(id)).roll == ShownRoll { size: 6, has_me: true }
 
@@ -186,7 +180,7 @@ test "a withdrawal doesn't undo a resend that was made while its warning showed"
     wait(5s)
     office.click("Withdraw it")
     expect office.has_text(css("body"), "A chair has changed that person")
-    expect eve_accepts(mailed_code("eve", since)) succeeds
+    expect signed_in_by_link("eve", mailed_code("eve", since)) succeeds
   })
 }
 
@@ -218,7 +212,7 @@ test "an invitee can still vote, whatever a chair presses without agreeing to a 
     wait(5s)
     office = signed_in("chair").open_tab("/people")
     if eves_menu(office).has("Enable") { choose_for_eve(office, "Enable") }
-    eve = eve_accepts(resend_to_eve(office))
+    eve = signed_in_by_link("eve", resend_to_eve(office))
     vote(eve, id, "A")
     shown = eve.send(Server.polls.one(id))
     expect shown.roll?.size == 6 and shown.ballot_count == 1

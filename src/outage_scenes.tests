@@ -1,19 +1,16 @@
 // What becomes of an invitation when the relay or the server fails.
 import server/scenarios {
-  Behavior, anonymous, checkpoint, kill, move_clock, set_peer, set_peer_behavior, start, wait,
+  Behavior, checkpoint, kill, move_clock, set_peer, set_peer_behavior, start, wait,
 }
 import ./main { play }
-import ./reset
-import ./helpers/accounts { managing, signed_in }
+import ./helpers/accounts {
+  ask_for_link, choose_password, link_is_spent, managing, signed_in, signed_in_by_link,
+}
 import ./helpers/club { Club }
 import ./helpers/inbox { codes_for, recipients }
 import ./helpers/polling { vote }
 
 with scenarios
-
-fn accept(code: Str) {
-  anonymous().send(Server.reset.set_password(code, "a-password"))
-}
 
 test "an invitation goes after a long outage, and its link then works for days, and expires" {
   set_time_limit(5m)
@@ -21,7 +18,7 @@ test "an invitation goes after a long outage, and its link then works for days, 
   play(() => {
     (club, since) = (Club(), checkpoint())
     set_peer("smtp", :down)
-    for name in ["hal", "ida"] { club.manage(name, :invite) }
+    for name in ["hal", "ida"] { club.manage(name, :invite_as_chair) }
     club.manage("ida", :withdraw)
     id = club.open_vote(:ballots(4), Clock.now() + 504h)
     kill()
@@ -35,11 +32,10 @@ test "an invitation goes after a long outage, and its link then works for days, 
     code = codes_for("hal", since)[0]
     if is_used {
       wait(72h)
-      accept(code)
-      vote(signed_in("hal"), id, "A")
+      vote(signed_in_by_link("hal", code), id, "A")
     } else {
       wait(190h)
-      expect accept(code) fails e and e.message == "This link has been used or has expired."
+      expect choose_password(code) fails e and e.message == link_is_spent
     }
 
     expect codes_for("hal", since).size == 1
@@ -72,7 +68,7 @@ fn suffer_outage(mishaps: [Mishap]) {
         start([])
       }
       :machine_sleeps(spell) => move_clock(spell.length)
-      :hal_asks_for_link => anonymous().send(Server.reset.send_link("hal@example.com"))
+      :hal_asks_for_link => ask_for_link("hal")
     }
   }
 
@@ -88,18 +84,18 @@ test "an invitation goes once, with days left on its link, whatever happens in a
   play(() => {
     chair = signed_in("chair")
     if is_resent {
-      chair.send(managing(chair, "hal", :invite))
+      chair.send(managing(chair, "hal", :invite_as_chair))
       wait(1m)
     }
 
     since = checkpoint()
     set_peer("smtp", :down, optional: true)
-    chair.send(managing(chair, "hal", if is_resent { :resend } else { :invite }))
+    chair.send(managing(chair, "hal", if is_resent { :resend } else { :invite_as_chair }))
     suffer_outage(mishaps)
     codes = codes_for("hal", since)
     expect codes.size == 1
     wait(72h)
-    expect accept(codes[0]) succeeds
+    expect choose_password(codes[0]) succeeds
   })
 }
 
@@ -109,13 +105,13 @@ test "an invitation that was delivered expires, whatever happens in an outage af
   set_time_limit(5m)
   play(() => {
     (chair, since) = (signed_in("chair"), checkpoint())
-    chair.send(managing(chair, "hal", :invite))
+    chair.send(managing(chair, "hal", :invite_as_chair))
     wait(15m)
     set_peer("smtp", :down, optional: true)
     suffer_outage(mishaps)
     wait(168h - 2h)
     expect not codes_for("hal", since).is_empty()
-    for code in codes_for("hal", since) { expect accept(code) fails _ }
+    for code in codes_for("hal", since) { expect choose_password(code) fails _ }
   })
 }
 
@@ -123,7 +119,7 @@ test "an invitation that the relay refuses for good isn't tried again" {
   play(() => {
     (chair, since) = (signed_in("chair"), checkpoint())
     set_peer_behavior("smtp", Behavior { response: :status(550), path: "hal@example.com" })
-    chair.send(managing(chair, "hal", :invite))
+    chair.send(managing(chair, "hal", :invite_as_chair))
     wait(5s)
     set_peer_behavior("smtp", Behavior { path: "hal@example.com" }, optional: true)
     wait(50h)
@@ -136,7 +132,7 @@ test "an invitation that's held up still goes after a disabling, unless it was t
   play(() => {
     (chair, since) = (signed_in("chair"), checkpoint())
     set_peer("smtp", :down)
-    chair.send(managing(chair, "hal", :invite))
+    chair.send(managing(chair, "hal", :invite_as_chair))
     wait(5h)
     chair.send(managing(chair, "hal", :disable))
     wait(disabled_for)
@@ -150,15 +146,15 @@ test "a resend isn't lost if the first link reaches the relay just after it" {
   play(() => {
     (chair, since) = (signed_in("chair"), checkpoint())
     set_peer_behavior("smtp", Behavior { delay: 10s })
-    chair.send(managing(chair, "hal", :invite))
+    chair.send(managing(chair, "hal", :invite_as_chair))
     wait(2s)
     set_peer("smtp", :down)
     chair.send(managing(chair, "hal", :resend))
     suffer_outage([:time_passes(:over_a_week)])
     codes = codes_for("hal", since)
     expect codes.size == 2
-    expect accept(codes[0]) fails _
-    expect accept(codes[1]) succeeds
+    expect choose_password(codes[0]) fails _
+    expect choose_password(codes[1]) succeeds
   })
 }
 
@@ -167,7 +163,7 @@ test "an invitee gets a link that works, whatever fails as they're invited" {
   play(() => {
     (chair, since) = (signed_in("chair"), checkpoint())
     (inviting, same_call) =
-      (managing(chair, "hal", :invite), chair.with_header("idempotency-key", "first"))
+      (managing(chair, "hal", :invite_as_chair), chair.with_header("idempotency-key", "first"))
     simulate(() => {
       _ = same_call.post_call(inviting)
       wait(1s)
@@ -178,6 +174,6 @@ test "an invitee gets a link that works, whatever fails as they're invited" {
     codes = codes_for("hal", since)
     wait(72h)
     expect codes_for("hal", since) == codes
-    expect accept(codes[codes.size - 1]) succeeds
+    expect choose_password(codes[codes.size - 1]) succeeds
   })
 }

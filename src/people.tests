@@ -3,8 +3,9 @@ import tasks
 import test_tabs { css, open_tab }
 import server/scenarios { anonymous, checkpoint, kill, start, wait }
 import ./main { play }
-import ./reset
-import ./helpers/accounts { Step, as_of_now, id_of, invited, joined, managing, signed_in }
+import ./helpers/accounts {
+  Step, account_id, as_of_now, choose_password, joined, managing, new_member, signed_in,
+}
 import ./helpers/inbox { mailed_code }
 import ./helpers/tabs { join_by_form }
 
@@ -15,7 +16,7 @@ test "a chair invites another, demotes them, and disables them" with scenarios, 
     office.type("Their email", "ann@example.com")
     office.type("Their role", "chair")
     office.click("Invite")
-    anonymous().send(Server.reset.set_password(mailed_code("ann", since), "a-password"))
+    choose_password(mailed_code("ann", since))
 
     ann = signed_in("ann")
     expect ann.send(Server.people.list()).people.size == 2
@@ -31,8 +32,8 @@ test "a chair invites another, demotes them, and disables them" with scenarios, 
 
 test "someone who joins waits, and only a chair can let them in" with scenarios {
   play(() => {
-    (chair, ann, (bo, _)) = (signed_in("chair"), joined("ann"), invited("bo"))
-    letting_in = Server.people.let_in(as_of_now(chair), id_of(chair, "ann"))
+    (chair, ann, bo) = (signed_in("chair"), joined("ann"), new_member("bo"))
+    letting_in = Server.people.let_in(as_of_now(chair), account_id(chair, "ann"))
     expect ann.send(letting_in) fails e and e.kind is :forbidden
     expect bo.send(letting_in) fails e and e.kind is :forbidden
     expect ann.send(Server.account.me()).role == :waiting
@@ -69,15 +70,15 @@ test "a newcomer who is turned away is no longer waiting" with scenarios, test_t
 test "letting someone in from a screen that's out of date doesn't demote them" with scenarios {
   play(() => {
     chair = signed_in("chair")
-    (earlier, (ann, ann_id)) = (as_of_now(chair), invited("ann", :chair))
-    chair.send(Server.people.let_in(earlier, ann_id))
+    (earlier, ann) = (as_of_now(chair), new_member("ann", :chair))
+    chair.send(Server.people.let_in(earlier, account_id(chair, "ann")))
     expect ann.send(Server.account.me()).role == :chair
   })
 }
 
 test "a member can't invite anyone, give a role or disable anyone" with scenarios {
   play(() => {
-    (chair, (ann, _), _) = (signed_in("chair"), invited("ann"), invited("bo"))
+    (chair, ann, _) = (signed_in("chair"), new_member("ann"), new_member("bo"))
     inviting = Server.people.invite(as_of_now(chair), "cy", "cy@example.com", :member)
     expect ann.send(inviting) fails e and e.kind is :forbidden
     for person in chair.send(Server.people.list()).people {
@@ -91,11 +92,12 @@ test "a member can't invite anyone, give a role or disable anyone" with scenario
 
 test "a chair can disable another, even the first, but not themselves" with scenarios {
   play(() => {
-    ((ann, ann_id), first) = (invited("ann", :chair), signed_in("chair"))
-    ann.send(Server.people.set_disabled(as_of_now(ann), id_of(ann, "chair"), true))
+    (ann, first) = (new_member("ann", :chair), signed_in("chair"))
+    ann.send(Server.people.set_disabled(as_of_now(ann), account_id(ann, "chair"), true))
     expect first.send(Server.people.list()) fails e and e.kind is :signed_out
-    expect ann.send(Server.people.set_disabled(as_of_now(ann), ann_id, true)) fails e
-      and e.kind is :forbidden
+    expect ann.send(
+      Server.people.set_disabled(as_of_now(ann), account_id(ann, "ann"), true)
+    ) fails e and e.kind is :forbidden
   })
 }
 
@@ -103,7 +105,7 @@ test "a chair can disable another, even the first, but not themselves" with scen
 
 test "an Enable that was held up doesn't undo a newer Disable" with scenarios, test_tabs {
   play(() => {
-    (chair, (ann, _), _) = (signed_in("chair"), invited("ann", :chair), invited("dee"))
+    (chair, ann, _) = (signed_in("chair"), new_member("ann", :chair), new_member("dee"))
     office = ann.open_tab("/people")
     for step in ["Manage dee@example.com", "Disable"] { office.click(step) }
     phone = chair.open_tab("/people")
@@ -127,7 +129,7 @@ test "an Enable that was held up doesn't undo a newer Disable" with scenarios, t
 test "a late promotion is refused after a restart too, but only for the person who changed"
     with scenarios {
   play(() => {
-    (chair, (bo, _), (cy, _)) = (signed_in("chair"), invited("bo"), invited("cy"))
+    (chair, bo, cy) = (signed_in("chair"), new_member("bo"), new_member("cy"))
     (for_bo, for_cy) = (managing(chair, "bo", :make_chair), managing(chair, "cy", :make_chair))
     chair.send(managing(chair, "bo", :make_chair))
     chair.send(managing(chair, "bo", :make_member))
@@ -148,7 +150,7 @@ test "a late invitation doesn't undo a withdrawal, however the address is capita
   play(() => {
     chair = signed_in("chair")
     held_up = Server.people.invite(as_of_now(chair), "zoë", "ZOË@Example.com", :chair)
-    chair.send(managing(chair, "zoë", :invite))
+    chair.send(managing(chair, "zoë", :invite_as_chair))
     chair.send(managing(chair, "zoë", :withdraw))
     expect chair.send(held_up) fails e and e.message == changed_elsewhere
     expect chair.send(Server.people.list()).people.size == 1
@@ -157,7 +159,7 @@ test "a late invitation doesn't undo a withdrawal, however the address is capita
 
 test "of two chairs who change a person at once, one is refused" with scenarios {
   play(() => {
-    (chair, (ann, _), _) = (signed_in("chair"), invited("ann", :chair), invited("dee"))
+    (chair, ann, _) = (signed_in("chair"), new_member("ann", :chair), new_member("dee"))
     racing = [
       chair.new_call(managing(chair, "dee", :disable)),
       ann.new_call(managing(ann, "dee", :enable)),
@@ -183,8 +185,8 @@ test "no request changes a person after a later one has, whatever that left" (
     match at_first {
       :stranger => {}
       :newcomer => _ = joined("dee")
-      :invitee => chair.send(managing(chair, "dee", :invite))
-      :member => _ = invited("dee")
+      :invitee => chair.send(managing(chair, "dee", :invite_as_chair))
+      :member => _ = new_member("dee")
     }
 
     var held_up = List<(Step, ExportCall<()>)>()

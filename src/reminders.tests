@@ -1,7 +1,7 @@
 import tasks
 import server/scenarios { checkpoint, kill, start, wait }
 import ./main { play }
-import ./helpers/accounts { Step, invited }
+import ./helpers/accounts { Step, new_member }
 import ./helpers/club { the_roll, under_way }
 import ./helpers/inbox { mailed_to, recipients }
 import ./helpers/polling {
@@ -120,7 +120,7 @@ test "a chair who isn't on the roll can send a reminder, but isn't mailed or cou
   play(() => {
     (club, id) = under_way()
     club.manage("fay", :let_in)
-    ((hal, _), since) = (invited("hal", :chair), checkpoint())
+    (hal, since) = (new_member("hal", :chair), checkpoint())
     send_reminder(hal, id)
     _ = mailed_to(since)
     expect figure(hal, id) == "6 people"

@@ -5,7 +5,7 @@ import server/scenarios { wait }
 import ./chairing
 import ./main { play }
 import ./voting
-import ./helpers/accounts { invited, signed_in }
+import ./helpers/accounts { new_member, signed_in }
 import ./helpers/polling { no_vote_yet, open_poll, outing, vote }
 
 with scenarios
@@ -17,7 +17,7 @@ fn after_a_loop() -> BrowserTab {
   id = open_poll(chair, outing())
   camps: [(Int, Str)] = [(4, "C A B"), (4, "A B C"), (3, "B C A"), (1, "D A=C")]
   for camp, (voters, ballot) in camps {
-    for voter in 0..voters { vote(invited("voter-{camp}-{voter}").0, id, ballot) }
+    for voter in 0..voters { vote(new_member("voter-{camp}-{voter}"), id, ballot) }
   }
 
   chair.send(Server.chairing.close(id, may_end_undecided: true))
@@ -50,7 +50,7 @@ test "the page says when the tiebreak picked the winner from a loop" with test_t
     chair = signed_in("chair")
     id = open_poll(chair, outing())
     ballots: [Str] = ["A B C", "B C A", "C A B"]
-    for i, ballot in ballots { vote(invited("voter-{i}").0, id, ballot) }
+    for i, ballot in ballots { vote(new_member("voter-{i}"), id, ballot) }
     chair.send(Server.chairing.close(id, may_end_undecided: true))
     expect chair.open_tab("/polls/{id}").texts(css(".winner h2, .winner p")) == [
       "Abbey",
@@ -99,7 +99,7 @@ test "a victory that was skipped isn't drawn at later steps" with test_tabs {
 
     // Docks draws with the rest, so their loop takes the first three steps.
     ballots: [Str] = ["A B C", "B C A", "C A B", "D A B", "D B C", "D C A"]
-    for i, ballot in ballots { vote(invited("voter-{i}").0, id, ballot) }
+    for i, ballot in ballots { vote(new_member("voter-{i}"), id, ballot) }
     chair.send(Server.chairing.close(id, may_end_undecided: true))
     tab = chair.open_tab("/polls/{id}")
     tab.click("Step by step")

@@ -8,7 +8,7 @@ import ./chairing
 import ./drafts
 import ./main { play }
 import ./polls { ShownRoll }
-import ./helpers/accounts { invited, managing, signed_in }
+import ./helpers/accounts { managing, new_member, signed_in }
 import ./helpers/club { Club, friday_noon }
 import ./helpers/polling { a_b_or_c, add_draft, casting, formal, open_poll, take_back, vote }
 
@@ -23,7 +23,7 @@ test "those who come in after a formal vote opens can read it, but only vote in 
     (id, ordinary) = (club.open_vote(), open_poll(club.chair, a_b_or_c()))
     club.manage("fay", :let_in)
     club.manage("gus", :enable)
-    for latecomer in [signed_in("fay"), signed_in("gus"), invited("hal", :chair).0] {
+    for latecomer in [signed_in("fay"), signed_in("gus"), new_member("hal", :chair)] {
       expect latecomer.send(Server.polls.one(id)).roll == ShownRoll { size: 6, has_me: false }
       expect vote(latecomer, id, "A") fails e and e.message == not_on_roll
       expect take_back(latecomer, id) fails e and e.message == not_on_roll
@@ -63,7 +63,7 @@ test "someone who is invited afresh is a newcomer, but not someone who is sent a
     club = Club()
     id = club.open_vote()
     if is_withdrawn { club.manage("eve", :withdraw) }
-    (eve, _) = invited("eve")
+    eve = new_member("eve")
     expect eve.post_call(casting(eve, id, "A")).status() == if is_withdrawn { 403 } else { 200 }
     expect eve.send(Server.polls.one(id)).roll == ShownRoll { size: 6, has_me: not is_withdrawn }
   })
@@ -115,7 +115,7 @@ test "a formal draft with several faults is refused for one at a time, and sends
 
 test "a club of two can't open a formal vote" {
   play(() => {
-    (chair, _) = (signed_in("chair"), invited("ann"))
+    (chair, _) = (signed_in("chair"), new_member("ann"))
     expect open_poll(chair, formal(:percent(each(1, 100))), friday_noon) fails e
       and e.message.starts_with("The quorum needs 3 ballots, but the roll would have only 2")
   })

@@ -4,7 +4,7 @@ import server/scenarios { checkpoint, wait }
 import ../share/paper { Paper, TiebreakMethod, paper_of }
 import ./chairing
 import ./main { play }
-import ./helpers/accounts { invited, signed_in }
+import ./helpers/accounts { new_member, signed_in }
 import ./helpers/club { Club, friday_noon }
 import ./helpers/inbox { mailed_to }
 import ./helpers/polling { a_b_or_c, open_poll, vote }
@@ -14,7 +14,7 @@ with scenarios
 fn result_of(ballots: [Str]) -> BrowserTab {
   chair = signed_in("chair")
   id = open_poll(chair, a_b_or_c())
-  for i, ballot in ballots { vote(invited("voter-{i}").0, id, ballot) }
+  for i, ballot in ballots { vote(new_member("voter-{i}"), id, ballot) }
   chair.send(Server.chairing.close(id, may_end_undecided: false))
   chair.open_tab("/polls/{id}")
 }

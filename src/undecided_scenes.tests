@@ -3,14 +3,14 @@ import test_tabs { css }
 import server/scenarios { kill, start, wait }
 import ./main { play }
 import ./polls
-import ./helpers/accounts { invited, signed_in }
+import ./helpers/accounts { new_member, signed_in }
 import ./helpers/polling { a_b_or_c, open_poll, vote }
 
 with scenarios
 
 test "a lone ballot isn't published at the closing time" {
   play(() => {
-    (chair, (ann, _)) = (signed_in("chair"), invited("ann"))
+    (chair, ann) = (signed_in("chair"), new_member("ann"))
     id = open_poll(chair, a_b_or_c(), Clock.now() + 10m)
     vote(ann, id, "C A B")
     wait(11m)
@@ -22,8 +22,8 @@ test "a lone ballot isn't published at the closing time" {
 
 test "two ballots leave a poll undecided, even if the server is down or restarts" with test_tabs {
   play(() => {
-    (chair, (ann, _), (bo, _), (cy, _)) =
-      (signed_in("chair"), invited("ann"), invited("bo"), invited("cy"))
+    (chair, ann, bo, cy) =
+      (signed_in("chair"), new_member("ann"), new_member("bo"), new_member("cy"))
     id = open_poll(chair, a_b_or_c(), Clock.now() + 10m)
     vote(ann, id, "C A B")
     vote(bo, id, "A B C")
@@ -56,7 +56,7 @@ test "three ballots are counted, with no warning" with test_tabs {
   play(() => {
     chair = signed_in("chair")
     id = open_poll(chair, a_b_or_c())
-    for i, ballot in ["A B C", "A B C", "B C A"] { vote(invited("voter-{i}").0, id, ballot) }
+    for i, ballot in ["A B C", "A B C", "B C A"] { vote(new_member("voter-{i}"), id, ballot) }
     tab = chair.open_tab("/polls/{id}")
     tab.click("Close now")
     expect not tab.has_text(css("dialog"), "undecided")
@@ -70,7 +70,7 @@ test "three ballots are counted, with no warning" with test_tabs {
 test "a member is told what's needed and what's published before they vote" with test_tabs {
   play(() => {
     id = open_poll(signed_in("chair"), a_b_or_c())
-    expect invited("ann").0
+    expect new_member("ann")
       .open_tab("/polls/{id}")
       .is_visible(
         "It needs 3 ballots to be counted. The totals are then published, which can hint at how people voted if few vote or all agree."

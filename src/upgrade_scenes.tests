@@ -6,13 +6,12 @@
 // - "Unopened" is a draft.
 import calls { Seen }
 import test_tabs { css }
-import server/scenarios { Checkpoint, TestClient, anonymous, checkpoint, start, wait }
+import server/scenarios { Checkpoint, TestClient, checkpoint, start, wait }
 import ./chairing
 import ./drafts
 import ./main { play_with_files }
 import ./polls
-import ./reset
-import ./helpers/accounts { invited, signed_in }
+import ./helpers/accounts { ask_for_link, choose_password, new_member, signed_in_by_link }
 import ./helpers/inbox { mailed_code, mailed_to }
 import ./helpers/polling { figure, send_reminder, vote }
 
@@ -28,12 +27,11 @@ fn play_on_earlier_data(scene: fn()) {
 // A scene doesn't hash passwords as a real build does, so each person has to choose theirs again.
 fn returning(name: Str) -> TestClient {
   since = checkpoint()
-  anonymous().send(Server.reset.send_link("{name}@example.com"))
-  anonymous().send(Server.reset.set_password(mailed_code(name, since), "a-password"))
-  signed_in(name)
+  ask_for_link(name)
+  signed_in_by_link(name, mailed_code(name, since))
 }
 
-fn id_of(member: TestClient, question: Str) -> Text {
+fn poll_id(member: TestClient, question: Str) -> Text {
   listed = member.send(Server.polls.overview())
   if listed.open.first_where(it => it.question == question) is some(entry) { return entry.id }
   listed.closed.first_where(it => it.question == question)?.id else panic("not listed")
@@ -48,10 +46,10 @@ test "results that were published with fewer than three ballots stay as they wer
       "Closed with one | Jan 8, 2027 · 1 ballot | C",
       "Closed loop | Jan 8, 2027 · 3 ballots | B The tiebreak chose the winner.",
     ]
-    tab.visit("/polls/{id_of(ann, "Closed with one")}")
+    tab.visit("/polls/{poll_id(ann, "Closed with one")}")
     expect tab.texts(css(".final-order strong")) == ["C", "A", "B"]
     expect tab.is_visible("It was counted. With so few ballots, the totals can give it away.")
-    tab.visit("/polls/{id_of(ann, "Closed with none")}")
+    tab.visit("/polls/{poll_id(ann, "Closed with none")}")
     expect tab.is_visible("Nobody voted, so there's no winner.")
   })
 }
@@ -59,7 +57,7 @@ test "results that were published with fewer than three ballots stay as they wer
 test "a poll that was already open with one ballot ends undecided" with test_tabs {
   play_on_earlier_data(() => {
     chair = returning("chair")
-    id = id_of(chair, "Open with one")
+    id = poll_id(chair, "Open with one")
     tab = chair.open_tab("/polls/{id}")
     for step in ["Close now", "Close anyway"] { tab.click(step) }
     expect tab.is_visible("Undecided") and chair.send(Server.polls.one(id)).result?.outcome is none
@@ -72,7 +70,7 @@ const new_rule = "the one whose loser is lower is taken first"
 test "a poll that was already open keeps the old rule, and its copy gets the new" with test_tabs {
   play_on_earlier_data(() => {
     chair = returning("chair")
-    tab = chair.open_tab("/polls/{id_of(chair, "Open loop")}")
+    tab = chair.open_tab("/polls/{poll_id(chair, "Open loop")}")
     for step in ["Close now", "Close and count"] { tab.click(step) }
     expect tab.texts(css(".final-order strong")) == ["B", "A", "C"]
     expect tab.has_text(css(".tiebreak"), old_rule)
@@ -82,7 +80,7 @@ test "a poll that was already open keeps the old rule, and its copy gets the new
     }
 
     for (name, ballot) in [("ann", "A C B"), ("bo", "C B A"), ("cy", "B A C")] {
-      vote(returning(name), id_of(chair, "Open loop"), ballot)
+      vote(returning(name), poll_id(chair, "Open loop"), ballot)
     }
 
     wait(2s)
@@ -95,7 +93,7 @@ test "a poll that was already open keeps the old rule, and its copy gets the new
 test "a published result keeps the old rule, and a saved draft opens with the new" with test_tabs {
   play_on_earlier_data(() => {
     chair = returning("chair")
-    tab = chair.open_tab("/polls/{id_of(chair, "Closed loop")}")
+    tab = chair.open_tab("/polls/{poll_id(chair, "Closed loop")}")
     expect tab.texts(css(".final-order strong")) == ["B", "A", "C"]
     expect tab.has_text(css(".tiebreak"), old_rule)
 
@@ -107,10 +105,10 @@ test "a published result keeps the old rule, and a saved draft opens with the ne
 
 test "a poll or a draft that was already saved isn't formal, and sends no mail" {
   play_on_earlier_data(() => {
-    (chair, (hal, _)) = (returning("chair"), invited("hal"))
+    (chair, hal) = (returning("chair"), new_member("hal"))
     (draft, since) = (chair.send(Server.drafts.list())[0], checkpoint())
     chair.send(Server.chairing.open(Seen.of(draft), none))
-    for id in [draft.id, id_of(chair, "Open loop")] {
+    for id in [draft.id, poll_id(chair, "Open loop")] {
       vote(hal, id, "A")
       chair.send(Server.chairing.close(id, may_end_undecided: true))
       shown = hal.send(Server.polls.one(id))
@@ -132,7 +130,7 @@ test "a formal vote that was already open can have a reminder" {
     [("data/state.0", formal_first_file), ("data/state.1", formal_second_file)],
     () => {
       chair = returning("chair")
-      (id, since) = (id_of(chair, "Already open"), checkpoint())
+      (id, since) = (poll_id(chair, "Already open"), checkpoint())
       expect figure(chair, id) is none
       send_reminder(chair, id)
       expect mailed_to(since, ["bo", "chair"]).contains("you have no ballot in")
@@ -160,15 +158,15 @@ test "an invitation that was already waiting goes, and one that had gone isn't r
     start([])
     wait(72h)
     expect since.outgoing_calls("MAIL").size == 1
-    anonymous().send(Server.reset.set_password(mailed_code("hal", since), "a-password"))
+    choose_password(mailed_code("hal", since))
   })
 }
 
 test "a poll that opened with twin options still takes ballots, and is counted" {
   play_on_earlier_outage(() => {
     chair = returning("chair")
-    id = id_of(chair, "Twins")
-    for voter in [copy chair, invited("ann").0, invited("bo").0] { vote(voter, id, "B") }
+    id = poll_id(chair, "Twins")
+    for voter in [copy chair, new_member("ann"), new_member("bo")] { vote(voter, id, "B") }
     chair.send(Server.chairing.close(id, may_end_undecided: false))
     shown = chair.send(Server.polls.one(id))
     expect shown.paper.options.map(option => option.name) == ["Ann", "Ann\u{200c}"]

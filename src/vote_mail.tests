@@ -3,7 +3,7 @@ import ../share/paper { Paper }
 import ./chairing
 import ./main { play }
 import ./state { sample_state }
-import ./helpers/accounts { Step, invited }
+import ./helpers/accounts { Step, new_member }
 import ./helpers/club { Club, friday_noon, the_roll }
 import ./helpers/inbox { mailed_to }
 import ./helpers/polling { a_b_or_c, formal, open_poll, rescheduling }
@@ -22,7 +22,7 @@ test "the roll gets a notice and a record, and nobody who came in later does" {
 
     club.manage("fay", :let_in)
     club.manage("gus", :enable)
-    (_, closing) = (invited("hal"), checkpoint())
+    (_, closing) = (new_member("hal"), checkpoint())
     club.cast(id, ["A", "A", "B"])
     club.chair.send(Server.chairing.close(id, may_end_undecided: true))
     record = mailed_to(closing)
@@ -82,7 +82,7 @@ test "no record goes to someone who has been disabled, sent back to wait or unin
     id = club.open_vote(closes_at: Clock.now() + 10m)
     club.cast(id, ["A B C", "A B C", "B C A", "C A B"])
     club.manage(leaver, step)
-    if step is :withdraw { _ = invited(leaver) }
+    if step is :withdraw { _ = new_member(leaver) }
     wait(5s)
     since = checkpoint()
     wait(10m)
@@ -118,7 +118,7 @@ test "with no mail set up, only an ordinary poll opens" {
 test "a notice reaches an address that isn't ASCII, whatever is in the question" {
   play(() => {
     club = Club()
-    club.manage("zoë", :invite)
+    club.manage("zoë", :invite_as_chair)
     wait(5s)
     since = checkpoint()
     _ = open_poll(club.chair, Paper { ..formal(), question: "Café\r\nor\u{0}pub?" }, friday_noon)

@@ -4,7 +4,7 @@ import server/scenarios { TestClient, anonymous, wait }
 import ../share/ranking { ranking_of }
 import ./main { play }
 import ./polls
-import ./helpers/accounts { invited, joined, signed_in }
+import ./helpers/accounts { joined, new_member, signed_in }
 import ./helpers/polling {
   casting, has_ballot, no_vote_yet, open_poll, outing, take_back, vote, withdrawing,
 }
@@ -13,7 +13,7 @@ with scenarios
 
 test "a member's new ballot replaces their old one, and nobody else's" {
   play(() => {
-    (chair, (ann, _)) = (signed_in("chair"), invited("ann"))
+    (chair, ann) = (signed_in("chair"), new_member("ann"))
     (id, other_id) = (open_poll(chair, outing()), open_poll(chair, outing()))
     vote(ann, other_id, "D")
     vote(ann, id, "A B")
@@ -101,7 +101,7 @@ test "a ballot can be changed until the closing time, and not after" {
 test "members who each send several ballots at once end up with one each" {
   play(() => {
     id = open_poll(signed_in("chair"), outing())
-    voters = ["ann", "bo", "cy"].map(name => invited(name).0)
+    voters = ["ann", "bo", "cy"].map(name => new_member(name))
     ballots = ["A", "B"].map(ballot => casting(voters[0], id, ballot))
     simulate(only: [], () => {
       replies = tasks.map_index(6, i => voters[i / 2].post_call(ballots[i % 2]))

@@ -17,23 +17,46 @@ pub fn signed_in(name: Str) -> TestClient {
   as_user(name).with_login(anonymous().post_call(signing_in))
 }
 
+// They join by themselves, and are waiting to be let in.
 pub fn joined(name: Str) -> TestClient {
-  if not anyone_may_join { return invited(name).0 }
+  if not anyone_may_join { return new_member(name) }
   since = checkpoint()
   _ = post_join(name, none)
   as_user(name).with_login(post_join(name, mailed_code(name, since)))
 }
 
+// The first call mails a code, and the second brings it.
 pub fn post_join(name: Str, code: Text?) -> Reply {
   anonymous().post_call(Server.account.join(name, "{name}@example.com", "a-password", code))
 }
 
-// Returns someone whom the chair has invited, and their account's id.
-pub fn invited(name: Str, role: Role = :member) -> (TestClient, Text) {
+// The chair invites them, and they accept.
+pub fn new_member(name: Str, role: Role = :member) -> TestClient {
+  signed_in_by_link(name, invitation_code(name, role))
+}
+
+// ## Mailed links
+
+// The chair invites them, and they haven't accepted yet.
+pub fn invitation_code(name: Str, role: Role = :member) -> Text {
   (chair, since) = (signed_in("chair"), checkpoint())
   chair.send(Server.people.invite(as_of_now(chair), name, "{name}@example.com", role))
-  anonymous().send(Server.reset.set_password(mailed_code(name, since), "a-password"))
-  (signed_in(name), id_of(chair, name))
+  mailed_code(name, since)
+}
+
+pub fn ask_for_link(name: Str) {
+  anonymous().send(Server.reset.send_link("{name}@example.com"))
+}
+
+pub const link_is_spent = "This link has been used or has expired."
+
+pub fn choose_password(code: Str) {
+  anonymous().send(Server.reset.set_password(code, "a-password"))
+}
+
+pub fn signed_in_by_link(name: Str, code: Str) -> TestClient {
+  choose_password(code)
+  signed_in(name)
 }
 
 // ## Managing people
@@ -41,7 +64,7 @@ pub fn invited(name: Str, role: Role = :member) -> (TestClient, Text) {
 // The revision that a page would send if it were up to date.
 pub fn as_of_now(chair: TestClient) -> Int { chair.send(Server.people.list()).revision }
 
-pub fn id_of(chair: TestClient, name: Str) -> Text {
+pub fn account_id(chair: TestClient, name: Str) -> Text {
   everyone = chair.send(Server.people.list()).people
   copy (everyone.first_where(it => it.email == "{name}@example.com") else panic("not listed")).id
 }
@@ -53,7 +76,7 @@ pub type Step =
   | make_member
   | make_wait
   | let_in
-  | invite
+  | invite_as_chair
   | resend
   | withdraw
 
@@ -68,7 +91,7 @@ pub fn managing(chair: TestClient, name: Str, step: Step) -> ExportCall<()> {
     :make_member => Server.people.set_role(shown.revision, id, :member)
     :make_wait => Server.people.set_role(shown.revision, id, :waiting)
     :let_in => Server.people.let_in(shown.revision, id)
-    :invite => Server.people.invite(shown.revision, name, "{name}@example.com", :chair)
+    :invite_as_chair => Server.people.invite(shown.revision, name, "{name}@example.com", :chair)
     :resend => Server.people.resend(shown.revision, id)
     :withdraw => Server.people.withdraw(shown.revision, id)
   }

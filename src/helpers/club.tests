@@ -1,12 +1,11 @@
 // The club that the tests of formal votes share.
 import time
-import server/scenarios { TestClient, anonymous, checkpoint, wait }
+import server/scenarios { TestClient, wait }
 import ../../share/turnout { Quorum }
-import ../people
 import ../polls { ShownPoll }
-import ../reset
-import ./accounts { Step, as_of_now, invited, joined, managing, signed_in }
-import ./inbox { mailed_code }
+import ./accounts {
+  Step, invitation_code, joined, managing, new_member, signed_in, signed_in_by_link,
+}
 import ./polling { formal, open_poll, vote }
 
 // A scene starts on the Monday before, just after 09:00 UTC.
@@ -16,37 +15,33 @@ pub const the_roll: List<Text> = ["ann", "bo", "chair", "cy", "dee", "eve"]
 
 pub data Club {
   chair: TestClient,
+  eves_code: Text,
   ann: TestClient,
   bo: TestClient,
   cy: TestClient,
   dee: TestClient,
-  eves_code: Text,
 }
 
 // Eve is invited and hasn't accepted, Fay is waiting to be let in, and Gus is disabled.
 pub fn Club.new() -> Club {
-  (chair, since) = (signed_in("chair"), checkpoint())
-  chair.send(Server.people.invite(as_of_now(chair), "eve", "eve@example.com", :member))
   club = Club {
-    chair,
-    ann: invited("ann").0,
-    bo: invited("bo").0,
-    cy: invited("cy").0,
-    dee: invited("dee").0,
-    eves_code: mailed_code("eve", since),
+    chair: signed_in("chair"),
+    eves_code: invitation_code("eve"),
+    ann: new_member("ann"),
+    bo: new_member("bo"),
+    cy: new_member("cy"),
+    dee: new_member("dee"),
   }
 
-  _ = (joined("fay"), invited("gus"))
+  _ = (joined("fay"), new_member("gus"))
   club.manage("gus", :disable)
   club
 }
 
 pub fn Club.manage(self, name: Str, step: Step) { @chair.send(managing(@chair, name, step)) }
 
-pub fn Club.eve_accepts(self) -> TestClient {
-  anonymous().send(Server.reset.set_password(@eves_code, "a-password"))
-  signed_in("eve")
-}
+// She uses the link in her first invitation.
+pub fn Club.eve_accepts(self) -> TestClient { signed_in_by_link("eve", @eves_code) }
 
 // Returns the vote's id.
 pub fn Club.open_vote(

@@ -9,7 +9,7 @@ import ../drafts { ShownDraft }
 import ../polls
 import ../reminders
 import ../voting { OwnVote }
-import ./accounts { invited }
+import ./accounts { new_member }
 
 // ## Papers
 
@@ -74,7 +74,7 @@ pub fn vote(member: TestClient, id: Str, ballot: Str) { member.send(casting(memb
 
 // These raise the turnout of a poll of four options, and change none of its totals.
 pub fn add_indifferent_voters(id: Str, count: Int) {
-  for i in 0..count { vote(invited("indifferent-{i}").0, id, "A=B=C=D") }
+  for i in 0..count { vote(new_member("indifferent-{i}"), id, "A=B=C=D") }
 }
 
 pub fn withdrawing(member: TestClient, id: Str) -> ExportCall<()> {

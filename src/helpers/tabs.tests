@@ -2,12 +2,12 @@
 import test_tabs { BrowserTab }
 import server/scenarios { checkpoint }
 import ../../share/joining { anyone_may_join }
-import ./accounts { invited }
+import ./accounts { new_member }
 import ./inbox { mailed_code }
 
 pub fn join_by_form(tab: BrowserTab, name: Str) {
   if not anyone_may_join {
-    _ = invited(name)
+    _ = new_member(name)
     return sign_in_by_form(tab, name, "a-password")
   }
 
