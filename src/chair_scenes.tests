@@ -1,5 +1,5 @@
 // A chair opens and closes a poll through the page.
-import test_tabs { css, open_blank_tab }
+import test_tabs { css }
 import time
 import server/scenarios { wait }
 import ../share/paper { paper_of }
@@ -9,7 +9,7 @@ import ./people
 import ./polls
 import ./helpers/accounts { as_of_now, joined, managing, new_member, signed_in }
 import ./helpers/polling { a_b_or_c, add_draft, open_poll, outing, rescheduling, take_back, vote }
-import ./helpers/tabs { sign_in_by_form }
+import ./helpers/tabs { chairs_tab }
 
 with scenarios
 
@@ -17,10 +17,7 @@ test "a chair opens a poll until a time in their own zone, and then moves that" 
   play(() => {
     chair = signed_in("chair")
     id = add_draft(chair, outing()).id
-    tab = open_blank_tab()
-    tab.set_time_zone("America/New_York")
-    tab.visit("/drafts/{id}")
-    sign_in_by_form(tab, "chair", "a-password")
+    tab = chairs_tab("America/New_York", "/drafts/{id}")
     tab.click("Open voting")
     tab.type("Closing day", "2027-02-27")
     tab.click("Open the poll")

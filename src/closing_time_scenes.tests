@@ -1,5 +1,5 @@
 // A chair sets a closing time in their own time zone, even on a night when the clocks change.
-import test_tabs { BrowserTab, open_blank_tab }
+import test_tabs { BrowserTab }
 import time
 import server/scenarios { checkpoint, wait }
 import ./main { play }
@@ -7,20 +7,11 @@ import ./polls
 import ./helpers/accounts { signed_in }
 import ./helpers/club { Club }
 import ./helpers/polling { open_poll, outing, rescheduling }
-import ./helpers/tabs { sign_in_by_form }
+import ./helpers/tabs { chairs_tab }
 
 with scenarios
 
 fn moment(text: Str) -> Moment { time.parse(text) else panic("that's a time") }
-
-// The poll's page, as the chair sees it from that time zone.
-fn chairs_tab(zone: Str, id: Str) -> BrowserTab {
-  tab = open_blank_tab()
-  tab.set_time_zone(zone)
-  tab.visit("/polls/{id}")
-  sign_in_by_form(tab, "chair", "a-password")
-  tab
-}
 
 fn save_unchanged(tab: BrowserTab) {
   for step in ["Set closing time", "Save"] { tab.click(step) }
@@ -31,7 +22,7 @@ test "a first closing time starts as a blank day at 20:00, and needs a time of d
   play(() => {
     chair = signed_in("chair")
     id = open_poll(chair, outing())
-    tab = chairs_tab("UTC", id)
+    tab = chairs_tab("UTC", "/polls/{id}")
     tab.click("Set closing time")
     expect tab.value("Closing day") == "" and tab.value("Closing time") == "20:00"
     tab.type("Closing day", "2027-03-05")
@@ -54,7 +45,7 @@ test "saving the second 1:30 of a night doesn't move it, but typing 1:45 means t
       (open_poll(club.chair, outing(), closes_at), club.open_vote(:ballots(4), closes_at))
     wait(5s)
     since = checkpoint()
-    tab = chairs_tab("America/New_York", ordinary)
+    tab = chairs_tab("America/New_York", "/polls/{ordinary}")
     for id in [ordinary, formal] {
       tab.visit("/polls/{id}")
       save_unchanged(tab)
@@ -77,7 +68,7 @@ test "saving again after another chair's change keeps the time that they chose" 
   play(() => {
     (chair, theirs) = (signed_in("chair"), moment("2027-11-07T06:30:00Z"))
     id = open_poll(chair, outing(), at_first)
-    tab = chairs_tab("America/New_York", id)
+    tab = chairs_tab("America/New_York", "/polls/{id}")
     tab.click("Set closing time")
     chair.send(rescheduling(chair, id, theirs))
     wait(2s)
@@ -108,7 +99,7 @@ test "a closing time that's saved as it was shown never moves" (
     closes_at = moment(change.at) + 1m * minutes + if has_seconds { 30_500ms } else { 0s }
     chair = signed_in("chair")
     id = open_poll(chair, outing(), closes_at)
-    save_unchanged(chairs_tab(change.zone, id))
+    save_unchanged(chairs_tab(change.zone, "/polls/{id}"))
     expect chair.send(Server.polls.one(id)).closes_at == closes_at
   })
 }

@@ -1,5 +1,5 @@
 // What a formal vote's page shows about reminders.
-import test_tabs { open_blank_tab }
+import test_tabs
 import time
 import server/scenarios { checkpoint, start, wait }
 import ./main { play }
@@ -7,7 +7,7 @@ import ./reminders { nobody, too_soon }
 import ./helpers/club { friday_noon, the_roll, under_way }
 import ./helpers/inbox { mailed_to }
 import ./helpers/polling { a_b_or_c, open_poll, rescheduling, vote }
-import ./helpers/tabs { sign_in_by_form }
+import ./helpers/tabs { chairs_tab }
 
 with scenarios
 
@@ -93,10 +93,7 @@ test "a range is explained, and times are in the chair's own zone" with test_tab
     (club, id) = under_way()
     club.cast(id, ["A", "B"])
     club.manage("dee", :disable)
-    office = open_blank_tab()
-    office.set_time_zone("America/New_York")
-    office.visit("/polls/{id}")
-    sign_in_by_form(office, "chair", "a-password")
+    office = chairs_tab("America/New_York", "/polls/{id}")
     office.click("Send a reminder")
     expect office.is_visible("Reminded 3 to 4 people on Mar 1, 2027, 4:00 AM")
     expect office.screen().contains("the exact number could show whether they had voted")

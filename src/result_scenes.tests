@@ -5,23 +5,19 @@ import server/scenarios { wait }
 import ./chairing
 import ./main { play }
 import ./voting
-import ./helpers/accounts { new_member, signed_in }
-import ./helpers/polling { no_vote_yet, open_poll, outing, vote }
+import ./helpers/accounts { signed_in }
+import ./helpers/polling { counted_poll, no_vote_yet, open_poll, outing }
+import ./helpers/tabs { result_of }
 
 with scenarios
 
 // Caves, Abbey and Beach beat each other in a loop, and each beats Docks. Returns the tab of the
 // last voter, who ranked Docks, and then Abbey tied with Caves.
 fn after_a_loop() -> BrowserTab {
-  chair = signed_in("chair")
-  id = open_poll(chair, outing())
-  camps: [(Int, Str)] = [(4, "C A B"), (4, "A B C"), (3, "B C A"), (1, "D A=C")]
-  for camp, (voters, ballot) in camps {
-    for voter in 0..voters { vote(new_member("voter-{camp}-{voter}"), id, ballot) }
-  }
-
-  chair.send(Server.chairing.close(id, may_end_undecided: true))
-  signed_in("voter-3-0").open_tab("/polls/{id}")
+  camps: [(Size, Str)] = [(4, "C A B"), (4, "A B C"), (3, "B C A"), (1, "D A=C")]
+  ballots = camps.flat_map(((voters, ballot)) => List.filled(voters, ballot))
+  id = counted_poll(outing(), ballots)
+  signed_in("voter-{ballots.size - 1}").open_tab("/polls/{id}")
 }
 
 test "the result shows the order, and why the winner is ahead of each rival" with test_tabs {
@@ -47,12 +43,8 @@ test "the result shows the order, and why the winner is ahead of each rival" wit
 
 test "the page says when the tiebreak picked the winner from a loop" with test_tabs {
   play(() => {
-    chair = signed_in("chair")
-    id = open_poll(chair, outing())
-    ballots: [Str] = ["A B C", "B C A", "C A B"]
-    for i, ballot in ballots { vote(new_member("voter-{i}"), id, ballot) }
-    chair.send(Server.chairing.close(id, may_end_undecided: true))
-    expect chair.open_tab("/polls/{id}").texts(css(".winner h2, .winner p")) == [
+    tab = result_of(outing(), ["A B C", "B C A", "C A B"])
+    expect tab.texts(css(".winner h2, .winner p")) == [
       "Abbey",
       "No option beat all the others. Its one defeat tied for the weakest link in a loop, and the tiebreak chose to skip it.",
     ]
@@ -94,14 +86,8 @@ test "the steps run from the widest margin down, and the skipped one shows its l
 
 test "a victory that was skipped isn't drawn at later steps" with test_tabs {
   play(() => {
-    chair = signed_in("chair")
-    id = open_poll(chair, outing())
-
     // Docks draws with the rest, so their loop takes the first three steps.
-    ballots: [Str] = ["A B C", "B C A", "C A B", "D A B", "D B C", "D C A"]
-    for i, ballot in ballots { vote(new_member("voter-{i}"), id, ballot) }
-    chair.send(Server.chairing.close(id, may_end_undecided: true))
-    tab = chair.open_tab("/polls/{id}")
+    tab = result_of(outing(), ["A B C", "B C A", "C A B", "D A B", "D B C", "D C A"])
     tab.click("Step by step")
     tab.type("Step", "4")
     expect tab.count(css(".earlier")) == 2

@@ -4,20 +4,12 @@ import server/scenarios { checkpoint, wait }
 import ../share/paper { Paper, TiebreakMethod, paper_of }
 import ./chairing
 import ./main { play }
-import ./helpers/accounts { new_member, signed_in }
 import ./helpers/club { Club, friday_noon }
 import ./helpers/inbox { mailed_to }
 import ./helpers/polling { a_b_or_c, open_poll, vote }
+import ./helpers/tabs { result_of }
 
 with scenarios
-
-fn result_of(ballots: [Str]) -> BrowserTab {
-  chair = signed_in("chair")
-  id = open_poll(chair, a_b_or_c())
-  for i, ballot in ballots { vote(new_member("voter-{i}"), id, ballot) }
-  chair.send(Server.chairing.close(id, may_end_undecided: false))
-  chair.open_tab("/polls/{id}")
-}
 
 fn steps_on(tab: BrowserTab) -> List<Text> {
   tab.click("Step by step")
@@ -26,7 +18,7 @@ fn steps_on(tab: BrowserTab) -> List<Text> {
 
 test "the favored option wins an even loop that runs against the tiebreak" with test_tabs {
   play(() => {
-    tab = result_of(["A C B", "C B A", "B A C"])
+    tab = result_of(a_b_or_c(), ["A C B", "C B A", "B A C"])
     expect tab.texts(css(".final-order strong")) == ["A", "C", "B"]
     expect tab.has_text(css(".winner p"), "the tiebreak chose to skip it")
     expect steps_on(tab)
@@ -36,7 +28,7 @@ test "the favored option wins an even loop that runs against the tiebreak" with 
 
 test "the favored option wins an even loop that runs with the tiebreak" with test_tabs {
   play(() => {
-    tab = result_of(["A B C", "B C A", "C A B"])
+    tab = result_of(a_b_or_c(), ["A B C", "B C A", "C A B"])
     expect tab.texts(css(".final-order strong")) == ["A", "B", "C"]
     expect tab.has_text(css(".winner p"), "the tiebreak chose to skip it")
     expect steps_on(tab)
@@ -46,7 +38,7 @@ test "the favored option wins an even loop that runs with the tiebreak" with tes
 
 test "of two draws, the one over the lower loser is taken first" with test_tabs {
   play(() => {
-    tab = result_of(["C A B", "C A B", "B C A", "B C A"])
+    tab = result_of(a_b_or_c(), ["C A B", "C A B", "B C A", "B C A"])
     expect tab.texts(css(".final-order strong")) == ["B", "C", "A"]
     expect steps_on(tab)
       == ["1. C over A 4–0 Locked in", "2. B over C 2–2 Locked in", "3. A over B 2–2 Skipped"]
@@ -125,7 +117,7 @@ test "the tiebreak is named for a loop that it broke, but not for a lower place"
 
 test "the list names the tiebreak for an ordinary poll too" with test_tabs {
   play(() => {
-    tab = result_of(["A", "A", "A", "B", "B", "B"])
+    tab = result_of(a_b_or_c(), ["A", "A", "A", "B", "B", "B"])
     tab.visit("/")
     expect tab.texts(css(".tile .gold")) == ["A The tiebreak chose the winner."]
   })

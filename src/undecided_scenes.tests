@@ -4,7 +4,7 @@ import server/scenarios { kill, start, wait }
 import ./main { play }
 import ./polls
 import ./helpers/accounts { new_member, signed_in }
-import ./helpers/polling { a_b_or_c, open_poll, vote }
+import ./helpers/polling { a_b_or_c, add_voters, open_poll, vote }
 
 with scenarios
 
@@ -56,7 +56,7 @@ test "three ballots are counted, with no warning" with test_tabs {
   play(() => {
     chair = signed_in("chair")
     id = open_poll(chair, a_b_or_c())
-    for i, ballot in ["A B C", "A B C", "B C A"] { vote(new_member("voter-{i}"), id, ballot) }
+    add_voters(id, ["A B C", "A B C", "B C A"])
     tab = chair.open_tab("/polls/{id}")
     tab.click("Close now")
     expect not tab.has_text(css("dialog"), "undecided")

@@ -1,9 +1,4 @@
-// The server starts on test/earlier_data, which the build of commit a901f07 saved. That has the
-// chair and the members ann, bo and cy. Each poll there has the options A, B and C, with the
-// tiebreak in that order:
-// - "Open with one" and "Closed with one" have Ann's ballot CAB, and "Closed with none" has none.
-// - "Open loop" and "Closed loop" have the ballots ACB, CBA and BAC.
-// - "Unopened" is a draft.
+// The server starts on the data that earlier releases saved.
 import calls { Seen }
 import test_tabs { css }
 import server/scenarios { Checkpoint, TestClient, checkpoint, start, wait }
@@ -17,11 +12,9 @@ import ./helpers/polling { figure, send_reminder, vote }
 
 with scenarios
 
-const first_file: [u8] = embed "../test/earlier_data/state.0"
-const second_file: [u8] = embed "../test/earlier_data/state.1"
-
-fn play_on_earlier_data(scene: fn()) {
-  play_with_files([("data/state.0", first_file), ("data/state.1", second_file)], scene)
+fn play_on(folder: [(Str, [u8])], scene: fn()) {
+  paths = folder.map(((name, _)) => "data/{name}")
+  play_with_files(List.filled_by(folder.size, i => (paths[i][..], folder[i].1)), scene)
 }
 
 // A scene doesn't hash passwords as a real build does, so each person has to choose theirs again.
@@ -37,8 +30,17 @@ fn poll_id(member: TestClient, question: Str) -> Text {
   listed.closed.first_where(it => it.question == question)?.id else panic("not listed")
 }
 
+// ## From before a poll needed three ballots
+
+// The build of commit a901f07 saved this. It has the chair and the members ann, bo and cy. Each
+// poll has the options A, B and C, with the tiebreak in that order:
+// - "Open with one" and "Closed with one" have Ann's ballot CAB, and "Closed with none" has none.
+// - "Open loop" and "Closed loop" have the ballots ACB, CBA and BAC.
+// - "Unopened" is a draft.
+const earlier_data = embed "../test/earlier_data/"
+
 test "results that were published with fewer than three ballots stay as they were" with test_tabs {
-  play_on_earlier_data(() => {
+  play_on(earlier_data, () => {
     ann = returning("ann")
     tab = ann.open_tab("/")
     expect tab.texts(css(".tile:not(.open) > *")).chunks(3).map(tile => tile.join(" | ")) == [
@@ -55,7 +57,7 @@ test "results that were published with fewer than three ballots stay as they wer
 }
 
 test "a poll that was already open with one ballot ends undecided" with test_tabs {
-  play_on_earlier_data(() => {
+  play_on(earlier_data, () => {
     chair = returning("chair")
     id = poll_id(chair, "Open with one")
     tab = chair.open_tab("/polls/{id}")
@@ -68,7 +70,7 @@ const old_rule = "the one whose winner is higher is taken first"
 const new_rule = "the one whose loser is lower is taken first"
 
 test "a poll that was already open keeps the old rule, and its copy gets the new" with test_tabs {
-  play_on_earlier_data(() => {
+  play_on(earlier_data, () => {
     chair = returning("chair")
     tab = chair.open_tab("/polls/{poll_id(chair, "Open loop")}")
     for step in ["Close now", "Close and count"] { tab.click(step) }
@@ -91,7 +93,7 @@ test "a poll that was already open keeps the old rule, and its copy gets the new
 }
 
 test "a published result keeps the old rule, and a saved draft opens with the new" with test_tabs {
-  play_on_earlier_data(() => {
+  play_on(earlier_data, () => {
     chair = returning("chair")
     tab = chair.open_tab("/polls/{poll_id(chair, "Closed loop")}")
     expect tab.texts(css(".final-order strong")) == ["B", "A", "C"]
@@ -104,7 +106,7 @@ test "a published result keeps the old rule, and a saved draft opens with the ne
 }
 
 test "a poll or a draft that was already saved isn't formal, and sends no mail" {
-  play_on_earlier_data(() => {
+  play_on(earlier_data, () => {
     (chair, hal) = (returning("chair"), new_member("hal"))
     (draft, since) = (chair.send(Server.drafts.list())[0], checkpoint())
     chair.send(Server.chairing.open(Seen.of(draft), none))
@@ -120,39 +122,31 @@ test "a poll or a draft that was already saved isn't formal, and sends no mail" 
   })
 }
 
-// The build of commit 720fb6b saved these. They have a formal vote that closes on Friday, with the
+// ## From before reminders
+
+// The build of commit 720fb6b saved this. It has a formal vote that closes on Friday, with the
 // chair, Ann and Bo on its roll, and Ann's ballot.
-const formal_first_file: [u8] = embed "../test/earlier_formal_vote/state.0"
-const formal_second_file: [u8] = embed "../test/earlier_formal_vote/state.1"
+const earlier_formal_vote = embed "../test/earlier_formal_vote/"
 
 test "a formal vote that was already open can have a reminder" {
-  play_with_files(
-    [("data/state.0", formal_first_file), ("data/state.1", formal_second_file)],
-    () => {
-      chair = returning("chair")
-      (id, since) = (poll_id(chair, "Already open"), checkpoint())
-      expect figure(chair, id) is none
-      send_reminder(chair, id)
-      expect mailed_to(since, ["bo", "chair"]).contains("you have no ballot in")
-      expect figure(chair, id) == "2 people"
-    },
-  )
+  play_on(earlier_formal_vote, () => {
+    chair = returning("chair")
+    (id, since) = (poll_id(chair, "Already open"), checkpoint())
+    expect figure(chair, id) is none
+    send_reminder(chair, id)
+    expect mailed_to(since, ["bo", "chair"]).contains("you have no ballot in")
+    expect figure(chair, id) == "2 people"
+  })
 }
 
-// The build of commit 17826ad saved these. Eve's invitation had gone, and Hal's was waiting for a
+// ## From before invitations were saved as unsent
+
+// The build of commit 17826ad saved this. Eve's invitation had gone, and Hal's was waiting for a
 // relay that was down. The open poll "Twins" has two options that both read "Ann".
-const outage_first_file: [u8] = embed "../test/earlier_outage/state.0"
-const outage_second_file: [u8] = embed "../test/earlier_outage/state.1"
-
-fn play_on_earlier_outage(scene: fn()) {
-  play_with_files(
-    [("data/state.0", outage_first_file), ("data/state.1", outage_second_file)],
-    scene,
-  )
-}
+const earlier_outage = embed "../test/earlier_outage/"
 
 test "an invitation that was already waiting goes, and one that had gone isn't renewed" {
-  play_on_earlier_outage(() => {
+  play_on(earlier_outage, () => {
     since = Checkpoint {}  // from before the server started
     wait(2h)
     start([])
@@ -163,7 +157,7 @@ test "an invitation that was already waiting goes, and one that had gone isn't r
 }
 
 test "a poll that opened with twin options still takes ballots, and is counted" {
-  play_on_earlier_outage(() => {
+  play_on(earlier_outage, () => {
     chair = returning("chair")
     id = poll_id(chair, "Twins")
     for voter in [copy chair, new_member("ann"), new_member("bo")] { vote(voter, id, "B") }

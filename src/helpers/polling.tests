@@ -9,7 +9,7 @@ import ../drafts { ShownDraft }
 import ../polls
 import ../reminders
 import ../voting { OwnVote }
-import ./accounts { new_member }
+import ./accounts { new_member, signed_in }
 
 // ## Papers
 
@@ -40,6 +40,15 @@ pub fn open_poll(chair: TestClient, asking: Paper, closes_at: Moment? = none) ->
   draft.id
 }
 
+// Returns the id of a poll that has been counted with these ballots.
+pub fn counted_poll(asking: Paper, ballots: [Str]) -> Text {
+  chair = signed_in("chair")
+  id = open_poll(chair, asking)
+  add_voters(id, ballots)
+  chair.send(Server.chairing.close(id, may_end_undecided: false))
+  id
+}
+
 // The call that replaces the closing time that the poll has now.
 pub fn rescheduling(chair: TestClient, id: Str, closes_at: Moment?) -> ExportCall<()> {
   shown = chair.send(Server.polls.one(id))
@@ -48,10 +57,12 @@ pub fn rescheduling(chair: TestClient, id: Str, closes_at: Moment?) -> ExportCal
 
 pub fn send_reminder(chair: TestClient, id: Str) { chair.send(Server.reminders.send(id)) }
 
+// How many people the latest reminder reached, if the viewer is told.
 pub fn figure(viewer: TestClient, id: Str) -> Text? {
   viewer.send(Server.polls.one(id)).reminder?.reached.in_words()
 }
 
+// It's empty unless the poll has been counted.
 pub fn order_for(member: TestClient, id: Str) -> List<Size> {
   member.send(Server.polls.one(id)).result?.outcome?.order else []
 }
@@ -71,6 +82,11 @@ pub fn casting(member: TestClient, id: Str, ballot: Str) -> ExportCall<()> {
 }
 
 pub fn vote(member: TestClient, id: Str, ballot: Str) { member.send(casting(member, id, ballot)) }
+
+// Each ballot is cast by a new member, from "voter-0" up.
+pub fn add_voters(id: Str, ballots: [Str]) {
+  for i, ballot in ballots { vote(new_member("voter-{i}"), id, ballot) }
+}
 
 // These raise the turnout of a poll of four options, and change none of its totals.
 pub fn add_indifferent_voters(id: Str, count: Int) {
