@@ -3,8 +3,6 @@
 // A poll that closes with fewer ballots ends undecided, since its totals would give them away.
 pub const min_ballots = 3
 
-pub fn is_enough(ballot_count: Int) -> Bool { ballot_count >= min_ballots }
-
 pub type QuorumBallots = Int where it >= min_ballots, "Enter a whole number of ballots, from 3 up."
 pub type QuorumPercent = Int where 1 <= it <= 100, "Enter a whole percentage from 1 to 100."
 

@@ -8,7 +8,10 @@ import ./main { play }
 import ./polls
 import ./voting
 import ./helpers/accounts { managing, new_member, signed_in }
-import ./helpers/polling { add_indifferent_voters, casting, open_poll, order_for, outing, rescheduling, take_back, vote, withdrawing }
+import ./helpers/polling {
+  add_indifferent_voters, casting, open_poll, order_for, outing, rescheduling, take_back, vote,
+  withdrawing,
+}
 
 with scenarios
 

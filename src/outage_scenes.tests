@@ -1,7 +1,11 @@
 // What becomes of an invitation when the relay or the server fails.
-import server/scenarios { Behavior, checkpoint, kill, move_clock, set_peer, set_peer_behavior, start, wait }
+import server/scenarios {
+  Behavior, checkpoint, kill, move_clock, set_peer, set_peer_behavior, start, wait,
+}
 import ./main { play }
-import ./helpers/accounts { ask_for_link, choose_password, link_is_spent, managing, signed_in, signed_in_by_link }
+import ./helpers/accounts {
+  ask_for_link, choose_password, link_is_spent, managing, signed_in, signed_in_by_link,
+}
 import ./helpers/club { Club }
 import ./helpers/inbox { codes_for, recipients }
 import ./helpers/polling { vote }

@@ -3,7 +3,9 @@ import tasks
 import test_tabs { css, open_tab }
 import server/scenarios { anonymous, checkpoint, kill, start, wait }
 import ./main { play }
-import ./helpers/accounts { Step, account_id, as_of_now, choose_password, joined, managing, new_member, signed_in }
+import ./helpers/accounts {
+  Step, account_id, as_of_now, choose_password, joined, managing, new_member, signed_in,
+}
 import ./helpers/inbox { mailed_code }
 import ./helpers/tabs { join_by_form }
 

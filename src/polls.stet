@@ -1,5 +1,6 @@
 // What members read about the polls.
 import server/backend { User }
+import ../share/ending { ending_of }
 import ../share/headcount { Headcount }
 import ../share/paper { Paper }
 import ../share/ranked_pairs { Outcome }
@@ -7,7 +8,7 @@ import ../share/tiebreak_effect { TiebreakEffect, effect_on_winner }
 import ../share/victories { TiebreakRule }
 import ./access
 import ./roles { Role }
-import ./state { Poll, State }
+import ./state { Poll, PollResult, State }
 
 // There's no `outcome` if the poll ended undecided.
 pub data ShownResult { closed_at: Moment, outcome: Outcome? }
@@ -92,15 +93,15 @@ pub data OpenEntry {
   may_vote: Bool,
 }
 
-// `no_winner` is for a poll with no ballots that an earlier release counted.
-pub type Ending = won_by(Text) | undecided | no_winner
+// As much of an `Ending` as the list shows.
+pub type ListedEnding = won_by(Text) | undecided | no_winner
 
 pub data ClosedEntry {
   key id: Text,
   question: Text,
   ballot_count: Int,
   closed_at: Moment,
-  ending: Ending,
+  ending: ListedEnding,
   tiebreak_effect: TiebreakEffect?,  // on the winner, if there is one
   is_formal: Bool,
 }
@@ -159,24 +160,25 @@ fn closed_entry(db: State, id: Str, poll: Poll) -> ClosedEntry? {
       and entry.tiebreak_effect == effect_on_winner(outcome)
   }
 
-  (closed_at, first, effect) = try db.results.read(
-    id,
-    it => (it.closed_at, it.outcome.map(outcome => outcome.order[0]), it.tiebreak_effect()),
-  )
-  ballot_count = db.ballot_count(id)
-  ending: Ending = match first {
-    none => :undecided
-    some(_) if ballot_count == 0 => :no_winner
-    some(winner) => :won_by(poll.paper.options[winner].name)
+  db.results.read(id, closed => summarize(id, poll.paper, closed, db.ballot_count(id)))
+}
+
+fn summarize(id: Str, asking: Paper, closed: PollResult, ballot_count: Int) -> ClosedEntry {
+  in_full = ending_of(closed.outcome, ballot_count)
+  (ending, tiebreak_effect): (ListedEnding, TiebreakEffect?) = match in_full {
+    :undecided => (:undecided, none)
+    :counted_with_none => (:no_winner, none)
+    :counted(outcome) | :counted_with_too_few(outcome) =>
+      (:won_by(asking.options[outcome.order[0]].name), effect_on_winner(outcome))
   }
 
   ClosedEntry {
     id,
-    question: poll.paper.question,
+    question: asking.question,
     ballot_count,
-    closed_at,
+    closed_at: closed.closed_at,
     ending,
-    tiebreak_effect: if ending is :won_by(_) { effect } else { none },
-    is_formal: poll.paper.is_formal(),
+    tiebreak_effect,
+    is_formal: asking.is_formal(),
   }
 }

@@ -4,7 +4,9 @@ import ./main { play }
 import ./helpers/accounts { Step, new_member }
 import ./helpers/club { the_roll, under_way }
 import ./helpers/inbox { mailed_to, recipients }
-import ./helpers/polling { a_b_or_c, add_draft, figure, formal, open_poll, send_reminder, take_back, vote }
+import ./helpers/polling {
+  a_b_or_c, add_draft, figure, formal, open_poll, send_reminder, take_back, vote,
+}
 
 with scenarios
 

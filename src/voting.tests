@@ -5,7 +5,9 @@ import ../share/ranking { ranking_of }
 import ./main { play }
 import ./polls
 import ./helpers/accounts { joined, new_member, signed_in }
-import ./helpers/polling { casting, has_ballot, no_vote_yet, open_poll, outing, take_back, vote, withdrawing }
+import ./helpers/polling {
+  casting, has_ballot, no_vote_yet, open_poll, outing, take_back, vote, withdrawing,
+}
 
 with scenarios
 

@@ -3,6 +3,7 @@ import calls
 import locale
 import router
 import widgets/dialog
+import ../../share/ending { ending_of }
 import ../../share/paper { max_options }
 import ../../share/ranking { Place, Ranking }
 import ../../share/turnout { EarlyClosing }
@@ -96,11 +97,12 @@ pub view ClosedBallotCard(poll: ShownPoll, names: List<Text>, ballot: OwnBallot?
 }
 
 fn ballots_fate(poll: ShownPoll) -> Text {
-  if poll.result?.outcome is none { return "Only you can see it." }
-  if turnout.is_enough(poll.ballot_count) { return "It was counted, and only you can see it." }
-
-  // An earlier release published this result.
-  "It was counted. With so few ballots, the totals can give it away."
+  match ending_of(poll.result?.outcome, poll.ballot_count) {
+    :undecided => "Only you can see it."
+    :counted(_) => "It was counted, and only you can see it."
+    :counted_with_too_few(_) | :counted_with_none =>
+      "It was counted. With so few ballots, the totals can give it away."
+  }
 }
 
 fn names_at(names: [Text], places: Ranking, place: Place?) -> List<Text> {

@@ -1,6 +1,7 @@
 // One poll.
 import locale
 import widgets/relative_time { RelativeTime }
+import ../../share/ending { ending_of }
 import ../../share/ranked_pairs { Outcome }
 import ../../src/account
 import ../../src/polls { ShownPoll }
@@ -48,17 +49,17 @@ view PollScreen(id: Text) at "/polls/{id}" in Layout {
 view ClosedPoll(poll: ShownPoll, outcome: Outcome?, ballot: OwnBallot?, children: view()) {
   live names: List<Text> = poll.paper.options.map(option => option.name)
 
-  match outcome {
-    none => <div class="with-aside">
+  match ending_of(outcome, poll.ballot_count) {
+    :undecided => <div class="with-aside">
       <UndecidedCard ballot_count={poll.ballot_count} needed={poll.ballots_needed}>
         children()
       </UndecidedCard>
       <aside class="stack"><ClosedCards poll={poll} names={@names} ballot={ballot}/></aside>
     </div>
-    some(_) if poll.ballot_count == 0 => <div class="card empty">
+    :counted_with_none => <div class="card empty">
       <p>"Nobody voted, so there's no winner."</p> children()
     </div>
-    some(counted) => <ResultView
+    :counted(counted) | :counted_with_too_few(counted) => <ResultView
       counted={Tally { names: @names, ballot_count: poll.ballot_count, outcome: counted }}
     >
       <ClosedCards poll={poll} names={@names} ballot={ballot}/>

@@ -3,7 +3,9 @@ import time
 import server/scenarios { TestClient, wait }
 import ../../share/turnout { Quorum }
 import ../polls { ShownPoll }
-import ./accounts { Step, invitation_code, joined, managing, new_member, signed_in, signed_in_by_link }
+import ./accounts {
+  Step, invitation_code, joined, managing, new_member, signed_in, signed_in_by_link,
+}
 import ./polling { formal, open_poll, vote }
 
 // A scene starts on the Monday before, just after 09:00 UTC.
