@@ -17,15 +17,17 @@ pub table TiebreakEffect | in_words: Str {
 // owes nothing to the tiebreak.
 pub fn effect_on_winner(outcome: Outcome) -> TiebreakEffect? {
   winner = outcome.order[0]
-  if outcome.steps.any(step => is_setback(step, winner) and is_settled_by_tiebreak(step)) {
-    return :chose_winner
-  }
-
+  if outcome.steps.any(step => is_deciding(step, winner)) { return :chose_winner }
   if is_sure_winner(winner, outcome.steps) { none } else { :may_have_chosen }
 }
 
+// It's one of the winner's own defeats or draws, and the tiebreak settled it.
+pub fn is_deciding(step: Step, winner: Size) -> Bool {
+  is_setback(step, winner) and is_settled_by_tiebreak(step)
+}
+
 // It's a draw that nothing had settled, or it gave way to a chain with a link that's no stronger.
-pub fn is_settled_by_tiebreak(step: Step) -> Bool {
+fn is_settled_by_tiebreak(step: Step) -> Bool {
   Step { victory, is_locked, settled_by } = step
   if is_locked and not victory.is_draw() { return false }
   settled_by.is_empty() or settled_by.any(link => link.margin() <= victory.margin())

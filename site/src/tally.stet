@@ -1,6 +1,6 @@
 // Puts a count into words.
 import ../../share/ranked_pairs { Outcome, Step }
-import ../../share/tiebreak_effect { effect_on_winner, is_settled_by_tiebreak }
+import ../../share/tiebreak_effect { effect_on_winner, is_deciding }
 import ../../share/victories { Victory }
 
 // `names` are the options', in the order of the paper.
@@ -50,32 +50,44 @@ pub fn Tally.record(self, option: Size) -> Text {
 
 // How the winner won, in a few sentences.
 pub fn Tally.summary(self) -> Text {
-  matchups = @matchups(@winner())
-  defeats = matchups.filter(it => it.verdict() is :lost)
-  draws = matchups.filter(it => it.verdict() is :drew)
-  if defeats.is_empty() and draws.is_empty() { return "It beat every other option head to head." }
-
-  rivals = draws.size.with_noun("rival", "rivals")
-  has_tied_defeat = defeats.any(it => is_settled_by_tiebreak(it.step))
-  has_tied_draw = draws.any(it => is_settled_by_tiebreak(it.step))
-  story: Text = match (defeats.size, has_tied_draw) {
-    (0, true) => "No option beat it head to head. It {@tell_tied_draws(rivals)}"
-    (0, false) => "No option beat it head to head, though it drew with {rivals}."
-    (count, true) => "{tell_defeats(count, has_tied_defeat)} It also {@tell_tied_draws(rivals)}"
-    (count, false) => tell_defeats(count, has_tied_defeat)
+  verdicts = @matchups(@winner()).map(it => it.verdict())
+  (defeats, draws) = (verdicts.count(it => it is :lost), verdicts.count(it => it is :drew))
+  match effect_on_winner(@outcome) {
+    none => tell_without_tiebreak(defeats, draws)
+    some(:may_have_chosen) => "{tell_without_tiebreak(defeats, draws)} Earlier in the count, the tiebreak chose which victory in a loop to skip, and that may have changed who won."
+    some(:chose_winner) => @tell_tiebreaks_choice(defeats, draws)
   }
-
-  if effect_on_winner(@outcome) != :may_have_chosen { return story }
-  "{story} Earlier in the count, the tiebreak chose which victory in a loop to skip, and that may have changed who won."
 }
 
+fn tell_without_tiebreak(defeats: Int, draws: Int) -> Text {
+  if defeats > 0 { return tell_defeats(defeats, false) }
+  if draws == 0 { return "It beat every other option head to head." }
+  "No option beat it head to head, though it drew with {rivals(draws)}."
+}
+
+fn Tally.tell_tiebreaks_choice(self, defeats: Int, draws: Int) -> Text {
+  if defeats == 0 {
+    return "No option beat it head to head. It {@tell_tied_draws(draws)}"
+  }
+
+  deciding = @outcome.steps.filter(step => is_deciding(step, @winner()))
+  story = tell_defeats(defeats, deciding.any(step => not step.victory.is_draw()))
+  if not deciding.any(step => step.victory.is_draw()) { return story }
+  "{story} It also {@tell_tied_draws(draws)}"
+}
+
+fn rivals(count: Int) -> Text { count.with_noun("rival", "rivals") }
+
 // A rival that's higher in the tiebreak may be behind already by the time that its draw comes up.
-fn Tally.tell_tied_draws(self, rivals: Str) -> Text {
+fn Tally.tell_tied_draws(self, draws: Int) -> Text {
   favored = @outcome.steps
     .filter(step => step.victory.is_draw() and step.victory.loser == @winner())
     .map(step => @name_in_sentence(step.victory.winner))
-  if favored.is_empty() { return "drew with {rivals}, and came first on the tiebreak." }
-  "drew with {rivals}. The tiebreak favors {favored.join(" and ")} over it, but settled other pairs in a way that put it first."
+  if favored.is_empty() {
+    return "drew with {rivals(draws)}, and came first on the tiebreak."
+  }
+
+  "drew with {rivals(draws)}. The tiebreak favors {favored.join(" and ")} over it, but settled other pairs in a way that put it first."
 }
 
 fn tell_defeats(count: Int, is_any_tied: Bool) -> Text {
