@@ -5,7 +5,7 @@ import ./helpers/accounts { joined }  // so that stet eval has it
 // Starts the server and runs a scene.
 pub fn play(scene: fn()) { play_with_files([], scene) }
 
-// Put any settings that the server needs here, as in "LIMIT=5".
+// The server starts with these files on its disk.
 pub fn play_with_files(files: [(Str, [u8])], scene: fn()) {
   settings: [Str] = [
     "ADMIN_EMAIL=chair@example.com",

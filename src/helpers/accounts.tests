@@ -4,7 +4,6 @@
 // the result, or fails as it would on the page. `post_call` returns the whole reply.
 import calls { ExportCall }
 import server/scenarios { Reply, TestClient, anonymous, as_user, checkpoint }
-import ../../share/joining { anyone_may_join }
 import ../account
 import ../people
 import ../reset
@@ -19,7 +18,6 @@ pub fn signed_in(name: Str) -> TestClient {
 
 // They join by themselves, and are waiting to be let in.
 pub fn joined(name: Str) -> TestClient {
-  if not anyone_may_join { return new_member(name) }
   since = checkpoint()
   _ = post_join(name, none)
   as_user(name).with_login(post_join(name, mailed_code(name, since)))

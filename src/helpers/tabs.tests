@@ -1,18 +1,12 @@
 // Drives the page.
 import test_tabs { BrowserTab, open_blank_tab }
 import server/scenarios { checkpoint }
-import ../../share/joining { anyone_may_join }
 import ../../share/paper { Paper }
-import ./accounts { new_member, signed_in }
+import ./accounts { signed_in }
 import ./inbox { mailed_code }
 import ./polling { counted_poll }
 
 pub fn join_by_form(tab: BrowserTab, name: Str) {
-  if not anyone_may_join {
-    _ = new_member(name)
-    return sign_in_by_form(tab, name, "a-password")
-  }
-
   tab.click("Create an account")
   tab.type("Email", "{name}@example.com")
   tab.type("Name", name)
