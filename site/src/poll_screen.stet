@@ -7,11 +7,10 @@ import ../../src/account
 import ../../src/polls { ShownPoll }
 import ../../src/voting { OwnBallot }
 import ./ballot_card { BallotCard }
+import ./chair_controls { AskAgainButton, ChairCard }
 import ./layout { Layout }
 import ./paper_views { OptionsCard, PaperHeading }
-import ./poll_cards {
-  AskAgainButton, ChairCard, ClosedBallotCard, RollCard, TiebreakCard, TurnoutCard,
-}
+import ./poll_cards { ClosedBallotCard, RollCard, TiebreakCard, TurnoutCard }
 import ./result_view { ResultView }
 import ./tally { Tally }
 
