@@ -32,7 +32,7 @@ test "the result shows the order, and why the winner is ahead of each rival" wit
     expect tab.texts(css(".matchups h3")) == ["Ahead of Abbey", "Ahead of Beach", "Ahead of Docks"]
     expect tab.texts(css(".matchups .badge")) == ["Won", "Lost", "Won"]
     expect tab.texts(css(".tug b")) == ["7", "4", "5", "7", "11", "1"]
-    expect tab.texts(css(".undecided")) == ["1 had no preference"]
+    expect tab.texts(css(".no-preference")) == ["1 had no preference"]
     expect tab.texts(css(".chain li")) == ["Caves beat Abbey (7–4)", "Abbey beat Beach (9–3)"]
     for part, share in [7, 1, 4] {
       bar = css(".matchups > li:first-child .rope span:nth-child({part + 1})")

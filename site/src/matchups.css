@@ -4,7 +4,7 @@ h2 { outline: none }
 .matchups > li { display: grid; gap: .35rem; margin: 0; padding-block: .9rem }
 .matchups > li + li { border-top: 1px solid var(--border) }
 .title { display: flex; flex-wrap: wrap; align-items: center; gap: .2rem .6rem }
-.undecided { margin-inline-start: auto }
+.no-preference { margin-inline-start: auto }
 
 .tug { display: grid; grid-template-columns: minmax(1.6rem, auto) 1fr minmax(1.6rem, auto); align-items: center; gap: .4rem; font-size: 1.15rem }
 .for { color: var(--ahead) }

@@ -16,7 +16,7 @@ pub view Matchups(counted: Tally, option: Size) {
 }
 
 view MatchupRow(counted: Tally, matchup: Matchup) {
-  undecided = counted.ballot_count - matchup.votes - matchup.rival_votes
+  no_preference = counted.ballot_count - matchup.votes - matchup.rival_votes
 
   <li>
     <div class="title">
@@ -28,15 +28,15 @@ view MatchupRow(counted: Tally, matchup: Matchup) {
         :drew => <span class="badge">"Drew"</span>
         :lost => <span class="badge warning">"Lost"</span>
       }
-      if undecided > 0 {
-        <small class="muted undecided">"{undecided} had no preference"</small>
+      if no_preference > 0 {
+        <small class="muted no-preference">"{no_preference} had no preference"</small>
       }
     </div>
     <div class="tug" aria-hidden="true">
       <b class="for">"{matchup.votes}"</b>
       <div class="rope">
         <span class="for" style.flex-grow="{matchup.votes}"></span>
-        <span style.flex-grow="{undecided}"></span>
+        <span style.flex-grow="{no_preference}"></span>
         <span class="against" style.flex-grow="{matchup.rival_votes}"></span>
       </div>
       <b class="against">"{matchup.rival_votes}"</b>
