@@ -14,8 +14,7 @@ There are none.
 
 ### Invitations
 - An invitee keeps their place on every roll unless a chair, after a warning, withdraws their invitation.
-- An invitation goes however long the relay is down, through restarts too, within two hours of its return. Its link then works for at least three days.
-- One that was delivered expires, and only a chair can renew it.
+- An invitation goes however long the relay is down, through restarts too, within two hours of its return. Its link then works for at least three days and expires, and only a chair can renew it.
 
 ### Ballots
 - Nobody is shown another person's ballot, or whether they voted or withdrew. That goes for chairs too. The turnout and the totals can still hint at it, as README.md says.
@@ -26,8 +25,7 @@ There are none.
 - Options that you tie count equally. Those that you leave out tie for last.
 
 ### Polls
-- Once voting opens, the question, the options and the tiebreak never change, and the poll is never deleted.
-- A poll is counted by the tiebreak and the tiebreak rule that it opened with.
+- Once voting opens, the question, the options, the tiebreak and the tiebreak rule never change, and the poll is counted by those. It's never deleted.
 - A closing time moves only when a chair chooses another.
 - A poll that has closed is never reopened, and its result never changes.
 - A poll that closes with fewer than three ballots, or a formal vote that closes short of its quorum, ends undecided, whether a chair or the clock closes it. It has no winner, order, totals or replay. A withdrawn ballot doesn't count toward either.
@@ -39,8 +37,7 @@ There are none.
 - Every ballot is from someone on the roll, who was an enabled member when they cast it. Nobody else is urged to vote.
 - A member sees the roll's size, and whether they're on it, but not who else is.
 - A quorum is 3 ballots or more, or 1% to 100% of the roll. A percentage is rounded up, and never needs fewer than three ballots.
-- A formal vote only opens with a closing time, a roll that can meet its quorum, and mail set up.
-- Its closing time only ever moves later.
+- A formal vote only opens with a closing time, a roll that can meet its quorum, and mail set up. Its closing time only ever moves later.
 - It's counted only if it met its quorum, and never before its closing time unless the whole roll has voted. Otherwise a chair can only close it early while it's short of its quorum.
 
 ### Mail about formal votes
@@ -51,10 +48,8 @@ There are none.
 
 ### Reminders
 - A reminder only goes to someone on the roll who has no ballot in, while the vote is open. That's judged as their mail goes, and the rules for mail above apply.
-- Only a chair can send one, only for an open formal vote, and never within 24 hours of that vote's last. Moving the closing time doesn't reset that.
-- One that's refused doesn't count, as when there's nobody to remind or no mail set up.
-- Only chairs are shown when the latest was sent, and to how many people. That's fixed when it's sent, and stays after closing.
-- The figure leaves out anyone who can't be mailed. Neither it nor a refusal depends on who has voted, beyond the turnout.
+- Only a chair can send one, only for an open formal vote, and never within 24 hours of that vote's last. Moving the closing time doesn't reset that, and one that's refused doesn't count, as when there's nobody to remind or no mail set up.
+- Only chairs are shown the latest reminder's time and figure, which are fixed when it's sent and stay after closing. The figure leaves out anyone who can't be mailed, by the rules for mail above. Neither it nor a refusal depends on who has voted, beyond the turnout.
 
 ### The count
 - An option that beats every other head to head always wins a poll that's counted.
@@ -65,45 +60,30 @@ There are none.
 - The record, the list and the poll's page agree on whether the tiebreak chose the winner, may have changed who won, or did neither.
 
 ## Other rules that a user would notice
-- A member is anyone whom a chair has invited or let in, even after a poll has opened. Chairs are trusted to decide that, and to give each person one account.
-- A ballot still counts if its voter is later disabled.
-- The server's log may name who voted, since whoever reads it can read the data too.
-- A poll has 2 to 30 options, with different names. A question takes up to 140 characters, its details 2,000, an option's name 60 and its note 140.
-- A draft doesn't open if an option's name is invisible, or two differ only by extra spaces or invisible characters, wherever those stand. Control characters and the blank braille cell count as invisible. Letters that look alike in different alphabets aren't compared.
+
+### People
+- Someone who is invited or let in after an ordinary poll has opened can still vote in it.
+- Someone who is disabled keeps their ballots, which still count, and can vote again once they're enabled.
+- An invitee's link ends at once if they're disabled, or if their invitation is resent. Another link that they ask for themselves expires with the first. Resending is refused for someone who is disabled or has accepted, and with no mail set up.
+- A late request is refused, with the reason, and can then be tried again. A cast or a withdrawal is late if the page hasn't seen that member's latest, and a change to your own name if it's no longer the one that the page showed. A chair's change to a person is late if a chair has changed them since the page showed them, even if that was changed back. That covers enabling, disabling, setting a role, letting in, inviting, resending and withdrawing, so a hash of the address is kept after a withdrawal. Letting in someone who is already in does nothing.
+
+### Drafts and voting
+- A draft doesn't open if an option's name is invisible, or two differ only by extra spaces or invisible characters, wherever those stand. Control characters and the blank braille cell count as invisible. Names are still shown as they were typed.
 - What a chair types in a poll's editor is kept on their device until they save or cancel, even if they sign out.
-- A victory's strength is its margin, so 6–1 is stronger than 8–5.
-- The tiebreak is an order of the options. The chair chooses whether it's drawn by lot as voting opens, or is the order in which they're listed.
-- Of two equal victories, draws included, the one whose loser is lower in the tiebreak goes first. If they have the same loser, the one whose winner is higher does.
-- A poll that opened before that rule keeps the older one: the victory whose winner is higher goes first, and then the one over the lower loser. Each poll's page describes its own rule.
-- A draw counts as a victory by a margin of 0 for the option that's higher in the tiebreak. So it never overrules a real victory, and no two options share a final place.
-- If the tiebreak settled none of the winner's own pairs, but broke a loop that they might depend on, the result says that it "may have changed who won". The app doesn't try every tiebreak to find out.
-- Old results are never recounted, but the list notes the tiebreak's part in them too.
+- A closing time has to be in the future. One that occurs twice, as the clocks go back, means the first, but saving the day and time as they were shown leaves it where it was.
 - A ballot has to rank at least one option. To abstain after voting, withdraw it.
-- A cast or a withdrawal from a page that hasn't seen the member's latest one is refused once, so that a late request can't undo a newer one.
-- Enabling, disabling or setting the role of someone is refused if a chair has changed them since the page showed them, even if that was changed back. The chair is told why, and can try again. Letting in, inviting, and resending or withdrawing an invitation count as changes, and are refused in the same way. Letting in someone who is already in does nothing.
-- Resending an invitation ends the old link at once. It's refused for someone who is disabled or has accepted, and with no mail set up.
-- Disabling an invitee ends their link, so once they're enabled again it has to be resent. So does an invitation that was held up, if it was tried while they were disabled.
-- An invitation's link works for a week, or at least six days if an outage held it up, so its mail promises six. Another link that the invitee asks for expires with the first.
-- An invitation that an earlier release left waiting still goes. One that it had given up on has to be resent.
-- Codes to join, reset links and links that an invitee asks for may lapse in an outage, and then have to be asked for again.
-- A hash of an address is kept after its invitation is withdrawn, so that a late invitation can be refused.
-- A late change to your own name is refused only if the name is no longer the one that the page showed.
-- A closing time has to be in the future. An ordinary poll's is optional, and a chair can move it, remove it or close early, but only while the poll is open.
+- A chair who isn't on a formal vote's roll can still move its closing time, send a reminder or close it, by the same rules.
+
+### Closing and results
 - A chair who closes a poll with too few ballots, even none, is warned that it will end undecided. Closing is refused if they needed that warning and didn't get it. If a third ballot comes in after the warning, an ordinary poll is counted. So is a formal vote if the whole roll has voted by then.
 - An undecided poll's page and its line in the list say so, and how many ballots it had. Its voters still see their own ballots, and a chair can copy it to a new draft.
-- A result that an earlier release published with fewer than three ballots stays as it was, and shows no winner if it had none. Its voters are told that the totals can give their ballot away.
-- A chair who isn't on a formal vote's roll can still move its closing time or close it, by the same rules.
-- Someone on the roll who is disabled and enabled again can vote. A mail that was tried while they were disabled is never sent.
-- Times in mail are in UTC.
-- Each move of a closing time sends its own mail, so several that were held up all give the same, current time.
-- A formal vote's mail is tried for as long as the relay is down, and may take ten minutes or so to go once it's back.
-- Any mail that the relay refuses for good is logged and not tried again, and the chair isn't told.
-- `SMTP=log` counts as having mail set up.
+- Of two equal victories over the same loser, the one whose winner is higher in the tiebreak goes first. A poll that an earlier release opened may have the older rule, which takes the higher winner first, and then the lower loser. Each poll's page describes its own.
+- A draw counts as a victory by a margin of 0 for the option that's higher in the tiebreak. So it never overrules a real victory, and no two options share a final place.
+- A result says that the tiebreak "may have changed who won" if that settled none of the winner's own pairs, but broke a loop that they might depend on.
+- If an earlier release counted a poll with one or two ballots, its voters are told that the totals can give their ballot away. If it had none, it shows no winner.
+
+### Mail
+- A formal vote's mail may take ten minutes or so to go once the relay is back. Each move of a closing time and each reminder sends its own mail, so several that were held up may arrive together.
+- A mail that's tried while its reader is disabled is never sent, so such an invitation has to be resent. Nor is a reminder that's tried while they have a ballot in, even if they then withdraw it.
 - A reminder gives the question, the closing time, the ballots needed and a link, in the same words for everyone.
-- A reminder's figure is a range if it's open to doubt how many of the ballots are from people who are now disabled or waiting. So it's exact if there are none of those on the roll, if nobody has voted, or if everyone who could have has. Someone who never accepted their invitation can't have voted, and raises no doubt.
-- A reminder whose figure is a range counts even if it may reach nobody, since a refusal would show who had voted.
-- A chair may learn from a reminder's figure that someone who has left the club is on a roll.
-- A reminder's figure includes an address that the relay then refuses.
-- Someone who has a ballot in when their reminder is tried is never sent that one, even if they withdraw while the others' are held up.
-- Each reminder sends its own mail, so after an outage of over a day, two may arrive together.
-- A chair who isn't on the roll can send a reminder too.
+- A reminder's figure is exact if nobody on the roll is now disabled or waiting, if nobody has voted, or if everyone who could have has. Someone who never accepted their invitation can't have voted, and raises no doubt. A reminder whose figure is a range counts even if it may reach nobody, since a refusal would show who had voted.
